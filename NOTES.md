@@ -1,0 +1,21 @@
+# Notes
+
+## Open questions about the spec
+- **Should a gap be repaired?** Repairs "would make the history consistent", but may not extend a
+  record. So the only repair for a gap would be to discard all the history on one side of it. We
+  don't suggest that. A plan lists the gaps that it leaves, including any that its own cuts open.
+- **Which of two overlapping versions is right?** We take the one that starts later to supersede
+  the other. If they start together the shorter wins, and if their periods are the same, the one
+  that's listed last.
+- **What if none of a record's days can be kept?** Neither a trim nor a split can mend it, so we
+  suggest removing it.
+- **Are periods made of days or of instants?** The spec speaks of dates, so they're whole days.
+
+## Rules that must always hold
+1. A period covers exactly the days that I gave, however I wrote its ends.
+2. Periods that merely touch never count as overlapping.
+3. A reference is satisfied when adjoining versions of its target cover it together.
+4. I'm told of every day that breaks a rule that I asked for, and of no other day.
+5. A suggested trim or split never extends a record into time it didn't claim.
+6. Once I make the repairs, nothing is wrong but the gaps that the plan told me of.
+7. The repairs never cost a key a day that it could have kept.
