@@ -3,9 +3,14 @@
 
 pub module
 
+import ./calendar/notation
 import ./calendar/period
 
 pub type Boundary = period.Boundary
 
 pub type Period = period.Period
 pub type PeriodError = period.PeriodError
+
+pub type Notation = notation.Notation
+pub type EndStyle = notation.EndStyle
+pub type NotADate = notation.NotADate

@@ -1,0 +1,42 @@
+// Reads periods as a file or a table writes them.
+
+import time { Date }
+import ./period { Period, PeriodError }
+
+// Whether an end date is a period's last day, or the day after that.
+pub type EndStyle = inclusive | exclusive
+
+// How one source writes its periods. Many write a placeholder date for an open side, such as
+// 1900-01-01 or 2999-12-31. Only that very date is taken to mean "open".
+pub data Notation {
+  end_style: EndStyle,
+  open_start: Date? = none,
+  open_end: Date? = Date { year: 9999, month: 12, day: 31 },
+}
+
+pub data NotADate { text: Text }
+
+NotADate is Shown {
+  fn text(self) -> Text { "\"{@text}\" isn't a date of the form YYYY-MM-DD" }
+}
+
+// A side is open if it's none or the placeholder.
+pub fn Notation.period(self, start: Date?, end: Date?) -> Period fails PeriodError {
+  real_start = if start == @open_start { none } else { start }
+  real_end = if end == @open_end { none } else { end }
+  match @end_style {
+    :inclusive => Period.inclusive(real_start, real_end)
+    :exclusive => Period.exclusive(real_start, real_end)
+  }
+}
+
+// Reads two dates of the form YYYY-MM-DD. A side is open if it's blank or the placeholder.
+pub fn Notation.parse(self, start: Str, end: Str) -> Period fails NotADate | PeriodError {
+  @period(parse_side(start), parse_side(end))
+}
+
+fn parse_side(text: Str) -> Date? fails NotADate {
+  if text.is_blank() { return none }
+  date = Date.parse(text.trim()) else fail NotADate { text }
+  date
+}
