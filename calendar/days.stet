@@ -1,0 +1,92 @@
+// Sets of days, such as all those on which some version of a key is valid.
+
+import ./period { Period }
+
+// Adjoining periods are merged, so there's only one way to write each set.
+pub type Days { pub readonly periods: List<Period> }
+  claim are_apart(@periods)
+
+pub spec fn Days.has(self, day: Int) -> Bool { covers(@periods, day) }
+
+pub spec fn covers(periods: [Period], day: Int) -> Bool {
+  any period in periods { period.has(day) }
+}
+
+// The periods are in order, with at least a day between any two.
+pub spec fn are_apart(periods: [Period]) -> Bool {
+  every i in 0..periods.size {
+    every j in 0..i { periods[j].end < periods[i].start }
+  }
+}
+
+// The days of these periods, which may overlap and be in any order.
+pub fn Days.of(take periods: List<Period>) -> Days {
+  claim every day: Int { result.has(day) == covers(old periods, day) }
+
+  periods.sort_by_int(period => period.start)
+  var merged = List<Period>()
+  for at, period in periods {
+    invariant are_apart(merged)
+    invariant every day: Int { covers(merged, day) == covers(periods[..at], day) }
+    invariant every done in merged {
+      every next in periods[at..] { done.start <= next.start }
+    }
+
+    if edit merged.last() is some(last) and period.start <= last.end {
+      last.end = max(last.end, period.end)
+    } else {
+      merged.push(period)
+    }
+  }
+
+  Days { periods: merged }
+}
+
+// The parts of a period that are in this set.
+pub fn Days.covered_parts(self, period: Period) -> List<Period> {
+  claim every day: Int { covers(result, day) == (period.has(day) and @has(day)) }
+  claim are_apart(result)
+  claim every part in result { period.start <= part.start and part.end <= period.end }
+
+  first = @periods.partition_point(own => own.end <= period.start)
+  end = @periods.partition_point(own => own.start < period.end)
+  @periods[first..end].map(own => {
+    Period { start: max(own.start, period.start), end: min(own.end, period.end) }
+  })
+}
+
+// The parts of a period that aren't in this set.
+pub fn Days.uncovered_parts(self, period: Period) -> List<Period> {
+  claim every day: Int { covers(result, day) == (period.has(day) and not @has(day)) }
+  claim are_apart(result)
+
+  covered = @covered_parts(period)
+  var parts = List<Period>(), start = period.start
+  for at, part in covered {
+    invariant start == if at == 0 { period.start } else { covered[at - 1].end }
+    invariant are_apart(parts) and every done in parts { done.end < start }
+    invariant every day: Int {
+      covers(parts, day) == (period.start <= day < start and not covers(covered, day))
+    }
+
+    if start < part.start { parts.push(Period { start, end: part.start }) }
+    start = part.end
+  }
+
+  if start < period.end { parts.push(Period { start, end: period.end }) }
+  parts
+}
+
+// The days that are missing between the first and the last.
+pub fn Days.gaps(self) -> List<Period> {
+  claim every day: Int { covers(result, day) == is_in_gap(@periods, day) }
+
+  first = @periods.first() else return []
+  @uncovered_parts(Period { start: first.start, end: @periods[@periods.size - 1].end })
+}
+
+pub spec fn is_in_gap(periods: [Period], day: Int) -> Bool {
+  not covers(periods, day)
+    and (any period in periods { period.start < day })
+    and (any period in periods { day < period.end })
+}

@@ -1,0 +1,28 @@
+import ./helpers { SmallPeriod, count_on, has_day, in_2026, small_day_count }
+
+test "adjoining periods merge, and one missing day is a gap" {
+  days = Days.of([in_2026("07-02", "12-31"), in_2026("04-01", "06-30"), in_2026("01-01", "03-31")])
+  expect days.periods == [in_2026("01-01", "06-30"), in_2026("07-02", "12-31")]
+  expect days.gaps() == [in_2026("07-01", "07-01")]
+}
+
+test "the empty set has no gaps and covers nothing" {
+  year = in_2026("01-01", "12-31")
+  expect Days.of([]).gaps().is_empty()
+  expect Days.of([]).uncovered_parts(year) == [year]
+}
+
+test "each day of a period is in one covered or uncovered part" (
+  given: List<SmallPeriod>,
+  asked: SmallPeriod,
+) {
+  periods = given.map(small => small.period())
+  (days, period) = (Days.of(periods), asked.period())
+  for day in 0..small_day_count {
+    counts =
+      (count_on(days.covered_parts(period), day), count_on(days.uncovered_parts(period), day))
+    is_covered = count_on(periods, day) > 0
+    expect counts
+      == if not has_day(period, day) { (0, 0) } else if is_covered { (1, 0) } else { (0, 1) }
+  }
+}
