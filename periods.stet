@@ -5,7 +5,7 @@ pub module
 
 import ./calendar/notation
 import ./calendar/period
-import ./history/findings { broken_references }
+import ./history/findings { broken_references, gaps, overlaps }
 import ./history/records { histories_of }
 
 pub type Period = period.Period
@@ -17,14 +17,26 @@ pub type EndStyle = notation.EndStyle
 pub type NotADate = notation.NotADate
 
 pub type Record<K> = records.Record<K>
+pub type Rules = records.Rules
 
 pub type Finding<K> = findings.Finding<K>
 pub type Problem<K> = findings.Problem<K>
 
-// Returns what's wrong with the records, which may be in any order.
-pub fn validate<K: Key + Copy>(records: [Record<K>]) -> List<Finding<K>> {
+// Returns what's wrong with the records, which may be in any order. `rules_for` says what each
+// key's history has to obey. Overlaps and gaps come first, key by key, and then broken references,
+// record by record.
+pub fn validate<K: Key + Copy>(
+  records: [Record<K>],
+  rules_for: pure fn(K) -> Rules,
+) -> List<Finding<K>> {
   histories = histories_of(records)
   var found = List<Finding<K>>()
+  for key, history in histories {
+    rules = rules_for(key)
+    if rules.no_overlap { found.append(overlaps(records, key, history)) }
+    if rules.continuous { found.append(gaps(key, history)) }
+  }
+
   for at, record in records { found.append(broken_references(histories, at, record)) }
   found
 }

@@ -6,6 +6,12 @@ import ../calendar/period { Period }
 // One version of whatever `key` names. Each key in `references` has to exist throughout `period`.
 pub data Record<K> { key: K, period: Period, references: List<K> = [] }
 
+// What one key's history has to obey. References are checked whatever these say.
+pub data Rules {
+  continuous: Bool = false,  // No day is missing between the history's first and its last.
+  no_overlap: Bool = false,  // No day has two versions.
+}
+
 // One key's versions, as positions in the list of records, and the days that they cover together.
 pub data History { versions: List<Size>, days: Days }
 

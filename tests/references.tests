@@ -1,12 +1,14 @@
-import periods { Finding, Period, Record, validate }
+import periods { Finding, Period, Record, Rules, validate }
 import ../calendar/helpers { date, in_2026 }
 import ./company { Id, version }
 
-fn report(records: [Record<Id>]) -> List<Text> { validate(records).map(finding => "{finding}") }
+fn report(records: [Record<Id>]) -> List<Text> {
+  validate(records, _ => Rules {}).map(finding => "{finding}")
+}
 
 test "an assignment that runs all year is wrong if its department existed only until June" {
   records = [version(:sales, "01-01", "06-30"), version(:ann, "01-01", "12-31", [:sales])]
-  expect validate(records)
+  expect validate(records, _ => Rules {})
     == [Finding { key: :ann, period: in_2026("07-01", "12-31"), problem: :uncovered(1, :sales) }]
 }
 
