@@ -1,0 +1,74 @@
+// Compares the findings with what a look at each single day shows.
+
+import periods { Finding, Problem, Record, Rules, validate }
+import ../calendar/helpers { has_day, small_day_count }
+import ./worlds { Name, World, versions_on }
+
+test "the findings are exact in generated worlds" (world: World) { expect_exact_findings(world) }
+
+test "the findings are exact in random worlds" {
+  for seed in 0..2_000 { expect_exact_findings(World.random(u64(seed))) }
+}
+
+fn expect_exact_findings(world: World) {
+  records = world.records()
+  found = validate(records, key => world.rules_for(key))
+  for key in Name.all {
+    for day in 0..small_day_count {
+      problems = found
+        .filter(finding => finding.key == key and has_day(finding.period, day))
+        .map(finding => finding.problem)
+
+      rules = world.rules_for(key)
+      versions = versions_on(records, key, day)
+      expect overlapping(problems)
+        == if rules.no_overlap and versions.size > 1 { versions } else { [] }
+      expect problems.filter(problem => problem is not :overlap(_, _))
+        == other_problems(records, rules, key, day)
+    }
+  }
+
+  expect not found.any(first => found.any(second => continues(first, second)))
+}
+
+// The records that these problems name as overlapping.
+fn overlapping(problems: [Problem<Name>]) -> List<Int> {
+  var named = Set<Int>()
+  for problem in problems {
+    if problem is :overlap(earlier, later) { named.extend([earlier, later]) }
+  }
+
+  named.keys().sorted()
+}
+
+fn other_problems(
+  records: [Record<Name>],
+  rules: Rules,
+  key: Name,
+  day: Int,
+) -> List<Problem<Name>> {
+  var problems = List<Problem<Name>>()
+  exists = List.filled_by(small_day_count, other => versions_on(records, key, other).size > 0)
+  if rules.continuous and not exists[day] and exists[..day].has(true) and exists[day..].has(true) {
+    problems.push(:gap)
+  }
+
+  for at in versions_on(records, key, day) {
+    for target in records[at].references {
+      if not records.any(record => record.key == target) {
+        problems.push(:unknown_target(at, target))
+      } else if versions_on(records, target, day).is_empty() {
+        problems.push(:uncovered(at, target))
+      }
+    }
+  }
+
+  problems
+}
+
+// Whether one stretch of a problem was reported in two pieces.
+fn continues(first: Finding<Name>, second: Finding<Name>) -> Bool {
+  first.key == second.key
+    and first.problem == second.problem
+    and first.period.end == second.period.start
+}
