@@ -7,6 +7,7 @@ import ./calendar/notation
 import ./calendar/period
 import ./history/findings { broken_references, gaps, overlaps }
 import ./history/records { histories_of }
+import ./history/repairs
 
 pub type Period = period.Period
 pub type Boundary = period.Boundary
@@ -21,6 +22,10 @@ pub type Rules = records.Rules
 
 pub type Finding<K> = findings.Finding<K>
 pub type Problem<K> = findings.Problem<K>
+
+pub type Plan<K> = repairs.Plan<K>
+pub type Repair<K> = repairs.Repair<K>
+pub type Change = repairs.Change
 
 // Returns what's wrong with the records, which may be in any order. `rules_for` says what each
 // key's history has to obey. Overlaps and gaps come first, key by key, and then broken references,
@@ -40,3 +45,6 @@ pub fn validate<K: Key + Copy>(
   for at, record in records { found.append(broken_references(histories, at, record)) }
   found
 }
+
+// Proposes the trims, splits and removals that leave no reference broken.
+pub fn suggest_repairs<K: Key + Copy>(records: [Record<K>]) -> Plan<K> { repairs.plan(records) }
