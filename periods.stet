@@ -46,5 +46,10 @@ pub fn validate<K: Key + Copy>(
   found
 }
 
-// Proposes the trims, splits and removals that leave no reference broken.
-pub fn suggest_repairs<K: Key + Copy>(records: [Record<K>]) -> Plan<K> { repairs.plan(records) }
+// Proposes the trims, splits and removals that leave no broken reference and no forbidden overlap.
+pub fn suggest_repairs<K: Key + Copy>(
+  records: [Record<K>],
+  rules_for: pure fn(K) -> Rules,
+) -> Plan<K> {
+  repairs.plan(records, rules_for)
+}

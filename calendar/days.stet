@@ -83,6 +83,12 @@ pub fn Days.intersection(self, other: Days) -> Days {
   Days.of(@periods.flat_map(period => other.covered_parts(period)))
 }
 
+pub fn Days.without(self, other: Days) -> Days {
+  claim every day: Int { result.has(day) == (@has(day) and not other.has(day)) }
+
+  Days.of(@periods.flat_map(period => other.uncovered_parts(period)))
+}
+
 // The days that are missing between the first and the last.
 pub fn Days.gaps(self) -> List<Period> {
   claim every day: Int { covers(result, day) == is_in_gap(@periods, day) }

@@ -2,7 +2,8 @@
 
 import ../calendar/period { Period }
 import ./cascade { drop_unsupported_days, supported_days }
-import ./records { Record, histories_of }
+import ./precedence { drop_superseded_days }
+import ./records { Record, Rules, histories_of }
 
 // The repairs rely on each other, so they're meant to be made together.
 pub data Plan<K> {
@@ -26,10 +27,16 @@ Repair<K: Shown> is Shown {
   }
 }
 
-pub fn plan<K: Key + Copy>(records: [Record<K>]) -> Plan<K> {
+pub fn plan<K: Key + Copy>(records: [Record<K>], rules_for: pure fn(K) -> Rules) -> Plan<K> {
   var histories = histories_of(records)
   drop_unsupported_days(edit histories, records)
-  kept = records.map(record => supported_days(histories, record))
+  var kept = records.map(record => supported_days(histories, record))
+
+  // Overlaps come second, so that no version gives way to one that's then cut. Settling them costs
+  // a key none of its days, so it can't break a reference.
+  for key, history in histories {
+    if rules_for(key).no_overlap { drop_superseded_days(edit kept, records, history) }
+  }
 
   var repairs = List<Repair<K>>()
   for at, record in records {

@@ -1,9 +1,9 @@
-import periods { Record, suggest_repairs }
+import periods { Record, Rules, suggest_repairs }
 import ../calendar/helpers { in_2026 }
-import ./company { Id, version }
+import ./company { Id, strict, version }
 
 fn advice(records: [Record<Id>]) -> List<Text> {
-  suggest_repairs(records).repairs.map(repair => "{repair}")
+  suggest_repairs(records, _ => strict).repairs.map(repair => "{repair}")
 }
 
 test "an assignment is trimmed to the life of its department" {
@@ -11,7 +11,7 @@ test "an assignment is trimmed to the life of its department" {
   expect advice(records) == ["ann: trim record 1 to run from 2026-01-01 through 2026-06-30"]
 
   first_half = in_2026("01-01", "06-30")
-  expect suggest_repairs(records).kept == [[first_half], [first_half]]
+  expect suggest_repairs(records, _ => strict).kept == [[first_half], [first_half]]
 }
 
 test "a record is split at its target's gap, and not where the target's versions adjoin" {
@@ -56,5 +56,42 @@ test "records that refer to each other in a circle keep the days that they all h
     version(:sales, "01-01", "12-31", [:ann]),
   ]
 
-  expect suggest_repairs(records).kept == List.filled(3, [in_2026("02-01", "11-30")].list())
+  expect suggest_repairs(records, _ => strict).kept
+    == List.filled(3, [in_2026("02-01", "11-30")].list())
+}
+
+test "a version gives way to one that starts later, unless overlaps are allowed" {
+  records = [version(:sales, "07-01", "12-31"), version(:sales, "01-01", "09-30")]
+  expect advice(records) == ["sales: trim record 1 to run from 2026-01-01 through 2026-06-30"]
+  expect suggest_repairs(records, _ => Rules { continuous: true }).repairs.is_empty()
+}
+
+test "a version is split around one inside it, and references to their key stay whole" {
+  records = [
+    version(:sales, "01-01", "12-31"),
+    version(:sales, "01-02", "12-30"),
+    version(:ann, "01-01", "12-31", [:sales]),
+  ]
+
+  expect advice(records) == ["sales: split record 0 to run on 2026-01-01 and on 2026-12-31"]
+}
+
+test "of versions that start together the shorter wins, and then the one that's listed last" {
+  (half, year) = (version(:sales, "01-01", "06-30"), version(:sales, "01-01", "12-31"))
+  expect advice([half, year]) == ["sales: trim record 1 to run from 2026-07-01 through 2026-12-31"]
+  expect advice([year, half]) == ["sales: trim record 0 to run from 2026-07-01 through 2026-12-31"]
+  expect advice([year, year]) == ["sales: remove record 0"]
+}
+
+test "a version doesn't give up days that its successor can't keep" {
+  records = [
+    version(:ann, "01-01", "12-31"),
+    version(:ann, "06-01", "12-31", [:sales]),
+    version(:sales, "08-01", "12-31"),
+  ]
+
+  expect advice(records) == [
+    "ann: trim record 0 to run from 2026-01-01 through 2026-07-31",
+    "ann: trim record 1 to run from 2026-08-01 through 2026-12-31",
+  ]
 }
