@@ -26,6 +26,8 @@ pub type Problem<K> = findings.Problem<K>
 pub type Plan<K> = repairs.Plan<K>
 pub type Repair<K> = repairs.Repair<K>
 pub type Change = repairs.Change
+pub type Cut<K> = repairs.Cut<K>
+pub type Reason<K> = repairs.Reason<K>
 
 // Returns what's wrong with the records, which may be in any order. `rules_for` says what each
 // key's history has to obey. Overlaps and gaps come first, key by key, and then broken references,
@@ -47,6 +49,7 @@ pub fn validate<K: Key + Copy>(
 }
 
 // Proposes the trims, splits and removals that leave no broken reference and no forbidden overlap.
+// No record is ever extended, so gaps aren't filled, and the plan lists those that remain.
 pub fn suggest_repairs<K: Key + Copy>(
   records: [Record<K>],
   rules_for: pure fn(K) -> Rules,

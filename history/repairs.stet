@@ -1,20 +1,30 @@
 // Works out which days each record can keep, and describes the changes.
 
+import ../calendar/days { Days }
 import ../calendar/period { Period }
 import ./cascade { drop_unsupported_days, supported_days }
+import ./findings { Finding, gaps }
 import ./precedence { drop_superseded_days }
-import ./records { Record, Rules, histories_of }
+import ./records { History, Record, Rules, histories_of }
 
 // The repairs rely on each other, so they're meant to be made together.
 pub data Plan<K> {
-  kept: List<List<Period>>,  // What's left of each record, by its position, changed or not.
-  repairs: List<Repair<K>>,  // One for each record that changes, in order.
+  kept: List<List<Period>>,          // What's left of each record, by its position, changed or not.
+  repairs: List<Repair<K>>,          // One for each record that changes, in order.
+  remaining_gaps: List<Finding<K>>,  // All that's still wrong afterward, including any new gaps.
 }
 
-pub data Repair<K> { record: Size, key: K, change: Change }
+pub data Repair<K> { record: Size, key: K, change: Change, cuts: List<Cut<K>> }
 
 // A trim or a split holds what the record keeps.
 pub type Change = trim(Period) | split(List<Period>) | remove
+
+// Days that a record loses, and why. A day on which two of its targets are missing is in two cuts.
+pub data Cut<K> { period: Period, reason: Reason<K> }
+
+pub type Reason<K> =
+  | missing_target(K)  // Once the repairs are made, the target has no version on these days.
+  | superseded         // Another version of the same key keeps these days.
 
 Repair<K: Shown> is Shown {
   fn text(self) -> Text {
@@ -23,6 +33,15 @@ Repair<K: Shown> is Shown {
       :split(periods) =>
         "{@key}: split record {@record} to run {periods.map(period => "{period}").join(" and ")}"
       :remove => "{@key}: remove record {@record}"
+    }
+  }
+}
+
+Cut<K: Shown> is Shown {
+  fn text(self) -> Text {
+    match @reason {
+      :missing_target(target) => "{target} is missing {@period}"
+      :superseded => "another version takes over {@period}"
     }
   }
 }
@@ -41,10 +60,16 @@ pub fn plan<K: Key + Copy>(records: [Record<K>], rules_for: pure fn(K) -> Rules)
   var repairs = List<Repair<K>>()
   for at, record in records {
     change = change_from(record.period, kept[at].periods) else continue
-    repairs.push(Repair { record: at, key: record.key, change })
+    cuts = cuts_from(record, kept[at], histories)
+    repairs.push(Repair { record: at, key: record.key, change, cuts })
   }
 
-  Plan { kept: kept.map(days => days.periods), repairs }
+  var remaining_gaps = List<Finding<K>>()
+  for key, history in histories {
+    if rules_for(key).continuous { remaining_gaps.append(gaps(key, history)) }
+  }
+
+  Plan { kept: kept.map(days => days.periods), repairs, remaining_gaps }
 }
 
 fn change_from(original: Period, kept: [Period]) -> Change? {
@@ -53,4 +78,24 @@ fn change_from(original: Period, kept: [Period]) -> Change? {
     [period] => if period == original { none } else { :trim(period) }
     else => :split(kept)
   }
+}
+
+fn cuts_from<K: Key + Copy>(
+  record: Record<K>,
+  kept: Days,
+  histories: Map<K, History>,
+) -> List<Cut<K>> {
+  var cuts = List<Cut<K>>()
+  for target in record.references {
+    missing = match histories.get(target) {
+      some(history) => history.days.uncovered_parts(record.period)
+      none => [record.period]
+    }
+
+    for period in missing { cuts.push(Cut { period, reason: :missing_target(target) }) }
+  }
+
+  superseded = supported_days(histories, record).without(kept)
+  for period in superseded.periods { cuts.push(Cut { period, reason: :superseded }) }
+  cuts
 }

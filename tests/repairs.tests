@@ -95,3 +95,29 @@ test "a version doesn't give up days that its successor can't keep" {
     "ann: trim record 1 to run from 2026-08-01 through 2026-12-31",
   ]
 }
+
+test "a repair says why each stretch is cut, even one that no finding named" {
+  records = [
+    version(:ann, "01-01", "12-31", [:sales]),
+    version(:ann, "12-01", "12-31"),
+    version(:sales, "01-01", "12-31", [:site]),
+    version(:site, "03-01", "12-31"),
+  ]
+
+  expect suggest_repairs(records, _ => strict).repairs[0].cuts.map(cut => "{cut}") == [
+    "sales is missing from 2026-01-01 through 2026-02-28",
+    "another version takes over from 2026-12-01 through 2026-12-31",
+  ]
+}
+
+test "a plan lists the gap that it can't fill, and the one that its split opens" {
+  records = [
+    version(:sales, "01-01", "06-30"),
+    version(:sales, "07-02", "12-31"),
+    version(:ann, "01-01", "12-31", [:sales]),
+  ]
+
+  expect suggest_repairs(records, _ => strict).remaining_gaps.map(gap => "{gap}")
+    == ["sales: no version is valid on 2026-07-01", "ann: no version is valid on 2026-07-01"]
+  expect suggest_repairs(records, _ => Rules {}).remaining_gaps.is_empty()
+}
