@@ -1,0 +1,77 @@
+// Compares the plans with the best that can be done on each single day, and then carries them out.
+
+import periods { Period, Plan, Reason, Record, suggest_repairs, validate }
+import ../calendar/helpers { count_on, has_day, small_day_count }
+import ./worlds { Name, World, versions_on }
+
+test "the plan is right in generated worlds" (world: World) { expect_right_plan(world) }
+
+test "the plan is right in random worlds" {
+  for seed in 0..2_000 { expect_right_plan(World.random(u64(seed))) }
+}
+
+fn expect_right_plan(world: World) {
+  plan = suggest_repairs(world.records(), key => world.rules_for(key))
+  for day in 0..small_day_count { expect_best_outcome(world, plan, day) }
+  expect_consistent_afterward(world, plan)
+}
+
+fn expect_best_outcome(world: World, plan: Plan<Name>, day: Int) {
+  records = world.records()
+  alive = keys_that_can_exist(records, day)
+  for at, record in records {
+    is_claimed = has_day(record.period, day)
+    var reasons = List<Reason<Name>>()
+    for target in record.references {
+      if is_claimed and not alive.has(target) { reasons.push(:missing_target(target)) }
+    }
+
+    if is_claimed and reasons.is_empty() and world.rules_for(record.key).no_overlap {
+      winner = versions_on(records, record.key, day)
+        .filter(rival => refers_only_to(records[rival], alive))
+        .sorted_by(rival => (-records[rival].period.start, records[rival].period.end, -rival))[0]
+      if winner != at { reasons.push(:superseded) }
+    }
+
+    cuts = plan.repairs.filter(repair => repair.record == at).flat_map(repair => repair.cuts)
+    expect cuts.filter(cut => has_day(cut.period, day)).map(cut => cut.reason) == reasons
+    expect count_on(plan.kept[at], day) == if is_claimed and reasons.is_empty() { 1 } else { 0 }
+  }
+}
+
+// Tries every group of keys, to find those that could exist on that day with no help from outside.
+fn keys_that_can_exist(records: [Record<Name>], day: Int) -> List<Name> {
+  var alive = List<Name>()
+  for members in 0..1 << Name.all.size {
+    group = Name.all.filter(key => ((members >> Int(key)) & 1) == 1)
+    is_closed = group.all(key => {
+      versions_on(records, key, day).any(at => refers_only_to(records[at], group))
+    })
+
+    if is_closed { alive.append(group) }
+  }
+
+  alive
+}
+
+fn refers_only_to(record: Record<Name>, keys: [Name]) -> Bool {
+  record.references.all(target => keys.has(target))
+}
+
+fn expect_consistent_afterward(world: World, plan: Plan<Name>) {
+  var repaired = List<Record<Name>>()
+  for at, record in world.records() {
+    periods: List<Period> = match plan.repairs.first_where(repair => repair.record == at)?.change {
+      none => [record.period]
+      some(:trim(period)) => [period]
+      some(:split(parts)) => parts
+      some(:remove) => []
+    }
+
+    expect periods == plan.kept[at]
+    for period in periods { repaired.push(Record { ..record, period }) }
+  }
+
+  expect Set.of(validate(repaired, key => world.rules_for(key))) == Set.of(plan.remaining_gaps)
+  expect suggest_repairs(repaired, key => world.rules_for(key)).repairs.is_empty()
+}
