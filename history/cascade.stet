@@ -21,16 +21,20 @@ pub fn supported_days<K: Key + Copy>(histories: Map<K, History>, record: Record<
 pub fn drop_unsupported_days<K: Key + Copy>(edit histories: Map<K, History>, records: [Record<K>]) {
   dependents = dependents_of(histories, records)
 
-  // With targets first, one round settles every chain that has no cycle, however long it is.
-  everything = List.filled_by(histories.size, at => at)
-  var due = Set.of(Graph.of_lists(dependents).postorder(everything).reversed().map(at => Int(at)))
-  while not due.is_empty() {
-    var next = Set<Int>()
-    for at in due {
-      if shrink(edit histories, records, at) { next.extend(dependents[at]) }
+  // With targets first, one sweep settles every chain that has no cycle, however long it is. The
+  // sweeps go back and forth, since in a cycle a cut may have far to travel the other way.
+  // allow(slow-guard): It checks each start once, which costs less than the search.
+  var order = Graph.of_lists(dependents).postorder(List.filled_by(histories.size, at => at))
+  var is_due = List.filled(histories.size, true)
+  while is_due.has(true) {
+    order.reverse()
+    for at in order {
+      if not is_due[at] { continue }
+      is_due[at] = false
+      if shrink(edit histories, records, at) {
+        for dependent in dependents[at] { is_due[dependent] = true }
+      }
     }
-
-    due = next
   }
 }
 

@@ -14,6 +14,8 @@ pub fn drop_superseded_days<K>(edit kept: [Days], records: [Record<K>], history:
 // Takes from each set the days that a later one has. It works by halves, since going one set at a
 // time would be quadratic in a long history.
 fn award_to_last(rivals: [Days]) -> List<Days> {
+  claim terminates
+
   if rivals.size <= 1 { return rivals }
 
   middle = rivals.size / 2
