@@ -5,8 +5,9 @@ pub module
 
 import ./calendar/notation
 import ./calendar/period
-import ./history/findings { broken_references, gaps, overlaps }
-import ./history/records { histories_of }
+import ./history/findings
+import ./history/meaning { is_forbidden, is_real, shows_all_forbidden, shows_every_break }
+import ./history/records
 import ./history/repairs
 
 pub type Period = period.Period
@@ -36,16 +37,18 @@ pub fn validate<K: Key + Copy>(
   records: [Record<K>],
   rules_for: pure fn(K) -> Rules,
 ) -> List<Finding<K>> {
-  histories = histories_of(records)
-  var found = List<Finding<K>>()
-  for key, history in histories {
-    rules = rules_for(key)
-    if rules.no_overlap { found.append(overlaps(records, key, history)) }
-    if rules.continuous { found.append(gaps(key, history)) }
+  // Nothing is reported that isn't wrong.
+  claim every finding in result {
+    is_real(finding, records) and is_forbidden(finding, rules_for(finding.key))
   }
 
-  for at, record in records { found.append(broken_references(histories, at, record)) }
-  found
+  // No day that breaks a rule is missed.
+  claim every at in 0..records.size { shows_every_break(result, records, at) }
+  claim every record in records {
+    shows_all_forbidden(result, records, record.key, rules_for(record.key))
+  }
+
+  findings.find_all(records, rules_for)
 }
 
 // Proposes the trims, splits and removals that leave no broken reference and no forbidden overlap.

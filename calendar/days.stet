@@ -46,7 +46,7 @@ pub fn Days.of(take periods: List<Period>) -> Days {
 pub fn Days.covered_parts(self, period: Period) -> List<Period> {
   claim every day: Int { covers(result, day) == (period.has(day) and @has(day)) }
   claim are_apart(result)
-  claim every part in result { period.start <= part.start and part.end <= period.end }
+  claim every part in result { part.is_within(period) }
 
   first = @periods.partition_point(own => own.end <= period.start)
   end = @periods.partition_point(own => own.start < period.end)
@@ -59,12 +59,14 @@ pub fn Days.covered_parts(self, period: Period) -> List<Period> {
 pub fn Days.uncovered_parts(self, period: Period) -> List<Period> {
   claim every day: Int { covers(result, day) == (period.has(day) and not @has(day)) }
   claim are_apart(result)
+  claim every part in result { part.is_within(period) }
 
   covered = @covered_parts(period)
   var parts = List<Period>(), start = period.start
   for at, part in covered {
     invariant start == if at == 0 { period.start } else { covered[at - 1].end }
-    invariant are_apart(parts) and every done in parts { done.end < start }
+    invariant are_apart(parts)
+      and every done in parts { done.end < start and done.is_within(period) }
     invariant every day: Int {
       covers(parts, day) == (period.start <= day < start and not covers(covered, day))
     }
@@ -94,11 +96,13 @@ pub fn Days.gaps(self) -> List<Period> {
   claim every day: Int { covers(result, day) == is_in_gap(@periods, day) }
 
   first = @periods.first() else return []
-  @uncovered_parts(Period { start: first.start, end: @periods[@periods.size - 1].end })
+  last = @periods[@periods.size - 1]
+  prove @has(first.start) and @has(last.end - 1)
+  @uncovered_parts(Period { start: first.start, end: last.end })
 }
 
 pub spec fn is_in_gap(periods: [Period], day: Int) -> Bool {
   not covers(periods, day)
-    and (any period in periods { period.start < day })
-    and (any period in periods { day < period.end })
+    and (any earlier: Int { earlier < day and covers(periods, earlier) })
+    and (any later: Int { day < later and covers(periods, later) })
 }

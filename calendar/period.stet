@@ -76,6 +76,10 @@ pub fn Period.contains(self, date: Date) -> Bool { @start <= date.day_number() <
 // The same, for a day number. Most claims are written in these terms.
 pub spec fn Period.has(self, day: Int) -> Bool { @start <= day < @end }
 
+pub spec fn Period.is_within(self, outer: Period) -> Bool {
+  outer.start <= @start and @end <= outer.end
+}
+
 // Returns the days that both have. Periods that merely touch have none.
 pub fn Period.overlap(self, other: Period) -> Period? {
   claim every day: Int {

@@ -1,7 +1,11 @@
 // Finds the periods in which records break a rule.
 
 import ../calendar/period { Period }
-import ./records { History, Record }
+import ./meaning {
+  is_forbidden, is_real, shows_all_forbidden, shows_every_break, shows_every_gap,
+  shows_every_overlap, shows_overlap,
+}
+import ./records { History, Record, Rules, are_grouped, are_versions_of, has_days_of, histories_of }
 
 // The history of `key` has this problem on every day of `period`.
 pub data Finding<K> { key: K, period: Period, problem: Problem<K> }
@@ -26,15 +30,79 @@ Finding<K: Shown> is Shown {
   }
 }
 
+pub fn find_all<K: Key + Copy>(
+  records: [Record<K>],
+  rules_for: pure fn(K) -> Rules,
+) -> List<Finding<K>> {
+  histories = histories_of(records)
+  var found = List<Finding<K>>()
+  for key, history in histories {
+    invariant every finding in found {
+      is_real(finding, records) and is_forbidden(finding, rules_for(finding.key))
+    }
+
+    invariant every done, _ in histories {
+      _rest.has(done) or shows_all_forbidden(found, records, done, rules_for(done))
+    }
+
+    rules = rules_for(key)
+    if rules.no_overlap { found.append(overlaps(records, key, history)) }
+    if rules.continuous { found.append(gaps(key, history)) }
+  }
+
+  for at in 0..records.size {
+    invariant every finding in found {
+      is_real(finding, records) and is_forbidden(finding, rules_for(finding.key))
+    }
+
+    invariant every key, _ in histories { shows_all_forbidden(found, records, key, rules_for(key)) }
+    invariant every done in 0..at { shows_every_break(found, records, done) }
+
+    found.append(broken_references(records, histories, at))
+  }
+
+  found
+}
+
 // Pairs each version with the earlier one that lasts longest, which has every day that it shares
 // with any earlier one. Listing all pairs would add no record and no day, and would take half a
 // million findings for a thousand versions that were never closed.
-pub fn overlaps<K: Key + Copy>(records: [Record<K>], key: K, history: History) -> List<Finding<K>> {
+fn overlaps<K: Key + Copy>(records: [Record<K>], key: K, history: History) -> List<Finding<K>> {
+  proved require are_versions_of(history.versions, records, key)
+  claim every finding in result {
+    finding.key == key and finding.problem is :overlap(_, _) and is_real(finding, records)
+  }
+
+  claim shows_every_overlap(result, records, key)
+
   var versions = copy history.versions
   versions.sort_by_int(at => records[at].period.start)
+  prove are_versions_of(versions, records, key)
 
   var found = List<Finding<K>>(), longest = versions.first() else return []
-  for later in versions[1..] {
+  for rank in 1..versions.size {
+    invariant versions[..rank].has(longest)
+    invariant every i in 0..rank {
+      records[versions[i]].period.end <= records[longest].period.end
+    }
+
+    invariant every finding in found {
+      finding.key == key and finding.problem is :overlap(_, _) and is_real(finding, records)
+    }
+
+    invariant every i in 0..rank {
+      every j in 0..rank {
+        every day: Int {
+          if i != j
+              and records[versions[i]].period.has(day)
+              and records[versions[j]].period.has(day) {
+            any finding in found { shows_overlap(finding, versions[i], day) }
+          }
+        }
+      }
+    }
+
+    later = versions[rank]
     if records[longest].period.overlap(records[later].period) is some(period) {
       found.push(Finding { key, period, problem: :overlap(longest, later) })
     }
@@ -46,15 +114,32 @@ pub fn overlaps<K: Key + Copy>(records: [Record<K>], key: K, history: History) -
 }
 
 pub fn gaps<K: Key + Copy>(key: K, history: History) -> List<Finding<K>> {
+  claim every finding in result { finding.key == key and finding.problem is :gap }
+  claim every records: List<Record<K>> {
+    if has_days_of(history, records, key) {
+      shows_every_gap(result, records, key)
+        and every finding in result { is_real(finding, records) }
+    }
+  }
+
   history.days.gaps().map(period => Finding { key, period, problem: :gap })
 }
 
 // Checks each of one record's references against all the versions of its target.
-pub fn broken_references<K: Key + Copy>(
+fn broken_references<K: Key + Copy>(
+  records: [Record<K>],
   histories: Map<K, History>,
   at: Size,
-  record: Record<K>,
 ) -> List<Finding<K>> {
+  proved require at < records.size and are_grouped(histories, records)
+  proved require every key, history in histories { has_days_of(history, records, key) }
+  claim every finding in result {
+    is_real(finding, records) and is_forbidden(finding, Rules {})
+  }
+
+  claim shows_every_break(result, records, at)
+
+  record = records[at]
   record.references.flat_map(target => {
     history = histories.get(target) else return [
       Finding { key: record.key, period: record.period, problem: :unknown_target(at, target) },

@@ -20,16 +20,53 @@ pub spec fn exists_on<K: Key + Copy>(records: [Record<K>], key: K, day: Int) -> 
   any record in records { record.key == key and record.period.has(day) }
 }
 
+// Whether the key's history has that day.
+pub spec fn is_alive<K: Key + Copy>(histories: Map<K, History>, key: K, day: Int) -> Bool {
+  histories.get(key) is some(history) and history.days.has(day)
+}
+
+// `versions` has the position of each of the key's records, once, and nothing else.
+pub spec fn are_versions_of<K: Key + Copy>(versions: [Size], records: [Record<K>], key: K) -> Bool {
+  (every at in versions { at < records.size and records[at].key == key })
+    and (every at, record in records {
+      if record.key == key { versions.has(at) }
+    })
+    and every i in 0..versions.size {
+      every j in 0..i { versions[j] != versions[i] }
+    }
+}
+
+// There's a history for each key, which lists its versions.
+pub spec fn are_grouped<K: Key + Copy>(histories: Map<K, History>, records: [Record<K>]) -> Bool {
+  (every record in records { histories.has(record.key) }) and every key, history in histories {
+    history.versions.size > 0 and are_versions_of(history.versions, records, key)
+  }
+}
+
+// The history has just the days on which some version of the key is valid.
+pub spec fn has_days_of<K: Key + Copy>(history: History, records: [Record<K>], key: K) -> Bool {
+  every day: Int { history.days.has(day) == exists_on(records, key, day) }
+}
+
 // The keys are in the order in which they first appear.
 pub fn histories_of<K: Key + Copy>(records: [Record<K>]) -> Map<K, History> {
+  claim are_grouped(result, records)
+  claim every key, history in result { has_days_of(history, records, key) }
+
   var histories = Map<K, History>()
   for at, record in records {
+    invariant are_grouped(histories, records[..at])
+
     edit history = histories.get_or_insert(record.key, History { versions: [], days: Days.of([]) })
     history.versions.push(at)
   }
 
-  for _, edit history in histories {
+  for key, edit history in histories {
+    invariant every done, own in histories { _rest.has(done) or has_days_of(own, records, done) }
+
     history.days = Days.of(history.versions.map(at => records[at].period))
+    prove are_versions_of(history.versions, records, key)
+    prove has_days_of(history, records, key)
   }
 
   histories

@@ -1,0 +1,119 @@
+// What it means for findings to be right, in terms of single records and days. The claims use these
+// definitions, and the code never does.
+
+import ./findings { Finding }
+import ./records { Record, Rules, exists_on }
+
+// The key has no version on that day, but has one before it and one after it.
+pub spec fn is_between_versions<K: Key + Copy>(records: [Record<K>], key: K, day: Int) -> Bool {
+  not exists_on(records, key, day)
+    and (any earlier: Int { earlier < day and exists_on(records, key, earlier) })
+    and (any later: Int { day < later and exists_on(records, key, later) })
+}
+
+// The record at this position and another version of its key are both valid on that day.
+pub spec fn shares_day<K: Key + Copy>(records: [Record<K>], at: Int, day: Int) -> Bool {
+  0 <= at < records.size and records[at].period.has(day) and any other, rival in records {
+    other != at and rival.key == records[at].key and rival.period.has(day)
+  }
+}
+
+pub spec fn is_forbidden<K: Key + Copy>(finding: Finding<K>, rules: Rules) -> Bool {
+  match finding.problem {
+    :overlap(_, _) => rules.no_overlap
+    :gap => rules.continuous
+    :uncovered(_, _) | :unknown_target(_, _) => true
+  }
+}
+
+// The finding's problem is there on every day of its period.
+pub spec fn is_real<K: Key + Copy>(finding: Finding<K>, records: [Record<K>]) -> Bool {
+  match finding.problem {
+    :overlap(earlier, later) =>
+      earlier != later and spans(records, earlier, finding) and spans(records, later, finding)
+    :gap => every day: Int {
+      if finding.period.has(day) { is_between_versions(records, finding.key, day) }
+    }
+    :uncovered(at, target) | :unknown_target(at, target) => spans(records, at, finding)
+      and records[at].references.has(target)
+      and every day: Int {
+        if finding.period.has(day) { not exists_on(records, target, day) }
+      }
+  }
+}
+
+// The record at this position has the finding's key, and is valid throughout its period.
+spec fn spans<K: Key + Copy>(records: [Record<K>], at: Int, finding: Finding<K>) -> Bool {
+  0 <= at < records.size
+    and records[at].key == finding.key
+    and finding.period.is_within(records[at].period)
+}
+
+// The findings have all of the key's overlaps and gaps that these rules forbid.
+pub spec fn shows_all_forbidden<K: Key + Copy>(
+  found: [Finding<K>],
+  records: [Record<K>],
+  key: K,
+  rules: Rules,
+) -> Bool {
+  (not rules.no_overlap or shows_every_overlap(found, records, key))
+    and (not rules.continuous or shows_every_gap(found, records, key))
+}
+
+// Each day that a version of the key shares with another is in a finding that names that version.
+pub spec fn shows_every_overlap<K: Key + Copy>(
+  found: [Finding<K>],
+  records: [Record<K>],
+  key: K,
+) -> Bool {
+  every at, record in records {
+    every day: Int {
+      if record.key == key and shares_day(records, at, day) {
+        any finding in found { shows_overlap(finding, at, day) }
+      }
+    }
+  }
+}
+
+pub spec fn shows_every_gap<K: Key + Copy>(
+  found: [Finding<K>],
+  records: [Record<K>],
+  key: K,
+) -> Bool {
+  every day: Int {
+    if is_between_versions(records, key, day) {
+      any finding in found {
+        finding.problem is :gap and finding.key == key and finding.period.has(day)
+      }
+    }
+  }
+}
+
+// Each of the record's days that a target lacks is in a finding that names the record and the
+// target.
+pub spec fn shows_every_break<K: Key + Copy>(
+  found: [Finding<K>],
+  records: [Record<K>],
+  at: Int,
+) -> Bool {
+  0 <= at < records.size and every target in records[at].references {
+    every day: Int {
+      if records[at].period.has(day) and not exists_on(records, target, day) {
+        any finding in found { shows_break(finding, at, target, day) }
+      }
+    }
+  }
+}
+
+pub spec fn shows_overlap<K: Key + Copy>(finding: Finding<K>, at: Int, day: Int) -> Bool {
+  finding.period.has(day)
+    and finding.problem is :overlap(earlier, later)
+    and (earlier == at or later == at)
+}
+
+spec fn shows_break<K: Key + Copy>(finding: Finding<K>, at: Int, target: K, day: Int) -> Bool {
+  finding.period.has(day) and match finding.problem {
+    :uncovered(record, named) | :unknown_target(record, named) => record == at and named == target
+    :overlap(_, _) | :gap => false
+  }
+}
