@@ -3,6 +3,7 @@
 
 pub module
 
+import ./calendar/days { covers }
 import ./calendar/notation
 import ./calendar/period
 import ./history/findings
@@ -57,5 +58,28 @@ pub fn suggest_repairs<K: Key + Copy>(
   records: [Record<K>],
   rules_for: pure fn(K) -> Rules,
 ) -> Plan<K> {
+  // No record is extended into time that it didn't claim.
+  claim result.kept.size == records.size and every at, record in records {
+    every day: Int {
+      if covers(result.kept[at], day) { record.period.has(day) }
+    }
+  }
+
+  // Each trim, split and removal leaves its record just what `kept` says.
+  claim every repair in result.repairs {
+    repair.record < records.size and repair.change.leaves(result.kept[repair.record])
+  }
+
+  // No forbidden overlap is left.
+  claim every at, record in records {
+    every other in 0..at {
+      if records[other].key == record.key and rules_for(record.key).no_overlap {
+        every day: Int {
+          not (covers(result.kept[at], day) and covers(result.kept[other], day))
+        }
+      }
+    }
+  }
+
   repairs.plan(records, rules_for)
 }

@@ -3,12 +3,28 @@
 
 import graph { Graph }
 import ../calendar/days { Days }
-import ./records { History, Record }
+import ./records { History, Record, are_grouped, is_alive }
+
+pub spec fn is_supported<K: Key + Copy>(
+  histories: Map<K, History>,
+  record: Record<K>,
+  day: Int,
+) -> Bool {
+  record.period.has(day) and every target in record.references { is_alive(histories, target, day) }
+}
 
 // The days of a record on which everything that it refers to exists.
 pub fn supported_days<K: Key + Copy>(histories: Map<K, History>, record: Record<K>) -> Days {
+  claim every day: Int { result.has(day) == is_supported(histories, record, day) }
+
   var days = Days.of([record.period])
-  for target in record.references {
+  for at, target in record.references {
+    invariant every day: Int {
+      days.has(day)
+        == (record.period.has(day)
+          and every done in record.references[..at] { is_alive(histories, done, day) })
+    }
+
     history = histories.get(target) else return Days.of([])
     days = days.intersection(history.days)
   }
@@ -19,6 +35,9 @@ pub fn supported_days<K: Key + Copy>(histories: Map<K, History>, record: Record<
 // Takes days out of the histories until each one that's left has a version that's supported on it.
 // A history is known here by its position in the map.
 pub fn drop_unsupported_days<K: Key + Copy>(edit histories: Map<K, History>, records: [Record<K>]) {
+  proved require are_grouped(histories, records)
+  claim are_grouped(histories, records)
+
   dependents = dependents_of(histories, records)
 
   // With targets first, one sweep settles every chain that has no cycle, however long it is. The
@@ -27,8 +46,12 @@ pub fn drop_unsupported_days<K: Key + Copy>(edit histories: Map<K, History>, rec
   var order = Graph.of_lists(dependents).postorder(List.filled_by(histories.size, at => at))
   var is_due = List.filled(histories.size, true)
   while is_due.has(true) {
+    invariant are_grouped(histories, records)
+
     order.reverse()
     for at in order {
+      invariant are_grouped(histories, records)
+
       if not is_due[at] { continue }
       is_due[at] = false
       if shrink(edit histories, records, at) {

@@ -1,20 +1,85 @@
 // Decides which version keeps a day that several have.
 
 import ../calendar/days { Days }
-import ./records { History, Record }
+import ./records { History, Record, are_versions_of }
+
+// Some version of the key keeps that day.
+pub spec fn is_kept<K: Key + Copy>(kept: [Days], records: [Record<K>], key: K, day: Int) -> Bool {
+  kept.size == records.size
+    and any at, record in records { record.key == key and kept[at].has(day) }
+}
+
+// No record has gained a day, and no key has lost one.
+pub spec fn is_shared_out<K: Key + Copy>(
+  after: [Days],
+  before: [Days],
+  records: [Record<K>],
+) -> Bool {
+  after.size == before.size == records.size and every at, record in records {
+    (every day: Int {
+      if after[at].has(day) { before[at].has(day) }
+    })
+      and every day: Int {
+        if before[at].has(day) { is_kept(after, records, record.key, day) }
+      }
+  }
+}
+
+pub spec fn has_no_overlap<K: Key + Copy>(kept: [Days], records: [Record<K>], key: K) -> Bool {
+  kept.size == records.size and every at, record in records {
+    every other in 0..at {
+      if record.key == key and records[other].key == key {
+        every day: Int { not (kept[at].has(day) and kept[other].has(day)) }
+      }
+    }
+  }
+}
 
 // Leaves each of a history's days with just one version: the one that starts last, then the
 // shortest of those, and then the one that's listed last. `kept` has an entry for every record.
-pub fn drop_superseded_days<K>(edit kept: [Days], records: [Record<K>], history: History) {
+pub fn drop_superseded_days<K: Key + Copy>(
+  edit kept: [Days],
+  records: [Record<K>],
+  key: K,
+  history: History,
+) {
+  proved require kept.size == records.size and are_versions_of(history.versions, records, key)
+  claim is_shared_out(kept, old kept, records)
+  claim has_no_overlap(kept, records, key)
+
   ranked = history.versions.sorted_by(at => (records[at].period.start, -records[at].period.end))
   won = award_to_last(ranked.map(at => kept[at]))
-  for rank, at in ranked { kept[at] = won[rank] }
+  prove are_versions_of(ranked, records, key)
+  for rank, at in ranked {
+    invariant every done in 0..rank { identical(kept[ranked[done]], won[done]) }
+    invariant every other, record in records {
+      record.key == key or identical(kept[other], (old kept)[other])
+    }
+
+    kept[at] = won[rank]
+  }
 }
 
 // Takes from each set the days that a later one has. It works by halves, since going one set at a
 // time would be quadratic in a long history.
 fn award_to_last(rivals: [Days]) -> List<Days> {
   claim terminates
+  claim result.size == rivals.size
+  claim every at, days in result {
+    every day: Int {
+      if days.has(day) {
+        rivals[at].has(day) and every later in at + 1..rivals.size { not rivals[later].has(day) }
+      }
+    }
+  }
+
+  claim every rival in rivals {
+    every day: Int {
+      if rival.has(day) {
+        any days in result { days.has(day) }
+      }
+    }
+  }
 
   if rivals.size <= 1 { return rivals }
 

@@ -4,7 +4,7 @@ import ../calendar/days { Days }
 import ../calendar/period { Period }
 import ./cascade { drop_unsupported_days, supported_days }
 import ./findings { Finding, gaps }
-import ./precedence { drop_superseded_days }
+import ./precedence { drop_superseded_days, has_no_overlap, is_shared_out }
 import ./records { History, Record, Rules, histories_of }
 
 // The repairs rely on each other, so they're meant to be made together.
@@ -18,6 +18,14 @@ pub data Repair<K> { record: Size, key: K, change: Change, cuts: List<Cut<K>> }
 
 // A trim or a split holds what the record keeps.
 pub type Change = trim(Period) | split(List<Period>) | remove
+
+pub spec fn Change.leaves(self, kept: [Period]) -> Bool {
+  match self {
+    :trim(period) => kept == [period]
+    :split(periods) => kept == periods
+    :remove => kept.is_empty()
+  }
+}
 
 // Days that a record loses, and why. A day on which two of its targets are missing is in two cuts.
 pub data Cut<K> { period: Period, reason: Reason<K> }
@@ -50,11 +58,17 @@ pub fn plan<K: Key + Copy>(records: [Record<K>], rules_for: pure fn(K) -> Rules)
   var histories = histories_of(records)
   drop_unsupported_days(edit histories, records)
   var kept = records.map(record => supported_days(histories, record))
+  spec supported = kept
 
   // Overlaps come second, so that no version gives way to one that's then cut. Settling them costs
   // a key none of its days, so it can't break a reference.
   for key, history in histories {
-    if rules_for(key).no_overlap { drop_superseded_days(edit kept, records, history) }
+    invariant is_shared_out(kept, supported, records)
+    invariant every done, _ in histories {
+      if not _rest.has(done) and rules_for(done).no_overlap { has_no_overlap(kept, records, done) }
+    }
+
+    if rules_for(key).no_overlap { drop_superseded_days(edit kept, records, key, history) }
   }
 
   var repairs = List<Repair<K>>()
