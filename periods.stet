@@ -7,7 +7,9 @@ import ./calendar/days { covers }
 import ./calendar/notation
 import ./calendar/period
 import ./history/findings
-import ./history/meaning { is_forbidden, is_real, shows_all_forbidden, shows_every_break }
+import ./history/meaning {
+  can_exist_together, is_forbidden, is_real, plan_keeps, shows_all_forbidden, shows_every_break,
+}
 import ./history/records
 import ./history/repairs
 
@@ -70,6 +72,29 @@ pub fn suggest_repairs<K: Key + Copy>(
     repair.record < records.size and repair.change.leaves(result.kept[repair.record])
   }
 
+  // A record with no repair is left as it was.
+  claim every at, record in records {
+    result.kept[at] == [record.period] or any repair in result.repairs { repair.record == at }
+  }
+
+  // No broken reference is left.
+  claim every at, record in records {
+    every target in record.references {
+      every day: Int {
+        if covers(result.kept[at], day) { plan_keeps(result, records, target, day) }
+      }
+    }
+  }
+
+  // No key loses a day that it could have kept.
+  claim every keys: List<K> {
+    every day: Int {
+      if can_exist_together(records, keys, day) {
+        every key in keys { plan_keeps(result, records, key, day) }
+      }
+    }
+  }
+
   // No forbidden overlap is left.
   claim every at, record in records {
     every other in 0..at {
@@ -81,5 +106,5 @@ pub fn suggest_repairs<K: Key + Copy>(
     }
   }
 
-  repairs.plan(records, rules_for)
+  repairs.make_plan(records, rules_for)
 }

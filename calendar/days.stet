@@ -79,6 +79,14 @@ pub fn Days.uncovered_parts(self, period: Period) -> List<Period> {
   parts
 }
 
+pub fn Days.union(sets: [Days]) -> Days {
+  claim every day: Int {
+    result.has(day) == any days in sets { days.has(day) }
+  }
+
+  Days.of(sets.flat_map(days => days.periods))
+}
+
 pub fn Days.intersection(self, other: Days) -> Days {
   claim every day: Int { result.has(day) == (@has(day) and other.has(day)) }
 

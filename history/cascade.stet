@@ -3,7 +3,8 @@
 
 import graph { Graph }
 import ../calendar/days { Days }
-import ./records { History, Record, are_grouped, is_alive }
+import ./meaning { can_exist_together }
+import ./records { History, Record, are_grouped, are_versions_of, has_days_of, is_alive }
 
 pub spec fn is_supported<K: Key + Copy>(
   histories: Map<K, History>,
@@ -11,6 +12,58 @@ pub spec fn is_supported<K: Key + Copy>(
   day: Int,
 ) -> Bool {
   record.period.has(day) and every target in record.references { is_alive(histories, target, day) }
+}
+
+spec fn has_support<K: Key + Copy>(
+  histories: Map<K, History>,
+  records: [Record<K>],
+  key: K,
+  day: Int,
+) -> Bool {
+  any record in records { record.key == key and is_supported(histories, record, day) }
+}
+
+// The key's history has just the days on which one of its versions is supported.
+spec fn is_settled<K: Key + Copy>(
+  histories: Map<K, History>,
+  records: [Record<K>],
+  key: K,
+) -> Bool {
+  every day: Int {
+    is_alive(histories, key, day) == has_support(histories, records, key, day)
+  }
+}
+
+spec fn refers_to<K: Key + Copy>(records: [Record<K>], source: K, target: K) -> Bool {
+  any record in records { record.key == source and record.references.has(target) }
+}
+
+spec fn lists_dependents<K: Key + Copy>(
+  dependents: [List<Int>],
+  histories: Map<K, History>,
+  records: [Record<K>],
+) -> Bool {
+  dependents.size == histories.size and every target, sources in dependents {
+    every source in 0..histories.size {
+      if refers_to(records, histories.key_at(source), histories.key_at(target)) {
+        sources.has(source)
+      }
+    }
+  }
+}
+
+// No history has lost a day that it could have kept.
+spec fn has_all_possible_days<K: Key + Copy>(
+  histories: Map<K, History>,
+  records: [Record<K>],
+) -> Bool {
+  every keys: List<K> {
+    every day: Int {
+      if can_exist_together(records, keys, day) {
+        every key in keys { is_alive(histories, key, day) }
+      }
+    }
+  }
 }
 
 // The days of a record on which everything that it refers to exists.
@@ -36,7 +89,9 @@ pub fn supported_days<K: Key + Copy>(histories: Map<K, History>, record: Record<
 // A history is known here by its position in the map.
 pub fn drop_unsupported_days<K: Key + Copy>(edit histories: Map<K, History>, records: [Record<K>]) {
   proved require are_grouped(histories, records)
-  claim are_grouped(histories, records)
+  proved require every key, history in histories { has_days_of(history, records, key) }
+  claim are_grouped(histories, records) and has_all_possible_days(histories, records)
+  claim every key, _ in histories { is_settled(histories, records, key) }
 
   dependents = dependents_of(histories, records)
 
@@ -46,19 +101,31 @@ pub fn drop_unsupported_days<K: Key + Copy>(edit histories: Map<K, History>, rec
   var order = Graph.of_lists(dependents).postorder(List.filled_by(histories.size, at => at))
   var is_due = List.filled(histories.size, true)
   while is_due.has(true) {
-    invariant are_grouped(histories, records)
+    invariant are_grouped(histories, records) and has_all_possible_days(histories, records)
+    invariant histories.keys() == (old histories).keys() and is_due.size == histories.size
+    invariant every other in 0..histories.size {
+      is_due[other] or is_settled(histories, records, histories.key_at(other))
+    }
 
     order.reverse()
     for at in order {
-      invariant are_grouped(histories, records)
+      invariant are_grouped(histories, records) and has_all_possible_days(histories, records)
+      invariant histories.keys() == (old histories).keys() and is_due.size == histories.size
+      invariant every other in 0..histories.size {
+        is_due[other] or is_settled(histories, records, histories.key_at(other))
+      }
 
       if not is_due[at] { continue }
       is_due[at] = false
-      if shrink(edit histories, records, at) {
-        for dependent in dependents[at] { is_due[dependent] = true }
-      }
+      if shrink(edit histories, records, at) { mark_due(edit is_due, dependents[at]) }
     }
   }
+}
+
+fn mark_due(edit is_due: [Bool], positions: [Int]) {
+  claim every at in 0..is_due.size { is_due[at] == ((old is_due)[at] or positions.has(at)) }
+
+  for at in positions { is_due[at] = true }
 }
 
 // For each history, those that refer to it.
@@ -66,10 +133,19 @@ fn dependents_of<K: Key + Copy>(
   histories: Map<K, History>,
   records: [Record<K>],
 ) -> List<List<Int>> {
+  claim lists_dependents(result, histories, records)
+
   var dependents = List.filled(histories.size, List<Int>())
-  for record in records {
+  for position, record in records {
+    invariant lists_dependents(dependents, histories, records[..position])
+
     source = histories.position(record.key) else panic("every record has a history")
-    for target in record.references {
+    for done, target in record.references {
+      invariant lists_dependents(dependents, histories, records[..position])
+      invariant every at, sources in dependents {
+        if record.references[..done].has(histories.key_at(at)) { sources.has(source) }
+      }
+
       if histories.position(target) is some(at) { dependents[at].push(source) }
     }
   }
@@ -79,11 +155,55 @@ fn dependents_of<K: Key + Copy>(
 
 // Cuts one history down to its versions' supported days, and says whether it lost any.
 fn shrink<K: Key + Copy>(edit histories: Map<K, History>, records: [Record<K>], at: Int) -> Bool {
+  proved require are_grouped(histories, records) and has_all_possible_days(histories, records)
+  proved require 0 <= at < histories.size
+  spec key = (old histories).key_at(at)
+  claim are_grouped(histories, records) and has_all_possible_days(histories, records)
+  claim histories.keys() == (old histories).keys()
+  claim every other: K {
+    if (other == key or is_settled(old histories, records, other))
+        and not (result and refers_to(records, other, key)) {
+      is_settled(histories, records, other)
+    }
+  }
+
   history = histories.value_at(at)
-  days = Days.of(
-    history.versions.flat_map(version => supported_days(histories, records[version]).periods)
-  )
+  days = Days.union(history.versions.map(version => supported_days(histories, records[version])))
+  prove are_versions_of(history.versions, records, key)
+  prove every day: Int {
+    days.has(day)
+      == any version in history.versions { is_supported(histories, records[version], day) }
+  }
+
+  prove every day: Int { days.has(day) == has_support(histories, records, key, day) }
   if days == history.days { return false }
+
   histories.value_at(at).days = days
+  proof after_shrinking(old histories, histories, records, key)
   true
+}
+
+// Cutting a history down to its supported days loses none that could be kept, and can only
+// unsettle the histories that refer to it.
+proof fn after_shrinking<K: Key + Copy>(
+  before: Map<K, History>,
+  after: Map<K, History>,
+  records: [Record<K>],
+  key: K,
+) {
+  require has_all_possible_days(before, records)
+  require every day: Int {
+    is_alive(after, key, day) == has_support(before, records, key, day)
+  }
+
+  require every other: K {
+    other == key or every day: Int { is_alive(after, other, day) == is_alive(before, other, day) }
+  }
+
+  claim has_all_possible_days(after, records)
+  claim every other: K {
+    if (other == key or is_settled(before, records, other)) and not refers_to(records, other, key) {
+      is_settled(after, records, other)
+    }
+  }
 }

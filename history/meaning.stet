@@ -1,8 +1,10 @@
-// What it means for findings to be right, in terms of single records and days. The claims use these
-// definitions, and the code never does.
+// What it means for findings and plans to be right, in terms of single records and days. The claims
+// use these definitions, and the code never does.
 
+import ../calendar/days { covers }
 import ./findings { Finding }
 import ./records { Record, Rules, exists_on }
+import ./repairs { Plan }
 
 // The key has no version on that day, but has one before it and one after it.
 pub spec fn is_between_versions<K: Key + Copy>(records: [Record<K>], key: K, day: Int) -> Bool {
@@ -115,5 +117,28 @@ spec fn shows_break<K: Key + Copy>(finding: Finding<K>, at: Int, target: K, day:
   finding.period.has(day) and match finding.problem {
     :uncovered(record, named) | :unknown_target(record, named) => record == at and named == target
     :overlap(_, _) | :gap => false
+  }
+}
+
+// Once the plan is carried out, some version of the key is valid on that day.
+pub spec fn plan_keeps<K: Key + Copy>(
+  plan: Plan<K>,
+  records: [Record<K>],
+  key: K,
+  day: Int,
+) -> Bool {
+  plan.kept.size == records.size
+    and any at, record in records { record.key == key and covers(plan.kept[at], day) }
+}
+
+// On that day, each of these keys has a version that refers to nothing outside them. However the
+// records are cut, if no reference is left broken, the keys that keep a day are such a group.
+pub spec fn can_exist_together<K: Key + Copy>(records: [Record<K>], keys: [K], day: Int) -> Bool {
+  every key in keys {
+    any record in records {
+      record.key == key
+        and record.period.has(day)
+        and every target in record.references { keys.has(target) }
+    }
   }
 }

@@ -84,7 +84,7 @@ fn award_to_last(rivals: [Days]) -> List<Days> {
   if rivals.size <= 1 { return rivals }
 
   middle = rivals.size / 2
-  taken = Days.of(rivals[middle..].flat_map(days => days.periods))
+  taken = Days.union(rivals[middle..])
 
   // allow(deep-input): Each level halves the list.
   award_to_last(rivals[..middle]).map(days => days.without(taken)) + award_to_last(rivals[middle..])

@@ -1,11 +1,12 @@
 // Works out which days each record can keep, and describes the changes.
 
-import ../calendar/days { Days }
+import ../calendar/days { Days, covers }
 import ../calendar/period { Period }
-import ./cascade { drop_unsupported_days, supported_days }
+import ./cascade { drop_unsupported_days, is_supported, supported_days }
 import ./findings { Finding, gaps }
-import ./precedence { drop_superseded_days, has_no_overlap, is_shared_out }
-import ./records { History, Record, Rules, histories_of }
+import ./meaning { plan_keeps }
+import ./precedence { drop_superseded_days, has_no_overlap, is_kept, is_shared_out }
+import ./records { History, Record, Rules, histories_of, is_alive }
 
 // The repairs rely on each other, so they're meant to be made together.
 pub data Plan<K> {
@@ -54,7 +55,7 @@ Cut<K: Shown> is Shown {
   }
 }
 
-pub fn plan<K: Key + Copy>(records: [Record<K>], rules_for: pure fn(K) -> Rules) -> Plan<K> {
+pub fn make_plan<K: Key + Copy>(records: [Record<K>], rules_for: pure fn(K) -> Rules) -> Plan<K> {
   var histories = histories_of(records)
   drop_unsupported_days(edit histories, records)
   var kept = records.map(record => supported_days(histories, record))
@@ -83,7 +84,32 @@ pub fn plan<K: Key + Copy>(records: [Record<K>], rules_for: pure fn(K) -> Rules)
     if rules_for(key).continuous { remaining_gaps.append(gaps(key, history)) }
   }
 
-  Plan { kept: kept.map(days => days.periods), repairs, remaining_gaps }
+  plan = Plan { kept: kept.map(days => days.periods), repairs, remaining_gaps }
+  prove every key: K {
+    every day: Int {
+      if is_alive(histories, key, day) { is_kept(supported, records, key, day) }
+    }
+  }
+
+  prove every key: K {
+    every day: Int {
+      if is_alive(histories, key, day) { is_kept(kept, records, key, day) }
+    }
+  }
+
+  prove every key: K {
+    every day: Int {
+      if is_alive(histories, key, day) { plan_keeps(plan, records, key, day) }
+    }
+  }
+
+  prove every at, record in records {
+    every day: Int {
+      if covers(plan.kept[at], day) { is_supported(histories, record, day) }
+    }
+  }
+
+  plan
 }
 
 fn change_from(original: Period, kept: [Period]) -> Change? {
