@@ -26,7 +26,6 @@ pub fn Days.of(take periods: List<Period>) -> Days {
   periods.sort_by_int(period => period.start)
   var merged = List<Period>()
   for at, period in periods {
-    invariant are_apart(merged)
     invariant every day: Int { covers(merged, day) == covers(periods[..at], day) }
     invariant every done in merged {
       every next in periods[at..] { done.start <= next.start }

@@ -27,8 +27,6 @@ PeriodError is Shown {
 pub fn Period.inclusive(first: Date?, last: Date?) -> Period fails PeriodError {
   claim every date: Date {
     (succeeds and result.contains(date)) == ((first else date) <= date <= (last else date))
-  } by {
-    day_numbers_follow_dates()
   }
 
   between(start_at(first), if last is some(date) { date.day_number() + 1 } else { calendar_end })
@@ -39,8 +37,6 @@ pub fn Period.exclusive(first: Date?, until: Date?) -> Period fails PeriodError 
   claim every date: Date {
     (succeeds and result.contains(date))
       == ((first else date) <= date and not (until is some(end) and end <= date))
-  } by {
-    day_numbers_follow_dates()
   }
 
   between(start_at(first), if until is some(date) { date.day_number() } else { calendar_end })
@@ -102,13 +98,5 @@ Period is Shown {
       (none, some(last)) => "through {last}"
       (none, none) => "at all times"
     }
-  }
-}
-
-proof fn day_numbers_follow_dates() {
-  claim every a: Date {
-    every b: Date { (a < b) == (time.epoch_day(a) < time.epoch_day(b)) }
-  } by {
-    time.epoch_day_is_monotonic(a, b)
   }
 }

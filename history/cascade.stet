@@ -136,12 +136,9 @@ fn dependents_of<K: Key + Copy>(
   claim lists_dependents(result, histories, records)
 
   var dependents = List.filled(histories.size, List<Int>())
-  for position, record in records {
-    invariant lists_dependents(dependents, histories, records[..position])
-
+  for record in records {
     source = histories.position(record.key) else panic("every record has a history")
     for done, target in record.references {
-      invariant lists_dependents(dependents, histories, records[..position])
       invariant every at, sources in dependents {
         if record.references[..done].has(histories.key_at(at)) { sources.has(source) }
       }
@@ -170,10 +167,6 @@ fn shrink<K: Key + Copy>(edit histories: Map<K, History>, records: [Record<K>], 
   history = histories.value_at(at)
   days = Days.union(history.versions.map(version => supported_days(histories, records[version])))
   prove are_versions_of(history.versions, records, key)
-  prove every day: Int {
-    days.has(day)
-      == any version in history.versions { is_supported(histories, records[version], day) }
-  }
 
   prove every day: Int { days.has(day) == has_support(histories, records, key, day) }
   if days == history.days { return false }

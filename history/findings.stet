@@ -51,10 +51,6 @@ pub fn find_all<K: Key + Copy>(
   }
 
   for at in 0..records.size {
-    invariant every finding in found {
-      is_real(finding, records) and is_forbidden(finding, rules_for(finding.key))
-    }
-
     invariant every key, _ in histories { shows_all_forbidden(found, records, key, rules_for(key)) }
     invariant every done in 0..at { shows_every_break(found, records, done) }
 
@@ -84,10 +80,6 @@ fn overlaps<K: Key + Copy>(records: [Record<K>], key: K, history: History) -> Li
     invariant versions[..rank].has(longest)
     invariant every i in 0..rank {
       records[versions[i]].period.end <= records[longest].period.end
-    }
-
-    invariant every finding in found {
-      finding.key == key and finding.problem is :overlap(_, _) and is_real(finding, records)
     }
 
     invariant every i in 0..rank {
