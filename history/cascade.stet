@@ -167,7 +167,6 @@ fn shrink<K: Key + Copy>(edit histories: Map<K, History>, records: [Record<K>], 
   history = histories.value_at(at)
   days = Days.union(history.versions.map(version => supported_days(histories, records[version])))
   prove are_versions_of(history.versions, records, key)
-
   prove every day: Int { days.has(day) == has_support(histories, records, key, day) }
   if days == history.days { return false }
 
