@@ -19,3 +19,11 @@
 5. A suggested trim or split never extends a record into time it didn't claim.
 6. Once I make the repairs, nothing is wrong but the gaps that the plan told me of.
 7. The repairs never cost a key a day that it could have kept.
+
+## Other rules
+- A record may refer to its own key, and records may refer to each other in a circle.
+- A target that a record lists twice counts as two references, and is reported twice.
+- `Period.exclusive` takes its dates literally, so an end of 9999-12-31 leaves out that day. Only a
+  `Notation` knows placeholders.
+- An inclusive period that ends the day before it starts is refused as `:empty`, as its exclusive
+  form would be.
