@@ -3,7 +3,7 @@
 
 pub module
 
-import ./calendar/days { covers }
+import ./calendar/days { are_apart, covers }
 import ./calendar/notation
 import ./calendar/period
 import ./history/findings
@@ -67,9 +67,20 @@ pub fn suggest_repairs<K: Key + Copy>(
     }
   }
 
-  // Each trim, split and removal leaves its record just what `kept` says.
+  // A record's pieces are in order, and don't overlap, repeat or touch.
+  claim every pieces in result.kept { are_apart(pieces) }
+
+  // Each trim, split and removal changes its record, and leaves it just what `kept` says.
   claim every repair in result.repairs {
-    repair.record < records.size and repair.change.leaves(result.kept[repair.record])
+    repair.record < records.size
+      and repair.key == records[repair.record].key
+      and repair.change.leaves(result.kept[repair.record])
+      and result.kept[repair.record] != [records[repair.record].period]
+  }
+
+  // The repairs are in the order of their records, and no record has two.
+  claim every i, repair in result.repairs {
+    every j in 0..i { result.repairs[j].record < repair.record }
   }
 
   // A record with no repair is left as it was.

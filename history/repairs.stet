@@ -23,7 +23,7 @@ pub type Change = trim(Period) | split(List<Period>) | remove
 pub spec fn Change.leaves(self, kept: [Period]) -> Bool {
   match self {
     :trim(period) => kept == [period]
-    :split(periods) => kept == periods
+    :split(periods) => kept == periods and periods.size >= 2
     :remove => kept.is_empty()
   }
 }

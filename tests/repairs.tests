@@ -26,6 +26,19 @@ test "a record is split at its target's gap, and not where the target's versions
     == ["ann: split record 0 to run from 2026-01-01 through 2026-06-30 and on 2026-12-31"]
 }
 
+test "a split has each day once, though its target's versions overlap and it's listed twice" {
+  records = [
+    version(:ann, "01-01", "12-31", [:sales, :sales]),
+    version(:sales, "09-01", "12-31"),
+    version(:sales, "09-01", "12-31"),
+    version(:sales, "03-01", "06-30"),
+    version(:sales, "01-01", "04-30"),
+  ]
+
+  expect suggest_repairs(records, _ => Rules {}).repairs.map(repair => repair.change)
+    == [:split([in_2026("01-01", "06-30"), in_2026("09-01", "12-31")])]
+}
+
 test "a record is removed if its targets are unknown, or never exist together" {
   records = [
     version(:ann, "01-01", "12-31", [:sales, each(Id.site, Id.bo)]),
