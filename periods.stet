@@ -106,6 +106,17 @@ pub fn suggest_repairs<K: Key + Copy>(
     }
   }
 
+  // A record only loses a day if a target is left without it, or if overlaps are forbidden and
+  // another version keeps it.
+  claim every at, record in records {
+    every day: Int {
+      if record.period.has(day) and not covers(result.kept[at], day) {
+        (any target in record.references { not plan_keeps(result, records, target, day) })
+          or (rules_for(record.key).no_overlap and plan_keeps(result, records, record.key, day))
+      }
+    }
+  }
+
   // No forbidden overlap is left.
   claim every at, record in records {
     every other in 0..at {

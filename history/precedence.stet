@@ -46,6 +46,7 @@ pub fn drop_superseded_days<K: Key + Copy>(
   proved require kept.size == records.size and are_versions_of(history.versions, records, key)
   claim is_shared_out(kept, old kept, records)
   claim has_no_overlap(kept, records, key)
+  claim every at, record in records { record.key == key or identical(kept[at], (old kept)[at]) }
 
   ranked = history.versions.sorted_by(at => (records[at].period.start, -records[at].period.end))
   won = award_to_last(ranked.map(at => kept[at]))

@@ -69,6 +69,10 @@ pub fn make_plan<K: Key + Copy>(records: [Record<K>], rules_for: pure fn(K) -> R
       if not _rest.has(done) and rules_for(done).no_overlap { has_no_overlap(kept, records, done) }
     }
 
+    invariant every at, record in records {
+      rules_for(record.key).no_overlap or identical(kept[at], supported[at])
+    }
+
     if rules_for(key).no_overlap { drop_superseded_days(edit kept, records, key, history) }
   }
 
@@ -109,6 +113,12 @@ pub fn make_plan<K: Key + Copy>(records: [Record<K>], rules_for: pure fn(K) -> R
   prove every at, record in records {
     every day: Int {
       if covers(plan.kept[at], day) { is_supported(histories, record, day) }
+    }
+  }
+
+  prove every key: K {
+    every day: Int {
+      if plan_keeps(plan, records, key, day) { is_alive(histories, key, day) }
     }
   }
 

@@ -79,6 +79,19 @@ test "a version gives way to one that starts later, unless overlaps are allowed"
   expect suggest_repairs(records, _ => Rules { continuous: true }).repairs.is_empty()
 }
 
+test "where overlaps are allowed, a sound version stays whole beside its twin and a broken one" {
+  records = [
+    version(:ann, "01-01", "12-31"),
+    version(:ann, "01-01", "12-31"),
+    version(:ann, "03-01", "12-31", [:sales]),
+    version(:sales, "01-01", "06-30"),
+  ]
+
+  plan = suggest_repairs(records, key => Rules { no_overlap: key != :ann })
+  expect plan.repairs.map(repair => (repair.record, repair.change))
+    == [(2, :trim(in_2026("03-01", "06-30")))]
+}
+
 test "a version is split around one inside it, and references to their key stay whole" {
   records = [
     version(:sales, "01-01", "12-31"),
