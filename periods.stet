@@ -8,7 +8,8 @@ import ./calendar/notation
 import ./calendar/period
 import ./history/findings
 import ./history/meaning {
-  can_exist_together, is_forbidden, is_real, plan_keeps, shows_all_forbidden, shows_every_break,
+  can_exist_together, is_forbidden, is_real, plan_keeps, plan_leaves_gap, shows_all_forbidden,
+  shows_every_break, shows_gap,
 }
 import ./history/records
 import ./history/repairs
@@ -125,6 +126,15 @@ pub fn suggest_repairs<K: Key + Copy>(
           not (covers(result.kept[at], day) and covers(result.kept[other], day))
         }
       }
+    }
+  }
+
+  // The plan lists every day of each forbidden gap that it leaves, and nothing else.
+  claim every finding in result.remaining_gaps { finding.problem is :gap }
+  claim every key: K {
+    every day: Int {
+      shows_gap(result.remaining_gaps, key, day)
+        == (rules_for(key).continuous and plan_leaves_gap(result, records, key, day))
     }
   }
 

@@ -1,9 +1,10 @@
 // Finds the periods in which records break a rule.
 
+import ../calendar/days { is_in_gap }
 import ../calendar/period { Period }
 import ./meaning {
   is_forbidden, is_real, shows_all_forbidden, shows_every_break, shows_every_gap,
-  shows_every_overlap, shows_overlap,
+  shows_every_overlap, shows_gap, shows_overlap,
 }
 import ./records { History, Record, Rules, are_grouped, are_versions_of, has_days_of, histories_of }
 
@@ -107,6 +108,10 @@ fn overlaps<K: Key + Copy>(records: [Record<K>], key: K, history: History) -> Li
 
 pub fn gaps<K: Key + Copy>(key: K, history: History) -> List<Finding<K>> {
   claim every finding in result { finding.key == key and finding.problem is :gap }
+  claim every day: Int {
+    shows_gap(result, key, day) == is_in_gap(history.days.periods, day)
+  }
+
   claim every records: List<Record<K>> {
     if has_days_of(history, records, key) {
       shows_every_gap(result, records, key)

@@ -83,11 +83,13 @@ pub spec fn shows_every_gap<K: Key + Copy>(
   key: K,
 ) -> Bool {
   every day: Int {
-    if is_between_versions(records, key, day) {
-      any finding in found {
-        finding.problem is :gap and finding.key == key and finding.period.has(day)
-      }
-    }
+    if is_between_versions(records, key, day) { shows_gap(found, key, day) }
+  }
+}
+
+pub spec fn shows_gap<K: Key + Copy>(found: [Finding<K>], key: K, day: Int) -> Bool {
+  any finding in found {
+    finding.problem is :gap and finding.key == key and finding.period.has(day)
   }
 }
 
@@ -129,6 +131,19 @@ pub spec fn plan_keeps<K: Key + Copy>(
 ) -> Bool {
   plan.kept.size == records.size
     and any at, record in records { record.key == key and covers(plan.kept[at], day) }
+}
+
+// Once the plan is carried out, the key has no version on that day, but has one before it and one
+// after it.
+pub spec fn plan_leaves_gap<K: Key + Copy>(
+  plan: Plan<K>,
+  records: [Record<K>],
+  key: K,
+  day: Int,
+) -> Bool {
+  not plan_keeps(plan, records, key, day)
+    and (any earlier: Int { earlier < day and plan_keeps(plan, records, key, earlier) })
+    and (any later: Int { day < later and plan_keeps(plan, records, key, later) })
 }
 
 // On that day, each of these keys has a version that refers to nothing outside them. However the

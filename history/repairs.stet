@@ -1,10 +1,10 @@
 // Works out which days each record can keep, and describes the changes.
 
-import ../calendar/days { Days, covers }
+import ../calendar/days { Days, covers, is_in_gap }
 import ../calendar/period { Period }
 import ./cascade { drop_unsupported_days, is_supported, supported_days }
 import ./findings { Finding, gaps }
-import ./meaning { plan_keeps }
+import ./meaning { plan_keeps, shows_gap }
 import ./precedence { drop_superseded_days, has_no_overlap, is_kept, is_shared_out }
 import ./records { History, Record, Rules, histories_of, is_alive }
 
@@ -83,11 +83,7 @@ pub fn make_plan<K: Key + Copy>(records: [Record<K>], rules_for: pure fn(K) -> R
     repairs.push(Repair { record: at, key: record.key, change, cuts })
   }
 
-  var remaining_gaps = List<Finding<K>>()
-  for key, history in histories {
-    if rules_for(key).continuous { remaining_gaps.append(gaps(key, history)) }
-  }
-
+  remaining_gaps = forbidden_gaps(histories, rules_for)
   plan = Plan { kept: kept.map(days => days.periods), repairs, remaining_gaps }
 
   // The claims of suggest_repairs rest on these steps. The plan keeps each day that's left in a
@@ -123,6 +119,36 @@ pub fn make_plan<K: Key + Copy>(records: [Record<K>], rules_for: pure fn(K) -> R
   }
 
   plan
+}
+
+fn forbidden_gaps<K: Key + Copy>(
+  histories: Map<K, History>,
+  rules_for: pure fn(K) -> Rules,
+) -> List<Finding<K>> {
+  claim every finding in result { finding.problem is :gap }
+  claim every key: K {
+    every day: Int {
+      shows_gap(result, key, day) == (rules_for(key).continuous and has_gap(histories, key, day))
+    }
+  }
+
+  var found = List<Finding<K>>()
+  for key, history in histories {
+    invariant every done: K {
+      every day: Int {
+        shows_gap(found, done, day)
+          == (not _rest.has(done) and rules_for(done).continuous and has_gap(histories, done, day))
+      }
+    }
+
+    if rules_for(key).continuous { found.append(gaps(key, history)) }
+  }
+
+  found
+}
+
+spec fn has_gap<K: Key + Copy>(histories: Map<K, History>, key: K, day: Int) -> Bool {
+  histories.get(key) is some(history) and is_in_gap(history.days.periods, day)
 }
 
 fn change_from(original: Period, kept: [Period]) -> Change? {

@@ -147,3 +147,10 @@ test "a plan lists the gap that it can't fill, and the one that its split opens"
     == ["sales: no version is valid on 2026-07-01", "ann: no version is valid on 2026-07-01"]
   expect suggest_repairs(records, _ => Rules {}).remaining_gaps.is_empty()
 }
+
+test "a gap is no longer listed if the repairs remove all the history on one side of it" {
+  records = [version(:ann, "01-01", "03-31"), version(:ann, "07-01", "12-31", [:sales])]
+  plan = suggest_repairs(records, _ => strict)
+  expect plan.repairs.map(repair => "{repair}") == ["ann: remove record 1"]
+  expect plan.remaining_gaps.is_empty()
+}
