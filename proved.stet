@@ -2,7 +2,10 @@
 // keys have any rules, so that the proofs don't depend on the ones that the demo chooses.
 
 import ./calendar/days { are_apart, covers }
-import ./history/meaning { can_exist_together, plan_keeps }
+import ./history/meaning {
+  can_exist_together, is_between_versions, is_forbidden, is_real, plan_keeps, plan_leaves_gap,
+  shares_day, shows_gap,
+}
 import ./history/records { exists_on }
 import ./periods { Finding, Period, Plan, Record, Rules }
 
@@ -12,12 +15,14 @@ pub fn validate_by_any_rules(
   records: [Record<Text>],
   rules: Map<Text, Rules>,
 ) -> List<Finding<Text>> {
-  periods.validate(records, key => rules.get(key) else Rules {})
+  periods.validate(records, key => rules_in(rules, key))
 }
 
 pub fn repair_by_any_rules(records: [Record<Text>], rules: Map<Text, Rules>) -> Plan<Text> {
-  periods.suggest_repairs(records, key => rules.get(key) else Rules {})
+  periods.suggest_repairs(records, key => rules_in(rules, key))
 }
+
+fn rules_in(rules: Map<Text, Rules>, key: Str) -> Rules { rules.get(key) else Rules {} }
 
 // Records that have no findings, or only gaps, get no repairs. All others get some.
 pub fn only_faults_are_repaired(records: [Record<Text>], rules: Map<Text, Rules>) -> Bool {
@@ -51,10 +56,79 @@ pub fn only_faults_are_repaired(records: [Record<Text>], rules: Map<Text, Rules>
     }
 
     prove has_no_broken_reference(records)
-    prove every finding in found { finding.problem is :gap } by {
-      prove finding.period.has(finding.period.start)
-    }
+    proof finds_only_gaps(found, records, rules)
   }
 
   plan.repairs.is_empty() == is_sound
+}
+
+// Once the repairs are made, a second validation finds the gaps that the plan listed, and no more.
+pub fn only_listed_gaps_remain(
+  records: [Record<Text>],
+  rules: Map<Text, Rules>,
+) -> ProofOnly<Bool> {
+  claim result
+
+  // Each record is written once for each period that it keeps, as README.md tells a user to do.
+  plan = repair_by_any_rules(records, rules)
+  pieces = pieces_of(plan.kept)
+  repaired = pieces.map(piece => Record { ..records[piece.record], period: piece.period })
+  found = validate_by_any_rules(repaired, rules)
+
+  prove every key: Text {
+    every day: Int {
+      exists_on(repaired, key, day) == plan_keeps(plan, records, key, day)
+    }
+  }
+
+  prove has_no_broken_reference(repaired)
+  prove has_no_forbidden_overlap(repaired, rules)
+  proof finds_only_gaps(found, repaired, rules)
+  prove every key: Text {
+    every day: Int {
+      is_between_versions(repaired, key, day) == plan_leaves_gap(plan, records, key, day)
+    }
+  }
+
+  prove every key: Text {
+    every day: Int {
+      shows_gap(found, key, day)
+        == (rules_in(rules, key).continuous and is_between_versions(repaired, key, day))
+    }
+  }
+
+  proof_only(
+    found.all(finding => finding.problem is :gap) and every key: Text {
+      every day: Int {
+        shows_gap(found, key, day) == shows_gap(plan.remaining_gaps, key, day)
+      }
+    }
+  )
+}
+
+// One of the periods that the record at this position keeps.
+data Piece { record: Size, period: Period }
+
+fn pieces_of(kept: [List<Period>]) -> List<Piece> {
+  proved require every own in kept { are_apart(own) }
+  claim every piece in result {
+    piece.record < kept.size and kept[piece.record].has(piece.period)
+  }
+
+  claim every record, own in kept {
+    every period in own { result.has(Piece { record, period }) }
+  }
+
+  claim every i in 0..result.size {
+    every j in 0..i { result[j] != result[i] }
+  }
+
+  var pieces = List<Piece>()
+  for record, own in kept {
+    invariant every piece in pieces { piece.record < record }
+
+    pieces.append(own.map(period => Piece { record, period }))
+  }
+
+  pieces
 }

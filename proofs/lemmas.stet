@@ -12,6 +12,26 @@ spec fn has_no_broken_reference(records: [Record<Text>]) -> Bool {
   }
 }
 
+spec fn has_no_forbidden_overlap(records: [Record<Text>], rules: Map<Text, Rules>) -> Bool {
+  every at, record in records {
+    every day: Int {
+      not (rules_in(rules, record.key).no_overlap and shares_day(records, at, day))
+    }
+  }
+}
+
+// Any other finding would be false on its first day.
+proof fn finds_only_gaps(found: [Finding<Text>], records: [Record<Text>], rules: Map<Text, Rules>) {
+  require has_no_broken_reference(records) and has_no_forbidden_overlap(records, rules)
+  require every finding in found {
+    is_real(finding, records) and is_forbidden(finding, rules_in(rules, finding.key))
+  }
+
+  claim every finding in found { finding.problem is :gap } by {
+    prove finding.period.has(finding.period.start)
+  }
+}
+
 // If no reference is broken, all the keys that exist on a day can exist together.
 proof fn is_in_a_group(records: [Record<Text>], key: Text, day: Int) {
   require has_no_broken_reference(records) and exists_on(records, key, day)
