@@ -20,8 +20,30 @@ NotADate is Shown {
   fn text(self) -> Text { "\"{@text}\" isn't a date of the form YYYY-MM-DD" }
 }
 
+// Whether a source that writes this start and this end means to include that date.
+spec fn Notation.includes(self, start: Date?, end: Date?, date: Date) -> Bool {
+  has_started = start == @open_start or (start else date) <= date
+  has_ended = end != @open_end
+    and end is some(written)
+    and (written < date or (written == date and @end_style is :exclusive))
+  has_started and not has_ended
+}
+
+// The text is this date as YYYY-MM-DD, perhaps with spaces around it, or is blank for none.
+spec fn spells(text: Str, side: Date?) -> Bool {
+  if side is some(date) { text.trim().bytes == time.date_text(date) } else { text.is_blank() }
+}
+
+spec fn is_readable(text: Str) -> Bool {
+  any side: Date? { spells(text, side) }
+}
+
 // A side is open if it's none or the placeholder.
 pub fn Notation.period(self, start: Date?, end: Date?) -> Period fails PeriodError {
+  claim every date: Date {
+    (succeeds and result.contains(date)) == @includes(start, end, date)
+  }
+
   real_start = if start == @open_start { none } else { start }
   real_end = if end == @open_end { none } else { end }
   match @end_style {
@@ -32,10 +54,25 @@ pub fn Notation.period(self, start: Date?, end: Date?) -> Period fails PeriodErr
 
 // Reads two dates of the form YYYY-MM-DD. A side is open if it's blank or the placeholder.
 pub fn Notation.parse(self, start: Str, end: Str) -> Period fails NotADate | PeriodError {
+  claim every first: Date? {
+    every last: Date? {
+      if spells(start, first) and spells(end, last) {
+        every date: Date {
+          (succeeds and result.contains(date)) == @includes(first, last, date)
+        }
+      }
+    }
+  }
+
+  // Any other text is refused, and never taken for an open side.
+  claim (fails NotADate) == not (is_readable(start) and is_readable(end))
+
   @period(parse_side(start), parse_side(end))
 }
 
 fn parse_side(text: Str) -> Date? fails NotADate {
+  claim every side: Date? { (succeeds and result == side) == spells(text, side) }
+
   if text.is_blank() { return none }
   date = Date.parse(text.trim()) else fail NotADate { text }
   date

@@ -25,6 +25,22 @@ test "a source's placeholders are open, and the dates beside them aren't" {
   expect notation.parse(start, end) == Period.inclusive(date(start), date(end))
 }
 
+test "a placeholder only opens its own side" {
+  (low, high) = (date("1900-01-01"), date("2999-12-31"))
+  notation = Notation { end_style: :inclusive, open_start: low, open_end: high }
+  expect notation.period(low, low) == Period.inclusive(none, low)
+  expect notation.period(high, high) == Period.inclusive(high, none)
+  expect notation.period(high, low) fails :ends_before_start
+}
+
+test "unless a source says otherwise, 9999-12-31 is its only placeholder" {
+  usual = Notation { end_style: :exclusive }
+  expect usual.open_start is none and usual.open_end == date("9999-12-31")
+
+  literal = Notation { ..usual, open_end: none }
+  expect literal.parse("", "9999-12-31") == Period.inclusive(none, date("9999-12-30"))
+}
+
 test "a mistyped date is refused, and never taken for an open side" {
   notation = Notation { end_style: :inclusive }
   typed = each("2026-02-29", "31/12/2026", "NULL", "2026-01-01T09:00:00Z")
