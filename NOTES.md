@@ -9,10 +9,16 @@
   that's listed last.
 - **What if none of a record's days can be kept?** Neither a trim nor a split can mend it, so we
   suggest removing it.
+- **What if a repaired period starts or ends on its source's placeholder?** The source can't write
+  it: an exclusive end of 9999-12-31 is read back as open, which can break rule 5 or 6 in that
+  source. It takes another record with a real date on or beside the placeholder. Users write the
+  dates themselves, so README.md tells them how to notice it. Should a `Notation` write periods
+  too, and refuse these?
 - **Are periods made of days or of instants?** The spec speaks of dates, so they're whole days.
 
 ## Rules that must always hold
-1. A period covers exactly the days that I gave, however I wrote its ends.
+1. A period covers exactly the days that I gave, however I wrote its ends, and so do the dates that
+   it gives back.
 2. Periods that merely touch never count as overlapping.
 3. A reference is satisfied when adjoining versions of its target cover it together.
 4. I'm told of every day that breaks a rule that I asked for, and of no other day.

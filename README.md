@@ -58,6 +58,10 @@ say). These calls fail on a date that can't be read, and on a period that's empt
 `first_day()`, `last_day()` and `day_after()` give the dates back, or none for an open side. There
 are also `contains(date)` and `overlap(other)`.
 
+A source can't write a real date that's the same as its placeholder for that side. If your data may
+have dates on or beside a placeholder, check that `notation.period(start, end)` gives a repaired
+period back before you save its dates.
+
 ## Findings
 Records with the same key are the versions in that key's history. A key is any value that a Map
 could use, such as a text or your own variant. Results name a record by its position in your list,

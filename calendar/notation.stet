@@ -70,6 +70,33 @@ pub fn Notation.parse(self, start: Str, end: Str) -> Period fails NotADate | Per
   @period(parse_side(start), parse_side(end))
 }
 
+// The end date that a user writes for this period.
+spec fn Notation.end_of(self, period: Period) -> Date? {
+  match @end_style {
+    :inclusive => period.last_day()
+    :exclusive => period.day_after()
+  }
+}
+
+// A period that's written in a source's style is read back unchanged, unless one of its dates is
+// that side's placeholder. The source has no way to write such a period.
+pub proof fn reads_back(notation: Notation, period: Period) {
+  spec start = period.first_day()
+  spec end = notation.end_of(period)
+
+  require start is none or start != notation.open_start
+  require end is none or end != notation.open_end
+
+  // An open side may be written as none, as the placeholder or as a blank.
+  claim notation.period(start, end) == period
+  claim notation.period(start else notation.open_start, end else notation.open_end) == period
+  claim notation.parse(text_of(start), text_of(end)) == period
+}
+
+fn text_of(side: Date?) -> Text {
+  if side is some(date) { "{date}" } else { "" }
+}
+
 fn parse_side(text: Str) -> Date? fails NotADate {
   claim every side: Date? { (succeeds and result == side) == spells(text, side) }
 

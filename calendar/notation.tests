@@ -41,6 +41,15 @@ test "unless a source says otherwise, 9999-12-31 is its only placeholder" {
   expect literal.parse("", "9999-12-31") == Period.inclusive(none, date("9999-12-30"))
 }
 
+// This is the case that `reads_back` leaves out. NOTES.md has a question about it.
+test "an end that falls on a source's placeholder is read back as open" {
+  notation = Notation { end_style: :exclusive }
+  period = Period.inclusive(date("2026-01-01"), date("9999-12-30"))
+  expect period.day_after() == notation.open_end
+  expect notation.period(period.first_day(), period.day_after())
+    == Period.inclusive(date("2026-01-01"), none)
+}
+
 test "a mistyped date is refused, and never taken for an open side" {
   notation = Notation { end_style: :inclusive }
   typed = each("2026-02-29", "31/12/2026", "NULL", "2026-01-01T09:00:00Z")

@@ -54,20 +54,36 @@ fn between(start: Boundary, end: Boundary) -> Period fails PeriodError {
 
 // Returns none if the start is open.
 pub fn Period.first_day(self) -> Date? {
+  claim (result is none) == @contains(Date { year: 0, month: 1, day: 1 })
+
   if @start == calendar_start { none } else { Date.from_day_number(@start) }
 }
 
 // Returns the inclusive end, or none if the end is open.
 pub fn Period.last_day(self) -> Date? {
+  claim (result is none) == @contains(Date { year: 9999, month: 12, day: 31 })
+
   if @end == calendar_end { none } else { Date.from_day_number(@end - 1) }
 }
 
 // Returns the exclusive end, or none if the end is open.
 pub fn Period.day_after(self) -> Date? {
+  claim (result is none) == @contains(Date { year: 9999, month: 12, day: 31 })
+
   if @end == calendar_end { none } else { Date.from_day_number(@end) }
 }
 
-pub fn Period.contains(self, date: Date) -> Bool { @start <= date.day_number() < @end }
+// The dates that a period gives back describe exactly its days, in either style.
+pub proof fn dates_make_the_same_period(period: Period) {
+  claim Period.inclusive(period.first_day(), period.last_day()) == period
+  claim Period.exclusive(period.first_day(), period.day_after()) == period
+}
+
+pub fn Period.contains(self, date: Date) -> Bool {
+  claim result == @has(date.day_number())
+
+  @start <= date.day_number() < @end
+}
 
 // The same, for a day number. Most claims are written in these terms.
 pub spec fn Period.has(self, day: Int) -> Bool { @start <= day < @end }

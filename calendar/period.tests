@@ -23,6 +23,12 @@ test "an open side reaches the edge of the calendar" {
   expect all_time.day_after() is none
 }
 
+test "a side that's one day short of the calendar's edge isn't open" {
+  period = Period.inclusive(date("0000-01-02"), date("9999-12-30"))
+  expect period.first_day() == date("0000-01-02")
+  expect period.last_day() == date("9999-12-30") and period.day_after() == date("9999-12-31")
+}
+
 test "a period needs at least one day" {
   expect Period.exclusive(date("2026-03-01"), date("2026-03-01")) fails :empty
   expect Period.inclusive(date("2026-03-01"), date("2026-02-28")) fails :empty
