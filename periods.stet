@@ -8,8 +8,8 @@ import ./calendar/notation
 import ./calendar/period
 import ./history/findings
 import ./history/meaning {
-  can_exist_together, is_forbidden, is_real, plan_keeps, plan_leaves_gap, shows_all_forbidden,
-  shows_every_break, shows_gap,
+  can_exist_together, is_forbidden, is_real, is_whole_stretch, plan_keeps, plan_leaves_gap,
+  shows_all_forbidden, shows_every_break, shows_gap,
 }
 import ./history/records
 import ./history/repairs
@@ -45,6 +45,9 @@ pub fn validate<K: Key + Copy>(
   claim every finding in result {
     is_real(finding, records) and is_forbidden(finding, rules_for(finding.key))
   }
+
+  // No stretch of a problem is reported in pieces.
+  claim every finding in result { is_whole_stretch(finding, records) }
 
   // No day that breaks a rule is missed.
   claim every at in 0..records.size { shows_every_break(result, records, at) }

@@ -101,6 +101,7 @@ pub fn Days.without(self, other: Days) -> Days {
 // The days that are missing between the first and the last.
 pub fn Days.gaps(self) -> List<Period> {
   claim every day: Int { covers(result, day) == is_in_gap(@periods, day) }
+  claim every gap in result { @has(gap.start - 1) and @has(gap.end) }
 
   first = @periods.first() else return []
   last = @periods[@periods.size - 1]

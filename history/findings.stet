@@ -3,7 +3,7 @@
 import ../calendar/days { is_in_gap }
 import ../calendar/period { Period }
 import ./meaning {
-  is_forbidden, is_real, shows_all_forbidden, shows_every_break, shows_every_gap,
+  is_forbidden, is_real, is_whole_stretch, shows_all_forbidden, shows_every_break, shows_every_gap,
   shows_every_overlap, shows_gap, shows_overlap,
 }
 import ./records { History, Record, Rules, are_grouped, are_versions_of, has_days_of, histories_of }
@@ -70,6 +70,7 @@ fn overlaps<K: Key + Copy>(records: [Record<K>], key: K, history: History) -> Li
     finding.key == key and finding.problem is :overlap(_, _) and is_real(finding, records)
   }
 
+  claim every finding in result { is_whole_stretch(finding, records) }
   claim shows_every_overlap(result, records, key)
 
   var versions = copy history.versions
@@ -114,8 +115,9 @@ pub fn gaps<K: Key + Copy>(key: K, history: History) -> List<Finding<K>> {
 
   claim every records: List<Record<K>> {
     if has_days_of(history, records, key) {
-      shows_every_gap(result, records, key)
-        and every finding in result { is_real(finding, records) }
+      shows_every_gap(result, records, key) and every finding in result {
+        is_real(finding, records) and is_whole_stretch(finding, records)
+      }
     }
   }
 
@@ -134,6 +136,7 @@ fn broken_references<K: Key + Copy>(
     is_real(finding, records) and is_forbidden(finding, Rules {})
   }
 
+  claim every finding in result { is_whole_stretch(finding, records) }
   claim shows_every_break(result, records, at)
 
   record = records[at]

@@ -28,7 +28,8 @@ pub spec fn is_forbidden<K: Key + Copy>(finding: Finding<K>, rules: Rules) -> Bo
   }
 }
 
-// The finding's problem is there on every day of its period.
+// The finding's problem is there on every day of its period. A target is only called unknown if it
+// has no versions at all.
 pub spec fn is_real<K: Key + Copy>(finding: Finding<K>, records: [Record<K>]) -> Bool {
   match finding.problem {
     :overlap(earlier, later) =>
@@ -38,10 +39,31 @@ pub spec fn is_real<K: Key + Copy>(finding: Finding<K>, records: [Record<K>]) ->
     }
     :uncovered(at, target) | :unknown_target(at, target) => spans(records, at, finding)
       and records[at].references.has(target)
+      and (finding.problem is :uncovered(_, _)) == (any record in records { record.key == target })
       and every day: Int {
         if finding.period.has(day) { not exists_on(records, target, day) }
       }
   }
+}
+
+// The finding's problem isn't there on the day before its period, or on the day after.
+pub spec fn is_whole_stretch<K: Key + Copy>(finding: Finding<K>, records: [Record<K>]) -> Bool {
+  not has_problem_on(finding, records, finding.period.start - 1)
+    and not has_problem_on(finding, records, finding.period.end)
+}
+
+spec fn has_problem_on<K: Key + Copy>(finding: Finding<K>, records: [Record<K>], day: Int) -> Bool {
+  match finding.problem {
+    :overlap(earlier, later) =>
+      is_valid_on(records, earlier, day) and is_valid_on(records, later, day)
+    :gap => not exists_on(records, finding.key, day)
+    :uncovered(at, target) | :unknown_target(at, target) =>
+      is_valid_on(records, at, day) and not exists_on(records, target, day)
+  }
+}
+
+spec fn is_valid_on<K: Key + Copy>(records: [Record<K>], at: Int, day: Int) -> Bool {
+  0 <= at < records.size and records[at].period.has(day)
 }
 
 // The record at this position has the finding's key, and is valid throughout its period.
