@@ -8,8 +8,8 @@ import ./calendar/notation
 import ./calendar/period
 import ./history/findings
 import ./history/meaning {
-  can_exist_together, is_forbidden, is_real, is_whole_stretch, plan_keeps, plan_leaves_gap,
-  shows_all_forbidden, shows_every_break, shows_gap,
+  can_exist_together, is_cut, is_forbidden, is_justified, is_real, is_whole_stretch, plan_keeps,
+  plan_leaves_gap, shows_all_forbidden, shows_every_break, shows_gap,
 }
 import ./history/records
 import ./history/repairs
@@ -118,6 +118,21 @@ pub fn suggest_repairs<K: Key + Copy>(
         (any target in record.references { not plan_keeps(result, records, target, day) })
           or (rules_for(record.key).no_overlap and plan_keeps(result, records, record.key, day))
       }
+    }
+  }
+
+  // A repair's cuts have just the days that its record loses.
+  claim every repair in result.repairs {
+    every day: Int {
+      is_cut(repair.cuts, day)
+        == (records[repair.record].period.has(day) and not covers(result.kept[repair.record], day))
+    }
+  }
+
+  // Each cut's reason is true on all of its days.
+  claim every repair in result.repairs {
+    every cut in repair.cuts {
+      is_justified(cut, result, records, records[repair.record], rules_for(repair.key))
     }
   }
 

@@ -4,7 +4,7 @@
 import ../calendar/days { covers }
 import ./findings { Finding }
 import ./records { Record, Rules, exists_on }
-import ./repairs { Plan }
+import ./repairs { Cut, Plan }
 
 // The key has no version on that day, but has one before it and one after it.
 pub spec fn is_between_versions<K: Key + Copy>(records: [Record<K>], key: K, day: Int) -> Bool {
@@ -166,6 +166,27 @@ pub spec fn plan_leaves_gap<K: Key + Copy>(
   not plan_keeps(plan, records, key, day)
     and (any earlier: Int { earlier < day and plan_keeps(plan, records, key, earlier) })
     and (any later: Int { day < later and plan_keeps(plan, records, key, later) })
+}
+
+pub spec fn is_cut<K: Key + Copy>(cuts: [Cut<K>], day: Int) -> Bool {
+  any cut in cuts { cut.period.has(day) }
+}
+
+// The cut's reason holds on each of its days, for a record whose key has these rules.
+pub spec fn is_justified<K: Key + Copy>(
+  cut: Cut<K>,
+  plan: Plan<K>,
+  records: [Record<K>],
+  record: Record<K>,
+  rules: Rules,
+) -> Bool {
+  every day: Int {
+    not cut.period.has(day) or match cut.reason {
+      :missing_target(target) =>
+        record.references.has(target) and not plan_keeps(plan, records, target, day)
+      :superseded => rules.no_overlap and plan_keeps(plan, records, record.key, day)
+    }
+  }
 }
 
 // On that day, each of these keys has a version that refers to nothing outside them. However the

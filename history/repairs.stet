@@ -4,7 +4,7 @@ import ../calendar/days { Days, covers, is_in_gap }
 import ../calendar/period { Period }
 import ./cascade { drop_unsupported_days, is_supported, supported_days }
 import ./findings { Finding, gaps }
-import ./meaning { plan_keeps, shows_gap }
+import ./meaning { is_cut, plan_keeps, shows_gap }
 import ./precedence { drop_superseded_days, has_no_overlap, is_kept, is_shared_out }
 import ./records { History, Record, Rules, histories_of, is_alive }
 
@@ -78,6 +78,11 @@ pub fn make_plan<K: Key + Copy>(records: [Record<K>], rules_for: pure fn(K) -> R
 
   var repairs = List<Repair<K>>()
   for at, record in records {
+    invariant every repair in repairs {
+      repair.record < at
+        and explains(repair.cuts, records[repair.record], kept[repair.record], histories)
+    }
+
     change = change_from(record.period, kept[at].periods) else continue
     cuts = cuts_from(record, kept[at], histories)
     repairs.push(Repair { record: at, key: record.key, change, cuts })
@@ -159,13 +164,43 @@ fn change_from(original: Period, kept: [Period]) -> Change? {
   }
 }
 
+// Each cut's reason holds in the histories, and each day that isn't kept is in a cut.
+spec fn explains<K: Key + Copy>(
+  cuts: [Cut<K>],
+  record: Record<K>,
+  kept: Days,
+  histories: Map<K, History>,
+) -> Bool {
+  (every cut in cuts {
+    every day: Int {
+      not cut.period.has(day) or match cut.reason {
+        :missing_target(target) => record.period.has(day)
+          and record.references.has(target)
+          and not is_alive(histories, target, day)
+        :superseded => is_supported(histories, record, day) and not kept.has(day)
+      }
+    }
+  })
+    and every day: Int {
+      if record.period.has(day) and not kept.has(day) { is_cut(cuts, day) }
+    }
+}
+
 fn cuts_from<K: Key + Copy>(
   record: Record<K>,
   kept: Days,
   histories: Map<K, History>,
 ) -> List<Cut<K>> {
+  claim explains(result, record, kept, histories)
+
   var cuts = List<Cut<K>>()
-  for target in record.references {
+  for at, target in record.references {
+    invariant every done in record.references[..at] {
+      every day: Int {
+        if record.period.has(day) and not is_alive(histories, done, day) { is_cut(cuts, day) }
+      }
+    }
+
     missing = match histories.get(target) {
       some(history) => history.days.uncovered_parts(record.period)
       none => [record.period]
