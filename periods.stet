@@ -8,8 +8,8 @@ import ./calendar/notation
 import ./calendar/period
 import ./history/findings
 import ./history/meaning {
-  can_exist_together, is_cut, is_forbidden, is_justified, is_real, is_whole_stretch, plan_keeps,
-  plan_leaves_gap, shows_all_forbidden, shows_every_break, shows_gap,
+  can_exist_together, is_cut, is_forbidden, is_justified, is_real, is_whole_stretch, outranks,
+  plan_keeps, plan_leaves_gap, shows_all_forbidden, shows_every_break, shows_gap,
 }
 import ./history/records
 import ./history/repairs
@@ -142,6 +142,21 @@ pub fn suggest_repairs<K: Key + Copy>(
       if records[other].key == record.key and rules_for(record.key).no_overlap {
         every day: Int {
           not (covers(result.kept[at], day) and covers(result.kept[other], day))
+        }
+      }
+    }
+  }
+
+  // Of the versions that could keep a day, it goes to the one that takes precedence.
+  claim every at, record in records {
+    every other, rival in records {
+      if rival.key == record.key
+          and rules_for(record.key).no_overlap
+          and outranks(records, other, at) {
+        every day: Int {
+          if covers(result.kept[at], day) and rival.period.has(day) {
+            any target in rival.references { not plan_keeps(result, records, target, day) }
+          }
         }
       }
     }

@@ -200,3 +200,13 @@ pub spec fn can_exist_together<K: Key + Copy>(records: [Record<K>], keys: [K], d
     }
   }
 }
+
+// The record at `at` starts later than the one at `other`, or else is shorter, or else is listed
+// later.
+pub spec fn outranks<K: Key + Copy>(records: [Record<K>], at: Int, other: Int) -> Bool {
+  own = records.get(at)?.period else return false
+  rival = records.get(other)?.period else return false
+  if own.start != rival.start { return own.start > rival.start }
+  if own.end != rival.end { return own.end < rival.end }
+  at > other
+}

@@ -1,6 +1,7 @@
 // Decides which version keeps a day that several have.
 
 import ../calendar/days { Days }
+import ./meaning { outranks }
 import ./records { History, Record, are_versions_of }
 
 // Some version of the key keeps that day.
@@ -35,6 +36,22 @@ pub spec fn has_no_overlap<K: Key + Copy>(kept: [Days], records: [Record<K>], ke
   }
 }
 
+// No version of the key is left with a day that one which outranks it had.
+pub spec fn follows_rank<K: Key + Copy>(
+  after: [Days],
+  before: [Days],
+  records: [Record<K>],
+  key: K,
+) -> Bool {
+  after.size == before.size == records.size and every at, record in records {
+    every other, rival in records {
+      if record.key == key and rival.key == key and outranks(records, other, at) {
+        every day: Int { not (after[at].has(day) and before[other].has(day)) }
+      }
+    }
+  }
+}
+
 // Leaves each of a history's days with just one version: the one that starts last, then the
 // shortest of those, and then the one that's listed last. `kept` has an entry for every record.
 pub fn drop_superseded_days<K: Key + Copy>(
@@ -46,11 +63,16 @@ pub fn drop_superseded_days<K: Key + Copy>(
   proved require kept.size == records.size and are_versions_of(history.versions, records, key)
   claim is_shared_out(kept, old kept, records)
   claim has_no_overlap(kept, records, key)
+  claim follows_rank(kept, old kept, records, key)
   claim every at, record in records { record.key == key or identical(kept[at], (old kept)[at]) }
 
-  ranked = history.versions.sorted_by(at => (records[at].period.start, -records[at].period.end))
+  ranked = history.versions.sorted_by(at => (records[at].period.start, -records[at].period.end, at))
   won = award_to_last(ranked.map(at => kept[at]))
   prove are_versions_of(ranked, records, key)
+  prove every i in 0..ranked.size {
+    every j in 0..=i { not outranks(records, ranked[j], ranked[i]) }
+  }
+
   for rank, at in ranked {
     invariant every done in 0..rank { identical(kept[ranked[done]], won[done]) }
     invariant every other, record in records {

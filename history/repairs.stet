@@ -5,7 +5,7 @@ import ../calendar/period { Period }
 import ./cascade { drop_unsupported_days, is_supported, supported_days }
 import ./findings { Finding, gaps }
 import ./meaning { is_cut, plan_keeps, shows_gap }
-import ./precedence { drop_superseded_days, has_no_overlap, is_kept, is_shared_out }
+import ./precedence { drop_superseded_days, follows_rank, has_no_overlap, is_kept, is_shared_out }
 import ./records { History, Record, Rules, histories_of, is_alive }
 
 // The repairs rely on each other, so they're meant to be made together.
@@ -66,11 +66,15 @@ pub fn make_plan<K: Key + Copy>(records: [Record<K>], rules_for: pure fn(K) -> R
   for key, history in histories {
     invariant is_shared_out(kept, supported, records)
     invariant every done, _ in histories {
-      if not _rest.has(done) and rules_for(done).no_overlap { has_no_overlap(kept, records, done) }
+      if not _rest.has(done) and rules_for(done).no_overlap {
+        has_no_overlap(kept, records, done) and follows_rank(kept, supported, records, done)
+      }
     }
 
     invariant every at, record in records {
-      rules_for(record.key).no_overlap or identical(kept[at], supported[at])
+      if _rest.has(record.key) or not rules_for(record.key).no_overlap {
+        identical(kept[at], supported[at])
+      }
     }
 
     if rules_for(key).no_overlap { drop_superseded_days(edit kept, records, key, history) }
