@@ -55,6 +55,8 @@ pub fn validate<K: Key + Copy>(
     shows_all_forbidden(result, records, record.key, rules_for(record.key))
   }
 
+  claim terminates
+
   findings.find_all(records, rules_for)
 }
 
@@ -170,6 +172,9 @@ pub fn suggest_repairs<K: Key + Copy>(
         == (rules_for(key).continuous and plan_leaves_gap(result, records, key, day))
     }
   }
+
+  // The knock-on cuts come to an end, even where references run in a circle.
+  claim terminates
 
   repairs.make_plan(records, rules_for)
 }

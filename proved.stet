@@ -1,7 +1,7 @@
 // A function that takes a closure is proved for the closures that it's given. These calls let any
 // keys have any rules, so that the proofs don't depend on the ones that the demo chooses.
 
-import ./calendar/days { are_apart, covers }
+import ./calendar/days { are_apart, covers, has_one_form }
 import ./history/meaning {
   can_exist_together, is_between_versions, is_forbidden, is_real, plan_keeps, plan_leaves_gap,
   shares_day, shows_gap,
@@ -46,7 +46,7 @@ pub fn only_faults_are_repaired(records: [Record<Text>], rules: Map<Text, Rules>
     }
 
     prove every at, record in records { plan.kept[at] == [record.period] } by {
-      is_whole(plan.kept[at], record.period)
+      has_one_form(plan.kept[at], [record.period])
     }
   }
 

@@ -1,6 +1,8 @@
 // Sets of days, such as all those on which some version of a key is valid.
 
-import ./period { Period }
+import ./period { Period, calendar_end, calendar_start }
+
+part days_lemmas
 
 // Adjoining periods are merged, so there's only one way to write each set.
 pub type Days { pub readonly periods: List<Period> }
@@ -113,4 +115,10 @@ pub spec fn is_in_gap(periods: [Period], day: Int) -> Bool {
   not covers(periods, day)
     and (any earlier: Int { earlier < day and covers(periods, earlier) })
     and (any later: Int { day < later and covers(periods, later) })
+}
+
+pub spec fn Days.count(self) -> Int {
+  claim result >= 0
+
+  range_list(calendar_start, calendar_end).count(day => @has(day))
 }

@@ -2,8 +2,8 @@
 
 import time { Date }
 
-const calendar_start = -719_528  // The day number of 0000-01-01.
-const calendar_end = 2_932_897   // One more than the day number of 9999-12-31.
+pub const calendar_start = -719_528  // The day number of 0000-01-01.
+pub const calendar_end = 2_932_897   // One more than the day number of 9999-12-31.
 
 // The midnight at which the day with this number begins.
 pub type Boundary = Int where calendar_start <= it <= calendar_end

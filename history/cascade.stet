@@ -2,7 +2,7 @@
 // site cuts its assignments too, and references may run in a circle.
 
 import graph { Graph }
-import ../calendar/days { Days }
+import ../calendar/days { Days, has_fewer_days }
 import ./meaning { can_exist_together }
 import ./records { History, Record, are_grouped, are_versions_of, has_days_of, is_alive }
 
@@ -66,6 +66,24 @@ spec fn has_all_possible_days<K: Key + Copy>(
   }
 }
 
+// No history lacks a day on which one of its versions is supported, so settling one adds no day.
+spec fn has_all_supported_days<K: Key + Copy>(
+  histories: Map<K, History>,
+  records: [Record<K>],
+) -> Bool {
+  every key: K {
+    every day: Int {
+      if has_support(histories, records, key, day) { is_alive(histories, key, day) }
+    }
+  }
+}
+
+spec fn total_days<K: Key + Copy>(histories: Map<K, History>) -> Int {
+  claim result >= 0
+
+  histories.values().sum(history => history.days.count())
+}
+
 // The days of a record on which everything that it refers to exists.
 pub fn supported_days<K: Key + Copy>(histories: Map<K, History>, record: Record<K>) -> Days {
   claim every day: Int { result.has(day) == is_supported(histories, record, day) }
@@ -92,6 +110,7 @@ pub fn drop_unsupported_days<K: Key + Copy>(edit histories: Map<K, History>, rec
   proved require every key, history in histories { has_days_of(history, records, key) }
   claim are_grouped(histories, records) and has_all_possible_days(histories, records)
   claim every key, _ in histories { is_settled(histories, records, key) }
+  claim terminates
 
   dependents = dependents_of(histories, records)
 
@@ -101,6 +120,13 @@ pub fn drop_unsupported_days<K: Key + Copy>(edit histories: Map<K, History>, rec
   var order = Graph.of_lists(dependents).postorder(List.filled_by(histories.size, at => at))
   var is_due = List.filled(histories.size, true)
   while is_due.has(true) {
+    // Each sweep either cuts a day or leaves nothing due.
+    decreases total_days(histories) + Int(is_due.has(true))
+    invariant has_all_supported_days(histories, records)
+    invariant every at in 0..histories.size {
+      any listed in order { Int(listed) == at }
+    }
+
     invariant are_grouped(histories, records) and has_all_possible_days(histories, records)
     invariant histories.keys() == (old histories).keys() and is_due.size == histories.size
     invariant every other in 0..histories.size {
@@ -108,7 +134,11 @@ pub fn drop_unsupported_days<K: Key + Copy>(edit histories: Map<K, History>, rec
     }
 
     order.reverse()
-    for at in order {
+    spec total_before = total_days(histories)
+    for step, at in order {
+      invariant has_all_supported_days(histories, records) and total_days(histories) <= total_before
+      invariant total_days(histories) < total_before
+        or every done in order[..step] { not is_due[done] }
       invariant are_grouped(histories, records) and has_all_possible_days(histories, records)
       invariant histories.keys() == (old histories).keys() and is_due.size == histories.size
       invariant every other in 0..histories.size {
@@ -119,6 +149,9 @@ pub fn drop_unsupported_days<K: Key + Copy>(edit histories: Map<K, History>, rec
       is_due[at] = false
       if shrink(edit histories, records, at) { mark_due(edit is_due, dependents[at]) }
     }
+
+    prove total_days(histories) <= total_before
+    prove total_days(histories) < total_before or not is_due.has(true)
   }
 }
 
@@ -153,10 +186,12 @@ fn dependents_of<K: Key + Copy>(
 // Cuts one history down to its versions' supported days, and says whether it lost any.
 fn shrink<K: Key + Copy>(edit histories: Map<K, History>, records: [Record<K>], at: Int) -> Bool {
   proved require are_grouped(histories, records) and has_all_possible_days(histories, records)
-  proved require 0 <= at < histories.size
+  proved require has_all_supported_days(histories, records) and 0 <= at < histories.size
   spec key = (old histories).key_at(at)
   claim are_grouped(histories, records) and has_all_possible_days(histories, records)
   claim histories.keys() == (old histories).keys()
+  claim has_all_supported_days(histories, records)
+  claim total_days(histories) + Int(result) <= total_days(old histories)
   claim every other: K {
     if (other == key or is_settled(old histories, records, other))
         and not (result and refers_to(records, other, key)) {
@@ -170,6 +205,7 @@ fn shrink<K: Key + Copy>(edit histories: Map<K, History>, records: [Record<K>], 
   prove every day: Int { days.has(day) == has_support(histories, records, key, day) }
   if days == history.days { return false }
 
+  proof has_fewer_days(days, history.days)
   histories.value_at(at).days = days
   proof after_shrinking(old histories, histories, records, key)
   true
@@ -183,7 +219,7 @@ proof fn after_shrinking<K: Key + Copy>(
   records: [Record<K>],
   key: K,
 ) {
-  require has_all_possible_days(before, records)
+  require has_all_possible_days(before, records) and has_all_supported_days(before, records)
   require every day: Int {
     is_alive(after, key, day) == has_support(before, records, key, day)
   }
@@ -192,7 +228,7 @@ proof fn after_shrinking<K: Key + Copy>(
     other == key or every day: Int { is_alive(after, other, day) == is_alive(before, other, day) }
   }
 
-  claim has_all_possible_days(after, records)
+  claim has_all_possible_days(after, records) and has_all_supported_days(after, records)
   claim every other: K {
     if (other == key or is_settled(before, records, other)) and not refers_to(records, other, key) {
       is_settled(after, records, other)
