@@ -56,6 +56,7 @@ pub fn validate<K: Key + Copy>(
   }
 
   claim terminates
+  claim never panics
 
   findings.find_all(records, rules_for)
 }

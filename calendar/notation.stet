@@ -1,5 +1,7 @@
 // Reads periods as a file or a table writes them.
 
+must not panic
+
 import time { Date }
 import ./period { Period, PeriodError }
 

@@ -1,5 +1,7 @@
 // The one form that every validity period is converted to.
 
+must not panic
+
 import time { Date }
 
 pub const calendar_start = -719_528  // The day number of 0000-01-01.
