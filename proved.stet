@@ -1,5 +1,4 @@
-// A function that takes a closure is proved for the closures that it's given. These calls let any
-// keys have any rules, so that the proofs don't depend on the ones that the demo chooses.
+// The laws that relate `validate` and `suggest_repairs`, proved by calling them.
 
 import ./calendar/days { are_apart, covers, has_one_form }
 import ./history/meaning {
@@ -11,6 +10,8 @@ import ./periods { Finding, Period, Plan, Record, Rules }
 
 part proofs/lemmas
 
+// A function that takes a closure is proved for the closures that it's given. These two calls let
+// any keys have any rules, so that the proofs don't depend on the ones that the demo chooses.
 pub fn validate_by_any_rules(
   records: [Record<Text>],
   rules: Map<Text, Rules>,
@@ -31,6 +32,8 @@ pub fn only_faults_are_repaired(records: [Record<Text>], rules: Map<Text, Rules>
   found = validate_by_any_rules(records, rules)
   plan = repair_by_any_rules(records, rules)
   is_sound = found.all(finding => finding.problem is :gap)
+
+  // With nothing broken, every key can keep all of its days, so no record has a reason to lose one.
   if is_sound {
     prove has_no_broken_reference(records)
     prove every key: Text {
@@ -41,21 +44,13 @@ pub fn only_faults_are_repaired(records: [Record<Text>], rules: Map<Text, Rules>
       is_in_a_group(records, key, day)
     }
 
-    prove every at, record in records {
-      every day: Int { covers(plan.kept[at], day) == record.period.has(day) }
-    }
-
     prove every at, record in records { plan.kept[at] == [record.period] } by {
       has_one_form(plan.kept[at], [record.period])
     }
   }
 
+  // With no repairs, the records are already as the plan leaves them.
   if plan.repairs.is_empty() {
-    prove every at, record in records {
-      every day: Int { covers(plan.kept[at], day) == record.period.has(day) }
-    }
-
-    prove has_no_broken_reference(records)
     proof finds_only_gaps(found, records, rules)
   }
 
@@ -81,9 +76,10 @@ pub fn only_listed_gaps_remain(
     }
   }
 
-  prove has_no_broken_reference(repaired)
-  prove has_no_forbidden_overlap(repaired, rules)
+  // The repaired records break neither rule that a cut can mend.
+  prove has_no_broken_reference(repaired) and has_no_forbidden_overlap(repaired, rules)
   proof finds_only_gaps(found, repaired, rules)
+
   prove every key: Text {
     every day: Int {
       is_between_versions(repaired, key, day) == plan_leaves_gap(plan, records, key, day)

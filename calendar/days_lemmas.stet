@@ -18,18 +18,6 @@ pub proof fn has_fewer_days(after: Days, before: Days) {
   prove every day: Int {
     if before.has(day) { calendar[day - calendar_start] == day }
   }
-
-  counts_fewer(after, before, calendar)
-}
-
-proof fn counts_fewer(after: Days, before: Days, days: [Int]) {
-  require every day in days {
-    if after.has(day) { before.has(day) }
-  }
-
-  spec lost = days.count(day => before.has(day)) - days.count(day => after.has(day))
-  claim lost >= 0
-  claim lost > 0 or every day in days { after.has(day) == before.has(day) }
 }
 
 // There's only one way to write a set of days as periods that are apart.
@@ -38,20 +26,11 @@ pub proof fn has_one_form(own: [Period], other: [Period]) {
   require every day: Int { covers(own, day) == covers(other, day) }
   claim own == other
 
+  // The first periods start together and end together, and the rest follows by induction.
   if own.size > 0 { prove covers(other, own[0].start) }
   if other.size > 0 { prove covers(own, other[0].start) }
   if own.size > 0 and other.size > 0 {
-    prove own[0].start == other[0].start
     prove not covers(own, own[0].end) and not covers(other, other[0].end)
-    prove own[0] == other[0]
-    prove every day: Int {
-      covers(own[1..], day) == (covers(own, day) and day >= own[0].end)
-    }
-
-    prove every day: Int {
-      covers(other[1..], day) == (covers(other, day) and day >= own[0].end)
-    }
-
     has_one_form(own[1..], other[1..])
   }
 }

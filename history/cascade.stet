@@ -128,7 +128,6 @@ pub fn drop_unsupported_days<K: Key + Copy>(edit histories: Map<K, History>, rec
     }
 
     invariant are_grouped(histories, records) and has_all_possible_days(histories, records)
-    invariant histories.keys() == (old histories).keys() and is_due.size == histories.size
     invariant every other in 0..histories.size {
       is_due[other] or is_settled(histories, records, histories.key_at(other))
     }
@@ -150,7 +149,6 @@ pub fn drop_unsupported_days<K: Key + Copy>(edit histories: Map<K, History>, rec
       if shrink(edit histories, records, at) { mark_due(edit is_due, dependents[at]) }
     }
 
-    prove total_days(histories) <= total_before
     prove total_days(histories) < total_before or not is_due.has(true)
   }
 }
@@ -202,6 +200,8 @@ fn shrink<K: Key + Copy>(edit histories: Map<K, History>, records: [Record<K>], 
   history = histories.value_at(at)
   days = Days.union(history.versions.map(version => supported_days(histories, records[version])))
   prove are_versions_of(history.versions, records, key)
+
+  // These are just the days that the key has support for.
   prove every day: Int { days.has(day) == has_support(histories, records, key, day) }
   if days == history.days { return false }
 

@@ -95,8 +95,8 @@ pub fn make_plan<K: Key + Copy>(records: [Record<K>], rules_for: pure fn(K) -> R
   remaining_gaps = forbidden_gaps(histories, rules_for)
   plan = Plan { kept: kept.map(days => days.periods), repairs, remaining_gaps }
 
-  // The claims of suggest_repairs rest on these steps. The plan keeps each day that's left in a
-  // history, and a record only keeps days that are left in its targets' histories.
+  // The claims of suggest_repairs rest on these steps. The plan keeps just the days that are left
+  // in a history, and a record only keeps days that are left in its targets' histories.
   prove every key: K {
     every day: Int {
       if is_alive(histories, key, day) { is_kept(supported, records, key, day) }
