@@ -29,6 +29,16 @@ fn expect_exact_findings(world: World) {
   }
 
   expect not found.any(first => found.any(second => continues(first, second)))
+  expect_each_pair_once(found, records)
+}
+
+// An overlap names first the record that starts first, or else the one that's listed first.
+fn expect_each_pair_once(found: [Finding<Name>], records: [Record<Name>]) {
+  for finding in found {
+    :overlap(earlier, later) = finding.problem else continue
+    expect (records[earlier].period.start, earlier) < (records[later].period.start, later)
+    expect found.count(other => other.problem == finding.problem) == 1
+  }
 }
 
 // The records that these problems name as overlapping.

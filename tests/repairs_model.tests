@@ -72,6 +72,7 @@ fn expect_consistent_afterward(world: World, plan: Plan<Name>) {
     for period in periods { repaired.push(Record { ..record, period }) }
   }
 
-  expect Set.of(validate(repaired, key => world.rules_for(key))) == Set.of(plan.remaining_gaps)
+  found = validate(repaired, key => world.rules_for(key))
+  expect Set.of(found) == Set.of(plan.remaining_gaps) and found.size == plan.remaining_gaps.size
   expect suggest_repairs(repaired, key => world.rules_for(key)).repairs.is_empty()
 }
