@@ -25,6 +25,9 @@
 5. A suggested trim or split never extends a record into time it didn't claim.
 6. Once I make the repairs, nothing is wrong but the gaps that the plan told me of.
 7. The repairs never cost a key a day that it could have kept.
+8. A record only loses a day to a missing target, or to another version where overlaps are
+   forbidden. So if nothing is found but gaps, nothing is repaired.
+9. A split's pieces never overlap, repeat or touch.
 
 ## Other rules
 - A record may refer to its own key, and records may refer to each other in a circle.

@@ -97,20 +97,47 @@ one listed last. A mistyped or unloaded target gets its records removed, so look
 A million records in the shapes of test/large.stet took under 1 s to validate, and under 3 s to plan.
 
 ## What's proved
-- `Period.inclusive` and `Period.exclusive` give exactly the days that their dates describe.
+Periods:
+- `Period.inclusive`, `Period.exclusive` and a `Notation` give exactly the days that their dates
+  describe, and fail if there are none. Text that's neither blank nor a date is refused.
+- `first_day()`, `last_day()` and `day_after()` describe exactly a period's days, and are none just
+  for an open side. Written in a source's style, they're read back as the same period, unless one
+  of them is that side's placeholder.
 - Periods that merely touch never count as overlapping.
+
+Findings:
 - Each finding is true on every day of its period, and is of a rule that applies. So a reference
   that adjoining versions cover together is never reported.
-- Every day that breaks a rule is in a finding.
-- No trim or split extends a record into time that it didn't claim.
-- After the repairs, no reference is broken and no forbidden overlap is left.
-- No key loses a day that it could have kept without a broken reference.
+- Every day that breaks a rule is in a finding, and each finding is the whole stretch of its problem.
+- A missing target is called unknown just if it has no versions at all.
 
-The proofs cover calls that return, with keys of Text and any choice of rules, and with the demo's
-keys and rules. The claims are in periods.stet and calendar/period.stet.
+Repairs:
+- No trim or split extends a record into time that it didn't claim.
+- A split has two or more pieces, in order, with at least a day between any two.
+- Each record that changes has one repair, which agrees with `kept`, and no other record has any.
+- If you write each record once for each period in `kept` and validate again, you find nothing but
+  gaps, on exactly the keys and days of `remaining_gaps`.
+- No key loses a day that it could have kept without a broken reference.
+- A record only loses a day if a target is left without it, or if overlaps are forbidden and another
+  version keeps it. That version is the one that the order above chooses.
+- A repair's `cuts` have exactly the days that its record loses, and each one's reason is true.
+- If your list has no findings, or only gaps, the plan has no repairs. Otherwise it has some.
+
+`validate` and `suggest_repairs` always come to an end. `validate` and the calls on `Period` and
+`Notation` never panic.
+
+The proofs of findings and repairs cover keys of Text with any choice of rules, and the demo's keys
+and rules. The two that compare a plan with a validation cover just the keys of Text. What's proved
+of a result is for calls that return. The proofs assume that memory doesn't run out, and that Stet's
+libraries work as they say. The claims are in periods.stet, proved.stet, calendar/period.stet and
+calendar/notation.stet.
 
 ## What's only tested
-Models that go day by day check `remaining_gaps`, `cuts`, which of a key's versions keep a day,
-whether a target is called unknown, and that no finding is reported in pieces. Examples check
-`Notation`, the dates that a period gives back, the order of results and their wording. That the
-calls finish, and don't panic, is only tested too.
+- That `suggest_repairs` doesn't panic, and how long the calls take.
+- That each overlap, gap and broken reference is listed only once, that a day's cuts give all of its
+  reasons, and that no remaining gap is listed in pieces. Models check these.
+- The order of findings, all wording, a `Notation`'s default placeholders, and whether a period with
+  no days is called empty or backward. Examples check these.
+
+If you build a `Period` from day numbers, it's checked at run time that they're in the calendar and
+that it has a day, and the program panics if not.
