@@ -1,9 +1,8 @@
-// Runs large inputs, in the shapes that would make a naive method quadratic, and prints how long
-// each takes. Its argument is how many records to make, roughly.
+// Runs large inputs, in the shapes that would make a naive method quadratic, and fails if one
+// takes too long. Its argument is how many records to make, roughly.
 
-import periods { Period, Record, Rules }
-
-const strict = Rules { continuous: true, no_overlap: true }
+import periods { Record }
+import ./timing { Counts, record, run_in_time }
 
 fn main() {
   size = match Env.args() {
@@ -32,14 +31,13 @@ fn main() {
 
   two_way = List.filled_by(size, n => record(n, 0, size - n, [max(n - 1, 0), min(n + 1, size - 1)]))
   run("a chain that's linked both ways", two_way, findings: size - 1, repairs: size - 1)
-}
 
-fn record(key: Int, start: Int, end: Int, targets: [Int]) -> Record<Text> {
-  Record {
-    key: "key {key}",
-    period: Period { start, end },
-    references: targets.map(n => "key {n}"),
-  }
+  // One record, such as a catalog, refers to many parts, which were each out of use for a day.
+  parts = size / 2
+  interrupted = List.filled_by(parts, n => record(n, -1, 2 * n, []))
+    + List.filled_by(parts, n => record(n, 2 * n + 1, size, []))
+  catalog = record(parts, -1, size, List.filled_by(parts, n => n))
+  run("a record with many targets", interrupted + [catalog], findings: 2 * parts, repairs: 1)
 }
 
 // A thousand departments have two versions each, and every assignment outlasts them.
@@ -49,15 +47,8 @@ fn company(assignments: Int) -> List<Record<Text>> {
 }
 
 fn run(shape: Str, records: [Record<Text>], findings: Int, repairs: Int) {
-  started = Clock.monotonic()
-  found = periods.validate(records, _ => strict)
-  validated = Clock.monotonic()
-  plan = periods.suggest_repairs(records, _ => strict)
-  Console.print(
-    "{shape}: validated in {validated - started}, planned in {Clock.monotonic() - validated}"
-  )
-
-  if (found.size, plan.repairs.size) != (findings, repairs) {
-    panic("got {found.size} findings and {plan.repairs.size} repairs")
+  got = run_in_time(shape, records)
+  if got != Counts { findings, repairs } {
+    panic("got {got.findings} findings and {got.repairs} repairs")
   }
 }

@@ -1,0 +1,45 @@
+// Times the two calls for the scripts, and stops one that takes too long for its input.
+
+import cores
+import periods { Period, Record, Rules }
+import tasks
+
+const strict = Rules { continuous: true, no_overlap: true }
+
+// The CPU time that a call may take for each record and each reference. It's about ten times what
+// the slower shapes need, and a small part of what a quadratic method needs at the scripts' sizes.
+const time_per_item = 50us
+
+pub data Counts { findings: Int, repairs: Int }
+
+pub fn record(key: Int, start: Int, end: Int, targets: [Int]) -> Record<Text> {
+  Record {
+    key: "key {key}",
+    period: Period { start, end },
+    references: targets.map(n => "key {n}"),
+  }
+}
+
+pub fn run_in_time(shape: Str, records: [Record<Text>]) -> Counts {
+  limit = time_per_item * records.sum(record => 1 + record.references.size)
+  started = Clock.monotonic()
+  findings = count_in_time(limit, () => periods.validate(records, _ => strict).size)
+    else panic("{shape}: validating took over {limit}")
+  validated = Clock.monotonic()
+  repairs = count_in_time(limit, () => periods.suggest_repairs(records, _ => strict).repairs.size)
+    else panic("{shape}: planning took over {limit}")
+  Console.print(
+    "{shape}: validated in {validated - started}, planned in {Clock.monotonic() - validated}"
+  )
+
+  Counts { findings, repairs }
+}
+
+// Returns none if the time runs out. CPU time depends less on the machine's load than the clock's.
+fn count_in_time(limit: Duration, count: pure fn() -> Int) -> Int? {
+  limits = tasks.Limits { cpu: :total(limit) }
+  tasks.isolated(limits, f: () => cores.compute(count)) catch tasks.StopReport(report) {
+    if report.reason is not :cpu { panic("{report}") }
+    none
+  }
+}
