@@ -88,12 +88,6 @@ pub fn Days.union(sets: [Days]) -> Days {
   Days.of(sets.flat_map(days => days.periods))
 }
 
-pub fn Days.intersection(self, other: Days) -> Days {
-  claim every day: Int { result.has(day) == (@has(day) and other.has(day)) }
-
-  Days.of(@periods.flat_map(period => other.covered_parts(period)))
-}
-
 pub fn Days.without(self, other: Days) -> Days {
   claim every day: Int { result.has(day) == (@has(day) and not other.has(day)) }
 

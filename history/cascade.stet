@@ -2,7 +2,8 @@
 // site cuts its assignments too, and references may run in a circle.
 
 import graph { Graph }
-import ../calendar/days { Days, has_fewer_days }
+import ../calendar/days { Days, covers, has_fewer_days }
+import ../calendar/period { Period }
 import ./meaning { can_exist_together }
 import ./records { History, Record, are_grouped, are_versions_of, has_days_of, is_alive }
 
@@ -88,19 +89,23 @@ spec fn total_days<K: Key + Copy>(histories: Map<K, History>) -> Int {
 pub fn supported_days<K: Key + Copy>(histories: Map<K, History>, record: Record<K>) -> Days {
   claim every day: Int { result.has(day) == is_supported(histories, record, day) }
 
-  var days = Days.of([record.period])
-  for at, target in record.references {
-    invariant every day: Int {
-      days.has(day)
-        == (record.period.has(day)
-          and every done in record.references[..at] { is_alive(histories, done, day) })
-    }
+  // Narrowing the days by one target at a time would be quadratic in a record with many targets.
+  missing = record.references.flat_map(target => missing_parts(histories, target, record.period))
+  Days.of(Days.of(missing).uncovered_parts(record.period))
+}
 
-    history = histories.get(target) else return Days.of([])
-    days = days.intersection(history.days)
+// The parts of a period that the key's history doesn't have.
+pub fn missing_parts<K: Key + Copy>(
+  histories: Map<K, History>,
+  key: K,
+  period: Period,
+) -> List<Period> {
+  claim every day: Int {
+    covers(result, day) == (period.has(day) and not is_alive(histories, key, day))
   }
 
-  days
+  history = histories.get(key) else return [period]
+  history.days.uncovered_parts(period)
 }
 
 // Takes days out of the histories until each one that's left has a version that's supported on it.

@@ -2,7 +2,7 @@
 
 import ../calendar/days { Days, covers, is_in_gap }
 import ../calendar/period { Period }
-import ./cascade { drop_unsupported_days, is_supported, supported_days }
+import ./cascade { drop_unsupported_days, is_supported, missing_parts, supported_days }
 import ./findings { Finding, gaps }
 import ./meaning { is_cut, plan_keeps, shows_gap }
 import ./precedence { drop_superseded_days, follows_rank, has_no_overlap, is_kept, is_shared_out }
@@ -205,11 +205,7 @@ fn cuts_from<K: Key + Copy>(
       }
     }
 
-    missing = match histories.get(target) {
-      some(history) => history.days.uncovered_parts(record.period)
-      none => [record.period]
-    }
-
+    missing = missing_parts(histories, target, record.period)
     for period in missing { cuts.push(Cut { period, reason: :missing_target(target) }) }
   }
 
