@@ -2,6 +2,7 @@
 // takes too long. Its argument is how many records to make, roughly.
 
 import periods { Record }
+import random
 import ./timing { Counts, record, run_in_time }
 
 fn main() {
@@ -38,12 +39,27 @@ fn main() {
     + List.filled_by(parts, n => record(n, 2 * n + 1, size, []))
   catalog = record(parts, -1, size, List.filled_by(parts, n => n))
   run("a record with many targets", interrupted + [catalog], findings: 2 * parts, repairs: 1)
+
+  run("a chain that's reordered", reordered(size / 2), findings: 2, repairs: size / 2)
 }
 
 // A thousand departments have two versions each, and every assignment outlasts them.
 fn company(assignments: Int) -> List<Record<Text>> {
   List.filled_by(2_000, n => record(n / 2, n % 2 * 100, n % 2 * 100 + 100, []))
     + List.filled_by(assignments, n => record(1_000 + n, n % 100, 365, [n % 1_000]))
+}
+
+// Each key refers to the one before it for a year, and then for a year in another order, whose
+// first key ends early. One more record refers to them all. No day has a cycle, but the keys do.
+fn reordered(keys: Int) -> List<Record<Text>> {
+  var order = List.filled_by(keys, n => n), rng = random.new(1)
+  first_year = List.filled_by(keys, n => record(n, 0, 365, order[..n].last_items(1)))
+  rng.shuffle(edit order)
+  second_year = List.filled_by(keys, n => {
+    record(order[n], 365, if n == 0 { 700 } else { 730 }, order[..n].last_items(1))
+  })
+
+  first_year + second_year + [record(keys, 0, 730, order)]
 }
 
 fn run(shape: Str, records: [Record<Text>], findings: Int, repairs: Int) {
