@@ -6,7 +6,13 @@ import random { Rng }
 import ./timing { record, run_in_time }
 
 const size = 100_000  // How many records each input has, roughly.
-const draws = 8
+const draws = 12
+
+// How the keys refer to each other within an era. Each era puts them in a new order.
+type Links = chain | ring | both_ways | tree | at_random
+
+// Which keys end before their era does.
+type EarlyEnds = the_first | a_few | each_on_its_own_day
 
 // One more key depends on all of the others, through one record or through a version for each.
 type Summary = one_record | many_versions
@@ -14,6 +20,7 @@ type Summary = one_record | many_versions
 fn main() {
   var rng = random.new(1)
   for _ in 0..draws { run_with_gaps(edit rng) }
+  for _ in 0..draws { run_with_eras(edit rng) }
 }
 
 // The gaps are on different days, and may belong to one key, to a few or to all.
@@ -33,6 +40,55 @@ fn run_with_gaps(edit rng: Rng) {
   for key, start in starts { records.push(record(key, start, end, [])) }
   records.append(summary_of(edit rng, summary, keys, end))
   _ = run_in_time("gaps in {gappy_keys} of {keys} keys, summary in {summary}", records)
+}
+
+// Each key has a version for each era, and cuts are passed on along that era's references.
+fn run_with_eras(edit rng: Rng) {
+  eras = pick(edit rng, [2, 3, 4])
+  links = pick(edit rng, Links.all)
+  early_ends = pick(edit rng, EarlyEnds.all)
+  summary = pick(edit rng, Summary.all)
+  is_summary_a_target = pick(edit rng, [false, true])
+  keys = size / eras
+  era_days = keys
+
+  var records = List<Record<Text>>()
+  for era in 0..eras {
+    order = shuffled(edit rng, keys)
+    for place, key in order {
+      var targets = linked_places(edit rng, links, place, keys).map(other => order[other])
+      if is_summary_a_target { targets.push(keys) }
+      end = (era + 1) * era_days - days_early(edit rng, early_ends, place, keys)
+      records.push(record(key, era * era_days, end, targets))
+    }
+  }
+
+  records.append(summary_of(edit rng, summary, keys, eras * era_days))
+
+  // This version covers the summary's gaps, which would otherwise split every other record.
+  if is_summary_a_target { records.push(record(keys, 0, eras * era_days, [])) }
+
+  role = if is_summary_a_target { " that they refer to" } else { "" }
+  _ = run_in_time("{eras} eras, {links}, early: {early_ends}, summary{role} in {summary}", records)
+}
+
+fn linked_places(edit rng: Rng, links: Links, place: Int, places: Int) -> List<Int> {
+  match links {
+    :chain => [max(place - 1, 0)]
+    :ring => [(place - 1).floor_mod(places)]
+    :both_ways => [max(place - 1, 0), min(place + 1, places - 1)]
+    :tree => [place / 4]
+    :at_random => [rng.below(places)]
+  }
+}
+
+// The answer is less than `places`.
+fn days_early(edit rng: Rng, early_ends: EarlyEnds, place: Int, places: Int) -> Int {
+  match early_ends {
+    :the_first => if place == 0 { 1 } else { 0 }
+    :a_few => if rng.below(100) == 0 { rng.below(places) } else { 0 }
+    :each_on_its_own_day => places - 1 - place
+  }
 }
 
 // The records of the key numbered `keys`, which refer to all lower keys, on days before `end`.
