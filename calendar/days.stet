@@ -56,6 +56,16 @@ pub fn Days.covered_parts(self, period: Period) -> List<Period> {
   })
 }
 
+// Whether some day of the period is in this set.
+pub fn Days.meets(self, period: Period) -> Bool {
+  claim result == any day: Int { period.has(day) and @has(day) }
+
+  first = @periods.partition_point(own => own.end <= period.start)
+  own = @periods.get(first) else return false
+  prove own.has(max(own.start, period.start))
+  own.start < period.end
+}
+
 // The parts of a period that aren't in this set.
 pub fn Days.uncovered_parts(self, period: Period) -> List<Period> {
   claim every day: Int { covers(result, day) == (period.has(day) and not @has(day)) }

@@ -26,3 +26,9 @@ test "each day of a period is in one covered or uncovered part" (
       == if not has_day(period, day) { (0, 0) } else if is_covered { (1, 0) } else { (0, 1) }
   }
 }
+
+test "a set meets a period that shares one day with it, but not one that merely touches it" {
+  days = Days.of([in_2026("02-01", "02-28"), in_2026("04-01", "04-30")])
+  expect days.meets(each(in_2026("02-28", "03-31"), in_2026("03-01", "04-01")))
+  expect not days.meets(each(in_2026("03-01", "03-31"), in_2026("05-01", "05-31")))
+}

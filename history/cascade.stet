@@ -7,6 +7,9 @@ import ../calendar/period { Period }
 import ./meaning { can_exist_together }
 import ./records { History, Record, are_grouped, are_versions_of, has_days_of, is_alive }
 
+// The history at this position has a version with this period, which refers to some target.
+data Dependent { at: Int, period: Period }
+
 pub spec fn is_supported<K: Key + Copy>(
   histories: Map<K, History>,
   record: Record<K>,
@@ -35,19 +38,23 @@ spec fn is_settled<K: Key + Copy>(
   }
 }
 
-spec fn refers_to<K: Key + Copy>(records: [Record<K>], source: K, target: K) -> Bool {
-  any record in records { record.key == source and record.references.has(target) }
+// Some version of the source refers to the target on one of these days.
+spec fn relies_on<K: Key + Copy>(records: [Record<K>], source: K, target: K, days: Days) -> Bool {
+  any record in records {
+    record.key == source and record.references.has(target) and days.meets(record.period)
+  }
 }
 
 spec fn lists_dependents<K: Key + Copy>(
-  dependents: [List<Int>],
+  dependents: [List<Dependent>],
   histories: Map<K, History>,
   records: [Record<K>],
 ) -> Bool {
-  dependents.size == histories.size and every target, sources in dependents {
-    every source in 0..histories.size {
-      if refers_to(records, histories.key_at(source), histories.key_at(target)) {
-        sources.has(source)
+  dependents.size == histories.size and every target, own in dependents {
+    every record in records {
+      if record.references.has(histories.key_at(target)) {
+        histories.position(record.key) is some(at)
+          and own.has(Dependent { at, period: record.period })
       }
     }
   }
@@ -122,7 +129,8 @@ pub fn drop_unsupported_days<K: Key + Copy>(edit histories: Map<K, History>, rec
   // With targets first, one sweep settles every chain that has no cycle, however long it is. The
   // sweeps go back and forth, since in a cycle a cut may have far to travel the other way.
   // allow(slow-guard): It checks each start once, which costs less than the search.
-  var order = Graph.of_lists(dependents).postorder(List.filled_by(histories.size, at => at))
+  var order = Graph.of_lists(dependents.map(own => own.map(dependent => dependent.at)))
+    .postorder(List.filled_by(histories.size, at => at))
   var is_due = List.filled(histories.size, true)
   while is_due.has(true) {
     // Each sweep either cuts a day or leaves nothing due.
@@ -151,7 +159,8 @@ pub fn drop_unsupported_days<K: Key + Copy>(edit histories: Map<K, History>, rec
 
       if not is_due[at] { continue }
       is_due[at] = false
-      if shrink(edit histories, records, at) { mark_due(edit is_due, dependents[at]) }
+      lost = shrink(edit histories, records, at) else continue
+      mark_due(edit is_due, affected_by(lost, dependents[at]))
     }
 
     prove total_days(histories) < total_before or not is_due.has(true)
@@ -164,40 +173,50 @@ fn mark_due(edit is_due: [Bool], positions: [Int]) {
   for at in positions { is_due[at] = true }
 }
 
-// For each history, those that refer to it.
+// The positions of the dependents that were valid on a day that their target lost.
+fn affected_by(lost: Days, dependents: [Dependent]) -> List<Int> {
+  claim every dependent in dependents {
+    if lost.meets(dependent.period) { result.has(dependent.at) }
+  }
+
+  dependents.filter(dependent => lost.meets(dependent.period)).map(dependent => dependent.at)
+}
+
+// For each history, the versions that refer to it.
 fn dependents_of<K: Key + Copy>(
   histories: Map<K, History>,
   records: [Record<K>],
-) -> List<List<Int>> {
+) -> List<List<Dependent>> {
   claim lists_dependents(result, histories, records)
 
-  var dependents = List.filled(histories.size, List<Int>())
+  var dependents = List.filled(histories.size, List<Dependent>())
   for record in records {
     source = histories.position(record.key) else panic("every record has a history")
+    dependent = Dependent { at: source, period: record.period }
     for done, target in record.references {
-      invariant every at, sources in dependents {
-        if record.references[..done].has(histories.key_at(at)) { sources.has(source) }
+      invariant every at, own in dependents {
+        if record.references[..done].has(histories.key_at(at)) { own.has(dependent) }
       }
 
-      if histories.position(target) is some(at) { dependents[at].push(source) }
+      if histories.position(target) is some(at) { dependents[at].push(dependent) }
     }
   }
 
   dependents
 }
 
-// Cuts one history down to its versions' supported days, and says whether it lost any.
-fn shrink<K: Key + Copy>(edit histories: Map<K, History>, records: [Record<K>], at: Int) -> Bool {
+// Cuts one history down to its versions' supported days, and returns those that it lost, if any.
+fn shrink<K: Key + Copy>(edit histories: Map<K, History>, records: [Record<K>], at: Int) -> Days? {
   proved require are_grouped(histories, records) and has_all_possible_days(histories, records)
   proved require has_all_supported_days(histories, records) and 0 <= at < histories.size
   spec key = (old histories).key_at(at)
   claim are_grouped(histories, records) and has_all_possible_days(histories, records)
   claim histories.keys() == (old histories).keys()
   claim has_all_supported_days(histories, records)
-  claim total_days(histories) + Int(result) <= total_days(old histories)
+  claim total_days(histories) + Int(result is not none) <= total_days(old histories)
   claim every other: K {
     if (other == key or is_settled(old histories, records, other))
-        and not (result and refers_to(records, other, key)) {
+        and not (result is some(lost) and relies_on(records, other, key, lost)) {
       is_settled(histories, records, other)
     }
   }
@@ -208,25 +227,31 @@ fn shrink<K: Key + Copy>(edit histories: Map<K, History>, records: [Record<K>], 
 
   // These are just the days that the key has support for.
   prove every day: Int { days.has(day) == has_support(histories, records, key, day) }
-  if days == history.days { return false }
+  if days == history.days { return none }
 
+  lost = history.days.without(days)
   proof has_fewer_days(days, history.days)
   histories.value_at(at).days = days
-  proof after_shrinking(old histories, histories, records, key)
-  true
+  proof after_shrinking(old histories, histories, records, key, lost)
+  lost
 }
 
 // Cutting a history down to its supported days loses none that could be kept, and can only
-// unsettle the histories that refer to it.
+// unsettle the histories that relied on the lost ones.
 proof fn after_shrinking<K: Key + Copy>(
   before: Map<K, History>,
   after: Map<K, History>,
   records: [Record<K>],
   key: K,
+  lost: Days,
 ) {
   require has_all_possible_days(before, records) and has_all_supported_days(before, records)
   require every day: Int {
     is_alive(after, key, day) == has_support(before, records, key, day)
+  }
+
+  require every day: Int {
+    lost.has(day) == (is_alive(before, key, day) and not is_alive(after, key, day))
   }
 
   require every other: K {
@@ -235,7 +260,8 @@ proof fn after_shrinking<K: Key + Copy>(
 
   claim has_all_possible_days(after, records) and has_all_supported_days(after, records)
   claim every other: K {
-    if (other == key or is_settled(before, records, other)) and not refers_to(records, other, key) {
+    if (other == key or is_settled(before, records, other))
+        and not relies_on(records, other, key, lost) {
       is_settled(after, records, other)
     }
   }
