@@ -6,6 +6,7 @@ import ../calendar/days { Days, covers, has_fewer_days }
 import ../calendar/period { Period }
 import ./meaning { can_exist_together }
 import ./records { History, Record, are_grouped, are_versions_of, has_days_of, is_alive }
+import ./worklist { Worklist }
 
 // The history at this position has a version with this period, which refers to some target.
 data Dependent { at: Int, period: Period }
@@ -86,6 +87,23 @@ spec fn has_all_supported_days<K: Key + Copy>(
   }
 }
 
+// What holds between any two steps. No history has lost too much, and each is settled or due.
+spec fn is_on_course<K: Key + Copy>(
+  histories: Map<K, History>,
+  is_due: [Bool],
+  records: [Record<K>],
+  dependents: [List<Dependent>],
+) -> Bool {
+  are_grouped(histories, records)
+    and has_all_possible_days(histories, records)
+    and has_all_supported_days(histories, records)
+    and lists_dependents(dependents, histories, records)
+    and is_due.size == histories.size
+    and every at in 0..histories.size {
+      is_due[at] or is_settled(histories, records, histories.key_at(at))
+    }
+}
+
 spec fn total_days<K: Key + Copy>(histories: Map<K, History>) -> Int {
   claim result >= 0
 
@@ -135,36 +153,90 @@ pub fn drop_unsupported_days<K: Key + Copy>(edit histories: Map<K, History>, rec
   while is_due.has(true) {
     // Each sweep either cuts a day or leaves nothing due.
     decreases total_days(histories) + Int(is_due.has(true))
-    invariant has_all_supported_days(histories, records)
+    invariant is_on_course(histories, is_due, records, dependents)
     invariant every at in 0..histories.size {
       any listed in order { Int(listed) == at }
-    }
-
-    invariant are_grouped(histories, records) and has_all_possible_days(histories, records)
-    invariant every other in 0..histories.size {
-      is_due[other] or is_settled(histories, records, histories.key_at(other))
     }
 
     order.reverse()
     spec total_before = total_days(histories)
     for step, at in order {
-      invariant has_all_supported_days(histories, records) and total_days(histories) <= total_before
+      invariant is_on_course(histories, is_due, records, dependents)
+      invariant total_days(histories) <= total_before
       invariant total_days(histories) < total_before
         or every done in order[..step] { not is_due[done] }
-      invariant are_grouped(histories, records) and has_all_possible_days(histories, records)
-      invariant histories.keys() == (old histories).keys() and is_due.size == histories.size
-      invariant every other in 0..histories.size {
-        is_due[other] or is_settled(histories, records, histories.key_at(other))
-      }
 
-      if not is_due[at] { continue }
-      is_due[at] = false
-      lost = shrink(edit histories, records, at) else continue
-      mark_due(edit is_due, affected_by(lost, dependents[at]))
+      if is_due[at] {
+        _ = settle(edit histories, edit is_due, records, dependents, at)
+      }
     }
 
     prove total_days(histories) < total_before or not is_due.has(true)
+    if not is_due.has(true) { break }
+    follow_cuts(edit histories, edit is_due, records, dependents)
   }
+}
+
+// Where references change over time, no one order suits every day, and a sweep may take a cut only
+// a step or two. This follows cuts wherever they lead. It stops after about a full sweep's work,
+// since a sweep is better at carrying many cuts along together.
+fn follow_cuts<K: Key + Copy>(
+  edit histories: Map<K, History>,
+  edit is_due: [Bool],
+  records: [Record<K>],
+  dependents: [List<Dependent>],
+) {
+  proved require is_on_course(histories, is_due, records, dependents)
+  claim is_on_course(histories, is_due, records, dependents)
+  claim total_days(histories) <= total_days(old histories)
+
+  costs = List.filled_by(histories.size, at => {
+    cost_of_settling(histories.value_at(at), records, dependents[at])
+  })
+
+  var worklist = Worklist(), budget = costs.sum()
+  for at, cost in costs {
+    if is_due[at] { worklist.push(at, cost) }
+  }
+
+  while budget > 0 and worklist.pop() is some(at) {
+    decreases budget
+    invariant is_on_course(histories, is_due, records, dependents)
+    invariant total_days(histories) <= total_days(old histories)
+
+    budget -= 1
+    if not is_due[at] { continue }
+    budget -= costs[at]
+    for next in settle(edit histories, edit is_due, records, dependents, at) {
+      worklist.push(next, costs[next])
+    }
+  }
+}
+
+// Roughly how many steps `settle` takes for this history.
+fn cost_of_settling<K>(history: History, records: [Record<K>], dependents: [Dependent]) -> Size {
+  history.versions.sum(version => 1 + records[version].references.size) + dependents.size
+}
+
+// Works out one history again. Returns the positions of those that its cut affects, which are due.
+fn settle<K: Key + Copy>(
+  edit histories: Map<K, History>,
+  edit is_due: [Bool],
+  records: [Record<K>],
+  dependents: [List<Dependent>],
+  at: Int,
+) -> List<Int> {
+  proved require is_on_course(histories, is_due, records, dependents) and 0 <= at < histories.size
+  claim is_on_course(histories, is_due, records, dependents)
+  claim total_days(histories) <= total_days(old histories)
+  claim total_days(histories) < total_days(old histories)
+    or every other in 0..is_due.size { is_due[other] == ((old is_due)[other] and other != at) }
+
+  is_due[at] = false
+  lost = shrink(edit histories, records, at) else return []
+  affected = affected_by(lost, dependents[at])
+  mark_due(edit is_due, affected)
+  affected
 }
 
 fn mark_due(edit is_due: [Bool], positions: [Int]) {
