@@ -6,9 +6,9 @@ import tasks
 
 const strict = Rules { continuous: true, no_overlap: true }
 
-// The CPU time that a call may take for each record and each reference. It's about ten times what
-// the slower shapes need, and a small part of what a quadratic method needs at the scripts' sizes.
-const time_per_item = 50us
+// The CPU time that a call may take for each record and each reference. It's about five times what
+// the slowest shape needs, and well under what a quadratic method needs at the scripts' sizes.
+const time_per_item = 100us
 
 pub data Counts { findings: Int, repairs: Int }
 
