@@ -62,6 +62,8 @@ pub fn Days.meets(self, period: Period) -> Bool {
 
   first = @periods.partition_point(own => own.end <= period.start)
   own = @periods.get(first) else return false
+
+  // If the two share any day, they share this one.
   prove own.has(max(own.start, period.start))
   own.start < period.end
 }

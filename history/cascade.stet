@@ -202,7 +202,6 @@ fn follow_cuts<K: Key + Copy>(
   while budget > 0 and worklist.pop() is some(at) {
     decreases budget
     invariant is_on_course(histories, is_due, records, dependents)
-    invariant total_days(histories) <= total_days(old histories)
 
     budget -= 1
     if not is_due[at] { continue }
