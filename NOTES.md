@@ -13,7 +13,11 @@
   it: an exclusive end of 9999-12-31 is read back as open, which can break rule 5 or 6 in that
   source. It takes another record with a real date on or beside the placeholder. Users write the
   dates themselves, so README.md tells them how to notice it. Should a `Notation` write periods
-  too, and refuse these?
+  too, and refuse these? For example, a record from 1890 is trimmed to a target that starts on
+  1900-01-01. If the record's source writes that date for "open", saving the trim extends it.
+- **Should `Period.exclusive` take an end of 9999-12-31 as open?** It takes its dates literally, so
+  it leaves out that day, and only a `Notation` knows placeholders. An open-ended record that refers
+  to such a period is reported for that one day, and trimmed to end on 9999-12-30.
 - **Are periods made of days or of instants?** The spec speaks of dates, so they're whole days.
 
 ## Rules that must always hold
@@ -31,8 +35,5 @@
 
 ## Other rules
 - A record may refer to its own key, and records may refer to each other in a circle.
-- A target that a record lists twice counts as two references, and is reported twice.
-- `Period.exclusive` takes its dates literally, so an end of 9999-12-31 leaves out that day. Only a
-  `Notation` knows placeholders.
 - An inclusive period that ends the day before it starts is refused as `:empty`, as its exclusive
   form would be.

@@ -54,6 +54,8 @@ written.
 A side that's `none` or blank is open. A `Notation` says whether a source's ends are `:inclusive` or
 `:exclusive`, and which dates it writes for an `open_start` and an `open_end` (9999-12-31 unless you
 say). These calls fail on a date that can't be read, and on a period that's empty or backward.
+`Period.exclusive` knows no placeholders, so if your source writes 9999-12-31 for "open", use a
+`Notation`.
 
 `first_day()`, `last_day()` and `day_after()` give the dates back, or none for an open side. There
 are also `contains(date)` and `overlap(other)`.
@@ -94,7 +96,10 @@ still have goes to the one whose original period starts last, then to the shorte
 one listed last. A mistyped or unloaded target gets its records removed, so look at any
 `:unknown_target` before you carry out a plan.
 
-A million records in the shapes of test/large.stet took under 1 s to validate, and under 3 s to plan.
+A million records in the shapes of test/large.stet took under 1 s to validate, and 1 to 7 s to plan.
+Planning is slowest where long chains of references change order over time. The worst such input in
+test/drawn.stet took 7 s for 100,000 records. A plan can also be much larger than its input, since
+every gap in a target splits each record that depends on it.
 
 ## What's proved
 Periods:
@@ -135,7 +140,8 @@ calendar/notation.stet.
 ## What's only tested
 - That `suggest_repairs` doesn't panic, and how long the calls take.
 - That each overlap, gap and broken reference is listed only once, that a day's cuts give all of its
-  reasons, and that no remaining gap is listed in pieces. Models check these.
+  reasons, and that no remaining gap is listed in pieces. Models check these. A target that a record
+  lists twice counts as two references.
 - The order of findings, all wording, a `Notation`'s default placeholders, and whether a period with
   no days is called empty or backward. Examples check these.
 
