@@ -1,24 +1,7 @@
 # Notes
 
 ## Open questions about the spec
-- **Should a gap be repaired?** Repairs "would make the history consistent", but may not extend a
-  record. So the only repair for a gap would be to discard all the history on one side of it. We
-  don't suggest that. A plan lists the gaps that it leaves, including any that its own cuts open.
-- **Which of two overlapping versions is right?** We take the one that starts later to supersede
-  the other. If they start together the shorter wins, and if their periods are the same, the one
-  that's listed last.
-- **What if none of a record's days can be kept?** Neither a trim nor a split can mend it, so we
-  suggest removing it.
-- **What if a repaired period starts or ends on its source's placeholder?** The source can't write
-  it: an exclusive end of 9999-12-31 is read back as open, which can break rule 5 or 6 in that
-  source. It takes another record with a real date on or beside the placeholder. Users write the
-  dates themselves, so README.md tells them how to notice it. Should a `Notation` write periods
-  too, and refuse these? For example, a record from 1890 is trimmed to a target that starts on
-  1900-01-01. If the record's source writes that date for "open", saving the trim extends it.
-- **Should `Period.exclusive` take an end of 9999-12-31 as open?** It takes its dates literally, so
-  it leaves out that day, and only a `Notation` knows placeholders. An open-ended record that refers
-  to such a period is reported for that one day, and trimmed to end on 9999-12-30.
-- **Are periods made of days or of instants?** The spec speaks of dates, so they're whole days.
+None.
 
 ## Rules that must always hold
 1. A period covers exactly the days that I gave, however I wrote its ends, and so do the dates that
@@ -32,8 +15,23 @@
 8. A record only loses a day to a missing target, or to another version where overlaps are
    forbidden. So if nothing is found but gaps, nothing is repaired.
 9. A split's pieces never overlap, repeat or touch.
+10. Whatever a notation writes, it reads back as exactly the same period.
+11. A notation refuses a period only if no start and end would be read by it as that period. So it
+    can write whatever it has read.
+12. Writing never panics.
 
 ## Other rules
+- Periods are whole days.
+- `Period.exclusive` takes 9999-12-31 literally. Only a `Notation` knows placeholders.
+- Gaps are listed, and never repaired.
+- Of overlapping versions, the later start wins, then the shorter, then the one listed last.
+- A record with no day to keep is removed.
+- A notation writes a period as two optional dates, or as two YYYY-MM-DD texts. The start is its
+  first day. The end is its last day if the notation is inclusive, and otherwise the day after.
+- An open side is written as that side's placeholder, or if there's none, as none or empty text.
+- Writing fails if a side isn't open and its date would be that side's placeholder. The failure
+  gives the side and the date, and names the start if both clash. No nearby date is ever picked.
+- A date beyond a placeholder, or equal to the other side's placeholder, is an ordinary date.
 - A record may refer to its own key, and records may refer to each other in a circle.
 - An inclusive period that ends the day before it starts is refused as `:empty`, as its exclusive
   form would be.
