@@ -21,6 +21,8 @@ pub type PeriodError = period.PeriodError
 pub type Notation = notation.Notation
 pub type EndStyle = notation.EndStyle
 pub type NotADate = notation.NotADate
+pub type Side = notation.Side
+pub type PlaceholderClash = notation.PlaceholderClash
 
 pub type Record<K> = records.Record<K>
 pub type Rules = records.Rules

@@ -1,4 +1,4 @@
-// Reads periods as a file or a table writes them.
+// Reads and writes periods in the form that a file or a table keeps them.
 
 must not panic
 
@@ -20,6 +20,17 @@ pub data NotADate { text: Text }
 
 NotADate is Shown {
   fn text(self) -> Text { "\"{@text}\" isn't a date of the form YYYY-MM-DD" }
+}
+
+pub type Side = start | end
+
+// A period can't be written, since this side needs the date that its source takes to mean "open".
+pub data PlaceholderClash { side: Side, date: Date }
+
+PlaceholderClash is Shown {
+  fn text(self) -> Text {
+    "the period's {@side} can't be written, since {@date} stands for an open {@side}"
+  }
 }
 
 // Whether a source that writes this start and this end means to include that date.
@@ -72,7 +83,53 @@ pub fn Notation.parse(self, start: Str, end: Str) -> Period fails NotADate | Per
   @period(parse_side(start), parse_side(end))
 }
 
-// The end date that a user writes for this period.
+// Writes a period as the start and the end that `period` reads. An open side is the placeholder, or
+// none if there isn't one. Fails if a side that isn't open would be taken for its placeholder.
+pub fn Notation.dates(self, period: Period) -> (Date?, Date?) fails PlaceholderClash {
+  claim fails == (@clash_in(period) is not none)
+  claim if fails PlaceholderClash(clash) { @clash_in(period) == clash }
+  claim if succeeds { result == @written(period) }
+
+  // What's written is read back as exactly the same period.
+  claim if succeeds { @reads_as(result.0, result.1, period) }
+
+  // A period is refused only if no start and end would be read as it.
+  claim if fails {
+    every first: Date? {
+      every last: Date? { not @reads_as(first, last, period) }
+    }
+  }
+
+  real_end = match @end_style {
+    :inclusive => period.last_day()
+    :exclusive => period.day_after()
+  }
+
+  start = write_side(:start, period.first_day(), @open_start)
+  end = write_side(:end, real_end, @open_end)
+  (start, end)
+}
+
+spec fn Notation.reads_as(self, start: Date?, end: Date?, period: Period) -> Bool {
+  (@period(start, end) == period) catch _ { false }
+}
+
+spec fn Notation.written(self, period: Period) -> (Date?, Date?) {
+  (period.first_day() else @open_start, @end_of(period) else @open_end)
+}
+
+// The first side that isn't open, and whose date is its own placeholder.
+spec fn Notation.clash_in(self, period: Period) -> PlaceholderClash? {
+  if @open_start is some(date) and period.first_day() == date {
+    PlaceholderClash { side: :start, date }
+  } else if @open_end is some(date) and @end_of(period) == date {
+    PlaceholderClash { side: :end, date }
+  } else {
+    none
+  }
+}
+
+// This period's end date in the source's style, or none if its end is open.
 spec fn Notation.end_of(self, period: Period) -> Date? {
   match @end_style {
     :inclusive => period.last_day()
@@ -93,6 +150,12 @@ pub proof fn reads_back(notation: Notation, period: Period) {
   claim notation.period(start, end) == period
   claim notation.period(start else notation.open_start, end else notation.open_end) == period
   claim notation.parse(text_of(start), text_of(end)) == period
+}
+
+fn write_side(side: Side, real_date: Date?, placeholder: Date?) -> Date? fails PlaceholderClash {
+  date = real_date else return placeholder
+  if placeholder == date { fail PlaceholderClash { side, date } }
+  date
 }
 
 fn text_of(side: Date?) -> Text {

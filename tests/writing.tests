@@ -1,0 +1,124 @@
+// Writes periods back in a source's notation.
+
+import periods { EndStyle, Notation, Period, PlaceholderClash, Record, Side }
+import time { Date }
+import ../calendar/helpers { date, in_2026 }
+import ./company { Id, strict }
+
+const inclusive = Notation { end_style: :inclusive }
+const exclusive = Notation { end_style: :exclusive }
+
+fn with_placeholders(end_style: EndStyle) -> Notation {
+  Notation { end_style, open_start: date("1900-01-01"), open_end: date("2999-12-31") }
+}
+
+fn date_or_none(text: Str) -> Date? {
+  if text.is_empty() { none } else { date(text) }
+}
+
+fn days(first: Str, last: Str) -> Period {
+  Period.inclusive(date_or_none(first), date_or_none(last))
+}
+
+// Record 0 has this period, and refers to a target that has the other.
+fn referring(period: Period, target: Period) -> List<Record<Id>> {
+  [Record { key: :ann, period, references: [:sales] }, Record { key: :sales, period: target }]
+}
+
+fn planned_trim(records: [Record<Id>]) -> Period {
+  plan = periods.suggest_repairs(records, _ => strict)
+  :trim(period) = plan.repairs[0].change else panic("the record is trimmed")
+  period
+}
+
+fn expect_written(notation: Notation, period: Period, start: Str, end: Str) {
+  expect notation.dates(period) == (date_or_none(start), date_or_none(end))
+  expect notation.period(date_or_none(start), date_or_none(end)) == period
+}
+
+fn expect_refused(notation: Notation, period: Period, side: Side, placeholder: Str) {
+  clash = PlaceholderClash { side, date: date(placeholder) }
+  expect refusal(() => { _ = notation.dates(period) }) == clash
+}
+
+fn refusal(write: fn() fails PlaceholderClash) -> PlaceholderClash? {
+  write() catch clash { return clash }
+  none
+}
+
+test "an end is written as the last day, or as the day after it" {
+  kept = planned_trim(referring(in_2026("01-01", "12-31"), target: days("", "2026-06-30")))
+  expect_written(inclusive, kept, "2026-01-01", "2026-06-30")
+  expect_written(exclusive, kept, "2026-01-01", "2026-07-01")
+  expect_written(exclusive, days("2028-02-29", "2028-02-29"), "2028-02-29", "2028-03-01")
+}
+
+test "an open side is written as its placeholder, or as nothing if it has none" {
+  end_style = each(EndStyle.all)
+  all_time = days("", "")
+  expect_written(Notation { end_style }, all_time, "", "9999-12-31")
+  expect_written(with_placeholders(end_style), all_time, "1900-01-01", "2999-12-31")
+  expect_written(Notation { end_style, open_end: none }, all_time, "", "")
+}
+
+test "a trim that starts on the placeholder is refused, since saving it would extend the record" {
+  kept = planned_trim(referring(days("1890-01-01", "1950-12-31"), target: days("1900-01-01", "")))
+  expect_refused(
+    Notation { ..inclusive, open_start: date("1900-01-01") },
+    kept,
+    :start,
+    "1900-01-01",
+  )
+  expect_written(inclusive, kept, "1900-01-01", "1950-12-31")
+}
+
+test "an exclusive notation refuses a trim that ends the day before its placeholder" {
+  target = Period.exclusive(date("2020-01-01"), date("9999-12-31"))
+  records = referring(days("2026-01-01", ""), target)
+  expect periods.validate(records, _ => strict).map(finding => (finding.problem, finding.period))
+    == [(:uncovered(0, :sales), days("9999-12-31", "9999-12-31"))]
+
+  kept = planned_trim(records)
+  expect_refused(exclusive, kept, :end, "9999-12-31")
+  expect_written(inclusive, kept, "2026-01-01", "9999-12-30")
+}
+
+test "only an inclusive notation refuses a period whose last day is its placeholder" {
+  period = days("2026-01-01", "2999-12-31")
+  expect_refused(with_placeholders(:inclusive), period, :end, "2999-12-31")
+  expect_written(with_placeholders(:exclusive), period, "2026-01-01", "3000-01-01")
+}
+
+test "if both sides clash, the start is named" {
+  period = days("1900-01-01", "2999-12-31")
+  expect_refused(with_placeholders(:inclusive), period, :start, "1900-01-01")
+}
+
+test "a date beyond a placeholder, or on the other side's, is an ordinary date" {
+  notation = with_placeholders(:inclusive)
+  expect_written(notation, days("1890-01-01", "1900-01-01"), "1890-01-01", "1900-01-01")
+  expect_written(notation, days("2999-12-31", ""), "2999-12-31", "2999-12-31")
+  expect_written(notation, days("", "1899-05-01"), "1900-01-01", "1899-05-01")
+}
+
+test "a side at the calendar's edge is written as open, and one a day short of it isn't" {
+  literal = Notation { ..inclusive, open_end: none }
+  expect_written(literal, days("0000-01-01", "9999-12-31"), "", "")
+  expect_written(literal, days("0000-01-02", "9999-12-30"), "0000-01-02", "9999-12-30")
+
+  edges = Notation { ..inclusive, open_start: date("0000-01-01") }
+  expect_written(edges, days("0000-01-01", "9999-12-31"), "0000-01-01", "9999-12-31")
+}
+
+test "one date can be the placeholder for both sides" {
+  notation = Notation { ..with_placeholders(each(EndStyle.all)), open_end: date("1900-01-01") }
+  expect_written(notation, days("", ""), "1900-01-01", "1900-01-01")
+  expect_written(notation, days("2026-01-01", ""), "2026-01-01", "1900-01-01")
+}
+
+test "a clash's message gives its side and its date" {
+  expect "{PlaceholderClash { side: :start, date: date("1900-01-01") }}"
+    == "the period's start can't be written, since 1900-01-01 stands for an open start"
+  expect "{PlaceholderClash { side: :end, date: date("9999-12-31") }}"
+    == "the period's end can't be written, since 9999-12-31 stands for an open end"
+}
