@@ -129,6 +129,38 @@ spec fn Notation.clash_in(self, period: Period) -> PlaceholderClash? {
   }
 }
 
+// Writes a period as the two YYYY-MM-DD texts that `parse` reads. An open side is the placeholder,
+// or empty if there isn't one. Fails just when `dates` does.
+pub fn Notation.format(self, period: Period) -> (Text, Text) fails PlaceholderClash {
+  claim fails == (@clash_in(period) is not none)
+  claim if fails PlaceholderClash(clash) { @clash_in(period) == clash }
+  claim if succeeds {
+    is_exactly(result.0, @written(period).0) and is_exactly(result.1, @written(period).1)
+  }
+
+  // What's written is read back as exactly the same period.
+  claim if succeeds { @parses_as(result.0, result.1, period) }
+
+  // A period is refused only if no two texts would be read as it.
+  claim if fails {
+    every first: Text {
+      every last: Text { not @parses_as(first, last, period) }
+    }
+  }
+
+  (start, end) = @dates(period)
+  (text_of(start), text_of(end))
+}
+
+spec fn Notation.parses_as(self, start: Str, end: Str, period: Period) -> Bool {
+  (@parse(start, end) == period) catch _ { false }
+}
+
+// The text is this date as YYYY-MM-DD with nothing around it, or is empty for none.
+spec fn is_exactly(text: Str, side: Date?) -> Bool {
+  if side is some(date) { text.bytes == time.date_text(date) } else { text.is_empty() }
+}
+
 // This period's end date in the source's style, or none if its end is open.
 spec fn Notation.end_of(self, period: Period) -> Date? {
   match @end_style {
@@ -159,6 +191,8 @@ fn write_side(side: Side, real_date: Date?, placeholder: Date?) -> Date? fails P
 }
 
 fn text_of(side: Date?) -> Text {
+  claim spells(result, side)
+
   if side is some(date) { "{date}" } else { "" }
 }
 

@@ -1,4 +1,4 @@
-// Writes periods back in a source's notation.
+// Writes periods back in a source's notation. Each case is tried both as dates and as text.
 
 import periods { EndStyle, Notation, Period, PlaceholderClash, Record, Side }
 import time { Date }
@@ -34,11 +34,14 @@ fn planned_trim(records: [Record<Id>]) -> Period {
 fn expect_written(notation: Notation, period: Period, start: Str, end: Str) {
   expect notation.dates(period) == (date_or_none(start), date_or_none(end))
   expect notation.period(date_or_none(start), date_or_none(end)) == period
+  expect notation.format(period) == (start, end)
+  expect notation.parse(start, end) == period
 }
 
 fn expect_refused(notation: Notation, period: Period, side: Side, placeholder: Str) {
   clash = PlaceholderClash { side, date: date(placeholder) }
   expect refusal(() => { _ = notation.dates(period) }) == clash
+  expect refusal(() => { _ = notation.format(period) }) == clash
 }
 
 fn refusal(write: fn() fails PlaceholderClash) -> PlaceholderClash? {
