@@ -184,6 +184,24 @@ pub proof fn reads_back(notation: Notation, period: Period) {
   claim notation.parse(text_of(start), text_of(end)) == period
 }
 
+// A notation can write whatever it has read, in either form.
+pub proof fn writes_the_dates_it_read(
+  notation: Notation,
+  start: Date?,
+  end: Date?,
+  period: Period,
+) {
+  require notation.reads_as(start, end, period)
+  claim notation.dates(period) succeeds
+  claim notation.format(period) succeeds
+}
+
+pub proof fn writes_the_text_it_read(notation: Notation, start: Str, end: Str, period: Period) {
+  require notation.parses_as(start, end, period)
+  claim notation.dates(period) succeeds
+  claim notation.format(period) succeeds
+}
+
 fn write_side(side: Side, real_date: Date?, placeholder: Date?) -> Date? fails PlaceholderClash {
   date = real_date else return placeholder
   if placeholder == date { fail PlaceholderClash { side, date } }
