@@ -32,6 +32,8 @@ None.
 - Writing fails if a side isn't open and its date would be that side's placeholder. The failure
   gives the side and the date, and names the start if both clash. No nearby date is ever picked.
 - A date beyond a placeholder, or equal to the other side's placeholder, is an ordinary date.
+- A period that includes 0000-01-01 or 9999-12-31 is open on that side, and is written so, even if
+  it was read from that very date.
 - A record may refer to its own key, and records may refer to each other in a circle.
 - An inclusive period that ends the day before it starts is refused as `:empty`, as its exclusive
   form would be.

@@ -16,13 +16,13 @@ table rules_for(id: Id) -> Rules {
 }
 
 fn main() {
-  dates = Notation { end_style: :inclusive }
+  notation = Notation { end_style: :inclusive }
   sales = Id.department("Sales")
   records: List<Record<Id>> = [
-    Record { key: sales, period: dates.parse("", "2026-06-30") },
+    Record { key: sales, period: notation.parse("", "2026-06-30") },
     Record {
       key: :assignment(7),
-      period: dates.parse("2026-01-01", "2026-12-31"),
+      period: notation.parse("2026-01-01", "2026-12-31"),
       references: [sales],
     },
   ]
@@ -60,9 +60,18 @@ say). These calls fail on a date that can't be read, and on a period that's empt
 `first_day()`, `last_day()` and `day_after()` give the dates back, or none for an open side. There
 are also `contains(date)` and `overlap(other)`.
 
-A source can't write a real date that's the same as its placeholder for that side. If your data may
-have dates on or beside a placeholder, check that `notation.period(start, end)` gives a repaired
-period back before you save its dates.
+To save a period, have its source's `Notation` write the `(start, end)`:
+
+| To write it as | Call | An open side that has no placeholder is |
+|-|-|-|
+| Two optional dates | `notation.dates(period)` | `none` |
+| Two YYYY-MM-DD texts | `notation.format(period)` | empty |
+
+The start is the first day. The end is the last day if the notation is inclusive, and the day after
+if it's exclusive. An open side is written as its placeholder. If a side isn't open, and its date
+would be that side's placeholder, the source would read it as open. So the call fails with a
+`PlaceholderClash`, which has the `side` (`:start` or `:end`) and the `date`. If both sides clash, it
+names the start. Nothing else is refused, and no nearby date is ever picked.
 
 ## Findings
 Records with the same key are the versions in that key's history. A key is any value that a Map
@@ -96,6 +105,25 @@ still have goes to the one whose original period starts last, then to the shorte
 one listed last. A mistyped or unloaded target gets its records removed, so look at any
 `:unknown_target` before you carry out a plan.
 
+This writes out the plan's `kept` periods, at the end of the first example's `main`. **Write them all
+before you save any,** since the repairs rely on each other, and writing can fail.
+
+```stet
+  var rows = List<Text>()
+  for at, pieces in plan.kept {
+    for period in pieces {
+      (start, end) = notation.format(period)  // If this fails, nothing has been saved.
+      rows.push("{records[at].key},{start},{end}")
+    }
+  }
+
+  Console.print(rows.join("\n"))  // Save them here, in one file or one transaction.
+```
+```text
+department("Sales"),,2026-06-30
+assignment(7),2026-01-01,2026-06-30
+```
+
 A million records in the shapes of test/large.stet took under 1 s to validate, and 1 to 7 s to plan.
 Planning is slowest where long chains of references change order over time. The worst such input in
 test/drawn.stet took 7 s for 100,000 records. A plan can also be much larger than its input, since
@@ -109,6 +137,12 @@ Periods:
   for an open side. Written in a source's style, they're read back as the same period, unless one
   of them is that side's placeholder.
 - Periods that merely touch never count as overlapping.
+
+Writing, both as dates and as text:
+- Whatever a notation writes, it reads back as exactly the same period.
+- A notation refuses a period only if no start and end would be read by it as that period. It can
+  write whatever it has read.
+- What's written, and the side and date that a refusal names, are as described under Periods.
 
 Findings:
 - Each finding is true on every day of its period, and is of a rule that applies. So a reference
@@ -129,7 +163,7 @@ Repairs:
 - If your list has no findings, or only gaps, the plan has no repairs. Otherwise it has some.
 
 `validate` and `suggest_repairs` always come to an end. `validate` and the calls on `Period` and
-`Notation` never panic.
+`Notation`, including those that write, never panic.
 
 The proofs of findings and repairs cover keys of Text with any choice of rules, and the demo's keys
 and rules. The two that compare a plan with a validation cover just the keys of Text. What's proved
