@@ -70,8 +70,8 @@ To save a period, have its source's `Notation` write the `(start, end)`:
 The start is the first day. The end is the last day if the notation is inclusive, and the day after
 if it's exclusive. An open side is written as its placeholder. If a side isn't open, and its date
 would be that side's placeholder, the source would read it as open. So the call fails with a
-`PlaceholderClash`, which has the `side` (`:start` or `:end`) and the `date`. If both sides clash, it
-names the start. Nothing else is refused, and no nearby date is ever picked.
+`PlaceholderClash`, which has the `side` (`:start` or `:end`) and the `date`. If both sides clash,
+it names the start. Nothing else is refused, and no nearby date is ever picked.
 
 ## Findings
 Records with the same key are the versions in that key's history. A key is any value that a Map
@@ -105,8 +105,8 @@ still have goes to the one whose original period starts last, then to the shorte
 one listed last. A mistyped or unloaded target gets its records removed, so look at any
 `:unknown_target` before you carry out a plan.
 
-This writes out the plan's `kept` periods, at the end of the first example's `main`. **Write them all
-before you save any,** since the repairs rely on each other, and writing can fail.
+This writes out the plan's `kept` periods, at the end of the first example's `main`. **Write them
+all before you save any,** since the repairs rely on each other, and writing can fail.
 
 ```stet
   var rows = List<Text>()
