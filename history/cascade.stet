@@ -201,6 +201,8 @@ fn follow_cuts<K: Key + Copy>(
 
   while budget > 0 and worklist.pop() is some(at) {
     decreases budget
+
+    // Wherever the budget runs out, the next sweep can carry on from there.
     invariant is_on_course(histories, is_due, records, dependents)
 
     budget -= 1
