@@ -10,7 +10,8 @@ None.
 3. A reference is satisfied when adjoining versions of its target cover it together.
 4. I'm told of every day that breaks a rule that I asked for, and of no other day.
 5. A suggested trim or split never extends a record into time it didn't claim.
-6. Once I make the repairs, nothing is wrong but the gaps that the plan told me of.
+6. Once I make the repairs, what's wrong is exactly what the plan listed. An overlap or a broken
+   reference is left only on days that are locked or held in each record that it names.
 7. The repairs never cost a key a day that it could have kept.
 8. A record only loses a day to a missing target, or to another version where overlaps are
    forbidden. So if nothing is found but gaps, nothing is repaired.
@@ -19,12 +20,26 @@ None.
 11. A notation refuses a period only if no start and end would be read by it as that period. So it
     can write whatever it has read.
 12. Writing never panics.
+13. A plan never takes a locked day from a record.
+14. A plan never breaks a reference: if a record keeps a day on which its target existed, the target
+    keeps that day too.
 
 ## Other rules
 - Periods are whole days.
 - `Period.exclusive` takes 9999-12-31 literally. Only a `Notation` knows placeholders.
 - Gaps are listed, and never repaired.
-- Of overlapping versions, the later start wins, then the shorter, then the one listed last.
+- Of overlapping versions, all that are locked or held on a day keep it, and no other does. If none
+  is, the later start wins, then the shorter, then the one listed last, by their original periods.
+- A record's locked days are its own days within any of its locks. Validation ignores locks.
+- A record keeps its locked and held days even where a target is missing, and others may rely on them.
+- A key is at risk on a day if it has a version then, but the cuts for broken references, sparing
+  only locked days, would leave it none.
+- If a record that's locked or held on a day refers to a key at risk, that key's versions are held on
+  it, or where its overlaps are forbidden, just the one that wins by the order. Nothing else is held.
+- A plan lists held days in whole stretches, by record and then by date.
+- A plan lists the overlaps and broken references that it leaves just as validating the repaired
+  records would, but by their original positions. So a target that's wholly removed is called unknown.
+- If a plan is carried out, and each piece keeps its record's locks, a second plan has no repairs.
 - A record with no day to keep is removed.
 - A notation writes a period as two optional dates, or as two YYYY-MM-DD texts. The start is its
   first day. The end is its last day if the notation is inclusive, and otherwise the day after.
