@@ -1,12 +1,11 @@
 // Follows the knock-on effects of broken references. Cutting a department back to the life of its
 // site cuts its assignments too, and references may run in a circle.
 
-import graph { Graph }
 import ../calendar/days { Days, covers, has_fewer_days }
 import ../calendar/period { Period }
 import ./meaning { can_exist_together }
 import ./records { History, Record, are_grouped, are_versions_of, has_days_of, is_alive }
-import ./worklist { Worklist }
+import ./schedule { Schedule }
 
 // The history at this position has a version with this period, which refers to some target.
 data Dependent { at: Int, period: Period }
@@ -143,107 +142,32 @@ pub fn drop_unsupported_days<K: Key + Copy>(edit histories: Map<K, History>, rec
   claim terminates
 
   dependents = dependents_of(histories, records)
+  var schedule = schedule_for(histories, records, dependents)
+  while schedule.next() is some(at) {
+    // Each step either cuts a day or leaves less due.
+    decreases (total_days(histories), schedule.due_count())
+    invariant is_on_course(histories, schedule.is_due, records, dependents)
 
-  // With targets first, one sweep settles every chain that has no cycle, however long it is. The
-  // sweeps go back and forth, since in a cycle a cut may have far to travel the other way.
-  // allow(slow-guard): It checks each start once, which costs less than the search.
-  var order = Graph.of_lists(dependents.map(own => own.map(dependent => dependent.at)))
-    .postorder(List.filled_by(histories.size, at => at))
-  var is_due = List.filled(histories.size, true)
-  while is_due.has(true) {
-    // Each sweep either cuts a day or leaves nothing due.
-    decreases total_days(histories) + Int(is_due.has(true))
-    invariant is_on_course(histories, is_due, records, dependents)
-    invariant every at in 0..histories.size {
-      any listed in order { Int(listed) == at }
-    }
-
-    order.reverse()
-    spec total_before = total_days(histories)
-    for step, at in order {
-      invariant is_on_course(histories, is_due, records, dependents)
-      invariant total_days(histories) <= total_before
-      invariant total_days(histories) < total_before
-        or every done in order[..step] { not is_due[done] }
-
-      if is_due[at] {
-        _ = settle(edit histories, edit is_due, records, dependents, at)
-      }
-    }
-
-    prove total_days(histories) < total_before or not is_due.has(true)
-    if not is_due.has(true) { break }
-    follow_cuts(edit histories, edit is_due, records, dependents)
+    lost = shrink(edit histories, records, at) else continue
+    schedule.mark_due(affected_by(lost, dependents[at]))
   }
 }
 
-// Where references change over time, no one order suits every day, and a sweep may take a cut only
-// a step or two. This follows cuts wherever they lead. It stops after about a full sweep's work,
-// since a sweep is better at carrying many cuts along together.
-fn follow_cuts<K: Key + Copy>(
-  edit histories: Map<K, History>,
-  edit is_due: [Bool],
+fn schedule_for<K: Key + Copy>(
+  histories: Map<K, History>,
   records: [Record<K>],
   dependents: [List<Dependent>],
-) {
-  proved require is_on_course(histories, is_due, records, dependents)
-  claim is_on_course(histories, is_due, records, dependents)
-  claim total_days(histories) <= total_days(old histories)
-
+) -> Schedule {
   costs = List.filled_by(histories.size, at => {
     cost_of_settling(histories.value_at(at), records, dependents[at])
   })
 
-  var worklist = Worklist(), budget = costs.sum()
-  for at, cost in costs {
-    if is_due[at] { worklist.push(at, cost) }
-  }
-
-  while budget > 0 and worklist.pop() is some(at) {
-    decreases budget
-
-    // Wherever the budget runs out, the next sweep can carry on from there.
-    invariant is_on_course(histories, is_due, records, dependents)
-
-    budget -= 1
-    if not is_due[at] { continue }
-    budget -= costs[at]
-    for next in settle(edit histories, edit is_due, records, dependents, at) {
-      worklist.push(next, costs[next])
-    }
-  }
+  Schedule(dependents.map(own => own.map(dependent => dependent.at)), costs)
 }
 
-// Roughly how many steps `settle` takes for this history.
+// Roughly how many steps it takes to work out this history again, and pass on what changed.
 fn cost_of_settling<K>(history: History, records: [Record<K>], dependents: [Dependent]) -> Size {
   history.versions.sum(version => 1 + records[version].references.size) + dependents.size
-}
-
-// Works out one history again. Returns the positions of those that its cut affects, which are due.
-fn settle<K: Key + Copy>(
-  edit histories: Map<K, History>,
-  edit is_due: [Bool],
-  records: [Record<K>],
-  dependents: [List<Dependent>],
-  at: Int,
-) -> List<Int> {
-  proved require is_on_course(histories, is_due, records, dependents) and 0 <= at < histories.size
-  claim is_on_course(histories, is_due, records, dependents)
-  claim total_days(histories) <= total_days(old histories)
-  claim total_days(histories) < total_days(old histories)
-    or every other in 0..is_due.size { is_due[other] == ((old is_due)[other] and other != at) }
-
-  is_due[at] = false
-  lost = shrink(edit histories, records, at) else return []
-  affected = affected_by(lost, dependents[at])
-  mark_due(edit is_due, affected)
-  affected
-}
-
-fn mark_due(edit is_due: [Bool], positions: [Int]) {
-  claim every at in 0..is_due.size { is_due[at] == ((old is_due)[at] or positions.has(at)) }
-
-  for at in positions { is_due[at] = true }
 }
 
 // The positions of the dependents that were valid on a day that their target lost.
