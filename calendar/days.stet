@@ -43,6 +43,8 @@ pub fn Days.of(take periods: List<Period>) -> Days {
   Days { periods: merged }
 }
 
+pub fn Days.is_empty(self) -> Bool { @periods.is_empty() }
+
 // The parts of a period that are in this set.
 pub fn Days.covered_parts(self, period: Period) -> List<Period> {
   claim every day: Int { covers(result, day) == (period.has(day) and @has(day)) }

@@ -4,18 +4,23 @@
 import ../calendar/days { Days, covers, has_fewer_days }
 import ../calendar/period { Period }
 import ./meaning { can_exist_together }
-import ./records { History, Record, are_grouped, are_versions_of, has_days_of, is_alive }
+import ./records {
+  History, Record, are_grouped, are_versions_of, has_days_of, is_alive, locked_days,
+}
 import ./schedule { Schedule }
 
 // The history at this position has a version with this period, which refers to some target.
 data Dependent { at: Int, period: Period }
 
+// The record is valid on that day, and it's locked or all of its targets are there.
 pub spec fn is_supported<K: Key + Copy>(
   histories: Map<K, History>,
   record: Record<K>,
   day: Int,
 ) -> Bool {
-  record.period.has(day) and every target in record.references { is_alive(histories, target, day) }
+  record.period.has(day)
+    and (record.is_locked(day)
+      or every target in record.references { is_alive(histories, target, day) })
 }
 
 spec fn has_support<K: Key + Copy>(
@@ -109,13 +114,15 @@ spec fn total_days<K: Key + Copy>(histories: Map<K, History>) -> Int {
   histories.values().sum(history => history.days.count())
 }
 
-// The days of a record on which everything that it refers to exists.
+// The days of a record that are locked, or on which everything that it refers to exists.
 pub fn supported_days<K: Key + Copy>(histories: Map<K, History>, record: Record<K>) -> Days {
   claim every day: Int { result.has(day) == is_supported(histories, record, day) }
 
   // Narrowing the days by one target at a time would be quadratic in a record with many targets.
   missing = record.references.flat_map(target => missing_parts(histories, target, record.period))
-  Days.of(Days.of(missing).uncovered_parts(record.period))
+  var periods = Days.of(missing).uncovered_parts(record.period)
+  periods.extend(locked_days(record).periods)
+  Days.of(periods)
 }
 
 // The parts of a period that the key's history doesn't have.
@@ -167,7 +174,8 @@ fn schedule_for<K: Key + Copy>(
 
 // Roughly how many steps it takes to work out this history again, and pass on what changed.
 fn cost_of_settling<K>(history: History, records: [Record<K>], dependents: [Dependent]) -> Size {
-  history.versions.sum(version => 1 + records[version].references.size) + dependents.size
+  history.versions.sum(at => 1 + records[at].references.size + records[at].locks.size)
+    + dependents.size
 }
 
 // The positions of the dependents that were valid on a day that their target lost.

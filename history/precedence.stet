@@ -2,7 +2,7 @@
 
 import ../calendar/days { Days }
 import ./meaning { outranks }
-import ./records { History, Record, are_versions_of }
+import ./records { History, Record, are_versions_of, locked_days }
 
 // Some version of the key keeps that day.
 pub spec fn is_kept<K: Key + Copy>(kept: [Days], records: [Record<K>], key: K, day: Int) -> Bool {
@@ -80,6 +80,22 @@ pub fn drop_superseded_days<K: Key + Copy>(
     }
 
     kept[at] = won[rank]
+  }
+}
+
+// Gives each day that's locked in a history to just those versions that it's locked in.
+pub fn award_locked_days<K: Key + Copy>(
+  edit kept: [Days],
+  records: [Record<K>],
+  key: K,
+  history: History,
+) {
+  proved require kept.size == records.size and are_versions_of(history.versions, records, key)
+
+  taken = Days.of(history.versions.flat_map(at => locked_days(records[at]).periods))
+  if taken.is_empty() { return }
+  for at in history.versions {
+    kept[at] = Days.union([kept[at].without(taken), locked_days(records[at])])
   }
 }
 

@@ -1,10 +1,19 @@
 // The records that a user gives, and the history that they make up for each key.
 
-import ../calendar/days { Days }
+import ../calendar/days { Days, covers }
 import ../calendar/period { Period }
 
 // One version of whatever `key` names. Each key in `references` has to exist throughout `period`.
-pub data Record<K> { key: K, period: Period, references: List<K> = [] }
+// No repair may take those of its days that are within any of its `locks`.
+pub data Record<K> { key: K, period: Period, references: List<K> = [], locks: List<Period> = [] }
+
+pub spec fn Record.is_locked(self, day: Int) -> Bool { @period.has(day) and covers(@locks, day) }
+
+internal fn locked_days<K>(record: Record<K>) -> Days {
+  claim every day: Int { result.has(day) == record.is_locked(day) }
+
+  Days.of(record.locks.filter_map(lock => lock.overlap(record.period)))
+}
 
 // What one key's history has to obey. References are checked whatever these say.
 pub data Rules {

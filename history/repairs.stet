@@ -5,8 +5,10 @@ import ../calendar/period { Period }
 import ./cascade { drop_unsupported_days, is_supported, missing_parts, supported_days }
 import ./findings { Finding, gaps }
 import ./meaning { is_cut, plan_keeps, shows_gap }
-import ./precedence { drop_superseded_days, follows_rank, has_no_overlap, is_kept, is_shared_out }
-import ./records { History, Record, Rules, histories_of, is_alive }
+import ./precedence {
+  award_locked_days, drop_superseded_days, follows_rank, has_no_overlap, is_kept, is_shared_out,
+}
+import ./records { History, Record, Rules, histories_of, is_alive, locked_days }
 
 // The repairs rely on each other, so they're meant to be made together.
 pub data Plan<K> {
@@ -77,7 +79,10 @@ pub fn make_plan<K: Key + Copy>(records: [Record<K>], rules_for: pure fn(K) -> R
       }
     }
 
-    if rules_for(key).no_overlap { drop_superseded_days(edit kept, records, key, history) }
+    if rules_for(key).no_overlap {
+      drop_superseded_days(edit kept, records, key, history)
+      award_locked_days(edit kept, records, key, history)
+    }
   }
 
   var repairs = List<Repair<K>>()
@@ -197,6 +202,7 @@ fn cuts_from<K: Key + Copy>(
 ) -> List<Cut<K>> {
   claim explains(result, record, kept, histories)
 
+  locked = locked_days(record)
   var cuts = List<Cut<K>>()
   for at, target in record.references {
     invariant every done in record.references[..at] {
@@ -206,6 +212,7 @@ fn cuts_from<K: Key + Copy>(
     }
 
     missing = missing_parts(histories, target, record.period)
+      .flat_map(period => locked.uncovered_parts(period))
     for period in missing { cuts.push(Cut { period, reason: :missing_target(target) }) }
   }
 

@@ -10,6 +10,14 @@ test "the findings are exact in random worlds" {
   for seed in 0..2_000 { expect_exact_findings(World.random(u64(seed))) }
 }
 
+test "validation ignores locks" {
+  for seed in 0..500 {
+    (plain, locked) = (World.random(u64(seed)), World.random_with_locks(u64(seed)))
+    expect validate(locked.records(), key => locked.rules_for(key))
+      == validate(plain.records(), key => plain.rules_for(key))
+  }
+}
+
 fn expect_exact_findings(world: World) {
   records = world.records()
   found = validate(records, key => world.rules_for(key))

@@ -10,6 +10,10 @@ test "the plan is right in random worlds" {
   for seed in 0..2_000 { expect_right_plan(World.random(u64(seed))) }
 }
 
+test "the plan is right in random worlds with locks" {
+  for seed in 0..2_000 { expect_right_plan(World.random_with_locks(u64(seed))) }
+}
+
 fn expect_right_plan(world: World) {
   plan = suggest_repairs(world.records(), key => world.rules_for(key))
   for day in 0..small_day_count { expect_best_outcome(world, plan, day) }
@@ -18,19 +22,20 @@ fn expect_right_plan(world: World) {
 
 fn expect_best_outcome(world: World, plan: Plan<Name>, day: Int) {
   records = world.records()
-  alive = keys_that_can_exist(records, day)
+  is_spared = records.map(record => has_day(record.period, day) and count_on(record.locks, day) > 0)
+  alive = keys_that_can_exist(records, is_spared, day)
   for at, record in records {
     is_claimed = has_day(record.period, day)
+    may_lose = is_claimed and not is_spared[at]
     var reasons = List<Reason<Name>>()
     for target in record.references {
-      if is_claimed and not alive.has(target) { reasons.push(:missing_target(target)) }
+      if may_lose and not alive.has(target) { reasons.push(:missing_target(target)) }
     }
 
-    if is_claimed and reasons.is_empty() and world.rules_for(record.key).no_overlap {
-      winner = versions_on(records, record.key, day)
-        .filter(rival => refers_only_to(records[rival], alive))
-        .sorted_by(rival => (-records[rival].period.start, records[rival].period.end, -rival))[0]
-      if winner != at { reasons.push(:superseded) }
+    if may_lose and reasons.is_empty() and world.rules_for(record.key).no_overlap {
+      rivals = versions_on(records, record.key, day)
+      winner = preferred(records, rivals.filter(rival => refers_only_to(records[rival], alive)))
+      if winner != at or rivals.any(rival => is_spared[rival]) { reasons.push(:superseded) }
     }
 
     cuts = plan.repairs.filter(repair => repair.record == at).flat_map(repair => repair.cuts)
@@ -39,13 +44,17 @@ fn expect_best_outcome(world: World, plan: Plan<Name>, day: Int) {
   }
 }
 
+fn preferred(records: [Record<Name>], versions: [Int]) -> Int {
+  versions.sorted_by(at => (-records[at].period.start, records[at].period.end, -at))[0]
+}
+
 // Tries every group of keys, to find those that could exist on that day with no help from outside.
-fn keys_that_can_exist(records: [Record<Name>], day: Int) -> List<Name> {
+fn keys_that_can_exist(records: [Record<Name>], is_spared: [Bool], day: Int) -> List<Name> {
   var alive = List<Name>()
   for members in 0..1 << Name.all.size {
     group = Name.all.filter(key => ((members >> Int(key)) & 1) == 1)
     is_closed = group.all(key => {
-      versions_on(records, key, day).any(at => refers_only_to(records[at], group))
+      versions_on(records, key, day).any(at => is_spared[at] or refers_only_to(records[at], group))
     })
 
     if is_closed { alive.append(group) }
@@ -73,6 +82,8 @@ fn expect_consistent_afterward(world: World, plan: Plan<Name>) {
   }
 
   found = validate(repaired, key => world.rules_for(key))
-  expect Set.of(found) == Set.of(plan.remaining_gaps) and found.size == plan.remaining_gaps.size
+  gaps = found.filter(finding => finding.problem is :gap)
+  expect Set.of(gaps) == Set.of(plan.remaining_gaps) and gaps.size == plan.remaining_gaps.size
+  if repaired.all(record => record.locks.is_empty()) { expect found == gaps }
   expect suggest_repairs(repaired, key => world.rules_for(key)).repairs.is_empty()
 }

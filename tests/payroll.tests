@@ -1,0 +1,35 @@
+// Builds records that span years and have locks, for the examples of locked and held days.
+
+import periods { Notation, Period, Plan, Record, Rules, suggest_repairs }
+
+// The days from `first` through `last`. A side that's empty is open.
+pub fn span(first: Str, last: Str) -> Period {
+  Notation { end_style: :inclusive }.parse(first, last)
+}
+
+pub fn year(number: Int) -> Period { span("{number}-01-01", "{number}-12-31") }
+
+pub fn row(
+  key: Str,
+  period: Period,
+  take references: List<Text> = [],
+  take locks: List<Period> = [],
+) -> Record<Text> {
+  Record { key, period, references, locks }
+}
+
+// Returns the plan where only this key has rules, and checks that carrying it out leaves no
+// repairs.
+pub fn plan_for(records: [Record<Text>], key: Str = "", rules: Rules = Rules {}) -> Plan<Text> {
+  plan = suggest_repairs(records, own => if own == key { rules } else { Rules {} })
+  var repaired = List<Record<Text>>()
+  for at, record in records {
+    repaired.append(plan.kept[at].map(period => Record { ..record, period }))
+  }
+
+  again = suggest_repairs(repaired, own => if own == key { rules } else { Rules {} })
+  expect again.repairs.is_empty()
+  plan
+}
+
+pub fn texts<T: Shown>(items: [T]) -> List<Text> { items.map(item => "{item}") }
