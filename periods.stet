@@ -7,6 +7,7 @@ import ./calendar/days { are_apart, covers }
 import ./calendar/notation
 import ./calendar/period
 import ./history/findings
+import ./history/holding
 import ./history/meaning {
   can_exist_together, is_cut, is_forbidden, is_justified, is_real, is_whole_stretch, outranks,
   plan_keeps, plan_leaves_gap, shows_all_forbidden, shows_every_break, shows_gap,
@@ -35,6 +36,7 @@ pub type Repair<K> = repairs.Repair<K>
 pub type Change = repairs.Change
 pub type Cut<K> = repairs.Cut<K>
 pub type Reason<K> = repairs.Reason<K>
+pub type Hold<K> = holding.Hold<K>
 
 // Returns what's wrong with the records, which may be in any order. `rules_for` says what each
 // key's history has to obey. Overlaps and gaps come first, key by key, and then broken references,

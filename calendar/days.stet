@@ -102,6 +102,13 @@ pub fn Days.union(sets: [Days]) -> Days {
   Days.of(sets.flat_map(days => days.periods))
 }
 
+// This is quickest if `other` has the fewer periods.
+pub fn Days.intersection(self, other: Days) -> Days {
+  claim every day: Int { result.has(day) == (@has(day) and other.has(day)) }
+
+  Days.of(other.periods.flat_map(period => @covered_parts(period)))
+}
+
 pub fn Days.without(self, other: Days) -> Days {
   claim every day: Int { result.has(day) == (@has(day) and not other.has(day)) }
 

@@ -9,8 +9,8 @@ import ./records {
 }
 import ./schedule { Schedule }
 
-// The history at this position has a version with this period, which refers to some target.
-data Dependent { at: Int, period: Period }
+// The history at position `at` has this version, with this period, which refers to some target.
+pub data Dependent { at: Int, version: Size, period: Period }
 
 // The record is valid on that day, and it's locked or all of its targets are there.
 pub spec fn is_supported<K: Key + Copy>(
@@ -56,10 +56,10 @@ spec fn lists_dependents<K: Key + Copy>(
   records: [Record<K>],
 ) -> Bool {
   dependents.size == histories.size and every target, own in dependents {
-    every record in records {
+    every version, record in records {
       if record.references.has(histories.key_at(target)) {
         histories.position(record.key) is some(at)
-          and own.has(Dependent { at, period: record.period })
+          and own.has(Dependent { at, version, period: record.period })
       }
     }
   }
@@ -160,7 +160,7 @@ pub fn drop_unsupported_days<K: Key + Copy>(edit histories: Map<K, History>, rec
   }
 }
 
-fn schedule_for<K: Key + Copy>(
+pub fn schedule_for<K: Key + Copy>(
   histories: Map<K, History>,
   records: [Record<K>],
   dependents: [List<Dependent>],
@@ -188,16 +188,16 @@ fn affected_by(lost: Days, dependents: [Dependent]) -> List<Int> {
 }
 
 // For each history, the versions that refer to it.
-fn dependents_of<K: Key + Copy>(
+pub fn dependents_of<K: Key + Copy>(
   histories: Map<K, History>,
   records: [Record<K>],
 ) -> List<List<Dependent>> {
   claim lists_dependents(result, histories, records)
 
   var dependents = List.filled(histories.size, List<Dependent>())
-  for record in records {
+  for version, record in records {
     source = histories.position(record.key) else panic("every record has a history")
-    dependent = Dependent { at: source, period: record.period }
+    dependent = Dependent { at: source, version, period: record.period }
     for done, target in record.references {
       invariant every at, own in dependents {
         if record.references[..done].has(histories.key_at(at)) { own.has(dependent) }

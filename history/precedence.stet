@@ -2,7 +2,7 @@
 
 import ../calendar/days { Days }
 import ./meaning { outranks }
-import ./records { History, Record, are_versions_of, locked_days }
+import ./records { History, Record, Rules, are_versions_of, locked_days }
 
 // Some version of the key keeps that day.
 pub spec fn is_kept<K: Key + Copy>(kept: [Days], records: [Record<K>], key: K, day: Int) -> Bool {
@@ -52,9 +52,24 @@ pub spec fn follows_rank<K: Key + Copy>(
   }
 }
 
+// Shares out the days of each key whose overlaps are forbidden. `kept` has an entry for every
+// record.
+pub fn settle_overlaps<K: Key + Copy>(
+  edit kept: [Days],
+  records: [Record<K>],
+  histories: Map<K, History>,
+  rules_for: pure fn(K) -> Rules,
+) {
+  for key, history in histories {
+    if not rules_for(key).no_overlap { continue }
+    drop_superseded_days(edit kept, records, key, history)
+    award_locked_days(edit kept, records, key, history)
+  }
+}
+
 // Leaves each of a history's days with just one version: the one that starts last, then the
-// shortest of those, and then the one that's listed last. `kept` has an entry for every record.
-pub fn drop_superseded_days<K: Key + Copy>(
+// shortest of those, and then the one that's listed last.
+fn drop_superseded_days<K: Key + Copy>(
   edit kept: [Days],
   records: [Record<K>],
   key: K,
@@ -84,7 +99,7 @@ pub fn drop_superseded_days<K: Key + Copy>(
 }
 
 // Gives each day that's locked in a history to just those versions that it's locked in.
-pub fn award_locked_days<K: Key + Copy>(
+fn award_locked_days<K: Key + Copy>(
   edit kept: [Days],
   records: [Record<K>],
   key: K,

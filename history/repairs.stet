@@ -4,17 +4,17 @@ import ../calendar/days { Days, covers, is_in_gap }
 import ../calendar/period { Period }
 import ./cascade { drop_unsupported_days, is_supported, missing_parts, supported_days }
 import ./findings { Finding, gaps }
+import ./holding { Hold, find_holds }
 import ./meaning { is_cut, plan_keeps, shows_gap }
-import ./precedence {
-  award_locked_days, drop_superseded_days, follows_rank, has_no_overlap, is_kept, is_shared_out,
-}
+import ./precedence { is_kept, settle_overlaps }
 import ./records { History, Record, Rules, histories_of, is_alive, locked_days }
 
 // The repairs rely on each other, so they're meant to be made together.
 pub data Plan<K> {
   kept: List<List<Period>>,          // What's left of each record, by its position, changed or not.
   repairs: List<Repair<K>>,          // One for each record that changes, in order.
-  remaining_gaps: List<Finding<K>>,  // All that's still wrong afterward, including any new gaps.
+  remaining_gaps: List<Finding<K>>,  // The gaps that are there afterward, including any new ones.
+  held: List<Hold<K>> = [],          // What's kept for the sake of locked days, by record and date.
 }
 
 pub data Repair<K> { record: Size, key: K, change: Change, cuts: List<Cut<K>> }
@@ -58,32 +58,38 @@ Cut<K: Shown> is Shown {
 }
 
 pub fn make_plan<K: Key + Copy>(records: [Record<K>], rules_for: pure fn(K) -> Rules) -> Plan<K> {
+  histories = surviving_histories(records)
+  held = find_holds(records, histories, rules_for)
+  if held.is_empty() { return plan_around_locks(records, histories, rules_for) }
+
+  pinned = with_holds_locked(records, held)
+  Plan { ..plan_around_locks(pinned, surviving_histories(pinned), rules_for), held }
+}
+
+fn surviving_histories<K: Key + Copy>(records: [Record<K>]) -> Map<K, History> {
   var histories = histories_of(records)
   drop_unsupported_days(edit histories, records)
+  histories
+}
+
+fn with_holds_locked<K: Key + Copy>(records: [Record<K>], held: [Hold<K>]) -> List<Record<K>> {
+  var pinned = copy records
+  for hold in held { pinned[hold.record].locks.push(hold.period) }
+  pinned
+}
+
+// The plan that spares just the locked days.
+fn plan_around_locks<K: Key + Copy>(
+  records: [Record<K>],
+  histories: Map<K, History>,
+  rules_for: pure fn(K) -> Rules,
+) -> Plan<K> {
   var kept = records.map(record => supported_days(histories, record))
   spec supported = kept
 
   // Overlaps come second, so that no version gives way to one that's then cut. Settling them costs
   // a key none of its days, so it can't break a reference.
-  for key, history in histories {
-    invariant is_shared_out(kept, supported, records)
-    invariant every done, _ in histories {
-      if not _rest.has(done) and rules_for(done).no_overlap {
-        has_no_overlap(kept, records, done) and follows_rank(kept, supported, records, done)
-      }
-    }
-
-    invariant every at, record in records {
-      if _rest.has(record.key) or not rules_for(record.key).no_overlap {
-        identical(kept[at], supported[at])
-      }
-    }
-
-    if rules_for(key).no_overlap {
-      drop_superseded_days(edit kept, records, key, history)
-      award_locked_days(edit kept, records, key, history)
-    }
-  }
+  settle_overlaps(edit kept, records, histories, rules_for)
 
   var repairs = List<Repair<K>>()
   for at, record in records {

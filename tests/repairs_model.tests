@@ -18,11 +18,25 @@ fn expect_right_plan(world: World) {
   plan = suggest_repairs(world.records(), key => world.rules_for(key))
   for day in 0..small_day_count { expect_best_outcome(world, plan, day) }
   expect_consistent_afterward(world, plan)
+  expect_no_reference_broken(world.records(), plan)
+
+  // The holds are whole stretches, by record and then by date.
+  for at in 1..plan.held.size {
+    (before, after) = (plan.held[at - 1], plan.held[at])
+    expect (before.record, before.period.end) < (after.record, after.period.start)
+  }
 }
 
 fn expect_best_outcome(world: World, plan: Plan<Name>, day: Int) {
   records = world.records()
-  is_spared = records.map(record => has_day(record.period, day) and count_on(record.locks, day) > 0)
+  is_locked = records.map(record => has_day(record.period, day) and count_on(record.locks, day) > 0)
+  held = held_on(world, is_locked, day)
+  expect plan.held
+      .filter(hold => has_day(hold.period, day))
+      .map(hold => (Int(hold.record), hold.key))
+    == held.map(at => (at, records[at].key))
+
+  is_spared = List.filled_by(records.size, at => is_locked[at] or held.has(at))
   alive = keys_that_can_exist(records, is_spared, day)
   for at, record in records {
     is_claimed = has_day(record.period, day)
@@ -42,6 +56,27 @@ fn expect_best_outcome(world: World, plan: Plan<Name>, day: Int) {
     expect cuts.filter(cut => has_day(cut.period, day)).map(cut => cut.reason) == reasons
     expect count_on(plan.kept[at], day) == if is_claimed and reasons.is_empty() { 1 } else { 0 }
   }
+}
+
+// The positions of the records that are held on that day, in order.
+fn held_on(world: World, is_locked: [Bool], day: Int) -> List<Int> {
+  records = world.records()
+  safe = keys_that_can_exist(records, is_locked, day)
+  var held = Set<Int>()
+  for _depth in 0..Name.all.size {
+    for at, record in records {
+      if not is_locked[at] and not held.has(at) { continue }
+      for target in record.references {
+        versions = versions_on(records, target, day)
+        if versions.is_empty() or safe.has(target) { continue }
+        held.extend(
+          if world.rules_for(target).no_overlap { [preferred(records, versions)] } else { versions }
+        )
+      }
+    }
+  }
+
+  held.keys().sorted()
 }
 
 fn preferred(records: [Record<Name>], versions: [Int]) -> Int {
@@ -65,6 +100,18 @@ fn keys_that_can_exist(records: [Record<Name>], is_spared: [Bool], day: Int) -> 
 
 fn refers_only_to(record: Record<Name>, keys: [Name]) -> Bool {
   record.references.all(target => keys.has(target))
+}
+
+fn expect_no_reference_broken(records: [Record<Name>], plan: Plan<Name>) {
+  for at, record in records {
+    for target in record.references {
+      for day in 0..small_day_count {
+        versions = versions_on(records, target, day)
+        if count_on(plan.kept[at], day) == 0 or versions.is_empty() { continue }
+        expect versions.any(version => count_on(plan.kept[version], day) > 0)
+      }
+    }
+  }
 }
 
 fn expect_consistent_afterward(world: World, plan: Plan<Name>) {
