@@ -5,7 +5,7 @@ import ../calendar/days { Days }
 import ../calendar/period { Period }
 import ./cascade { Dependent, dependents_of, schedule_for }
 import ./precedence { settle_overlaps }
-import ./records { History, Record, Rules, locked_days }
+import ./records { History, Record, Rules, has_no_locks, locked_days }
 
 // A stretch of days that the record keeps because a locked or held day refers to its key.
 pub data Hold<K> { record: Size, key: K, period: Period }
@@ -20,7 +20,7 @@ pub fn find_holds<K: Key + Copy>(
   histories: Map<K, History>,
   rules_for: pure fn(K) -> Rules,
 ) -> List<Hold<K>> {
-  if records.all(record => record.locks.is_empty()) { return [] }
+  if has_no_locks(records) { return [] }
 
   // These are the days on which each record would be held, if its key were at risk and needed.
   var eligible = records.map(record => Days.of([record.period]))

@@ -9,10 +9,14 @@ pub data Record<K> { key: K, period: Period, references: List<K> = [], locks: Li
 
 pub spec fn Record.is_locked(self, day: Int) -> Bool { @period.has(day) and covers(@locks, day) }
 
-internal fn locked_days<K>(record: Record<K>) -> Days {
+pub fn locked_days<K>(record: Record<K>) -> Days {
   claim every day: Int { result.has(day) == record.is_locked(day) }
 
   Days.of(record.locks.filter_map(lock => lock.overlap(record.period)))
+}
+
+pub fn has_no_locks<K>(records: [Record<K>]) -> Bool {
+  records.all(record => record.locks.is_empty())
 }
 
 // What one key's history has to obey. References are checked whatever these say.

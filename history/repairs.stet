@@ -3,6 +3,7 @@
 import ../calendar/days { Days, covers, is_in_gap }
 import ../calendar/period { Period }
 import ./cascade { drop_unsupported_days, is_supported, missing_parts, supported_days }
+import ./faults { find_faults }
 import ./findings { Finding, gaps }
 import ./holding { Hold, find_holds }
 import ./meaning { is_cut, plan_keeps, shows_gap }
@@ -11,10 +12,21 @@ import ./records { History, Record, Rules, histories_of, is_alive, locked_days }
 
 // The repairs rely on each other, so they're meant to be made together.
 pub data Plan<K> {
-  kept: List<List<Period>>,          // What's left of each record, by its position, changed or not.
-  repairs: List<Repair<K>>,          // One for each record that changes, in order.
-  remaining_gaps: List<Finding<K>>,  // The gaps that are there afterward, including any new ones.
-  held: List<Hold<K>> = [],          // What's kept for the sake of locked days, by record and date.
+  // What's left of each record, by its position, changed or not.
+  kept: List<List<Period>>,
+
+  // One for each record that changes, in order.
+  repairs: List<Repair<K>>,
+
+  // The gaps that are there afterward, including any new ones.
+  remaining_gaps: List<Finding<K>>,
+
+  // The overlaps and broken references that are left on locked and held days. They name records by
+  // their original positions.
+  remaining_faults: List<Finding<K>> = [],
+
+  // The days that are kept for the sake of locked ones, by record and then by date.
+  held: List<Hold<K>> = [],
 }
 
 pub data Repair<K> { record: Size, key: K, change: Change, cuts: List<Cut<K>> }
@@ -104,7 +116,8 @@ fn plan_around_locks<K: Key + Copy>(
   }
 
   remaining_gaps = forbidden_gaps(histories, rules_for)
-  plan = Plan { kept: kept.map(days => days.periods), repairs, remaining_gaps }
+  remaining_faults = find_faults(records, kept, histories, rules_for)
+  plan = Plan { kept: kept.map(days => days.periods), repairs, remaining_gaps, remaining_faults }
 
   // The claims of suggest_repairs rest on these steps. The plan keeps just the days that are left
   // in a history, and a record only keeps days that are left in its targets' histories.

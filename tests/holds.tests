@@ -22,6 +22,8 @@ test "a locked day holds what it refers to, to any depth, and others may rely on
   expect plan.repairs.all(repair => repair.change == :split([firm, december]))
   expect texts(plan.remaining_gaps)
     == ["Sales: no version is valid from 2025-10-01 through 2025-11-30"]
+  expect texts(plan.remaining_faults)
+    == ["Sales: record 1 refers to Firm, which doesn't exist from 2025-12-01 through 2025-12-31"]
 }
 
 fn three_versions() -> List<Record<Text>> {
@@ -41,6 +43,10 @@ test "all of a key's versions are held, but only on the days that it's at risk" 
   ]
 
   expect texts(plan.repairs) == ["Ann: trim record 1 to run from 2025-04-01 through 2025-12-31"]
+  expect texts(plan.remaining_faults) == [
+    "Ann: record 1 refers to the unknown Print from 2025-04-01 through 2025-12-31",
+    "Ann: record 2 refers to the unknown Post from 2025-07-01 through 2025-12-31",
+  ]
 }
 
 test "where overlaps are forbidden, only the preferred version is held" {
@@ -51,6 +57,10 @@ test "where overlaps are forbidden, only the preferred version is held" {
   ]
 
   expect texts(plan.repairs) == ["Ann: trim record 1 to run from 2025-04-01 through 2025-06-30"]
+  expect texts(plan.remaining_faults) == [
+    "Ann: record 1 refers to the unknown Print from 2025-04-01 through 2025-06-30",
+    "Ann: record 2 refers to the unknown Post from 2025-07-01 through 2025-12-31",
+  ]
 }
 
 test "holds go round a circle, which is removed if nothing is locked" {
@@ -60,10 +70,12 @@ test "holds go round a circle, which is removed if nothing is locked" {
   expect plan.held.map(hold => (hold.record, hold.period)) == [(0, march), (1, march)]
   expect plan.repairs.map(repair => (repair.record, repair.change))
     == [(0, :trim(march)), (1, :trim(march))]
+  expect texts(plan.remaining_faults)
+    == ["Bo: record 1 refers to the unknown Print from 2026-03-01 through 2026-03-31"]
 
   unlocked = plan_for(circle + [row("Pay", march, ["Ann"])])
   expect unlocked.repairs.map(repair => repair.change) == [:remove, :remove, :remove]
-  expect unlocked.held.is_empty()
+  expect unlocked.held.is_empty() and unlocked.remaining_faults.is_empty()
 }
 
 test "a version that relies on a held day may win it from a sound one" {

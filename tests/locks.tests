@@ -26,6 +26,9 @@ test "a closed year outlives its department, and knock-on cuts stop at it" {
 
   expect plan.repairs[0].cuts
     == [Cut<Text> { period: year(2026), reason: :missing_target("Sales") }]
+  expect plan.held.is_empty()
+  expect texts(plan.remaining_faults)
+    == ["Ann: record 1 refers to Sales, which doesn't exist from 2025-11-01 through 2025-12-31"]
 }
 
 test "locks may adjoin, come in any order, reach beyond their record or miss it" {
@@ -39,16 +42,25 @@ test "locks may adjoin, come in any order, reach beyond their record or miss it"
   plan = plan_for([row("Ann", year(2026), ["Print"], locks)])
   expect plan.repairs.map(repair => repair.change)
     == [:split([span("2026-02-01", "2026-03-31"), span("2026-12-01", "2026-12-31")])]
+  expect plan.held.is_empty()
+  expect texts(plan.remaining_faults) == [
+    "Ann: record 0 refers to the unknown Print from 2026-02-01 through 2026-03-31",
+    "Ann: record 0 refers to the unknown Print from 2026-12-01 through 2026-12-31",
+  ]
 }
 
 test "a lock that misses its record, or merely touches it, gives it no day" {
   plan = plan_for([row("Ann", year(2026), ["Print"], locks: [year(each(2019, 2025, 2027))])])
   expect texts(plan.repairs) == ["Ann: remove record 0"]
+  expect plan.held.is_empty() and plan.remaining_faults.is_empty()
 }
 
 test "a lock that's open on both sides keeps a record whole" {
   plan = plan_for([row("Ann", year(2026), ["Print"], locks: [span("", "")])])
   expect plan.repairs.is_empty() and plan.kept == [[year(2026)]]
+  expect plan.held.is_empty()
+  expect texts(plan.remaining_faults)
+    == ["Ann: record 0 refers to the unknown Print from 2026-01-01 through 2026-12-31"]
 }
 
 test "a locked version wins its days from one that starts later" {
@@ -67,6 +79,7 @@ test "a locked version wins its days from one that starts later" {
     "another version takes over from 2026-01-01 onward",
     "another version takes over from 2025-10-01 through 2025-12-31",
   ]
+  expect plan.held.is_empty() and plan.remaining_faults.is_empty()
 }
 
 test "versions that are locked on the same day all keep it" {
@@ -77,6 +90,9 @@ test "versions that are locked on the same day all keep it" {
 
   plan = plan_for(records, "Ann", no_overlap)
   expect texts(plan.repairs) == ["Ann: trim record 0 to run from 2025-01-01 through 2025-12-31"]
+  expect plan.held.is_empty()
+  expect texts(plan.remaining_faults)
+    == ["Ann: records 0 and 1 overlap from 2025-10-01 through 2025-12-31"]
 }
 
 test "a locked version wins its days even if its own reference is broken" {
@@ -89,5 +105,39 @@ test "a locked version wins its days even if its own reference is broken" {
     "Print is missing from 2026-01-01 through 2026-05-31",
     "Print is missing from 2026-07-01 through 2026-12-31",
     "another version takes over from 2026-06-01 through 2026-06-30",
+  ]
+  expect plan.held.is_empty()
+  expect texts(plan.remaining_faults)
+    == ["Ann: record 0 refers to the unknown Print from 2026-06-01 through 2026-06-30"]
+}
+
+test "a target whose versions are all removed is left unknown" {
+  records = [row("Sales", year(2024), ["Print"]), row("Ann", year(2025), ["Sales"], [year(2025)])]
+  plan = plan_for(records)
+  expect texts(plan.repairs) == ["Sales: remove record 0"]
+  expect texts(plan.remaining_faults)
+    == ["Ann: record 1 refers to the unknown Sales from 2025-01-01 through 2025-12-31"]
+}
+
+test "a split record's broken references are listed piece by piece" {
+  plan = plan_for([row("Ann", span("", ""), ["Print", "Post"], locks: [year(2026), year(2024)])])
+  expect texts(plan.remaining_faults) == [
+    "Ann: record 0 refers to the unknown Print from 2024-01-01 through 2024-12-31",
+    "Ann: record 0 refers to the unknown Post from 2024-01-01 through 2024-12-31",
+    "Ann: record 0 refers to the unknown Print from 2026-01-01 through 2026-12-31",
+    "Ann: record 0 refers to the unknown Post from 2026-01-01 through 2026-12-31",
+  ]
+}
+
+test "an overlap that's left names first the record that starts first once it's repaired" {
+  records = [
+    row("Ann", span("2020-01-01", ""), ["Print"], locks: [year(2025)]),
+    row("Ann", span("2024-01-01", ""), locks: [year(2025)]),
+  ]
+
+  plan = plan_for(records, "Ann", no_overlap)
+  expect texts(plan.remaining_faults) == [
+    "Ann: records 1 and 0 overlap from 2025-01-01 through 2025-12-31",
+    "Ann: record 0 refers to the unknown Print from 2025-01-01 through 2025-12-31",
   ]
 }

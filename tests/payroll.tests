@@ -18,8 +18,8 @@ pub fn row(
   Record { key, period, references, locks }
 }
 
-// Returns the plan where only this key has rules, and checks that carrying it out leaves no
-// repairs.
+// Returns the plan where only this key has rules. It checks that once that's carried out, a second
+// plan has no repairs, and leaves the same keys and days wrong.
 pub fn plan_for(records: [Record<Text>], key: Str = "", rules: Rules = Rules {}) -> Plan<Text> {
   plan = suggest_repairs(records, own => if own == key { rules } else { Rules {} })
   var repaired = List<Record<Text>>()
@@ -29,7 +29,12 @@ pub fn plan_for(records: [Record<Text>], key: Str = "", rules: Rules = Rules {})
 
   again = suggest_repairs(repaired, own => if own == key { rules } else { Rules {} })
   expect again.repairs.is_empty()
+  expect wrong_days(again) == wrong_days(plan)
   plan
+}
+
+fn wrong_days(plan: Plan<Text>) -> List<(Text, Period)> {
+  (plan.remaining_faults + plan.remaining_gaps).map(finding => (finding.key, finding.period))
 }
 
 pub fn texts<T: Shown>(items: [T]) -> List<Text> { items.map(item => "{item}") }

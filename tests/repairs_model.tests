@@ -1,6 +1,6 @@
 // Compares the plans with the best that can be done on each single day, and then carries them out.
 
-import periods { Period, Plan, Reason, Record, suggest_repairs, validate }
+import periods { Finding, Period, Plan, Problem, Reason, Record, suggest_repairs, validate }
 import ../calendar/helpers { count_on, has_day, small_day_count }
 import ./worlds { Name, World, versions_on }
 
@@ -37,6 +37,14 @@ fn expect_best_outcome(world: World, plan: Plan<Name>, day: Int) {
     == held.map(at => (at, records[at].key))
 
   is_spared = List.filled_by(records.size, at => is_locked[at] or held.has(at))
+  for fault in plan.remaining_faults {
+    expect not has_day(fault.period, day) or match fault.problem {
+      :overlap(earlier, later) => is_spared[earlier] and is_spared[later]
+      :uncovered(at, _) | :unknown_target(at, _) => is_spared[at]
+      :gap => false
+    }
+  }
+
   alive = keys_that_can_exist(records, is_spared, day)
   for at, record in records {
     is_claimed = has_day(record.period, day)
@@ -115,7 +123,7 @@ fn expect_no_reference_broken(records: [Record<Name>], plan: Plan<Name>) {
 }
 
 fn expect_consistent_afterward(world: World, plan: Plan<Name>) {
-  var repaired = List<Record<Name>>()
+  var repaired = List<Record<Name>>(), origins = List<Size>()
   for at, record in world.records() {
     periods: List<Period> = match plan.repairs.first_where(repair => repair.record == at)?.change {
       none => [record.period]
@@ -126,11 +134,24 @@ fn expect_consistent_afterward(world: World, plan: Plan<Name>) {
 
     expect periods == plan.kept[at]
     for period in periods { repaired.push(Record { ..record, period }) }
+    origins.grow_by(periods.size, at)
   }
 
   found = validate(repaired, key => world.rules_for(key))
   gaps = found.filter(finding => finding.problem is :gap)
   expect Set.of(gaps) == Set.of(plan.remaining_gaps) and gaps.size == plan.remaining_gaps.size
   if repaired.all(record => record.locks.is_empty()) { expect found == gaps }
+  faults = found.filter(finding => finding.problem is not :gap)
+  expect plan.remaining_faults
+    == faults.map(fault => Finding { ..fault, problem: renumbered(fault.problem, origins) })
   expect suggest_repairs(repaired, key => world.rules_for(key)).repairs.is_empty()
+}
+
+fn renumbered(problem: Problem<Name>, origins: [Size]) -> Problem<Name> {
+  match problem {
+    :overlap(earlier, later) => :overlap(origins[earlier], origins[later])
+    :gap => :gap
+    :uncovered(at, target) => :uncovered(origins[at], target)
+    :unknown_target(at, target) => :unknown_target(origins[at], target)
+  }
 }
