@@ -94,6 +94,22 @@ pub fn Days.uncovered_parts(self, period: Period) -> List<Period> {
   parts
 }
 
+// The parts of a period that aren't in either set. It starts with the set that has fewer periods,
+// so that the other's gaps cost nothing where they're covered.
+pub fn parts_in_neither(one: Days, other: Days, period: Period) -> List<Period> {
+  claim every day: Int {
+    covers(result, day) == (period.has(day) and not one.has(day) and not other.has(day))
+  }
+
+  if other.is_empty() {
+    one.uncovered_parts(period)
+  } else if other.periods.size <= one.periods.size {
+    other.uncovered_parts(period).flat_map(part => one.uncovered_parts(part))
+  } else {
+    one.uncovered_parts(period).flat_map(part => other.uncovered_parts(part))
+  }
+}
+
 pub fn Days.union(sets: [Days]) -> Days {
   claim every day: Int {
     result.has(day) == any days in sets { days.has(day) }

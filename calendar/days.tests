@@ -32,3 +32,19 @@ test "a set meets a period that shares one day with it, but not one that merely 
   expect days.meets(each(in_2026("02-28", "03-31"), in_2026("03-01", "04-01")))
   expect not days.meets(each(in_2026("03-01", "03-31"), in_2026("05-01", "05-31")))
 }
+
+test "two sets combine day by day, whichever has more periods" (
+  one: List<SmallPeriod>,
+  other: List<SmallPeriod>,
+  asked: SmallPeriod,
+) {
+  (left, right) = (one.map(small => small.period()), other.map(small => small.period()))
+  both = Days.of(left).intersection(Days.of(right))
+  neither = parts_in_neither(Days.of(left), Days.of(right), asked.period())
+  for day in 0..small_day_count {
+    (in_left, in_right) = (count_on(left, day) > 0, count_on(right, day) > 0)
+    expect count_on(both.periods, day) == Int(in_left and in_right)
+    expect count_on(neither, day)
+      == Int(has_day(asked.period(), day) and not in_left and not in_right)
+  }
+}

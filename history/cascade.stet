@@ -1,7 +1,7 @@
 // Follows the knock-on effects of broken references. Cutting a department back to the life of its
 // site cuts its assignments too, and references may run in a circle.
 
-import ../calendar/days { Days, covers, has_fewer_days }
+import ../calendar/days { Days, covers, has_fewer_days, parts_in_neither }
 import ../calendar/period { Period }
 import ./meaning { can_exist_together }
 import ./records {
@@ -119,10 +119,25 @@ pub fn supported_days<K: Key + Copy>(histories: Map<K, History>, record: Record<
   claim every day: Int { result.has(day) == is_supported(histories, record, day) }
 
   // Narrowing the days by one target at a time would be quadratic in a record with many targets.
-  missing = record.references.flat_map(target => missing_parts(histories, target, record.period))
-  var periods = Days.of(missing).uncovered_parts(record.period)
-  periods.extend(locked_days(record).periods)
-  Days.of(periods)
+  locked = locked_days(record)
+  lost = record.references.flat_map(target => lost_parts(histories, target, record.period, locked))
+  Days.of(Days.of(lost).uncovered_parts(record.period))
+}
+
+// The parts of a period that aren't locked, and that the target's history doesn't have.
+pub fn lost_parts<K: Key + Copy>(
+  histories: Map<K, History>,
+  target: K,
+  period: Period,
+  locked: Days,
+) -> List<Period> {
+  claim every day: Int {
+    covers(result, day)
+      == (period.has(day) and not locked.has(day) and not is_alive(histories, target, day))
+  }
+
+  history = histories.get(target) else return locked.uncovered_parts(period)
+  parts_in_neither(history.days, locked, period)
 }
 
 // The parts of a period that the key's history doesn't have.

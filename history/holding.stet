@@ -51,7 +51,7 @@ fn pinned_days<K: Key + Copy>(
     for version in history.versions {
       gained = needed.intersection(eligible[version]).without(pinned[version])
       if gained.is_empty() { continue }
-      pinned[version] = Days.union([pinned[version], gained])
+      pinned[version] = Days.union([copy pinned[version], gained])
       schedule.mark_due(
         records[version].references.filter_map(target => histories.position(target))
       )

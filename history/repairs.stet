@@ -2,7 +2,7 @@
 
 import ../calendar/days { Days, covers, is_in_gap }
 import ../calendar/period { Period }
-import ./cascade { drop_unsupported_days, is_supported, missing_parts, supported_days }
+import ./cascade { drop_unsupported_days, is_supported, lost_parts, supported_days }
 import ./faults { find_faults }
 import ./findings { Finding, gaps }
 import ./holding { Hold, find_holds }
@@ -230,8 +230,7 @@ fn cuts_from<K: Key + Copy>(
       }
     }
 
-    missing = missing_parts(histories, target, record.period)
-      .flat_map(period => locked.uncovered_parts(period))
+    missing = lost_parts(histories, target, record.period, locked)
     for period in missing { cuts.push(Cut { period, reason: :missing_target(target) }) }
   }
 

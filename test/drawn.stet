@@ -1,7 +1,7 @@
 // Draws large inputs from mixes of the features that make planning hard, and fails if one takes too
 // long. None has an answer that's much larger than itself, so none has a reason to be slow.
 
-import periods { Record }
+import periods { Period, Record }
 import random { Rng }
 import ./timing { record, run_in_time }
 
@@ -52,7 +52,7 @@ fn run_with_eras(edit rng: Rng) {
   keys = size / eras
   era_days = keys
 
-  var records = List<Record<Text>>()
+  var records = List<Record<Text>>(), holders = List<Record<Text>>()
   for era in 0..eras {
     order = shuffled(edit rng, keys)
     for place, key in order {
@@ -61,6 +61,10 @@ fn run_with_eras(edit rng: Rng) {
       end = (era + 1) * era_days - days_early(edit rng, early_ends, place, keys)
       records.push(record(key, era * era_days, end, targets))
     }
+
+    // A locked record at the far end sends holds back along the way that the cuts came.
+    lock = Period { start: era * era_days, end: (era + 1) * era_days }
+    holders.push(Record { ..record(-1, lock.start, lock.end, order.last_items(1)), locks: [lock] })
   }
 
   records.append(summary_of(edit rng, summary, keys, eras * era_days))
@@ -69,7 +73,9 @@ fn run_with_eras(edit rng: Rng) {
   if is_summary_a_target { records.push(record(keys, 0, eras * era_days, [])) }
 
   role = if is_summary_a_target { " that they refer to" } else { "" }
-  _ = run_in_time("{eras} eras, {links}, early: {early_ends}, summary{role} in {summary}", records)
+  shape = "{eras} eras, {links}, early: {early_ends}, summary{role} in {summary}"
+  _ = run_in_time(shape, records)
+  _ = run_in_time("{shape}, with holds", records + holders)
 }
 
 fn linked_places(edit rng: Rng, links: Links, place: Int, places: Int) -> List<Int> {

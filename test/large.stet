@@ -1,9 +1,11 @@
 // Runs large inputs, in the shapes that would make a naive method quadratic, and fails if one
 // takes too long. Its argument is how many records to make, roughly.
 
-import periods { Record }
+import periods { Period, Record }
 import random
-import ./timing { Counts, record, run_in_time }
+import ./timing { Closing, Counts, closed, record, run_in_time }
+
+const closed_years = Period { start: 0, end: 730 }
 
 fn main() {
   size = match Env.args() {
@@ -41,6 +43,44 @@ fn main() {
   run("a record with many targets", interrupted + [catalog], findings: 2 * parts, repairs: 1)
 
   run("a chain that's reordered", reordered(size / 2), findings: 2, repairs: size / 2)
+  run_with_many_locks(size / 2)
+}
+
+// Locks and holds that come in many stretches.
+fn run_with_many_locks(count: Int) {
+  end = 2 * count
+  even_days = List.filled_by(count, n => Period { start: 2 * n, end: 2 * n + 1 })
+
+  // The catalog is split at every lock. Each part needs a missing key for a day, and is held then.
+  missing = -1
+  parts = List.filled_by(count, n => n)
+  catalog = Record { ..record(count, 0, end, parts + [missing]), locks: even_days }
+  versions = parts.flat_map(n => {
+    [
+      record(n, -1, 2 * n, []),
+      record(n, 2 * n, 2 * n + 1, [missing]),
+      record(n, 2 * n + 1, end, []),
+    ]
+  })
+
+  expect_counts(
+    "many locks and many targets",
+    versions + [catalog],
+    findings: count + 1,
+    repairs: 1,
+  )
+
+  // Key 1 is held in each of key 0's gaps, for the sake of all the others.
+  scattered = List.filled_by(count, n => record(0, 2 * n, 2 * n + 1, []))
+  dependents = List.filled_by(count, n => record(n + 1, 0, end, [min(n, 1)]))
+  locked = closed(scattered + dependents, :unreferenced, Period { start: 0, end })
+  expect_counts("many holds and many dependents", locked, findings: 2 * count - 1, repairs: 0)
+
+  // Each day has a locked record of its own, and its hold is passed all the way down the chain.
+  chain = List.filled_by(count, n => record(n, 0, count, [n - 1]))
+  daily = List.filled_by(count, n => record(count + n, n, n + 1, [count - 1]))
+  paid = closed(chain + daily, :unreferenced, Period { start: 0, end: count })
+  expect_counts("a chain that's held day by day", paid, findings: 1, repairs: 0)
 }
 
 // A thousand departments have two versions each, and every assignment outlasts them.
@@ -62,7 +102,22 @@ fn reordered(keys: Int) -> List<Record<Text>> {
   first_year + second_year + [record(keys, 0, 730, order)]
 }
 
+// Runs the records as they are, which should give these counts, and then with their first years
+// closed.
 fn run(shape: Str, records: [Record<Text>], findings: Int, repairs: Int) {
+  expect_counts(shape, records, findings, repairs)
+
+  // In a cycle every key is referred to, so one more record is there to be locked.
+  pay = record(-1, closed_years.start, closed_years.end, [0])
+  for closing in Closing.all {
+    _ = run_in_time(
+      "{shape}, closed on {closing}",
+      closed(records + [copy pay], closing, closed_years),
+    )
+  }
+}
+
+fn expect_counts(shape: Str, records: [Record<Text>], findings: Int, repairs: Int) {
   got = run_in_time(shape, records)
   if got != Counts { findings, repairs } {
     panic("got {got.findings} findings and {got.repairs} repairs")

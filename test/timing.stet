@@ -20,6 +20,22 @@ pub fn record(key: Int, start: Int, end: Int, targets: [Int]) -> Record<Text> {
   }
 }
 
+// Which records a closed period is locked on.
+pub type Closing = all_records | unreferenced
+
+pub fn closed(
+  take records: List<Record<Text>>,
+  closing: Closing,
+  lock: Period,
+) -> List<Record<Text>> {
+  targets = Set.of(records.flat_map(record => record.references))
+  for edit record in records {
+    if closing == :all_records or not targets.has(record.key) { record.locks.push(lock) }
+  }
+
+  records
+}
+
 pub fn run_in_time(shape: Str, records: [Record<Text>]) -> Counts {
   limit = time_per_item * records.sum(record => 1 + record.references.size)
   started = Clock.monotonic()
