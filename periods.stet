@@ -9,10 +9,11 @@ import ./calendar/period
 import ./history/findings
 import ./history/holding
 import ./history/meaning {
-  can_exist_together, is_cut, is_forbidden, is_justified, is_real, is_whole_stretch, outranks,
-  plan_keeps, plan_leaves_gap, shows_all_forbidden, shows_every_break, shows_gap,
+  are_in_order, can_be_held, is_held, is_needed, plan_leaves_fault, shows_break, shows_overlap,
+  can_exist_with_holds, is_pinned, is_cut, is_forbidden, is_justified, is_real, is_whole_stretch,
+  outranks, plan_keeps, plan_leaves_gap, shows_all_forbidden, shows_every_break, shows_gap,
 }
-import ./history/records
+import ./history/records { exists_on }
 import ./history/repairs
 
 pub type Period = period.Period
@@ -65,8 +66,9 @@ pub fn validate<K: Key + Copy>(
   findings.find_all(records, rules_for)
 }
 
-// Proposes the trims, splits and removals that leave no broken reference and no forbidden overlap.
-// No record is ever extended, so gaps aren't filled, and the plan lists those that remain.
+// Proposes the trims, splits and removals that leave no broken reference and no forbidden overlap,
+// except on locked days and the days that they hold. No record is ever extended, so gaps aren't
+// filled. The plan lists all that it leaves wrong.
 pub fn suggest_repairs<K: Key + Copy>(
   records: [Record<K>],
   rules_for: pure fn(K) -> Rules,
@@ -75,6 +77,13 @@ pub fn suggest_repairs<K: Key + Copy>(
   claim result.kept.size == records.size and every at, record in records {
     every day: Int {
       if covers(result.kept[at], day) { record.period.has(day) }
+    }
+  }
+
+  // No locked or held day is taken.
+  claim every at in 0..records.size {
+    every day: Int {
+      if is_pinned(records, result.held, at, day) { covers(result.kept[at], day) }
     }
   }
 
@@ -99,11 +108,24 @@ pub fn suggest_repairs<K: Key + Copy>(
     result.kept[at] == [record.period] or any repair in result.repairs { repair.record == at }
   }
 
-  // No broken reference is left.
+  // No broken reference is left, except on a day that's locked or held.
   claim every at, record in records {
     every target in record.references {
       every day: Int {
-        if covers(result.kept[at], day) { plan_keeps(result, records, target, day) }
+        if covers(result.kept[at], day) and not is_pinned(records, result.held, at, day) {
+          plan_keeps(result, records, target, day)
+        }
+      }
+    }
+  }
+
+  // No reference is broken that wasn't before.
+  claim every at, record in records {
+    every target in record.references {
+      every day: Int {
+        if covers(result.kept[at], day) and exists_on(records, target, day) {
+          plan_keeps(result, records, target, day)
+        }
       }
     }
   }
@@ -111,7 +133,7 @@ pub fn suggest_repairs<K: Key + Copy>(
   // No key loses a day that it could have kept.
   claim every keys: List<K> {
     every day: Int {
-      if can_exist_together(records, keys, day) {
+      if can_exist_with_holds(records, result.held, keys, day) {
         every key in keys { plan_keeps(result, records, key, day) }
       }
     }
@@ -143,18 +165,21 @@ pub fn suggest_repairs<K: Key + Copy>(
     }
   }
 
-  // No forbidden overlap is left.
+  // No forbidden overlap is left, except on a day that's locked or held in both records.
   claim every at, record in records {
     every other in 0..at {
       if records[other].key == record.key and rules_for(record.key).no_overlap {
         every day: Int {
-          not (covers(result.kept[at], day) and covers(result.kept[other], day))
+          if covers(result.kept[at], day) and covers(result.kept[other], day) {
+            is_pinned(records, result.held, at, day) and is_pinned(records, result.held, other, day)
+          }
         }
       }
     }
   }
 
-  // Of the versions that could keep a day, it goes to the one that takes precedence.
+  // Of the versions that could keep a day, it goes to those that are locked or held, or else to the
+  // one that takes precedence.
   claim every at, record in records {
     every other, rival in records {
       if rival.key == record.key
@@ -162,11 +187,92 @@ pub fn suggest_repairs<K: Key + Copy>(
           and outranks(records, other, at) {
         every day: Int {
           if covers(result.kept[at], day) and rival.period.has(day) {
-            any target in rival.references { not plan_keeps(result, records, target, day) }
+            is_pinned(records, result.held, at, day)
+              or any target in rival.references { not plan_keeps(result, records, target, day) }
           }
         }
       }
     }
+  }
+
+  // A version that's locked or held on a day wins it from each one that isn't.
+  claim every at, record in records {
+    every other, rival in records {
+      if rival.key == record.key and rules_for(record.key).no_overlap {
+        every day: Int {
+          if covers(result.kept[at], day) and is_pinned(records, result.held, other, day) {
+            is_pinned(records, result.held, at, day)
+          }
+        }
+      }
+    }
+  }
+
+  // The holds are whole stretches, by record and then by date.
+  claim are_in_order(result.held, records)
+
+  // If a locked or held day refers to a key at risk, its versions that can be held are.
+  claim every at, record in records {
+    every other, source in records {
+      every day: Int {
+        if is_pinned(records, result.held, other, day)
+            and source.references.has(record.key)
+            and can_be_held(records, rules_for(record.key), at, day) {
+          is_held(result.held, at, day)
+        }
+      }
+    }
+  }
+
+  // Nothing else is held: any choice of records that meets that rule on a day has all the held
+  // ones.
+  claim every positions: List<Int> {
+    every day: Int {
+      if every at, record in records {
+        if can_be_held(records, rules_for(record.key), at, day)
+            and is_needed(records, positions, record.key, day) {
+          positions.has(at)
+        }
+      } {
+        every at in 0..records.size {
+          if is_held(result.held, at, day) { positions.has(at) }
+        }
+      }
+    }
+  }
+
+  // Each overlap and broken reference that the plan lists is forbidden, and will be there.
+  claim every fault in result.remaining_faults {
+    is_forbidden(fault, rules_for(fault.key)) and plan_leaves_fault(result, records, fault)
+  }
+
+  // The plan lists every day of each broken reference that it leaves.
+  claim every at, record in records {
+    every target in record.references {
+      every day: Int {
+        if covers(result.kept[at], day) and not plan_keeps(result, records, target, day) {
+          any fault in result.remaining_faults { shows_break(fault, at, target, day) }
+        }
+      }
+    }
+  }
+
+  // It lists every day of each forbidden overlap that it leaves, and names each version.
+  claim every at, record in records {
+    every other, rival in records {
+      if other != at and rival.key == record.key and rules_for(record.key).no_overlap {
+        every day: Int {
+          if covers(result.kept[at], day) and covers(result.kept[other], day) {
+            any fault in result.remaining_faults { shows_overlap(fault, at, day) }
+          }
+        }
+      }
+    }
+  }
+
+  // Without locks, nothing is held, and nothing is left wrong but gaps.
+  claim if every record in records { record.locks.is_empty() } {
+    result.held.is_empty() and result.remaining_faults.is_empty()
   }
 
   // The plan lists every day of each forbidden gap that it leaves, and nothing else.
@@ -178,7 +284,7 @@ pub fn suggest_repairs<K: Key + Copy>(
     }
   }
 
-  // The knock-on cuts come to an end, even where references run in a circle.
+  // The knock-on cuts and holds come to an end, even where references run in a circle.
   claim terminates
 
   repairs.make_plan(records, rules_for)

@@ -2,11 +2,12 @@
 
 import ./calendar/days { are_apart, covers, has_one_form }
 import ./history/meaning {
-  can_exist_together, is_between_versions, is_forbidden, is_real, plan_keeps, plan_leaves_gap,
+  can_exist_with_holds, shows_all_forbidden, shows_every_break, shows_break, shows_overlap,
+  is_between_versions, is_forbidden, is_real, plan_keeps, plan_leaves_fault, plan_leaves_gap,
   shares_day, shows_gap,
 }
 import ./history/records { exists_on }
-import ./periods { Finding, Period, Plan, Record, Rules }
+import ./periods { Finding, Hold, Period, Plan, Record, Rules }
 
 part proofs/lemmas
 
@@ -25,7 +26,8 @@ pub fn repair_by_any_rules(records: [Record<Text>], rules: Map<Text, Rules>) -> 
 
 fn rules_in(rules: Map<Text, Rules>, key: Str) -> Rules { rules.get(key) else Rules {} }
 
-// Records that have no findings, or only gaps, get no repairs. All others get some.
+// Records that have no findings, or only gaps, get no repairs and are left no faults. All others
+// get repairs, or are told of faults that their locks leave.
 pub fn only_faults_are_repaired(records: [Record<Text>], rules: Map<Text, Rules>) -> Bool {
   claim result
 
@@ -35,29 +37,42 @@ pub fn only_faults_are_repaired(records: [Record<Text>], rules: Map<Text, Rules>
 
   // With nothing broken, every key can keep all of its days, so no record has a reason to lose one.
   if is_sound {
-    prove has_no_broken_reference(records)
+    prove has_no_broken_reference(records) and has_no_forbidden_overlap(records, rules)
     prove every key: Text {
       every day: Int {
         if exists_on(records, key, day) { plan_keeps(plan, records, key, day) }
       }
     } by {
-      is_in_a_group(records, key, day)
+      is_in_a_group(records, plan.held, key, day)
+    }
+
+    prove every at, record in records {
+      every day: Int { covers(plan.kept[at], day) == record.period.has(day) }
     }
 
     prove every at, record in records { plan.kept[at] == [record.period] } by {
       has_one_form(plan.kept[at], [record.period])
     }
+
+    prove every repair in plan.repairs {
+      repair.record < records.size and plan.kept[repair.record] != [records[repair.record].period]
+    }
+
+    prove plan.repairs.first() is none
+    proof leaves_no_fault(plan, records, rules)
   }
 
   // With no repairs, the records are already as the plan leaves them.
-  if plan.repairs.is_empty() {
+  is_quiet = plan.repairs.is_empty() and plan.remaining_faults.is_empty()
+  if is_quiet {
     proof finds_only_gaps(found, records, rules)
   }
 
-  plan.repairs.is_empty() == is_sound
+  is_quiet == is_sound
 }
 
 // Once the repairs are made, a second validation finds the gaps that the plan listed, and no more.
+// Without locks, it finds nothing else.
 pub fn only_listed_gaps_remain(
   records: [Record<Text>],
   rules: Map<Text, Rules>,
@@ -76,9 +91,12 @@ pub fn only_listed_gaps_remain(
     }
   }
 
-  // The repaired records break neither rule that a cut can mend.
-  prove has_no_broken_reference(repaired) and has_no_forbidden_overlap(repaired, rules)
-  proof finds_only_gaps(found, repaired, rules)
+  // Without locks, the repaired records break neither rule that a cut can mend.
+  has_locks = records.any(record => not record.locks.is_empty())
+  if not has_locks {
+    prove has_no_broken_reference(repaired) and has_no_forbidden_overlap(repaired, rules)
+    proof finds_only_gaps(found, repaired, rules)
+  }
 
   prove every key: Text {
     every day: Int {
@@ -94,12 +112,58 @@ pub fn only_listed_gaps_remain(
   }
 
   proof_only(
-    found.all(finding => finding.problem is :gap) and every key: Text {
+    (has_locks or found.all(finding => finding.problem is :gap)) and every key: Text {
       every day: Int {
         shows_gap(found, key, day) == shows_gap(plan.remaining_gaps, key, day)
       }
     }
   )
+}
+
+// A second validation finds a record's reference broken, or names it in an overlap, on just the
+// days that the plan listed.
+pub fn only_listed_faults_remain(
+  records: [Record<Text>],
+  rules: Map<Text, Rules>,
+) -> ProofOnly<Bool> {
+  claim result
+
+  plan = repair_by_any_rules(records, rules)
+  pieces = pieces_of(plan.kept)
+  repaired = pieces.map(piece => Record { ..records[piece.record], period: piece.period })
+  found = validate_by_any_rules(repaired, rules)
+
+  proof pieces_have_the_kept_days(plan, records, pieces, repaired)
+  proof findings_are_exact(found, repaired, rules)
+  proof faults_are_exact(plan, records, rules)
+  proof exact_lists_agree(plan, records, pieces, repaired, found, rules)
+  proof_only(lists_the_same_faults(plan.remaining_faults, found, pieces))
+}
+
+// `faults` names records by their original positions, and `found` by the positions of their pieces.
+spec fn lists_the_same_faults(
+  faults: [Finding<Text>],
+  found: [Finding<Text>],
+  pieces: [Piece],
+) -> Bool {
+  every at: Int {
+    every day: Int {
+      lists_overlap(faults, at, day)
+          == (any i, piece in pieces { piece.record == at and lists_overlap(found, i, day) })
+        and every target: Text {
+          lists_break(faults, at, target, day)
+            == any i, piece in pieces { piece.record == at and lists_break(found, i, target, day) }
+        }
+    }
+  }
+}
+
+spec fn lists_break(found: [Finding<Text>], at: Int, target: Text, day: Int) -> Bool {
+  any finding in found { shows_break(finding, at, target, day) }
+}
+
+spec fn lists_overlap(found: [Finding<Text>], at: Int, day: Int) -> Bool {
+  any finding in found { shows_overlap(finding, at, day) }
 }
 
 // One of the periods that the record at this position keeps.

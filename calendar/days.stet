@@ -149,7 +149,7 @@ pub spec fn is_in_gap(periods: [Period], day: Int) -> Bool {
 }
 
 pub spec fn Days.count(self) -> Int {
-  claim result >= 0
+  claim 0 <= result <= calendar_end - calendar_start
 
   range_list(calendar_start, calendar_end).count(day => @has(day))
 }

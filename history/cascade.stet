@@ -3,9 +3,9 @@
 
 import ../calendar/days { Days, covers, has_fewer_days, parts_in_neither }
 import ../calendar/period { Period }
-import ./meaning { can_exist_together }
+import ./meaning { can_exist_together, is_at_risk }
 import ./records {
-  History, Record, are_grouped, are_versions_of, has_days_of, is_alive, locked_days,
+  History, Record, are_grouped, are_versions_of, exists_on, has_days_of, is_alive, locked_days,
 }
 import ./schedule { Schedule }
 
@@ -50,7 +50,7 @@ spec fn relies_on<K: Key + Copy>(records: [Record<K>], source: K, target: K, day
   }
 }
 
-spec fn lists_dependents<K: Key + Copy>(
+pub spec fn lists_dependents<K: Key + Copy>(
   dependents: [List<Dependent>],
   histories: Map<K, History>,
   records: [Record<K>],
@@ -62,6 +62,17 @@ spec fn lists_dependents<K: Key + Copy>(
           and own.has(Dependent { at, version, period: record.period })
       }
     }
+  }
+}
+
+// Each of these versions does refer to the key.
+pub spec fn all_refer_to<K: Key + Copy>(
+  dependents: [Dependent],
+  records: [Record<K>],
+  key: K,
+) -> Bool {
+  every dependent in dependents {
+    dependent.version < records.size and records[dependent.version].references.has(key)
   }
 }
 
@@ -106,6 +117,13 @@ spec fn is_on_course<K: Key + Copy>(
     and every at in 0..histories.size {
       is_due[at] or is_settled(histories, records, histories.key_at(at))
     }
+}
+
+// The histories have just the days that survive the cuts for broken references.
+pub spec fn are_final<K: Key + Copy>(histories: Map<K, History>, records: [Record<K>]) -> Bool {
+  are_grouped(histories, records)
+    and has_all_possible_days(histories, records)
+    and every key, _ in histories { is_settled(histories, records, key) }
 }
 
 spec fn total_days<K: Key + Copy>(histories: Map<K, History>) -> Int {
@@ -159,8 +177,7 @@ pub fn missing_parts<K: Key + Copy>(
 pub fn drop_unsupported_days<K: Key + Copy>(edit histories: Map<K, History>, records: [Record<K>]) {
   proved require are_grouped(histories, records)
   proved require every key, history in histories { has_days_of(history, records, key) }
-  claim are_grouped(histories, records) and has_all_possible_days(histories, records)
-  claim every key, _ in histories { is_settled(histories, records, key) }
+  claim are_final(histories, records)
   claim terminates
 
   dependents = dependents_of(histories, records)
@@ -180,6 +197,8 @@ pub fn schedule_for<K: Key + Copy>(
   records: [Record<K>],
   dependents: [List<Dependent>],
 ) -> Schedule {
+  claim result.is_due == List.filled(dependents.size, true)
+
   costs = List.filled_by(histories.size, at => {
     cost_of_settling(histories.value_at(at), records, dependents[at])
   })
@@ -208,6 +227,7 @@ pub fn dependents_of<K: Key + Copy>(
   records: [Record<K>],
 ) -> List<List<Dependent>> {
   claim lists_dependents(result, histories, records)
+  claim every at, own in result { all_refer_to(own, records, histories.key_at(at)) }
 
   var dependents = List.filled(histories.size, List<Dependent>())
   for version, record in records {
@@ -285,4 +305,20 @@ proof fn after_shrinking<K: Key + Copy>(
       is_settled(after, records, other)
     }
   }
+}
+
+// The keys that survive on a day can exist together, so the others are just those at risk.
+pub proof fn at_risk_unless_alive<K: Key + Copy>(
+  histories: Map<K, History>,
+  records: [Record<K>],
+  key: K,
+  day: Int,
+) {
+  require are_final(histories, records)
+  claim is_at_risk(records, key, day)
+    == (exists_on(records, key, day) and not is_alive(histories, key, day))
+
+  alive = histories.keys().filter(own => is_alive(histories, own, day))
+  prove every own: K { alive.has(own) == is_alive(histories, own, day) }
+  prove can_exist_together(records, alive, day)
 }

@@ -3,6 +3,7 @@
 
 import ../calendar/days { covers }
 import ./findings { Finding }
+import ./holding { Hold }
 import ./records { Record, Rules, exists_on }
 import ./repairs { Cut, Plan }
 
@@ -137,7 +138,7 @@ pub spec fn shows_overlap<K: Key + Copy>(finding: Finding<K>, at: Int, day: Int)
     and (earlier == at or later == at)
 }
 
-spec fn shows_break<K: Key + Copy>(finding: Finding<K>, at: Int, target: K, day: Int) -> Bool {
+pub spec fn shows_break<K: Key + Copy>(finding: Finding<K>, at: Int, target: K, day: Int) -> Bool {
   finding.period.has(day) and match finding.problem {
     :uncovered(record, named) | :unknown_target(record, named) => record == at and named == target
     :overlap(_, _) | :gap => false
@@ -168,6 +169,43 @@ pub spec fn plan_leaves_gap<K: Key + Copy>(
     and (any later: Int { day < later and plan_keeps(plan, records, key, later) })
 }
 
+// Once the plan is carried out, this overlap or broken reference is there on every day of its
+// period. A target is only called unknown if it keeps no day at all.
+pub spec fn plan_leaves_fault<K: Key + Copy>(
+  plan: Plan<K>,
+  records: [Record<K>],
+  fault: Finding<K>,
+) -> Bool {
+  match fault.problem {
+    :overlap(earlier, later) => earlier != later
+      and keeps_all_of(plan, records, earlier, fault)
+      and keeps_all_of(plan, records, later, fault)
+    :gap => false
+    :uncovered(at, target) | :unknown_target(at, target) => keeps_all_of(plan, records, at, fault)
+      and records[at].references.has(target)
+      and (fault.problem is :uncovered(_, _))
+        == (any day: Int { plan_keeps(plan, records, target, day) })
+      and every day: Int {
+        if fault.period.has(day) { not plan_keeps(plan, records, target, day) }
+      }
+  }
+}
+
+// The record at this position has the fault's key, and keeps all of its period.
+spec fn keeps_all_of<K: Key + Copy>(
+  plan: Plan<K>,
+  records: [Record<K>],
+  at: Int,
+  fault: Finding<K>,
+) -> Bool {
+  plan.kept.size == records.size
+    and 0 <= at < records.size
+    and records[at].key == fault.key
+    and every day: Int {
+      if fault.period.has(day) { covers(plan.kept[at], day) }
+    }
+}
+
 pub spec fn is_cut<K: Key + Copy>(cuts: [Cut<K>], day: Int) -> Bool {
   any cut in cuts { cut.period.has(day) }
 }
@@ -189,16 +227,94 @@ pub spec fn is_justified<K: Key + Copy>(
   }
 }
 
-// On that day, each of these keys has a version that refers to nothing outside them. However the
-// records are cut, if no reference is left broken, the keys that keep a day are such a group.
+// On that day, each of these keys has a version that's locked, or refers to nothing outside them.
+// However the records are cut, if only locked days are left broken, the keys that keep a day are
+// such a group.
 pub spec fn can_exist_together<K: Key + Copy>(records: [Record<K>], keys: [K], day: Int) -> Bool {
   every key in keys {
     any record in records {
       record.key == key
         and record.period.has(day)
-        and every target in record.references { keys.has(target) }
+        and (record.is_locked(day) or every target in record.references { keys.has(target) })
     }
   }
+}
+
+// The same, if these held days count as locked.
+pub spec fn can_exist_with_holds<K: Key + Copy>(
+  records: [Record<K>],
+  held: [Hold<K>],
+  keys: [K],
+  day: Int,
+) -> Bool {
+  every key in keys {
+    any at, record in records {
+      record.key == key
+        and record.period.has(day)
+        and (is_pinned(records, held, at, day)
+          or every target in record.references { keys.has(target) })
+    }
+  }
+}
+
+pub spec fn is_held<K: Key + Copy>(held: [Hold<K>], at: Int, day: Int) -> Bool {
+  any hold in held { hold.record == at and hold.period.has(day) }
+}
+
+// The record at this position is locked or held on that day.
+pub spec fn is_pinned<K: Key + Copy>(
+  records: [Record<K>],
+  held: [Hold<K>],
+  at: Int,
+  day: Int,
+) -> Bool {
+  is_valid_on(records, at, day) and (records[at].is_locked(day) or is_held(held, at, day))
+}
+
+// The key has a version on that day, but would have none if only locked days were spared.
+pub spec fn is_at_risk<K: Key + Copy>(records: [Record<K>], key: K, day: Int) -> Bool {
+  exists_on(records, key, day)
+    and not any keys: List<K> { keys.has(key) and can_exist_together(records, keys, day) }
+}
+
+// The record is valid on that day and its key is at risk. If these rules forbid overlaps, no
+// version that's valid then outranks it.
+pub spec fn can_be_held<K: Key + Copy>(
+  records: [Record<K>],
+  rules: Rules,
+  at: Int,
+  day: Int,
+) -> Bool {
+  is_valid_on(records, at, day)
+    and is_at_risk(records, records[at].key, day)
+    and not (rules.no_overlap and any other, rival in records {
+      rival.key == records[at].key and rival.period.has(day) and outranks(records, other, at)
+    })
+}
+
+// A record that's locked on that day, or is at one of these positions, refers to the key.
+pub spec fn is_needed<K: Key + Copy>(
+  records: [Record<K>],
+  positions: [Int],
+  key: K,
+  day: Int,
+) -> Bool {
+  any at, record in records {
+    (record.is_locked(day) or positions.has(at)) and record.references.has(key)
+  }
+}
+
+// Each hold has its record's key. They're in order by record and then by date, and none touch.
+pub spec fn are_in_order<K: Key + Copy>(held: [Hold<K>], records: [Record<K>]) -> Bool {
+  (every hold in held {
+    hold.record < records.size and hold.key == records[hold.record].key
+  })
+    and every i, hold in held {
+      every j in 0..i {
+        held[j].record < hold.record
+          or (held[j].record == hold.record and held[j].period.end < hold.period.start)
+      }
+    }
 }
 
 // The record at `at` starts later than the one at `other`, or else is shorter, or else is listed

@@ -2,7 +2,7 @@
 
 import ../calendar/days { Days }
 import ./meaning { outranks }
-import ./records { History, Record, Rules, are_versions_of, locked_days }
+import ./records { History, Record, Rules, are_grouped, are_versions_of, locked_days }
 
 // Some version of the key keeps that day.
 pub spec fn is_kept<K: Key + Copy>(kept: [Days], records: [Record<K>], key: K, day: Int) -> Bool {
@@ -26,7 +26,7 @@ pub spec fn is_shared_out<K: Key + Copy>(
   }
 }
 
-pub spec fn has_no_overlap<K: Key + Copy>(kept: [Days], records: [Record<K>], key: K) -> Bool {
+spec fn has_no_overlap<K: Key + Copy>(kept: [Days], records: [Record<K>], key: K) -> Bool {
   kept.size == records.size and every at, record in records {
     every other in 0..at {
       if record.key == key and records[other].key == key {
@@ -37,7 +37,7 @@ pub spec fn has_no_overlap<K: Key + Copy>(kept: [Days], records: [Record<K>], ke
 }
 
 // No version of the key is left with a day that one which outranks it had.
-pub spec fn follows_rank<K: Key + Copy>(
+spec fn follows_rank<K: Key + Copy>(
   after: [Days],
   before: [Days],
   records: [Record<K>],
@@ -52,6 +52,30 @@ pub spec fn follows_rank<K: Key + Copy>(
   }
 }
 
+spec fn has_locked_days<K: Key + Copy>(kept: [Days], records: [Record<K>]) -> Bool {
+  kept.size == records.size and every at, record in records {
+    every day: Int {
+      if record.is_locked(day) { kept[at].has(day) }
+    }
+  }
+}
+
+spec fn has_locked_version<K: Key + Copy>(records: [Record<K>], key: K, day: Int) -> Bool {
+  any record in records { record.key == key and record.is_locked(day) }
+}
+
+// The record is locked on that day, or else no version is, and it's the first in rank that has it.
+pub spec fn wins<K: Key + Copy>(before: [Days], records: [Record<K>], at: Int, day: Int) -> Bool {
+  before.size == records.size
+    and 0 <= at < records.size
+    and (records[at].is_locked(day)
+      or (before[at].has(day)
+        and not has_locked_version(records, records[at].key, day)
+        and not any other, rival in records {
+          rival.key == records[at].key and outranks(records, other, at) and before[other].has(day)
+        }))
+}
+
 // Shares out the days of each key whose overlaps are forbidden. `kept` has an entry for every
 // record.
 pub fn settle_overlaps<K: Key + Copy>(
@@ -60,11 +84,46 @@ pub fn settle_overlaps<K: Key + Copy>(
   histories: Map<K, History>,
   rules_for: pure fn(K) -> Rules,
 ) {
-  for key, history in histories {
-    if not rules_for(key).no_overlap { continue }
-    drop_superseded_days(edit kept, records, key, history)
-    award_locked_days(edit kept, records, key, history)
+  proved require are_grouped(histories, records) and has_locked_days(kept, records)
+  claim is_shared_out(kept, old kept, records)
+  claim every at, record in records {
+    every day: Int {
+      kept[at].has(day)
+        == if rules_for(record.key).no_overlap {
+          wins(old kept, records, at, day)
+        } else {
+          (old kept)[at].has(day)
+        }
+    }
   }
+
+  for key, history in histories {
+    invariant is_shared_out(kept, old kept, records) and has_locked_days(kept, records)
+    invariant every at, record in records {
+      if _rest.has(record.key) or not rules_for(record.key).no_overlap {
+        identical(kept[at], (old kept)[at])
+      } else {
+        every day: Int { kept[at].has(day) == wins(old kept, records, at, day) }
+      }
+    }
+
+    if rules_for(key).no_overlap { share_out(edit kept, records, key, history) }
+  }
+}
+
+fn share_out<K: Key + Copy>(edit kept: [Days], records: [Record<K>], key: K, history: History) {
+  proved require has_locked_days(kept, records) and are_versions_of(history.versions, records, key)
+  claim is_shared_out(kept, old kept, records) and has_locked_days(kept, records)
+  claim every at, record in records {
+    if record.key == key {
+      every day: Int { kept[at].has(day) == wins(old kept, records, at, day) }
+    } else {
+      identical(kept[at], (old kept)[at])
+    }
+  }
+
+  drop_superseded_days(edit kept, records, key, history)
+  award_locked_days(edit kept, records, key, history)
 }
 
 // Leaves each of a history's days with just one version: the one that starts last, then the
@@ -106,10 +165,33 @@ fn award_locked_days<K: Key + Copy>(
   history: History,
 ) {
   proved require kept.size == records.size and are_versions_of(history.versions, records, key)
+  claim every at, record in records {
+    if record.key == key {
+      every day: Int {
+        kept[at].has(day)
+          == (record.is_locked(day)
+            or ((old kept)[at].has(day) and not has_locked_version(records, key, day)))
+      }
+    } else {
+      identical(kept[at], (old kept)[at])
+    }
+  }
 
-  taken = Days.of(history.versions.flat_map(at => locked_days(records[at]).periods))
+  taken = Days.union(history.versions.map(at => locked_days(records[at])))
+  prove every day: Int { taken.has(day) == has_locked_version(records, key, day) }
   if taken.is_empty() { return }
-  for at in history.versions {
+  for done, at in history.versions {
+    invariant every other, record in records {
+      if history.versions[..done].has(other) {
+        every day: Int {
+          kept[other].has(day)
+            == (record.is_locked(day) or ((old kept)[other].has(day) and not taken.has(day)))
+        }
+      } else {
+        identical(kept[other], (old kept)[other])
+      }
+    }
+
     kept[at] = Days.union([kept[at].without(taken), locked_days(records[at])])
   }
 }

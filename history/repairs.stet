@@ -2,13 +2,18 @@
 
 import ../calendar/days { Days, covers, is_in_gap }
 import ../calendar/period { Period }
-import ./cascade { drop_unsupported_days, is_supported, lost_parts, supported_days }
-import ./faults { find_faults }
+import ./cascade { are_final, drop_unsupported_days, is_supported, lost_parts, supported_days }
+import ./faults { find_faults, shows_kept_breaks }
 import ./findings { Finding, gaps }
 import ./holding { Hold, find_holds }
-import ./meaning { is_cut, plan_keeps, shows_gap }
+import ./meaning {
+  can_exist_together, can_exist_with_holds, is_cut, is_pinned, outranks, plan_keeps, is_at_risk,
+  plan_leaves_fault, plan_leaves_gap, shows_gap,
+}
 import ./precedence { is_kept, settle_overlaps }
-import ./records { History, Record, Rules, histories_of, is_alive, locked_days }
+import ./records {
+  History, Record, Rules, exists_on, has_no_locks, histories_of, is_alive, locked_days,
+}
 
 // The repairs rely on each other, so they're meant to be made together.
 pub data Plan<K> {
@@ -75,18 +80,98 @@ pub fn make_plan<K: Key + Copy>(records: [Record<K>], rules_for: pure fn(K) -> R
   if held.is_empty() { return plan_around_locks(records, histories, rules_for) }
 
   pinned = with_holds_locked(records, held)
-  Plan { ..plan_around_locks(pinned, surviving_histories(pinned), rules_for), held }
+  with_holds = surviving_histories(pinned)
+  plan = Plan { ..plan_around_locks(pinned, with_holds, rules_for), held }
+  proof holds_act_as_locks(plan, pinned, records)
+  prove every key: K {
+    every day: Int {
+      plan_keeps(plan, records, key, day) == is_alive(with_holds, key, day)
+    }
+  }
+
+  prove every at, record in records {
+    every day: Int {
+      is_supported(with_holds, pinned[at], day)
+        == (record.period.has(day)
+          and (is_pinned(records, plan.held, at, day)
+            or every target in record.references { plan_keeps(plan, records, target, day) }))
+    }
+  }
+
+  prove every key: K {
+    every day: Int {
+      if exists_on(records, key, day) and not is_at_risk(records, key, day) {
+        is_alive(with_holds, key, day)
+      }
+    }
+  }
+
+  prove every fault in plan.remaining_faults { plan_leaves_fault(plan, pinned, fault) }
+  proof gaps_agree(plan, records, with_holds)
+
+  plan
 }
 
 fn surviving_histories<K: Key + Copy>(records: [Record<K>]) -> Map<K, History> {
+  claim are_final(result, records)
+
   var histories = histories_of(records)
   drop_unsupported_days(edit histories, records)
   histories
 }
 
+// `pinned` is the same as `records`, except that the held days are locked too.
+spec fn locks_holds<K: Key + Copy>(
+  pinned: [Record<K>],
+  records: [Record<K>],
+  held: [Hold<K>],
+) -> Bool {
+  pinned.size == records.size and every at, record in records {
+    pinned[at].key == record.key
+      and pinned[at].period == record.period
+      and identical(pinned[at].references, record.references)
+      and every day: Int {
+        pinned[at].is_locked(day) == is_pinned(records, held, at, day)
+      }
+  }
+}
+
+proof fn holds_act_as_locks<K: Key + Copy>(
+  plan: Plan<K>,
+  pinned: [Record<K>],
+  records: [Record<K>],
+) {
+  require locks_holds(pinned, records, plan.held)
+  claim every key: K {
+    every day: Int {
+      plan_keeps(plan, records, key, day) == plan_keeps(plan, pinned, key, day)
+    }
+  }
+
+  claim every keys: List<K> {
+    every day: Int {
+      if can_exist_with_holds(records, plan.held, keys, day)
+          or can_exist_together(records, keys, day) {
+        can_exist_together(pinned, keys, day)
+      }
+    }
+  }
+
+  claim every fault in plan.remaining_faults {
+    if plan_leaves_fault(plan, pinned, fault) { plan_leaves_fault(plan, records, fault) }
+  }
+}
+
 fn with_holds_locked<K: Key + Copy>(records: [Record<K>], held: [Hold<K>]) -> List<Record<K>> {
+  claim locks_holds(result, records, held)
+
   var pinned = copy records
-  for hold in held { pinned[hold.record].locks.push(hold.period) }
+  for done, hold in held {
+    invariant locks_holds(pinned, records, held[..done])
+
+    pinned[hold.record].locks.push(hold.period)
+  }
+
   pinned
 }
 
@@ -96,12 +181,118 @@ fn plan_around_locks<K: Key + Copy>(
   histories: Map<K, History>,
   rules_for: pure fn(K) -> Rules,
 ) -> Plan<K> {
+  proved require are_final(histories, records)
+
+  kept = kept_days(records, histories, rules_for)
+  repairs = repairs_for(records, kept, histories)
+  remaining_gaps = forbidden_gaps(histories, rules_for)
+  remaining_faults = if has_no_locks(records) {
+    List<Finding<K>>()
+  } else {
+    find_faults(records, kept, histories, rules_for)
+  }
+
+  plan = Plan { kept: kept.map(days => days.periods), repairs, remaining_gaps, remaining_faults }
+
+  // The claims of suggest_repairs rest on this step.
+  prove every key: K {
+    every day: Int {
+      plan_keeps(plan, records, key, day) == is_alive(histories, key, day)
+    }
+  }
+
+  prove every record in records {
+    every day: Int {
+      if is_supported(histories, record, day) { is_alive(histories, record.key, day) }
+    }
+  }
+
+  prove every fault in plan.remaining_faults { plan_leaves_fault(plan, records, fault) }
+  prove every at in 0..records.size {
+    shows_kept_breaks(plan.remaining_faults, records, kept, histories, at)
+  }
+
+  proof gaps_agree(plan, records, histories)
+  plan
+}
+
+fn kept_days<K: Key + Copy>(
+  records: [Record<K>],
+  histories: Map<K, History>,
+  rules_for: pure fn(K) -> Rules,
+) -> List<Days> {
+  proved require are_final(histories, records)
+  claim result.size == records.size and every at, record in records {
+    every day: Int {
+      result[at].has(day)
+        == (is_supported(histories, record, day)
+          and (record.is_locked(day)
+            or not rules_for(record.key).no_overlap
+            or not is_superseded(histories, records, at, day)))
+    }
+  }
+
+  claim every key: K {
+    every day: Int {
+      is_kept(result, records, key, day) == is_alive(histories, key, day)
+    }
+  }
+
   var kept = records.map(record => supported_days(histories, record))
   spec supported = kept
+  prove every at, record in records {
+    every day: Int {
+      supported[at].has(day) == is_supported(histories, record, day)
+    }
+  }
+
+  prove every key: K {
+    every day: Int {
+      is_kept(supported, records, key, day) == is_alive(histories, key, day)
+    }
+  }
 
   // Overlaps come second, so that no version gives way to one that's then cut. Settling them costs
   // a key none of its days, so it can't break a reference.
   settle_overlaps(edit kept, records, histories, rules_for)
+  kept
+}
+
+// A version of the record's key is locked on that day, or is supported and outranks it.
+spec fn is_superseded<K: Key + Copy>(
+  histories: Map<K, History>,
+  records: [Record<K>],
+  at: Int,
+  day: Int,
+) -> Bool {
+  0 <= at < records.size and any other, rival in records {
+    rival.key == records[at].key
+      and (rival.is_locked(day)
+        or (outranks(records, other, at) and is_supported(histories, rival, day)))
+  }
+}
+
+fn repairs_for<K: Key + Copy>(
+  records: [Record<K>],
+  kept: [Days],
+  histories: Map<K, History>,
+) -> List<Repair<K>> {
+  proved require kept.size == records.size
+  claim every repair in result {
+    repair.record < records.size
+      and repair.key == records[repair.record].key
+      and repair.change.leaves(kept[repair.record].periods)
+      and kept[repair.record].periods != [records[repair.record].period]
+      and explains(repair.cuts, records[repair.record], kept[repair.record], histories)
+  }
+
+  claim every i, repair in result {
+    every j in 0..i { result[j].record < repair.record }
+  }
+
+  claim every at, record in records {
+    kept[at].periods == [record.period] or any repair in result { repair.record == at }
+  }
 
   var repairs = List<Repair<K>>()
   for at, record in records {
@@ -115,43 +306,7 @@ fn plan_around_locks<K: Key + Copy>(
     repairs.push(Repair { record: at, key: record.key, change, cuts })
   }
 
-  remaining_gaps = forbidden_gaps(histories, rules_for)
-  remaining_faults = find_faults(records, kept, histories, rules_for)
-  plan = Plan { kept: kept.map(days => days.periods), repairs, remaining_gaps, remaining_faults }
-
-  // The claims of suggest_repairs rest on these steps. The plan keeps just the days that are left
-  // in a history, and a record only keeps days that are left in its targets' histories.
-  prove every key: K {
-    every day: Int {
-      if is_alive(histories, key, day) { is_kept(supported, records, key, day) }
-    }
-  }
-
-  prove every key: K {
-    every day: Int {
-      if is_alive(histories, key, day) { is_kept(kept, records, key, day) }
-    }
-  }
-
-  prove every key: K {
-    every day: Int {
-      if is_alive(histories, key, day) { plan_keeps(plan, records, key, day) }
-    }
-  }
-
-  prove every at, record in records {
-    every day: Int {
-      if covers(plan.kept[at], day) { is_supported(histories, record, day) }
-    }
-  }
-
-  prove every key: K {
-    every day: Int {
-      if plan_keeps(plan, records, key, day) { is_alive(histories, key, day) }
-    }
-  }
-
-  plan
+  repairs
 }
 
 fn forbidden_gaps<K: Key + Copy>(
@@ -184,6 +339,24 @@ spec fn has_gap<K: Key + Copy>(histories: Map<K, History>, key: K, day: Int) -> 
   histories.get(key) is some(history) and is_in_gap(history.days.periods, day)
 }
 
+proof fn gaps_agree<K: Key + Copy>(
+  plan: Plan<K>,
+  records: [Record<K>],
+  histories: Map<K, History>,
+) {
+  require every key: K {
+    every day: Int {
+      plan_keeps(plan, records, key, day) == is_alive(histories, key, day)
+    }
+  }
+
+  claim every key: K {
+    every day: Int {
+      plan_leaves_gap(plan, records, key, day) == has_gap(histories, key, day)
+    }
+  }
+}
+
 fn change_from(original: Period, kept: [Period]) -> Change? {
   match kept {
     [] => :remove
@@ -203,6 +376,7 @@ spec fn explains<K: Key + Copy>(
     every day: Int {
       not cut.period.has(day) or match cut.reason {
         :missing_target(target) => record.period.has(day)
+          and not record.is_locked(day)
           and record.references.has(target)
           and not is_alive(histories, target, day)
         :superseded => is_supported(histories, record, day) and not kept.has(day)
@@ -226,7 +400,9 @@ fn cuts_from<K: Key + Copy>(
   for at, target in record.references {
     invariant every done in record.references[..at] {
       every day: Int {
-        if record.period.has(day) and not is_alive(histories, done, day) { is_cut(cuts, day) }
+        if record.period.has(day) and not locked.has(day) and not is_alive(histories, done, day) {
+          is_cut(cuts, day)
+        }
       }
     }
 
