@@ -9,9 +9,9 @@ import ./calendar/period
 import ./history/findings
 import ./history/holding
 import ./history/meaning {
-  are_in_order, can_be_held, is_held, is_needed, plan_leaves_fault, shows_break, shows_overlap,
-  can_exist_with_holds, is_pinned, is_cut, is_forbidden, is_justified, is_real, is_whole_stretch,
-  outranks, plan_keeps, plan_leaves_gap, shows_all_forbidden, shows_every_break, shows_gap,
+  are_in_order, can_be_held, can_exist_with_holds, is_cut, is_forbidden, is_held, is_justified,
+  is_needed, is_pinned, is_real, is_whole_stretch, outranks, plan_keeps, plan_leaves_fault,
+  plan_leaves_gap, shows_all_forbidden, shows_break, shows_every_break, shows_gap, shows_overlap,
 }
 import ./history/records { exists_on }
 import ./history/repairs
@@ -224,8 +224,8 @@ pub fn suggest_repairs<K: Key + Copy>(
     }
   }
 
-  // Nothing else is held: any choice of records that meets that rule on a day has all the held
-  // ones.
+  // Nothing else is held: any choice of records that meets that rule on a day has all that are
+  // held.
   claim every positions: List<Int> {
     every day: Int {
       if every at, record in records {

@@ -2,9 +2,9 @@
 
 import ./calendar/days { are_apart, covers, has_one_form }
 import ./history/meaning {
-  can_exist_with_holds, shows_all_forbidden, shows_every_break, shows_break, shows_overlap,
-  is_between_versions, is_forbidden, is_real, plan_keeps, plan_leaves_fault, plan_leaves_gap,
-  shares_day, shows_gap,
+  can_exist_with_holds, is_between_versions, is_forbidden, is_real, plan_keeps, plan_leaves_fault,
+  plan_leaves_gap, shares_day, shows_all_forbidden, shows_break, shows_every_break, shows_gap,
+  shows_overlap,
 }
 import ./history/records { exists_on }
 import ./periods { Finding, Hold, Period, Plan, Record, Rules }
@@ -46,16 +46,8 @@ pub fn only_faults_are_repaired(records: [Record<Text>], rules: Map<Text, Rules>
       is_in_a_group(records, plan.held, key, day)
     }
 
-    prove every at, record in records {
-      every day: Int { covers(plan.kept[at], day) == record.period.has(day) }
-    }
-
     prove every at, record in records { plan.kept[at] == [record.period] } by {
       has_one_form(plan.kept[at], [record.period])
-    }
-
-    prove every repair in plan.repairs {
-      repair.record < records.size and plan.kept[repair.record] != [records[repair.record].period]
     }
 
     prove plan.repairs.first() is none

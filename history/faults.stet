@@ -96,8 +96,7 @@ pub spec fn shows_kept_breaks<K: Key + Copy>(
   }
 }
 
-// `kept` has the days that are left to each record, and `histories` those that are left to each
-// key.
+// `kept` has the days that are left to each record, and `histories` those left to each key.
 pub fn find_faults<K: Key + Copy>(
   records: [Record<K>],
   kept: [Days],
@@ -262,10 +261,6 @@ fn breaks_of<K: Key + Copy>(
   }
 
   broken = kept[at].intersection(Days.of(missing_parts(histories, target, records[at].period)))
-  prove every day: Int {
-    broken.has(day) == (kept[at].has(day) and not is_alive(histories, target, day))
-  }
-
   broken.periods.map(period => Finding { key: records[at].key, period, problem })
 }
 

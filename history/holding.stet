@@ -1,5 +1,6 @@
 // Works out which days are held, so that a plan doesn't cut away what a locked day refers to. Holds
-// travel the opposite way to cuts, from a record to its targets.
+// travel the opposite way to cuts, from a record to its targets. A day that's either locked or held
+// is called pinned.
 
 import ../calendar/days { Days, covers, has_fewer_days }
 import ../calendar/period { Period, calendar_end, calendar_start }
@@ -233,7 +234,7 @@ fn pinned_days<K: Key + Copy>(
   dependents = dependents_of(histories, records)
   var pinned = records.map(record => locked_days(record))
   var schedule = schedule_for(histories, records, dependents)
-  schedule.turn_back()
+  schedule.turn_back()  // Dependents come first here.
   while schedule.next() is some(at) {
     // Each step either holds a day or leaves less due.
     decreases (total_unpinned(pinned), schedule.due_count())
@@ -322,12 +323,6 @@ fn hold_versions(
             or (versions[..done].has(at) and needed.has(day) and eligible[at].has(day)))
       }
     }
-
-    invariant every at in 0..pinned.size {
-      changed.has(at) or identical(pinned[at], (old pinned)[at])
-    }
-
-    invariant total_unpinned(pinned) + changed.size <= total_unpinned(old pinned)
 
     held = needed.intersection(eligible[version])
     if held.is_empty() { continue }

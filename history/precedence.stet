@@ -76,8 +76,7 @@ pub spec fn wins<K: Key + Copy>(before: [Days], records: [Record<K>], at: Int, d
         }))
 }
 
-// Shares out the days of each key whose overlaps are forbidden. `kept` has an entry for every
-// record.
+// Shares out the days of each key whose overlaps are forbidden. `kept` has each record's days.
 pub fn settle_overlaps<K: Key + Copy>(
   edit kept: [Days],
   records: [Record<K>],

@@ -7,7 +7,7 @@ import ./faults { find_faults, shows_kept_breaks }
 import ./findings { Finding, gaps }
 import ./holding { Hold, find_holds }
 import ./meaning {
-  can_exist_together, can_exist_with_holds, is_cut, is_pinned, outranks, plan_keeps, is_at_risk,
+  can_exist_together, can_exist_with_holds, is_at_risk, is_cut, is_pinned, outranks, plan_keeps,
   plan_leaves_fault, plan_leaves_gap, shows_gap,
 }
 import ./precedence { is_kept, settle_overlaps }
@@ -79,9 +79,12 @@ pub fn make_plan<K: Key + Copy>(records: [Record<K>], rules_for: pure fn(K) -> R
   held = find_holds(records, histories, rules_for)
   if held.is_empty() { return plan_around_locks(records, histories, rules_for) }
 
+  // Other records may rely on the held days, so the cuts are worked out again.
   pinned = with_holds_locked(records, held)
   with_holds = surviving_histories(pinned)
   plan = Plan { ..plan_around_locks(pinned, with_holds, rules_for), held }
+
+  // These steps carry what's known of `pinned` over to the records that were given.
   proof holds_act_as_locks(plan, pinned, records)
   prove every key: K {
     every day: Int {
@@ -107,7 +110,6 @@ pub fn make_plan<K: Key + Copy>(records: [Record<K>], rules_for: pure fn(K) -> R
   }
 
   prove every fault in plan.remaining_faults { plan_leaves_fault(plan, pinned, fault) }
-  proof gaps_agree(plan, records, with_holds)
 
   plan
 }
@@ -166,12 +168,7 @@ fn with_holds_locked<K: Key + Copy>(records: [Record<K>], held: [Hold<K>]) -> Li
   claim locks_holds(result, records, held)
 
   var pinned = copy records
-  for done, hold in held {
-    invariant locks_holds(pinned, records, held[..done])
-
-    pinned[hold.record].locks.push(hold.period)
-  }
-
+  for hold in held { pinned[hold.record].locks.push(hold.period) }
   pinned
 }
 
@@ -194,7 +191,8 @@ fn plan_around_locks<K: Key + Copy>(
 
   plan = Plan { kept: kept.map(days => days.periods), repairs, remaining_gaps, remaining_faults }
 
-  // The claims of suggest_repairs rest on this step.
+  // The claims of suggest_repairs rest on these steps. The plan keeps just the days that are left
+  // in a history, so what's known of the histories is true of the plan.
   prove every key: K {
     every day: Int {
       plan_keeps(plan, records, key, day) == is_alive(histories, key, day)
@@ -239,18 +237,6 @@ fn kept_days<K: Key + Copy>(
   }
 
   var kept = records.map(record => supported_days(histories, record))
-  spec supported = kept
-  prove every at, record in records {
-    every day: Int {
-      supported[at].has(day) == is_supported(histories, record, day)
-    }
-  }
-
-  prove every key: K {
-    every day: Int {
-      is_kept(supported, records, key, day) == is_alive(histories, key, day)
-    }
-  }
 
   // Overlaps come second, so that no version gives way to one that's then cut. Settling them costs
   // a key none of its days, so it can't break a reference.
@@ -296,11 +282,6 @@ fn repairs_for<K: Key + Copy>(
 
   var repairs = List<Repair<K>>()
   for at, record in records {
-    invariant every repair in repairs {
-      repair.record < at
-        and explains(repair.cuts, records[repair.record], kept[repair.record], histories)
-    }
-
     change = change_from(record.period, kept[at].periods) else continue
     cuts = cuts_from(record, kept[at], histories)
     repairs.push(Repair { record: at, key: record.key, change, cuts })

@@ -102,8 +102,7 @@ fn reordered(keys: Int) -> List<Record<Text>> {
   first_year + second_year + [record(keys, 0, 730, order)]
 }
 
-// Runs the records as they are, which should give these counts, and then with their first years
-// closed.
+// Expects these counts of the records as they are, and then times them with two years closed.
 fn run(shape: Str, records: [Record<Text>], findings: Int, repairs: Int) {
   expect_counts(shape, records, findings, repairs)
 
