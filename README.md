@@ -98,7 +98,9 @@ Where three or more versions share a day, the findings name each of them, but no
   may mean trimming assignments that had no finding of their own.
 - `kept[i]` is the periods left to record `i`. To carry out the plan, write your row `i` once for
   each of them.
-- `remaining_gaps` is what will still be wrong. No cut can fill a gap, and a cut may open one.
+- `remaining_gaps` is the gaps that will be there. No cut can fill a gap, and a cut may open one.
+- `remaining_faults` is whatever else will still be wrong, and `held` is the days that are kept for
+  the sake of locked ones. Both are empty unless you give locks (see below).
 
 Broken references are cut first. Then, where overlaps are forbidden, a day that several versions
 still have goes to the one whose original period starts last, then to the shortest, and then to the
@@ -124,10 +126,71 @@ department("Sales"),,2026-06-30
 assignment(7),2026-01-01,2026-06-30
 ```
 
-A million records in the shapes of test/large.stet took under 1 s to validate, and 1 to 7 s to plan.
-Planning is slowest where long chains of references change order over time. The worst such input in
-test/drawn.stet took 7 s for 100,000 records. A plan can also be much larger than its input, since
-every gap in a target splits each record that depends on it.
+## Locks
+Give a record `locks` for history that can't be changed. No repair takes those of its days that are
+within any of them. Locks may be open, overlap, come in any order, or reach beyond the record or
+miss it. They never give a record a day, and `validate` ignores them.
+
+```stet
+import local/periods { Notation, Record, Rules }
+
+fn main() {
+  notation = Notation { end_style: :inclusive }
+  var records: List<Record<Text>> = [
+    Record { key: "Sales", period: notation.parse("2020-01-01", "2025-10-31") },
+    Record { key: "Ann", period: notation.parse("2025-01-01", ""), references: ["Sales"] },
+    Record { key: "Pay", period: notation.parse("2026-01-01", "2026-01-31"), references: ["Ann"] },
+  ]
+
+  // To close a year, lock it on every record. With an open start, earlier years are closed too.
+  closed = notation.parse("", "2025-12-31")
+  for edit record in records { record.locks.push(closed) }
+
+  // To lock a whole record, give it a lock that's open on both sides.
+  records[2].locks.push(notation.parse("", ""))
+
+  plan = periods.suggest_repairs(records, _ => Rules {})
+  for repair in plan.repairs { Console.print("{repair}") }
+  for hold in plan.held { Console.print("{hold}") }
+
+  // A plan may leave something wrong even if it has no repairs.
+  for finding in plan.remaining_faults + plan.remaining_gaps {
+    Console.print("not repaired: {finding}")
+  }
+}
+```
+```text
+Ann: trim record 1 to run from 2025-01-01 through 2026-01-31
+Ann: record 1 is held from 2026-01-01 through 2026-01-31
+not repaired: Ann: record 1 refers to Sales, which doesn't exist from 2025-11-01 through 2026-01-31
+```
+
+**References.** A record keeps its locked days even where a target is missing, so knock-on cuts stop
+there.
+
+**Held days.** A plan doesn't cut away what a locked day refers to. A key is *at risk* on a day if
+it has a version then, but the cuts for broken references, sparing only locked days, would leave it
+none. If a record that's locked or held on that day refers to such a key, the key's versions are
+held on it, to any depth. Where its overlaps are forbidden, only the one that the order above
+prefers is. The plan then treats held days as locked, so other records may rely on them. Each `Hold`
+in `plan.held` has a `record`, its `key` and a `period`. They're whole stretches, by record and then
+by date.
+
+**Overlaps.** Where they're forbidden, a version that's locked or held on a day wins it from all
+that aren't. If several are locked, they all keep it.
+
+**What's left wrong.** `remaining_faults` has the overlaps and broken references that validating the
+repaired records would find, in that order, but it names records by their original positions. So a
+target whose versions are all removed is called unknown. If you keep each record's locks on its
+pieces and plan again, there are no repairs.
+
+## Speed
+A million records in the shapes of test/large.stet took up to about 1 s to validate, and 1 to 7 s to
+plan. With two years closed, on all records or on just those that nothing refers to, they took 2 to
+12 s. Planning is slowest where long chains of references change order over time. The worst such
+input in test/drawn.stet took 7 s for 100,000 records. A plan can also be much larger than its
+input, since every gap in a target splits each record that depends on it. Those splits take time and
+memory even where holds then undo them.
 
 ## What's proved
 Periods:
@@ -154,19 +217,32 @@ Repairs:
 - No trim or split extends a record into time that it didn't claim.
 - A split has two or more pieces, in order, with at least a day between any two.
 - Each record that changes has one repair, which agrees with `kept`, and no other record has any.
-- If you write each record once for each period in `kept` and validate again, you find nothing but
-  gaps, on exactly the keys and days of `remaining_gaps`.
-- No key loses a day that it could have kept without a broken reference.
+- If you write each record once for each period in `kept` and validate again, you find gaps on
+  exactly the keys and days of `remaining_gaps`. You find overlaps and broken references on exactly
+  the records, targets and days of `remaining_faults`. Without locks, there are only gaps.
+- A plan never breaks a reference: if a record keeps a day on which its target existed, so does the
+  target.
+- No key loses a day that it could have kept without breaking a reference on a day that's neither
+  locked nor held.
 - A record only loses a day if a target is left without it, or if overlaps are forbidden and another
-  version keeps it. That version is the one that the order above chooses.
+  version keeps it. That version is locked or held, or else is the one that the order above chooses.
 - A repair's `cuts` have exactly the days that its record loses, and each one's reason is true.
-- If your list has no findings, or only gaps, the plan has no repairs. Otherwise it has some.
+- If your list has no findings, or only gaps, the plan has no repairs and no remaining faults.
+  Otherwise it has one or the other.
+
+Locks:
+- A plan never takes a locked or held day from a record.
+- Exactly the days described under Locks are held, and they're listed in whole stretches, in order.
+- An overlap or a broken reference is left only on days that are locked or held in each record that
+  it names. Its target is called unknown just if it keeps no day.
+- Where overlaps are forbidden, a version that's locked or held wins the day from all that aren't.
+- Without locks, `held` and `remaining_faults` are empty.
 
 `validate` and `suggest_repairs` always come to an end. `validate` and the calls on `Period` and
 `Notation`, including those that write, never panic.
 
 The proofs of findings and repairs cover keys of Text with any choice of rules, and the demo's keys
-and rules. The two that compare a plan with a validation cover just the keys of Text. What's proved
+and rules. Those that compare a plan with a validation cover just the keys of Text. What's proved
 of a result is for calls that return. The proofs assume that memory doesn't run out, and that Stet's
 libraries work as they say. The claims are in periods.stet, proved.stet, calendar/period.stet and
 calendar/notation.stet.
@@ -176,6 +252,8 @@ calendar/notation.stet.
 - That each overlap, gap and broken reference is listed only once, that a day's cuts give all of its
   reasons, and that no remaining gap is listed in pieces. Models check these. A target that a record
   lists twice counts as two references.
+- That `remaining_faults` has a second validation's very pairs, stretches and order, that a second
+  plan has no repairs, and that locks don't change the list of findings. Models check these too.
 - The order of findings, all wording, a `Notation`'s default placeholders, and whether a period with
   no days is called empty or backward. Examples check these.
 
