@@ -31,14 +31,17 @@ None.
 - Of overlapping versions, all that are locked or held on a day keep it, and no other does. If none
   is, the later start wins, then the shorter, then the one listed last, by their original periods.
 - A record's locked days are its own days within any of its locks. Validation ignores locks.
-- A record keeps its locked and held days even where a target is missing, and others may rely on them.
+- A record keeps its locked and held days even where a target is missing, and others may rely on
+  them.
 - A key is at risk on a day if it has a version then, but the cuts for broken references, sparing
   only locked days, would leave it none.
-- If a record that's locked or held on a day refers to a key at risk, that key's versions are held on
-  it, or where its overlaps are forbidden, just the one that wins by the order. Nothing else is held.
+- If a record that's locked or held on a day refers to a key at risk, that key's versions are held
+  on it, or where its overlaps are forbidden, just the one that wins by the order. Nothing else is
+  held.
 - A plan lists held days in whole stretches, by record and then by date.
 - A plan lists the overlaps and broken references that it leaves just as validating the repaired
-  records would, but by their original positions. So a target that's wholly removed is called unknown.
+  records would, but by their original positions. So a target that's wholly removed is called
+  unknown.
 - If a plan is carried out, and each piece keeps its record's locks, a second plan has no repairs.
 - A record with no day to keep is removed.
 - A notation writes a period as two optional dates, or as two YYYY-MM-DD texts. The start is its
