@@ -1,7 +1,14 @@
 # Notes
 
 ## Open questions about the spec
-None.
+1. May a replaced version keep a day that's locked, or that a locked day refers to? The ticket for
+   `replaced_stay_ended` says that it loses all its later days, and doesn't mention locks. Rules 13
+   and 14 outrank that, so it keeps just those days. A leaver may so run to the end of a closed
+   year.
+2. Should an overlap that's locked in both versions replace one of them? It does, as the ticket
+   says, or closing a year would keep its leavers on for good. But the plan has to leave that
+   overlap, and its cuts may change which version is preferred. A second plan then ends the other
+   one too.
 
 ## Rules that must always hold
 1. A period covers exactly the days that I gave, however I wrote its ends, and so do the dates that
@@ -12,9 +19,9 @@ None.
 5. A suggested trim or split never extends a record into time it didn't claim.
 6. Once I make the repairs, what's wrong is exactly what the plan listed. An overlap or a broken
    reference is left only on days that are locked or held in each record that it names.
-7. The repairs never cost a key a day that it could have kept.
-8. A record only loses a day to a missing target, or to another version where overlaps are
-   forbidden. So if nothing is found but gaps, nothing is repaired.
+7. The repairs never cost a key a day that it could have kept without using a replaced day.
+8. A record only loses a day to a missing target, or where overlaps are forbidden, to another
+   version or by being replaced. So if nothing is found but gaps, nothing is repaired.
 9. A split's pieces never overlap, repeat or touch.
 10. Whatever a notation writes, it reads back as exactly the same period.
 11. A notation refuses a period only if no start and end would be read by it as that period. So it
@@ -23,6 +30,10 @@ None.
 13. A plan never takes a locked day from a record.
 14. A plan never breaks a reference: if a record keeps a day on which its target existed, the target
     keeps that day too.
+15. If no key's replaced versions stay ended, no day is replaced, and planning is about as fast as
+    without that choice.
+16. If no versions overlap, that choice changes nothing.
+17. A repair's cuts have exactly the days that its record loses, and each one's reason is true.
 
 ## Other rules
 - Periods are whole days.
@@ -30,11 +41,16 @@ None.
 - Gaps are listed, and never repaired.
 - Of overlapping versions, all that are locked or held on a day keep it, and no other does. If none
   is, the later start wins, then the shorter, then the one listed last, by their original periods.
+- If a key forbids overlaps and has `replaced_stay_ended`, a version is replaced on the first day
+  that it shares with one that this order prefers, whatever is locked, cut or removed. That day and
+  its later days are its replaced days. Validation ignores the choice.
+- A version loses its replaced days, except those that are locked or held. They're cut as
+  `:replaced` and for no other reason, in whole stretches, after its other cuts.
 - A record's locked days are its own days within any of its locks. Validation ignores locks.
 - A record keeps its locked and held days even where a target is missing, and others may rely on
   them.
-- A key is at risk on a day if it has a version then, but the cuts for broken references, sparing
-  only locked days, would leave it none.
+- A key is at risk on a day if it has a version then, but the cuts for replaced days and broken
+  references, sparing only locked days, would leave it none.
 - If a record that's locked or held on a day refers to a key at risk, that key's versions are held
   on it, or where its overlaps are forbidden, just the one that wins by the order. Nothing else is
   held.
@@ -43,6 +59,7 @@ None.
   records would, but by their original positions. So a target that's wholly removed is called
   unknown.
 - If a plan is carried out, and each piece keeps its record's locks, a second plan has no repairs.
+  The exception is a plan that keeps a replaced day and leaves an overlap or a broken reference.
 - A record with no day to keep is removed.
 - A notation writes a period as two optional dates, or as two YYYY-MM-DD texts. The start is its
   first day. The end is its last day if the notation is inclusive, and otherwise the day after.
