@@ -125,8 +125,23 @@ fn share_out<K: Key + Copy>(edit kept: [Days], records: [Record<K>], key: K, his
   award_locked_days(edit kept, records, key, history)
 }
 
-// Leaves each of a history's days with just one version: the one that starts last, then the
+// A history's versions, each preferred to those before it: the one that starts last, then the
 // shortest of those, and then the one that's listed last.
+pub fn ranked_versions<K: Key + Copy>(
+  records: [Record<K>],
+  key: K,
+  history: History,
+) -> List<Size> {
+  proved require are_versions_of(history.versions, records, key)
+  claim are_versions_of(result, records, key)
+  claim every i in 0..result.size {
+    every j in 0..=i { not outranks(records, result[j], result[i]) }
+  }
+
+  history.versions.sorted_by(at => (records[at].period.start, -records[at].period.end, at))
+}
+
+// Leaves each of a history's days with just one version, the one that's preferred.
 fn drop_superseded_days<K: Key + Copy>(
   edit kept: [Days],
   records: [Record<K>],
@@ -139,13 +154,8 @@ fn drop_superseded_days<K: Key + Copy>(
   claim follows_rank(kept, old kept, records, key)
   claim every at, record in records { record.key == key or identical(kept[at], (old kept)[at]) }
 
-  ranked = history.versions.sorted_by(at => (records[at].period.start, -records[at].period.end, at))
+  ranked = ranked_versions(records, key, history)
   won = award_to_last(ranked.map(at => kept[at]))
-  prove are_versions_of(ranked, records, key)
-  prove every i in 0..ranked.size {
-    every j in 0..=i { not outranks(records, ranked[j], ranked[i]) }
-  }
-
   for rank, at in ranked {
     invariant every done in 0..rank { identical(kept[ranked[done]], won[done]) }
     invariant every other, record in records {
