@@ -2,44 +2,50 @@
 // site cuts its assignments too, and references may run in a circle.
 
 import ../calendar/days { Days, covers, has_fewer_days, parts_in_neither }
-import ../calendar/period { Period }
+import ../calendar/period { Boundary, Period }
 import ./meaning { can_exist_together, is_at_risk }
 import ./records {
   History, Record, are_grouped, are_versions_of, exists_on, has_days_of, is_alive, locked_days,
 }
+import ./replacement { replaced_parts, unreplaced_part }
 import ./schedule { Schedule }
 
 // The history at position `at` has this version, with this period, which refers to some target.
 pub data Dependent { at: Int, version: Size, period: Period }
 
-// The record is valid on that day, and it's locked or all of its targets are there.
+// The record is valid on that day. It's locked, or isn't yet replaced and has all of its targets.
 pub spec fn is_supported<K: Key + Copy>(
   histories: Map<K, History>,
   record: Record<K>,
+  cutoff: Int,
   day: Int,
 ) -> Bool {
   record.period.has(day)
     and (record.is_locked(day)
-      or every target in record.references { is_alive(histories, target, day) })
+      or (day < cutoff and every target in record.references { is_alive(histories, target, day) }))
 }
 
 spec fn has_support<K: Key + Copy>(
   histories: Map<K, History>,
   records: [Record<K>],
+  cutoffs: [Boundary],
   key: K,
   day: Int,
 ) -> Bool {
-  any record in records { record.key == key and is_supported(histories, record, day) }
+  cutoffs.size == records.size and any at, record in records {
+    record.key == key and is_supported(histories, record, cutoffs[at], day)
+  }
 }
 
 // The key's history has just the days on which one of its versions is supported.
 spec fn is_settled<K: Key + Copy>(
   histories: Map<K, History>,
   records: [Record<K>],
+  cutoffs: [Boundary],
   key: K,
 ) -> Bool {
   every day: Int {
-    is_alive(histories, key, day) == has_support(histories, records, key, day)
+    is_alive(histories, key, day) == has_support(histories, records, cutoffs, key, day)
   }
 }
 
@@ -80,6 +86,7 @@ pub spec fn all_refer_to<K: Key + Copy>(
 spec fn has_all_possible_days<K: Key + Copy>(
   histories: Map<K, History>,
   records: [Record<K>],
+  cutoffs: [Boundary],
 ) -> Bool {
   every keys: List<K> {
     every day: Int {
@@ -94,10 +101,11 @@ spec fn has_all_possible_days<K: Key + Copy>(
 spec fn has_all_supported_days<K: Key + Copy>(
   histories: Map<K, History>,
   records: [Record<K>],
+  cutoffs: [Boundary],
 ) -> Bool {
   every key: K {
     every day: Int {
-      if has_support(histories, records, key, day) { is_alive(histories, key, day) }
+      if has_support(histories, records, cutoffs, key, day) { is_alive(histories, key, day) }
     }
   }
 }
@@ -107,23 +115,29 @@ spec fn is_on_course<K: Key + Copy>(
   histories: Map<K, History>,
   is_due: [Bool],
   records: [Record<K>],
+  cutoffs: [Boundary],
   dependents: [List<Dependent>],
 ) -> Bool {
   are_grouped(histories, records)
-    and has_all_possible_days(histories, records)
-    and has_all_supported_days(histories, records)
+    and has_all_possible_days(histories, records, cutoffs)
+    and has_all_supported_days(histories, records, cutoffs)
     and lists_dependents(dependents, histories, records)
     and is_due.size == histories.size
     and every at in 0..histories.size {
-      is_due[at] or is_settled(histories, records, histories.key_at(at))
+      is_due[at] or is_settled(histories, records, cutoffs, histories.key_at(at))
     }
 }
 
-// The histories have just the days that survive the cuts for broken references.
-pub spec fn are_final<K: Key + Copy>(histories: Map<K, History>, records: [Record<K>]) -> Bool {
-  are_grouped(histories, records)
-    and has_all_possible_days(histories, records)
-    and every key, _ in histories { is_settled(histories, records, key) }
+// The histories have just the days that survive the cuts for replaced days and broken references.
+pub spec fn are_final<K: Key + Copy>(
+  histories: Map<K, History>,
+  records: [Record<K>],
+  cutoffs: [Boundary],
+) -> Bool {
+  cutoffs.size == records.size
+    and are_grouped(histories, records)
+    and has_all_possible_days(histories, records, cutoffs)
+    and every key, _ in histories { is_settled(histories, records, cutoffs, key) }
 }
 
 spec fn total_days<K: Key + Copy>(histories: Map<K, History>) -> Int {
@@ -132,13 +146,22 @@ spec fn total_days<K: Key + Copy>(histories: Map<K, History>) -> Int {
   histories.values().sum(history => history.days.count())
 }
 
-// The days of a record that are locked, or on which everything that it refers to exists.
-pub fn supported_days<K: Key + Copy>(histories: Map<K, History>, record: Record<K>) -> Days {
-  claim every day: Int { result.has(day) == is_supported(histories, record, day) }
+// The days of a record that are locked, or on which it isn't yet replaced and has all its targets.
+pub fn supported_days<K: Key + Copy>(
+  histories: Map<K, History>,
+  record: Record<K>,
+  cutoff: Boundary,
+) -> Days {
+  claim every day: Int {
+    result.has(day) == is_supported(histories, record, cutoff, day)
+  }
+
+  locked = locked_days(record)
+  unreplaced = unreplaced_part(record.period, cutoff) else return locked
 
   // Narrowing the days by one target at a time would be quadratic in a record with many targets.
-  locked = locked_days(record)
-  lost = record.references.flat_map(target => lost_parts(histories, target, record.period, locked))
+  lost = record.references.flat_map(target => lost_parts(histories, target, unreplaced, locked))
+    + replaced_parts(record.period, cutoff, locked)
   Days.of(Days.of(lost).uncovered_parts(record.period))
 }
 
@@ -174,10 +197,14 @@ pub fn missing_parts<K: Key + Copy>(
 
 // Takes days out of the histories until each one that's left has a version that's supported on it.
 // A history is known here by its position in the map.
-pub fn drop_unsupported_days<K: Key + Copy>(edit histories: Map<K, History>, records: [Record<K>]) {
-  proved require are_grouped(histories, records)
+pub fn drop_unsupported_days<K: Key + Copy>(
+  edit histories: Map<K, History>,
+  records: [Record<K>],
+  cutoffs: [Boundary],
+) {
+  proved require are_grouped(histories, records) and cutoffs.size == records.size
   proved require every key, history in histories { has_days_of(history, records, key) }
-  claim are_final(histories, records)
+  claim are_final(histories, records, cutoffs)
   claim terminates
 
   dependents = dependents_of(histories, records)
@@ -185,9 +212,9 @@ pub fn drop_unsupported_days<K: Key + Copy>(edit histories: Map<K, History>, rec
   while schedule.next() is some(at) {
     // Each step either cuts a day or leaves less due.
     decreases (total_days(histories), schedule.due_count())
-    invariant is_on_course(histories, schedule.is_due, records, dependents)
+    invariant is_on_course(histories, schedule.is_due, records, cutoffs, dependents)
 
-    lost = shrink(edit histories, records, at) else continue
+    lost = shrink(edit histories, records, cutoffs, at) else continue
     schedule.mark_due(affected_by(lost, dependents[at]))
   }
 }
@@ -246,33 +273,45 @@ pub fn dependents_of<K: Key + Copy>(
 }
 
 // Cuts one history down to its versions' supported days, and returns those that it lost, if any.
-fn shrink<K: Key + Copy>(edit histories: Map<K, History>, records: [Record<K>], at: Int) -> Days? {
-  proved require are_grouped(histories, records) and has_all_possible_days(histories, records)
-  proved require has_all_supported_days(histories, records) and 0 <= at < histories.size
+fn shrink<K: Key + Copy>(
+  edit histories: Map<K, History>,
+  records: [Record<K>],
+  cutoffs: [Boundary],
+  at: Int,
+) -> Days? {
+  proved require cutoffs.size == records.size
+  proved require are_grouped(histories, records)
+    and has_all_possible_days(histories, records, cutoffs)
+  proved require has_all_supported_days(histories, records, cutoffs) and 0 <= at < histories.size
   spec key = (old histories).key_at(at)
-  claim are_grouped(histories, records) and has_all_possible_days(histories, records)
+  claim are_grouped(histories, records) and has_all_possible_days(histories, records, cutoffs)
   claim histories.keys() == (old histories).keys()
-  claim has_all_supported_days(histories, records)
+  claim has_all_supported_days(histories, records, cutoffs)
   claim total_days(histories) + Int(result is not none) <= total_days(old histories)
   claim every other: K {
-    if (other == key or is_settled(old histories, records, other))
+    if (other == key or is_settled(old histories, records, cutoffs, other))
         and not (result is some(lost) and relies_on(records, other, key, lost)) {
-      is_settled(histories, records, other)
+      is_settled(histories, records, cutoffs, other)
     }
   }
 
   history = histories.value_at(at)
-  days = Days.union(history.versions.map(version => supported_days(histories, records[version])))
+  days = Days.union(
+    history.versions.map(version => supported_days(histories, records[version], cutoffs[version]))
+  )
   prove are_versions_of(history.versions, records, key)
 
   // These are just the days that the key has support for.
-  prove every day: Int { days.has(day) == has_support(histories, records, key, day) }
+  prove every day: Int {
+    days.has(day) == has_support(histories, records, cutoffs, key, day)
+  }
+
   if days == history.days { return none }
 
   lost = history.days.without(days)
   proof has_fewer_days(days, history.days)
   histories.value_at(at).days = days
-  proof after_shrinking(old histories, histories, records, key, lost)
+  proof after_shrinking(old histories, histories, records, cutoffs, key, lost)
   lost
 }
 
@@ -282,12 +321,14 @@ proof fn after_shrinking<K: Key + Copy>(
   before: Map<K, History>,
   after: Map<K, History>,
   records: [Record<K>],
+  cutoffs: [Boundary],
   key: K,
   lost: Days,
 ) {
-  require has_all_possible_days(before, records) and has_all_supported_days(before, records)
+  require has_all_possible_days(before, records, cutoffs)
+    and has_all_supported_days(before, records, cutoffs)
   require every day: Int {
-    is_alive(after, key, day) == has_support(before, records, key, day)
+    is_alive(after, key, day) == has_support(before, records, cutoffs, key, day)
   }
 
   require every day: Int {
@@ -298,11 +339,12 @@ proof fn after_shrinking<K: Key + Copy>(
     other == key or every day: Int { is_alive(after, other, day) == is_alive(before, other, day) }
   }
 
-  claim has_all_possible_days(after, records) and has_all_supported_days(after, records)
+  claim has_all_possible_days(after, records, cutoffs)
+    and has_all_supported_days(after, records, cutoffs)
   claim every other: K {
-    if (other == key or is_settled(before, records, other))
+    if (other == key or is_settled(before, records, cutoffs, other))
         and not relies_on(records, other, key, lost) {
-      is_settled(after, records, other)
+      is_settled(after, records, cutoffs, other)
     }
   }
 }
@@ -311,10 +353,11 @@ proof fn after_shrinking<K: Key + Copy>(
 pub proof fn at_risk_unless_alive<K: Key + Copy>(
   histories: Map<K, History>,
   records: [Record<K>],
+  cutoffs: [Boundary],
   key: K,
   day: Int,
 ) {
-  require are_final(histories, records)
+  require are_final(histories, records, cutoffs)
   claim is_at_risk(records, key, day)
     == (exists_on(records, key, day) and not is_alive(histories, key, day))
 

@@ -4,10 +4,7 @@
 
 import ../calendar/days { Days, covers, has_fewer_days }
 import ../calendar/period { Period, calendar_end, calendar_start }
-import ./cascade {
-  Dependent, all_refer_to, are_final, at_risk_unless_alive, dependents_of, lists_dependents,
-  schedule_for,
-}
+import ./cascade { Dependent, all_refer_to, dependents_of, lists_dependents, schedule_for }
 import ./meaning { are_in_order, can_be_held, is_at_risk, is_held, is_needed, is_pinned }
 import ./precedence { settle_overlaps }
 import ./records {
@@ -20,6 +17,25 @@ pub data Hold<K> { record: Size, key: K, period: Period }
 
 Hold<K: Shown> is Shown {
   fn text(self) -> Text { "{@key}: record {@record} is held {@period}" }
+}
+
+// The days that the histories have lost are just those at risk, and none of them is locked.
+pub spec fn lack_just_days_at_risk<K: Key + Copy>(
+  histories: Map<K, History>,
+  records: [Record<K>],
+) -> Bool {
+  are_grouped(histories, records)
+    and (every key: K {
+      every day: Int {
+        is_at_risk(records, key, day)
+          == (exists_on(records, key, day) and not is_alive(histories, key, day))
+      }
+    })
+    and every record in records {
+      every day: Int {
+        if record.is_locked(day) { is_alive(histories, record.key, day) }
+      }
+    }
 }
 
 // The record is eligible on that day, and its key's history has lost it.
@@ -118,7 +134,7 @@ pub fn find_holds<K: Key + Copy>(
   histories: Map<K, History>,
   rules_for: pure fn(K) -> Rules,
 ) -> List<Hold<K>> {
-  proved require are_final(histories, records)
+  proved require lack_just_days_at_risk(histories, records)
   claim are_in_order(result, records)
   claim if has_no_locks(records) { result.is_empty() }
   claim every at, record in records {
@@ -177,7 +193,7 @@ fn eligible_days<K: Key + Copy>(
   histories: Map<K, History>,
   rules_for: pure fn(K) -> Rules,
 ) -> List<Days> {
-  proved require are_final(histories, records)
+  proved require lack_just_days_at_risk(histories, records)
   claim result.size == records.size
   claim every at, record in records {
     every day: Int {
@@ -200,15 +216,6 @@ fn eligible_days<K: Key + Copy>(
         }
       }
     }
-  }
-
-  prove every key: K {
-    every day: Int {
-      is_at_risk(records, key, day)
-        == (exists_on(records, key, day) and not is_alive(histories, key, day))
-    }
-  } by {
-    at_risk_unless_alive(histories, records, key, day)
   }
 
   var eligible = records.map(record => Days.of([record.period]))

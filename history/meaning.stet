@@ -223,6 +223,7 @@ pub spec fn is_justified<K: Key + Copy>(
       :missing_target(target) =>
         record.references.has(target) and not plan_keeps(plan, records, target, day)
       :superseded => rules.no_overlap and plan_keeps(plan, records, record.key, day)
+      :replaced => rules.no_overlap and rules.replaced_stay_ended
     }
   }
 }

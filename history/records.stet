@@ -23,6 +23,9 @@ pub fn has_no_locks<K>(records: [Record<K>]) -> Bool {
 pub data Rules {
   continuous: Bool = false,  // No day is missing between the history's first and its last.
   no_overlap: Bool = false,  // No day has two versions.
+
+  // With `no_overlap`, a plan ends a version on the first day that it shares with a preferred one.
+  replaced_stay_ended: Bool = false,
 }
 
 // One key's versions, as positions in the list of records, and the days that they cover together.

@@ -1,7 +1,7 @@
 // Works out which days each record can keep, and describes the changes.
 
 import ../calendar/days { Days, covers, is_in_gap }
-import ../calendar/period { Period }
+import ../calendar/period { Boundary, Period }
 import ./cascade { are_final, drop_unsupported_days, is_supported, lost_parts, supported_days }
 import ./faults { find_faults, shows_kept_breaks }
 import ./findings { Finding, gaps }
@@ -14,6 +14,7 @@ import ./precedence { is_kept, settle_overlaps }
 import ./records {
   History, Record, Rules, exists_on, has_no_locks, histories_of, is_alive, locked_days,
 }
+import ./replacement { cutoffs_of, replaced_parts, unreplaced_part }
 
 // The repairs rely on each other, so they're meant to be made together.
 pub data Plan<K> {
@@ -53,6 +54,7 @@ pub data Cut<K> { period: Period, reason: Reason<K> }
 pub type Reason<K> =
   | missing_target(K)  // Once the repairs are made, the target has no version on these days.
   | superseded         // Another version of the same key keeps these days.
+  | replaced           // The record has been replaced by these days, and stays ended.
 
 Repair<K: Shown> is Shown {
   fn text(self) -> Text {
@@ -70,19 +72,25 @@ Cut<K: Shown> is Shown {
     match @reason {
       :missing_target(target) => "{target} is missing {@period}"
       :superseded => "another version takes over {@period}"
+      :replaced => "it's replaced {@period}"
     }
   }
 }
 
 pub fn make_plan<K: Key + Copy>(records: [Record<K>], rules_for: pure fn(K) -> Rules) -> Plan<K> {
-  histories = surviving_histories(records)
+  var histories = histories_of(records)
+  cutoffs = cutoffs_of(records, histories, rules_for)
+  drop_unsupported_days(edit histories, records, cutoffs)
   held = find_holds(records, histories, rules_for)
-  if held.is_empty() { return plan_around_locks(records, histories, rules_for) }
+  if held.is_empty() {
+    return plan_around_locks(records, cutoffs, histories, rules_for)
+  }
 
   // Other records may rely on the held days, so the cuts are worked out again.
   pinned = with_holds_locked(records, held)
-  with_holds = surviving_histories(pinned)
-  plan = Plan { ..plan_around_locks(pinned, with_holds, rules_for), held }
+  var with_holds = histories_of(pinned)
+  drop_unsupported_days(edit with_holds, pinned, cutoffs)
+  plan = Plan { ..plan_around_locks(pinned, cutoffs, with_holds, rules_for), held }
 
   // These steps carry what's known of `pinned` over to the records that were given.
   proof holds_act_as_locks(plan, pinned, records)
@@ -94,10 +102,11 @@ pub fn make_plan<K: Key + Copy>(records: [Record<K>], rules_for: pure fn(K) -> R
 
   prove every at, record in records {
     every day: Int {
-      is_supported(with_holds, pinned[at], day)
+      is_supported(with_holds, pinned[at], cutoffs[at], day)
         == (record.period.has(day)
           and (is_pinned(records, plan.held, at, day)
-            or every target in record.references { plan_keeps(plan, records, target, day) }))
+            or (day < cutoffs[at]
+              and every target in record.references { plan_keeps(plan, records, target, day) })))
     }
   }
 
@@ -112,14 +121,6 @@ pub fn make_plan<K: Key + Copy>(records: [Record<K>], rules_for: pure fn(K) -> R
   prove every fault in plan.remaining_faults { plan_leaves_fault(plan, pinned, fault) }
 
   plan
-}
-
-fn surviving_histories<K: Key + Copy>(records: [Record<K>]) -> Map<K, History> {
-  claim are_final(result, records)
-
-  var histories = histories_of(records)
-  drop_unsupported_days(edit histories, records)
-  histories
 }
 
 // `pinned` is the same as `records`, except that the held days are locked too.
@@ -175,13 +176,14 @@ fn with_holds_locked<K: Key + Copy>(records: [Record<K>], held: [Hold<K>]) -> Li
 // The plan that spares just the locked days.
 fn plan_around_locks<K: Key + Copy>(
   records: [Record<K>],
+  cutoffs: [Boundary],
   histories: Map<K, History>,
   rules_for: pure fn(K) -> Rules,
 ) -> Plan<K> {
-  proved require are_final(histories, records)
+  proved require are_final(histories, records, cutoffs)
 
-  kept = kept_days(records, histories, rules_for)
-  repairs = repairs_for(records, kept, histories)
+  kept = kept_days(records, cutoffs, histories, rules_for)
+  repairs = repairs_for(records, cutoffs, kept, histories)
   remaining_gaps = forbidden_gaps(histories, rules_for)
   remaining_faults = if has_no_locks(records) {
     List<Finding<K>>()
@@ -199,9 +201,9 @@ fn plan_around_locks<K: Key + Copy>(
     }
   }
 
-  prove every record in records {
+  prove every at, record in records {
     every day: Int {
-      if is_supported(histories, record, day) { is_alive(histories, record.key, day) }
+      if is_supported(histories, record, cutoffs[at], day) { is_alive(histories, record.key, day) }
     }
   }
 
@@ -216,17 +218,18 @@ fn plan_around_locks<K: Key + Copy>(
 
 fn kept_days<K: Key + Copy>(
   records: [Record<K>],
+  cutoffs: [Boundary],
   histories: Map<K, History>,
   rules_for: pure fn(K) -> Rules,
 ) -> List<Days> {
-  proved require are_final(histories, records)
+  proved require are_final(histories, records, cutoffs)
   claim result.size == records.size and every at, record in records {
     every day: Int {
       result[at].has(day)
-        == (is_supported(histories, record, day)
+        == (is_supported(histories, record, cutoffs[at], day)
           and (record.is_locked(day)
             or not rules_for(record.key).no_overlap
-            or not is_superseded(histories, records, at, day)))
+            or not is_superseded(histories, records, cutoffs, at, day)))
     }
   }
 
@@ -236,7 +239,7 @@ fn kept_days<K: Key + Copy>(
     }
   }
 
-  var kept = records.map(record => supported_days(histories, record))
+  var kept = List.filled_by(records.size, at => supported_days(histories, records[at], cutoffs[at]))
 
   // Overlaps come second, so that no version gives way to one that's then cut. Settling them costs
   // a key none of its days, so it can't break a reference.
@@ -248,28 +251,36 @@ fn kept_days<K: Key + Copy>(
 spec fn is_superseded<K: Key + Copy>(
   histories: Map<K, History>,
   records: [Record<K>],
+  cutoffs: [Boundary],
   at: Int,
   day: Int,
 ) -> Bool {
-  0 <= at < records.size and any other, rival in records {
+  cutoffs.size == records.size and 0 <= at < records.size and any other, rival in records {
     rival.key == records[at].key
       and (rival.is_locked(day)
-        or (outranks(records, other, at) and is_supported(histories, rival, day)))
+        or (outranks(records, other, at) and is_supported(histories, rival, cutoffs[other], day)))
   }
 }
 
 fn repairs_for<K: Key + Copy>(
   records: [Record<K>],
+  cutoffs: [Boundary],
   kept: [Days],
   histories: Map<K, History>,
 ) -> List<Repair<K>> {
-  proved require kept.size == records.size
+  proved require kept.size == records.size and cutoffs.size == records.size
   claim every repair in result {
     repair.record < records.size
       and repair.key == records[repair.record].key
       and repair.change.leaves(kept[repair.record].periods)
       and kept[repair.record].periods != [records[repair.record].period]
-      and explains(repair.cuts, records[repair.record], kept[repair.record], histories)
+      and explains(
+        repair.cuts,
+        records[repair.record],
+        cutoffs[repair.record],
+        kept[repair.record],
+        histories,
+      )
   }
 
   claim every i, repair in result {
@@ -283,7 +294,7 @@ fn repairs_for<K: Key + Copy>(
   var repairs = List<Repair<K>>()
   for at, record in records {
     change = change_from(record.period, kept[at].periods) else continue
-    cuts = cuts_from(record, kept[at], histories)
+    cuts = cuts_from(record, cutoffs[at], kept[at], histories)
     repairs.push(Repair { record: at, key: record.key, change, cuts })
   }
 
@@ -350,6 +361,7 @@ fn change_from(original: Period, kept: [Period]) -> Change? {
 spec fn explains<K: Key + Copy>(
   cuts: [Cut<K>],
   record: Record<K>,
+  cutoff: Boundary,
   kept: Days,
   histories: Map<K, History>,
 ) -> Bool {
@@ -357,10 +369,12 @@ spec fn explains<K: Key + Copy>(
     every day: Int {
       not cut.period.has(day) or match cut.reason {
         :missing_target(target) => record.period.has(day)
+          and day < cutoff
           and not record.is_locked(day)
           and record.references.has(target)
           and not is_alive(histories, target, day)
-        :superseded => is_supported(histories, record, day) and not kept.has(day)
+        :superseded => is_supported(histories, record, cutoff, day) and not kept.has(day)
+        :replaced => record.period.has(day) and cutoff <= day and not record.is_locked(day)
       }
     }
   })
@@ -371,27 +385,32 @@ spec fn explains<K: Key + Copy>(
 
 fn cuts_from<K: Key + Copy>(
   record: Record<K>,
+  cutoff: Boundary,
   kept: Days,
   histories: Map<K, History>,
 ) -> List<Cut<K>> {
-  claim explains(result, record, kept, histories)
+  claim explains(result, record, cutoff, kept, histories)
 
   locked = locked_days(record)
   var cuts = List<Cut<K>>()
-  for at, target in record.references {
-    invariant every done in record.references[..at] {
-      every day: Int {
-        if record.period.has(day) and not locked.has(day) and not is_alive(histories, done, day) {
-          is_cut(cuts, day)
+  if unreplaced_part(record.period, cutoff) is some(unreplaced) {
+    for at, target in record.references {
+      invariant every done in record.references[..at] {
+        every day: Int {
+          if unreplaced.has(day) and not locked.has(day) and not is_alive(histories, done, day) {
+            is_cut(cuts, day)
+          }
         }
       }
-    }
 
-    missing = lost_parts(histories, target, record.period, locked)
-    for period in missing { cuts.push(Cut { period, reason: :missing_target(target) }) }
+      missing = lost_parts(histories, target, unreplaced, locked)
+      for period in missing { cuts.push(Cut { period, reason: :missing_target(target) }) }
+    }
   }
 
-  superseded = supported_days(histories, record).without(kept)
+  superseded = supported_days(histories, record, cutoff).without(kept)
   for period in superseded.periods { cuts.push(Cut { period, reason: :superseded }) }
+  replaced = replaced_parts(record.period, cutoff, locked)
+  for period in replaced { cuts.push(Cut { period, reason: :replaced }) }
   cuts
 }

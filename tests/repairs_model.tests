@@ -1,6 +1,6 @@
 // Compares the plans with the best that can be done on each single day, and then carries them out.
 
-import periods { Finding, Period, Plan, Problem, Reason, Record, suggest_repairs, validate }
+import periods { Finding, Period, Plan, Problem, Reason, Record, Rules, suggest_repairs, validate }
 import ../calendar/helpers { count_on, has_day, small_day_count }
 import ./worlds { Name, World, versions_on }
 
@@ -14,6 +14,18 @@ test "the plan is right in random worlds with locks" {
   for seed in 0..2_000 { expect_right_plan(World.random_with_locks(u64(seed))) }
 }
 
+test "the plan is right in random worlds whose replaced versions stay ended" {
+  for seed in 0..2_000 {
+    expect_right_plan(World.random(u64(seed)).ending_replaced(u64(seed)))
+  }
+}
+
+test "the plan is right in random worlds with locks, whose replaced versions stay ended" {
+  for seed in 0..2_000 {
+    expect_right_plan(World.random_with_locks(u64(seed)).ending_replaced(u64(seed)))
+  }
+}
+
 fn expect_right_plan(world: World) {
   plan = suggest_repairs(world.records(), key => world.rules_for(key))
   for day in 0..small_day_count { expect_best_outcome(world, plan, day) }
@@ -25,12 +37,23 @@ fn expect_right_plan(world: World) {
     (before, after) = (plan.held[at - 1], plan.held[at])
     expect (before.record, before.period.end) < (after.record, after.period.start)
   }
+
+  // Replaced days come last among a repair's cuts, in whole stretches.
+  for repair in plan.repairs {
+    for at in 1..repair.cuts.size {
+      (before, after) = (repair.cuts[at - 1], repair.cuts[at])
+      if before.reason is :replaced {
+        expect after.reason is :replaced and before.period.end < after.period.start
+      }
+    }
+  }
 }
 
 fn expect_best_outcome(world: World, plan: Plan<Name>, day: Int) {
   records = world.records()
   is_locked = records.map(record => has_day(record.period, day) and count_on(record.locks, day) > 0)
-  held = held_on(world, is_locked, day)
+  is_replaced = replaced_on(world, day)
+  held = held_on(world, is_locked, is_replaced, day)
   expect plan.held
       .filter(hold => has_day(hold.period, day))
       .map(hold => (Int(hold.record), hold.key))
@@ -45,18 +68,24 @@ fn expect_best_outcome(world: World, plan: Plan<Name>, day: Int) {
     }
   }
 
-  alive = keys_that_can_exist(records, is_spared, day)
+  alive = keys_that_can_exist(records, is_spared, is_replaced, day)
   for at, record in records {
     is_claimed = has_day(record.period, day)
     may_lose = is_claimed and not is_spared[at]
     var reasons = List<Reason<Name>>()
-    for target in record.references {
-      if may_lose and not alive.has(target) { reasons.push(:missing_target(target)) }
+    if may_lose and is_replaced[at] {
+      reasons.push(:replaced)
+    } else if may_lose {
+      for target in record.references {
+        if not alive.has(target) { reasons.push(:missing_target(target)) }
+      }
     }
 
     if may_lose and reasons.is_empty() and world.rules_for(record.key).no_overlap {
       rivals = versions_on(records, record.key, day)
-      winner = preferred(records, rivals.filter(rival => refers_only_to(records[rival], alive)))
+      able =
+        rivals.filter(rival => not is_replaced[rival] and refers_only_to(records[rival], alive))
+      winner = preferred(records, able)
       if winner != at or rivals.any(rival => is_spared[rival]) { reasons.push(:superseded) }
     }
 
@@ -66,10 +95,29 @@ fn expect_best_outcome(world: World, plan: Plan<Name>, day: Int) {
   }
 }
 
-// The positions of the records that are held on that day, in order.
-fn held_on(world: World, is_locked: [Bool], day: Int) -> List<Int> {
+// For each record, whether it has shared that day or an earlier one with a preferred version, where
+// that ends it.
+fn replaced_on(world: World, day: Int) -> List<Bool> {
   records = world.records()
-  safe = keys_that_can_exist(records, is_locked, day)
+  var is_replaced = List.filled(records.size, false)
+  for key in Name.all {
+    rules = world.rules_for(key)
+    if not (rules.no_overlap and rules.replaced_stay_ended) { continue }
+    for shared_day in 0..=day {
+      versions = versions_on(records, key, shared_day)
+      for at in versions {
+        if preferred(records, versions) != at { is_replaced[at] = true }
+      }
+    }
+  }
+
+  is_replaced
+}
+
+// The positions of the records that are held on that day, in order.
+fn held_on(world: World, is_locked: [Bool], is_replaced: [Bool], day: Int) -> List<Int> {
+  records = world.records()
+  safe = keys_that_can_exist(records, is_locked, is_replaced, day)
   var held = Set<Int>()
   for _depth in 0..Name.all.size {
     for at, record in records {
@@ -92,12 +140,18 @@ fn preferred(records: [Record<Name>], versions: [Int]) -> Int {
 }
 
 // Tries every group of keys, to find those that could exist on that day with no help from outside.
-fn keys_that_can_exist(records: [Record<Name>], is_spared: [Bool], day: Int) -> List<Name> {
+fn keys_that_can_exist(
+  records: [Record<Name>],
+  is_spared: [Bool],
+  is_replaced: [Bool],
+  day: Int,
+) -> List<Name> {
   var alive = List<Name>()
   for members in 0..1 << Name.all.size {
     group = Name.all.filter(key => ((members >> Int(key)) & 1) == 1)
     is_closed = group.all(key => {
-      versions_on(records, key, day).any(at => is_spared[at] or refers_only_to(records[at], group))
+      versions_on(records, key, day)
+        .any(at => is_spared[at] or (not is_replaced[at] and refers_only_to(records[at], group)))
     })
 
     if is_closed { alive.append(group) }
@@ -144,7 +198,31 @@ fn expect_consistent_afterward(world: World, plan: Plan<Name>) {
   faults = found.filter(finding => finding.problem is not :gap)
   expect plan.remaining_faults
     == faults.map(fault => Finding { ..fault, problem: renumbered(fault.problem, origins) })
-  expect suggest_repairs(repaired, key => world.rules_for(key)).repairs.is_empty()
+  expect_no_second_repairs(world, plan, repaired)
+}
+
+// A replaced day that's kept can lead to more repairs in two ways.
+fn expect_no_second_repairs(world: World, plan: Plan<Name>, repaired: [Record<Name>]) {
+  // An overlap that's left may replace the other version this time, so its key drops the choice.
+  overlaps = plan.remaining_faults.filter(fault => fault.problem is :overlap(_, _))
+  again = suggest_repairs(repaired, key => {
+    rules = world.rules_for(key)
+    if overlaps.any(fault => fault.key == key) {
+      Rules { ..rules, replaced_stay_ended: false }
+    } else {
+      rules
+    }
+  })
+
+  // A held day is no longer a replaced one, so a broken version that was held with it may now go.
+  for cut in again.repairs.flat_map(repair => repair.cuts) {
+    for day in 0..small_day_count {
+      if not has_day(cut.period, day) { continue }
+      is_replaced = replaced_on(world, day)
+      expect plan.held.any(hold => has_day(hold.period, day) and is_replaced[hold.record])
+      expect plan.remaining_faults.any(fault => has_day(fault.period, day))
+    }
+  }
 }
 
 fn renumbered(problem: Problem<Name>, origins: [Size]) -> Problem<Name> {

@@ -51,6 +51,13 @@ pub fn World.random_with_locks(seed: u64) -> World {
   world
 }
 
+// The same world, where most keys' replaced versions stay ended.
+pub fn World.ending_replaced(take self, seed: u64) -> World {
+  var rng = random.new(seed + 1)
+  for edit own in @rules { own.replaced_stay_ended = rng.below(4) > 0 }
+  self
+}
+
 fn random_period(edit rng: random.Rng) -> SmallPeriod {
   SmallPeriod { a: u8(rng.below(256)), b: u8(rng.below(256)) }
 }
