@@ -22,15 +22,21 @@ pub fn row(
 // plan has no repairs, and leaves the same keys and days wrong.
 pub fn plan_for(records: [Record<Text>], key: Str = "", rules: Rules = Rules {}) -> Plan<Text> {
   plan = suggest_repairs(records, own => if own == key { rules } else { Rules {} })
+  repaired = carried_out(plan, records)
+  again = suggest_repairs(repaired, own => if own == key { rules } else { Rules {} })
+  expect again.repairs.is_empty()
+  expect wrong_days(again) == wrong_days(plan)
+  plan
+}
+
+// Each record, once for each period that it keeps.
+pub fn carried_out(plan: Plan<Text>, records: [Record<Text>]) -> List<Record<Text>> {
   var repaired = List<Record<Text>>()
   for at, record in records {
     repaired.append(plan.kept[at].map(period => Record { ..record, period }))
   }
 
-  again = suggest_repairs(repaired, own => if own == key { rules } else { Rules {} })
-  expect again.repairs.is_empty()
-  expect wrong_days(again) == wrong_days(plan)
-  plan
+  repaired
 }
 
 fn wrong_days(plan: Plan<Text>) -> List<(Text, Period)> {

@@ -201,7 +201,7 @@ fn expect_consistent_afterward(world: World, plan: Plan<Name>) {
   expect_no_second_repairs(world, plan, repaired)
 }
 
-// A replaced day that's kept can lead to more repairs in two ways.
+// A replaced day that's kept can lead to more repairs in two ways. See replaced_locks.tests.
 fn expect_no_second_repairs(world: World, plan: Plan<Name>, repaired: [Record<Name>]) {
   // An overlap that's left may replace the other version this time, so its key drops the choice.
   overlaps = plan.remaining_faults.filter(fault => fault.problem is :overlap(_, _))

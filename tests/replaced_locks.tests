@@ -1,0 +1,117 @@
+// Where replaced versions stay ended, a plan still takes no locked day and breaks no reference.
+
+import periods { Record, Rules, suggest_repairs }
+import ./payroll { carried_out, plan_for, row, span, texts, year }
+
+const stay_ended = Rules { no_overlap: true, replaced_stay_ended: true }
+
+fn rules_for(key: Text) -> Rules {
+  if key == "Ann" { stay_ended } else { Rules {} }
+}
+
+test "a replaced version keeps its locked days, and loses those on either side" {
+  records = [
+    row("Ann", span("2020-01-01", ""), locks: [year(2026)]),
+    row("Ann", span("2024-01-01", "2025-03-31")),
+  ]
+
+  plan = plan_for(records, "Ann", stay_ended)
+  expect plan.kept == [[span("2020-01-01", "2023-12-31"), year(2026)], [records[1].period]]
+  expect texts(plan.repairs[0].cuts)
+    == ["it's replaced from 2024-01-01 through 2025-12-31", "it's replaced from 2027-01-01 onward"]
+  expect plan.held.is_empty() and plan.remaining_faults.is_empty()
+}
+
+test "a version is replaced even by one that loses all its days to a lock" {
+  records = [
+    row("Ann", span("2020-01-01", ""), locks: [span("", "2025-12-31")]),
+    row("Ann", span("2024-01-01", "2025-03-31")),
+  ]
+
+  plan = plan_for(records, "Ann", stay_ended)
+  expect plan.kept == [[span("2020-01-01", "2025-12-31")], []]
+  expect texts(plan.repairs.flat_map(repair => repair.cuts)) == [
+    "it's replaced from 2026-01-01 onward",
+    "another version takes over from 2024-01-01 through 2025-03-31",
+  ]
+}
+
+test "someone who left in a closed year runs to the end of it" {
+  closed = span("", "2025-12-31")
+  records = [
+    row("Ann", span("2020-01-01", ""), locks: [closed]),
+    row("Ann", span("2024-01-01", "2025-03-31"), locks: [closed]),
+  ]
+
+  plan = plan_for(records, "Ann", stay_ended)
+  expect texts(plan.repairs) == ["Ann: trim record 0 to run from 2020-01-01 through 2025-12-31"]
+  expect texts(plan.remaining_faults)
+    == ["Ann: records 0 and 1 overlap from 2024-01-01 through 2025-03-31"]
+}
+
+test "a replaced day is held if a locked day refers to it, and others may rely on it" {
+  june = span("2025-06-01", "2025-06-30")
+  records = [
+    row("Ann", span("2020-01-01", "")),
+    row("Ann", span("2024-01-01", "2025-03-31")),
+    row("Pay", year(2025), ["Ann"], locks: [june]),
+    row("Car", june, ["Ann"]),
+  ]
+
+  plan = plan_for(records, "Ann", stay_ended)
+  expect texts(plan.held) == ["Ann: record 0 is held from 2025-06-01 through 2025-06-30"]
+  expect plan.repairs.map(repair => (repair.record, repair.change)) == [
+    (0, :split([span("2020-01-01", "2023-12-31"), june])),
+    (2, :split([span("2025-01-01", "2025-03-31"), june])),
+  ]
+
+  expect texts(plan.repairs[0].cuts)
+    == ["it's replaced from 2024-01-01 through 2025-05-31", "it's replaced from 2025-07-01 onward"]
+  expect plan.remaining_faults.is_empty()
+}
+
+test "a preferred version with a broken reference is held, and the replaced one stays ended" {
+  records = [
+    row("Ann", span("2020-01-01", "")),
+    row("Ann", span("2024-01-01", ""), ["Print"]),
+    row("Pay", year(2025), ["Ann"], locks: [year(2025)]),
+  ]
+
+  plan = plan_for(records, "Ann", stay_ended)
+  expect texts(plan.held) == ["Ann: record 1 is held from 2025-01-01 through 2025-12-31"]
+  expect plan.kept == [[span("2020-01-01", "2023-12-31")], [year(2025)], [year(2025)]]
+}
+
+test "an overlap that's locked in both versions may end the other one in a second plan" {
+  records = List.filled(2, row("Ann", span("2025-01-01", ""), locks: [year(2025)]))
+  plan = suggest_repairs(records, rules_for)
+  expect texts(plan.repairs) == ["Ann: trim record 0 to run from 2025-01-01 through 2025-12-31"]
+  expect texts(plan.remaining_faults)
+    == ["Ann: records 0 and 1 overlap from 2025-01-01 through 2025-12-31"]
+
+  // Record 0 is now the shorter, so it's preferred.
+  repaired = carried_out(plan, records)
+  expect texts(suggest_repairs(repaired, rules_for).repairs)
+    == ["Ann: trim record 1 to run from 2025-01-01 through 2025-12-31"]
+  expect suggest_repairs(repaired, _ => Rules { no_overlap: true }).repairs.is_empty()
+}
+
+test "a broken version that's held along with a replaced day may be cut in a second plan" {
+  records: List<Record<Text>> = [
+    row("Ann", span("2020-01-01", "")),
+    row("Ann", year(2024)),
+    row("Job", year(2025), ["Ann"]),
+    row("Job", year(2025), ["Print"]),
+    row("Pay", year(2025), ["Job"], locks: [year(2025)]),
+  ]
+
+  plan = suggest_repairs(records, rules_for)
+  expect plan.held.map(hold => hold.record) == [0, 2, 3]
+  expect texts(plan.remaining_faults)
+    == ["Job: record 3 refers to the unknown Print from 2025-01-01 through 2025-12-31"]
+
+  // Ann's 2025 is now a version of its own, so Job isn't at risk. The split renumbers its records.
+  again = suggest_repairs(carried_out(plan, records), rules_for)
+  expect texts(again.repairs) == ["Job: remove record 4"]
+  expect again.remaining_faults.is_empty()
+}
