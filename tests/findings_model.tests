@@ -18,6 +18,15 @@ test "validation ignores locks" {
   }
 }
 
+test "validation ignores whether replaced versions stay ended" {
+  for seed in 0..500 {
+    plain = World.random(u64(seed))
+    ending = plain.ending_replaced(u64(seed))
+    expect validate(ending.records(), key => ending.rules_for(key))
+      == validate(plain.records(), key => plain.rules_for(key))
+  }
+}
+
 fn expect_exact_findings(world: World) {
   records = world.records()
   found = validate(records, key => world.rules_for(key))

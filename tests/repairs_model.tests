@@ -26,6 +26,21 @@ test "the plan is right in random worlds with locks, whose replaced versions sta
   }
 }
 
+test "if no versions overlap, it makes no difference that replaced ones stay ended" {
+  for seed in 0..2_000 {
+    plain = World.random_with_locks(u64(seed))
+    ending = plain.ending_replaced(u64(seed))
+    var records = List<Record<Name>>()
+    for record in plain.records() {
+      rivals = records.filter(other => other.key == record.key)
+      if rivals.all(rival => rival.period.overlap(record.period) is none) { records.push(record) }
+    }
+
+    expect suggest_repairs(records, key => ending.rules_for(key))
+      == suggest_repairs(records, key => plain.rules_for(key))
+  }
+}
+
 fn expect_right_plan(world: World) {
   plan = suggest_repairs(world.records(), key => world.rules_for(key))
   for day in 0..small_day_count { expect_best_outcome(world, plan, day) }
