@@ -181,18 +181,30 @@ pub fn lost_parts<K: Key + Copy>(
   parts_in_neither(history.days, locked, period)
 }
 
-// The parts of a period that the key's history doesn't have.
-pub fn missing_parts<K: Key + Copy>(
+// Those of these days that the key's history doesn't have. They're all within `period`.
+pub fn missing_days<K: Key + Copy>(
   histories: Map<K, History>,
   key: K,
+  days: Days,
   period: Period,
-) -> List<Period> {
-  claim every day: Int {
-    covers(result, day) == (period.has(day) and not is_alive(histories, key, day))
+) -> Days {
+  proved require every day: Int {
+    if days.has(day) { period.has(day) }
   }
 
-  history = histories.get(key) else return [period]
-  history.days.uncovered_parts(period)
+  claim every day: Int {
+    result.has(day) == (days.has(day) and not is_alive(histories, key, day))
+  }
+
+  history = histories.get(key) else return days
+
+  // A record may be split into many pieces, or be replaced before most of its target's many gaps.
+  // Going by the shorter list keeps both from being quadratic.
+  if days.periods.size <= history.days.periods.size {
+    days.without(history.days)
+  } else {
+    days.intersection(Days.of(history.days.uncovered_parts(period)))
+  }
 }
 
 // Takes days out of the histories until each one that's left has a version that's supported on it.

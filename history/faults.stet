@@ -3,7 +3,7 @@
 
 import ../calendar/days { Days, covers }
 import ../calendar/period { Period }
-import ./cascade { missing_parts }
+import ./cascade { missing_days }
 import ./findings { Finding, Problem, overlaps }
 import ./meaning { is_real, shares_day, shows_break, shows_every_overlap, shows_overlap }
 import ./records { History, Record, Rules, histories_of, is_alive }
@@ -260,7 +260,7 @@ fn breaks_of<K: Key + Copy>(
     :unknown_target(at, target)
   }
 
-  broken = kept[at].intersection(Days.of(missing_parts(histories, target, records[at].period)))
+  broken = missing_days(histories, target, kept[at], records[at].period)
   broken.periods.map(period => Finding { key: records[at].key, period, problem })
 }
 

@@ -1,9 +1,9 @@
 // Runs large inputs, in the shapes that would make a naive method quadratic, and fails if one
 // takes too long. Its argument is how many records to make, roughly.
 
-import periods { Period, Record }
+import periods { Period, Record, Rules }
 import random
-import ./timing { Closing, Counts, closed, record, run_in_time }
+import ./timing { Closing, Counts, closed, record, run_in_time, stay_ended, strict }
 
 const closed_years = Period { start: 0, end: 730 }
 
@@ -44,6 +44,39 @@ fn main() {
 
   run("a chain that's reordered", reordered(size / 2), findings: 2, repairs: size / 2)
   run_with_many_locks(size / 2)
+  run_with_replaced_versions(size)
+}
+
+fn run_with_replaced_versions(size: Int) {
+  nested = List.filled_by(size, n => record(0, n, 2 * size - n, []))
+  run(
+    "nested versions that stay ended",
+    nested,
+    findings: size - 1,
+    repairs: size - 1,
+    rules: stay_ended,
+  )
+
+  // Each leaver has a row that was never closed, and is paid for longer than the last row lasts.
+  count = size / 3
+  leavers = List.filled_by(count, n => n).flat_map(n => {
+    [record(n, -365, 1_000, []), record(n, 0, 365, []), record(count + n, 0, 1_000, [n])]
+  })
+
+  run("leavers", leavers, findings: count, repairs: 2 * count, rules: stay_ended)
+
+  // Key 1 loses every other day by being replaced. Each of key 0's versions spans many of those
+  // gaps, but is itself replaced before the second.
+  gappy = List.filled_by(count, n => record(1, 2 * n, 2 * count, []))
+    + List.filled_by(count, n => record(1, 2 * n, 2 * n + 1, []))
+  never_closed = List.filled_by(count, n => record(0, 2 * n, 2 * count, [1]))
+  run(
+    "replaced versions of a target full of gaps",
+    gappy + never_closed,
+    findings: 3 * count - 2,
+    repairs: 2 * count,
+    rules: stay_ended,
+  )
 }
 
 // Locks and holds that come in many stretches.
@@ -103,8 +136,8 @@ fn reordered(keys: Int) -> List<Record<Text>> {
 }
 
 // Expects these counts of the records as they are, and then times them with two years closed.
-fn run(shape: Str, records: [Record<Text>], findings: Int, repairs: Int) {
-  expect_counts(shape, records, findings, repairs)
+fn run(shape: Str, records: [Record<Text>], findings: Int, repairs: Int, rules: Rules = strict) {
+  expect_counts(shape, records, findings, repairs, rules)
 
   // In a cycle every key is referred to, so one more record is there to be locked.
   pay = record(-1, closed_years.start, closed_years.end, [0])
@@ -112,12 +145,19 @@ fn run(shape: Str, records: [Record<Text>], findings: Int, repairs: Int) {
     _ = run_in_time(
       "{shape}, closed on {closing}",
       closed(records + [copy pay], closing, closed_years),
+      rules,
     )
   }
 }
 
-fn expect_counts(shape: Str, records: [Record<Text>], findings: Int, repairs: Int) {
-  got = run_in_time(shape, records)
+fn expect_counts(
+  shape: Str,
+  records: [Record<Text>],
+  findings: Int,
+  repairs: Int,
+  rules: Rules = strict,
+) {
+  got = run_in_time(shape, records, rules)
   if got != Counts { findings, repairs } {
     panic("got {got.findings} findings and {got.repairs} repairs")
   }

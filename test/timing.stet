@@ -4,7 +4,8 @@ import cores
 import periods { Period, Record, Rules }
 import tasks
 
-const strict = Rules { continuous: true, no_overlap: true }
+pub const strict = Rules { continuous: true, no_overlap: true }
+pub const stay_ended = Rules { ..strict, replaced_stay_ended: true }
 
 // The CPU time that a call may take for each record and each reference. It's about five times what
 // the slowest shape needs, and well under what a quadratic method needs at the scripts' sizes.
@@ -36,13 +37,13 @@ pub fn closed(
   records
 }
 
-pub fn run_in_time(shape: Str, records: [Record<Text>]) -> Counts {
+pub fn run_in_time(shape: Str, records: [Record<Text>], rules: Rules = strict) -> Counts {
   limit = time_per_item * records.sum(record => 1 + record.references.size)
   started = Clock.monotonic()
-  findings = count_in_time(limit, () => periods.validate(records, _ => strict).size)
+  findings = count_in_time(limit, () => periods.validate(records, _ => rules).size)
     else panic("{shape}: validating took over {limit}")
   validated = Clock.monotonic()
-  repairs = count_in_time(limit, () => periods.suggest_repairs(records, _ => strict).repairs.size)
+  repairs = count_in_time(limit, () => periods.suggest_repairs(records, _ => rules).repairs.size)
     else panic("{shape}: planning took over {limit}")
   Console.print(
     "{shape}: validated in {validated - started}, planned in {Clock.monotonic() - validated}"
