@@ -9,9 +9,10 @@ import ./calendar/period
 import ./history/findings
 import ./history/holding
 import ./history/meaning {
-  are_in_order, can_be_held, can_exist_with_holds, is_cut, is_forbidden, is_held, is_justified,
-  is_needed, is_pinned, is_real, is_whole_stretch, outranks, plan_keeps, plan_leaves_fault,
-  plan_leaves_gap, shows_all_forbidden, shows_break, shows_every_break, shows_gap, shows_overlap,
+  are_in_order, can_be_held, can_exist_with_holds, has_replaced_last, is_cut, is_forbidden, is_held,
+  is_justified, is_needed, is_pinned, is_real, is_replaced, is_whole_stretch, outranks, plan_keeps,
+  plan_leaves_fault, plan_leaves_gap, shows_all_forbidden, shows_break, shows_every_break,
+  shows_gap, shows_overlap,
 }
 import ./history/records { exists_on }
 import ./history/repairs
@@ -67,8 +68,9 @@ pub fn validate<K: Key + Copy>(
 }
 
 // Proposes the trims, splits and removals that leave no broken reference and no forbidden overlap,
-// except on locked days and the days that they hold. No record is ever extended, so gaps aren't
-// filled. The plan lists all that it leaves wrong.
+// except on locked days and the days that they hold. Where a key's rules say so, they also end its
+// replaced versions. No record is ever extended, so gaps aren't filled. The plan lists all that it
+// leaves wrong.
 pub fn suggest_repairs<K: Key + Copy>(
   records: [Record<K>],
   rules_for: pure fn(K) -> Rules,
@@ -130,21 +132,31 @@ pub fn suggest_repairs<K: Key + Copy>(
     }
   }
 
-  // No key loses a day that it could have kept.
+  // No key loses a day that it could have kept without using a replaced one.
   claim every keys: List<K> {
     every day: Int {
-      if can_exist_with_holds(records, result.held, keys, day) {
+      if can_exist_with_holds(records, rules_for, result.held, keys, day) {
         every key in keys { plan_keeps(result, records, key, day) }
       }
     }
   }
 
-  // A record only loses a day if a target is left without it, or if overlaps are forbidden and
-  // another version keeps it.
+  // A replaced day is only kept if it's locked or held.
+  claim every at, record in records {
+    every day: Int {
+      if is_replaced(records, rules_for(record.key), at, day) and covers(result.kept[at], day) {
+        is_pinned(records, result.held, at, day)
+      }
+    }
+  }
+
+  // A record only loses a day if it's replaced, if a target is left without it, or if overlaps are
+  // forbidden and another version keeps it.
   claim every at, record in records {
     every day: Int {
       if record.period.has(day) and not covers(result.kept[at], day) {
-        (any target in record.references { not plan_keeps(result, records, target, day) })
+        is_replaced(records, rules_for(record.key), at, day)
+          or (any target in record.references { not plan_keeps(result, records, target, day) })
           or (rules_for(record.key).no_overlap and plan_keeps(result, records, record.key, day))
       }
     }
@@ -161,9 +173,12 @@ pub fn suggest_repairs<K: Key + Copy>(
   // Each cut's reason is true on all of its days.
   claim every repair in result.repairs {
     every cut in repair.cuts {
-      is_justified(cut, result, records, records[repair.record], rules_for(repair.key))
+      is_justified(cut, result, records, repair.record, rules_for(repair.key))
     }
   }
+
+  // Replaced days are cut last, in whole stretches.
+  claim every repair in result.repairs { has_replaced_last(repair.cuts) }
 
   // No forbidden overlap is left, except on a day that's locked or held in both records.
   claim every at, record in records {
@@ -217,7 +232,7 @@ pub fn suggest_repairs<K: Key + Copy>(
       every day: Int {
         if is_pinned(records, result.held, other, day)
             and source.references.has(record.key)
-            and can_be_held(records, rules_for(record.key), at, day) {
+            and can_be_held(records, rules_for, at, day) {
           is_held(result.held, at, day)
         }
       }
@@ -229,7 +244,7 @@ pub fn suggest_repairs<K: Key + Copy>(
   claim every positions: List<Int> {
     every day: Int {
       if every at, record in records {
-        if can_be_held(records, rules_for(record.key), at, day)
+        if can_be_held(records, rules_for, at, day)
             and is_needed(records, positions, record.key, day) {
           positions.has(at)
         }

@@ -2,9 +2,9 @@
 
 import ./calendar/days { are_apart, covers, has_one_form }
 import ./history/meaning {
-  can_exist_with_holds, is_between_versions, is_forbidden, is_real, plan_keeps, plan_leaves_fault,
-  plan_leaves_gap, shares_day, shows_all_forbidden, shows_break, shows_every_break, shows_gap,
-  shows_overlap,
+  can_exist_with_holds, is_between_versions, is_forbidden, is_pinned, is_real, is_replaced,
+  outranks, plan_keeps, plan_leaves_fault, plan_leaves_gap, shares_day, shows_all_forbidden,
+  shows_break, shows_every_break, shows_gap, shows_overlap,
 }
 import ./history/records { exists_on }
 import ./periods { Finding, Hold, Period, Plan, Record, Rules }
@@ -38,19 +38,20 @@ pub fn only_faults_are_repaired(records: [Record<Text>], rules: Map<Text, Rules>
   // With nothing broken, every key can keep all of its days, so no record has a reason to lose one.
   if is_sound {
     prove has_no_broken_reference(records) and has_no_forbidden_overlap(records, rules)
+    proof replaces_nothing(records, rules)
     prove every key: Text {
       every day: Int {
         if exists_on(records, key, day) { plan_keeps(plan, records, key, day) }
       }
     } by {
-      is_in_a_group(records, plan.held, key, day)
+      is_in_a_group(records, rules, plan.held, key, day)
     }
 
     prove every at, record in records { plan.kept[at] == [record.period] } by {
       has_one_form(plan.kept[at], [record.period])
     }
 
-    prove plan.repairs.first() is none
+    proof has_no_repairs(plan, records)
     proof leaves_no_fault(plan, records, rules)
   }
 
@@ -61,6 +62,39 @@ pub fn only_faults_are_repaired(records: [Record<Text>], rules: Map<Text, Rules>
   }
 
   is_quiet == is_sound
+}
+
+// A row that was never closed doesn't bring back someone whose later row has ended, unless a lock
+// needs it to.
+pub fn leavers_stay_gone(
+  records: [Record<Text>],
+  rules: Map<Text, Rules>,
+  old_row: Size,
+  last_row: Size,
+  day: Int,
+) -> ProofOnly<Bool> {
+  require old_row < records.size and last_row < records.size
+  claim result
+
+  plan = repair_by_any_rules(records, rules)
+  (first, last) = (records[old_row], records[last_row])
+  own = rules_in(rules, first.key)
+  has_left = own.no_overlap
+    and own.replaced_stay_ended
+    and last.key == first.key
+    and first.period.start < last.period.start
+    and last.period.end <= day
+
+  if has_left and first.period.start <= day < first.period.end {
+    prove outranks(records, last_row, old_row)
+    prove first.period.has(last.period.start) and last.period.has(last.period.start)
+    prove is_replaced(records, own, old_row, day)
+  }
+
+  proof_only(
+    not (has_left and covers(plan.kept[old_row], day))
+      or is_pinned(records, plan.held, old_row, day)
+  )
 }
 
 // Once the repairs are made, a second validation finds the gaps that the plan listed, and no more.
@@ -83,9 +117,17 @@ pub fn only_listed_gaps_remain(
     }
   }
 
+  proof pieces_have_the_kept_days(plan, records, pieces, repaired)
+
   // Without locks, the repaired records break neither rule that a cut can mend.
   has_locks = records.any(record => not record.locks.is_empty())
   if not has_locks {
+    prove every at, record in records {
+      every day: Int {
+        not (rules_in(rules, record.key).no_overlap and shares_kept_day(plan, records, at, day))
+      }
+    }
+
     prove has_no_broken_reference(repaired) and has_no_forbidden_overlap(repaired, rules)
     proof finds_only_gaps(found, repaired, rules)
   }

@@ -5,9 +5,10 @@ import ../calendar/days { Days, covers, has_fewer_days, parts_in_neither }
 import ../calendar/period { Boundary, Period }
 import ./meaning { can_exist_together, is_at_risk }
 import ./records {
-  History, Record, are_grouped, are_versions_of, exists_on, has_days_of, is_alive, locked_days,
+  History, Record, Rules, are_grouped, are_versions_of, exists_on, has_days_of, is_alive,
+  locked_days,
 }
-import ./replacement { replaced_parts, unreplaced_part }
+import ./replacement { are_cutoffs, replaced_parts, unreplaced_part }
 import ./schedule { Schedule }
 
 // The history at position `at` has this version, with this period, which refers to some target.
@@ -82,6 +83,23 @@ pub spec fn all_refer_to<K: Key + Copy>(
   }
 }
 
+// This is `can_exist_together`, in terms of the cutoffs.
+pub spec fn can_survive_together<K: Key + Copy>(
+  records: [Record<K>],
+  cutoffs: [Boundary],
+  keys: [K],
+  day: Int,
+) -> Bool {
+  cutoffs.size == records.size and every key in keys {
+    any at, record in records {
+      record.key == key
+        and record.period.has(day)
+        and (record.is_locked(day)
+          or (day < cutoffs[at] and every target in record.references { keys.has(target) }))
+    }
+  }
+}
+
 // No history has lost a day that it could have kept.
 spec fn has_all_possible_days<K: Key + Copy>(
   histories: Map<K, History>,
@@ -90,7 +108,7 @@ spec fn has_all_possible_days<K: Key + Copy>(
 ) -> Bool {
   every keys: List<K> {
     every day: Int {
-      if can_exist_together(records, keys, day) {
+      if can_survive_together(records, cutoffs, keys, day) {
         every key in keys { is_alive(histories, key, day) }
       }
     }
@@ -366,14 +384,20 @@ pub proof fn at_risk_unless_alive<K: Key + Copy>(
   histories: Map<K, History>,
   records: [Record<K>],
   cutoffs: [Boundary],
+  rules_for: pure fn(K) -> Rules,
   key: K,
   day: Int,
 ) {
-  require are_final(histories, records, cutoffs)
-  claim is_at_risk(records, key, day)
+  require are_final(histories, records, cutoffs) and are_cutoffs(cutoffs, records, rules_for)
+  claim is_at_risk(records, rules_for, key, day)
     == (exists_on(records, key, day) and not is_alive(histories, key, day))
+
+  prove every keys: List<K> {
+    can_exist_together(records, rules_for, keys, day)
+      == can_survive_together(records, cutoffs, keys, day)
+  }
 
   alive = histories.keys().filter(own => is_alive(histories, own, day))
   prove every own: K { alive.has(own) == is_alive(histories, own, day) }
-  prove can_exist_together(records, alive, day)
+  prove can_exist_together(records, rules_for, alive, day)
 }

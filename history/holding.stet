@@ -23,11 +23,12 @@ Hold<K: Shown> is Shown {
 pub spec fn lack_just_days_at_risk<K: Key + Copy>(
   histories: Map<K, History>,
   records: [Record<K>],
+  rules_for: pure fn(K) -> Rules,
 ) -> Bool {
   are_grouped(histories, records)
     and (every key: K {
       every day: Int {
-        is_at_risk(records, key, day)
+        is_at_risk(records, rules_for, key, day)
           == (exists_on(records, key, day) and not is_alive(histories, key, day))
       }
     })
@@ -134,12 +135,12 @@ pub fn find_holds<K: Key + Copy>(
   histories: Map<K, History>,
   rules_for: pure fn(K) -> Rules,
 ) -> List<Hold<K>> {
-  proved require lack_just_days_at_risk(histories, records)
+  proved require lack_just_days_at_risk(histories, records, rules_for)
   claim are_in_order(result, records)
   claim if has_no_locks(records) { result.is_empty() }
-  claim every at, record in records {
+  claim every at in 0..records.size {
     every day: Int {
-      if is_held(result, at, day) { can_be_held(records, rules_for(record.key), at, day) }
+      if is_held(result, at, day) { can_be_held(records, rules_for, at, day) }
     }
   }
 
@@ -148,7 +149,7 @@ pub fn find_holds<K: Key + Copy>(
       every day: Int {
         if is_pinned(records, result, other, day)
             and source.references.has(record.key)
-            and can_be_held(records, rules_for(record.key), at, day) {
+            and can_be_held(records, rules_for, at, day) {
           is_held(result, at, day)
         }
       }
@@ -158,7 +159,7 @@ pub fn find_holds<K: Key + Copy>(
   claim every positions: List<Int> {
     every day: Int {
       if every at, record in records {
-        if can_be_held(records, rules_for(record.key), at, day)
+        if can_be_held(records, rules_for, at, day)
             and is_needed(records, positions, record.key, day) {
           positions.has(at)
         }
@@ -174,7 +175,7 @@ pub fn find_holds<K: Key + Copy>(
   claim every other, source in records {
     every target in source.references {
       every day: Int {
-        if is_pinned(records, result, other, day) and is_at_risk(records, target, day) {
+        if is_pinned(records, result, other, day) and is_at_risk(records, rules_for, target, day) {
           any at, record in records { record.key == target and is_pinned(records, result, at, day) }
         }
       }
@@ -193,24 +194,17 @@ fn eligible_days<K: Key + Copy>(
   histories: Map<K, History>,
   rules_for: pure fn(K) -> Rules,
 ) -> List<Days> {
-  proved require lack_just_days_at_risk(histories, records)
+  proved require lack_just_days_at_risk(histories, records, rules_for)
   claim result.size == records.size
-  claim every at, record in records {
+  claim every at in 0..records.size {
     every day: Int {
-      is_holdable(records, histories, result, at, day)
-        == can_be_held(records, rules_for(record.key), at, day)
-    }
-  }
-
-  claim every at, record in records {
-    every day: Int {
-      not (is_holdable(records, histories, result, at, day) and record.is_locked(day))
+      is_holdable(records, histories, result, at, day) == can_be_held(records, rules_for, at, day)
     }
   }
 
   claim every key: K {
     every day: Int {
-      if is_at_risk(records, key, day) {
+      if is_at_risk(records, rules_for, key, day) {
         any at, record in records {
           record.key == key and is_holdable(records, histories, result, at, day)
         }

@@ -210,33 +210,73 @@ pub spec fn is_cut<K: Key + Copy>(cuts: [Cut<K>], day: Int) -> Bool {
   any cut in cuts { cut.period.has(day) }
 }
 
-// The cut's reason holds on each of its days, for a record whose key has these rules.
+// The record at this position is valid on that day, and has shared it or an earlier one with a
+// version that outranks it. These rules, which are its key's, have it stay ended.
+pub spec fn is_replaced<K: Key + Copy>(
+  records: [Record<K>],
+  rules: Rules,
+  at: Int,
+  day: Int,
+) -> Bool {
+  rules.no_overlap
+    and rules.replaced_stay_ended
+    and is_valid_on(records, at, day)
+    and any other, rival in records {
+      rival.key == records[at].key and outranks(records, other, at) and any shared_day: Int {
+        shared_day <= day and records[at].period.has(shared_day) and rival.period.has(shared_day)
+      }
+    }
+}
+
+// The cut's reason holds on each of its days, for the record at this position, whose key has these
+// rules. A replaced day is cut for no other reason.
 pub spec fn is_justified<K: Key + Copy>(
   cut: Cut<K>,
   plan: Plan<K>,
   records: [Record<K>],
-  record: Record<K>,
+  at: Int,
   rules: Rules,
 ) -> Bool {
-  every day: Int {
+  0 <= at < records.size and every day: Int {
     not cut.period.has(day) or match cut.reason {
-      :missing_target(target) =>
-        record.references.has(target) and not plan_keeps(plan, records, target, day)
-      :superseded => rules.no_overlap and plan_keeps(plan, records, record.key, day)
-      :replaced => rules.no_overlap and rules.replaced_stay_ended
+      :missing_target(target) => not is_replaced(records, rules, at, day)
+        and records[at].references.has(target)
+        and not plan_keeps(plan, records, target, day)
+      :superseded => not is_replaced(records, rules, at, day)
+        and rules.no_overlap
+        and plan_keeps(plan, records, records[at].key, day)
+      :replaced => is_replaced(records, rules, at, day)
     }
   }
 }
 
-// On that day, each of these keys has a version that's locked, or refers to nothing outside them.
-// However the records are cut, if only locked days are left broken, the keys that keep a day are
-// such a group.
-pub spec fn can_exist_together<K: Key + Copy>(records: [Record<K>], keys: [K], day: Int) -> Bool {
+// The cuts for being replaced come after all others. They're in order, and none touch.
+pub spec fn has_replaced_last<K: Key + Copy>(cuts: [Cut<K>]) -> Bool {
+  every i, cut in cuts {
+    every j in 0..i {
+      if cuts[j].reason is :replaced {
+        cut.reason is :replaced and cuts[j].period.end < cut.period.start
+      }
+    }
+  }
+}
+
+// On that day, each of these keys has a version that's locked, or that isn't replaced and refers to
+// nothing outside them. However the records are cut, if only locked days are left broken or
+// replaced, the keys that keep a day are such a group.
+pub spec fn can_exist_together<K: Key + Copy>(
+  records: [Record<K>],
+  rules_for: pure fn(K) -> Rules,
+  keys: [K],
+  day: Int,
+) -> Bool {
   every key in keys {
-    any record in records {
+    any at, record in records {
       record.key == key
         and record.period.has(day)
-        and (record.is_locked(day) or every target in record.references { keys.has(target) })
+        and (record.is_locked(day)
+          or (not is_replaced(records, rules_for(record.key), at, day)
+            and every target in record.references { keys.has(target) }))
     }
   }
 }
@@ -244,6 +284,7 @@ pub spec fn can_exist_together<K: Key + Copy>(records: [Record<K>], keys: [K], d
 // The same, if these held days count as locked.
 pub spec fn can_exist_with_holds<K: Key + Copy>(
   records: [Record<K>],
+  rules_for: pure fn(K) -> Rules,
   held: [Hold<K>],
   keys: [K],
   day: Int,
@@ -253,7 +294,8 @@ pub spec fn can_exist_with_holds<K: Key + Copy>(
       record.key == key
         and record.period.has(day)
         and (is_pinned(records, held, at, day)
-          or every target in record.references { keys.has(target) })
+          or (not is_replaced(records, rules_for(record.key), at, day)
+            and every target in record.references { keys.has(target) }))
     }
   }
 }
@@ -273,22 +315,28 @@ pub spec fn is_pinned<K: Key + Copy>(
 }
 
 // The key has a version on that day, but would have none if only locked days were spared.
-pub spec fn is_at_risk<K: Key + Copy>(records: [Record<K>], key: K, day: Int) -> Bool {
-  exists_on(records, key, day)
-    and not any keys: List<K> { keys.has(key) and can_exist_together(records, keys, day) }
+pub spec fn is_at_risk<K: Key + Copy>(
+  records: [Record<K>],
+  rules_for: pure fn(K) -> Rules,
+  key: K,
+  day: Int,
+) -> Bool {
+  exists_on(records, key, day) and not any keys: List<K> {
+    keys.has(key) and can_exist_together(records, rules_for, keys, day)
+  }
 }
 
-// The record is valid on that day and its key is at risk. If these rules forbid overlaps, no
+// The record is valid on that day and its key is at risk. If its rules forbid overlaps, no
 // version that's valid then outranks it.
 pub spec fn can_be_held<K: Key + Copy>(
   records: [Record<K>],
-  rules: Rules,
+  rules_for: pure fn(K) -> Rules,
   at: Int,
   day: Int,
 ) -> Bool {
   is_valid_on(records, at, day)
-    and is_at_risk(records, records[at].key, day)
-    and not (rules.no_overlap and any other, rival in records {
+    and is_at_risk(records, rules_for, records[at].key, day)
+    and not (rules_for(records[at].key).no_overlap and any other, rival in records {
       rival.key == records[at].key and rival.period.has(day) and outranks(records, other, at)
     })
 }

@@ -2,19 +2,22 @@
 
 import ../calendar/days { Days, covers, is_in_gap }
 import ../calendar/period { Boundary, Period }
-import ./cascade { are_final, drop_unsupported_days, is_supported, lost_parts, supported_days }
+import ./cascade {
+  are_final, at_risk_unless_alive, can_survive_together, drop_unsupported_days, is_supported,
+  lost_parts, supported_days,
+}
 import ./faults { find_faults, shows_kept_breaks }
 import ./findings { Finding, gaps }
 import ./holding { Hold, find_holds }
 import ./meaning {
-  can_exist_together, can_exist_with_holds, is_at_risk, is_cut, is_pinned, outranks, plan_keeps,
-  plan_leaves_fault, plan_leaves_gap, shows_gap,
+  can_exist_together, can_exist_with_holds, has_replaced_last, is_at_risk, is_cut, is_pinned,
+  outranks, plan_keeps, plan_leaves_fault, plan_leaves_gap, shows_gap,
 }
 import ./precedence { is_kept, settle_overlaps }
 import ./records {
   History, Record, Rules, exists_on, has_no_locks, histories_of, is_alive, locked_days,
 }
-import ./replacement { cutoffs_of, replaced_parts, unreplaced_part }
+import ./replacement { are_cutoffs, cutoffs_of, replaced_parts, unreplaced_part }
 
 // The repairs rely on each other, so they're meant to be made together.
 pub data Plan<K> {
@@ -81,6 +84,15 @@ pub fn make_plan<K: Key + Copy>(records: [Record<K>], rules_for: pure fn(K) -> R
   var histories = histories_of(records)
   cutoffs = cutoffs_of(records, histories, rules_for)
   drop_unsupported_days(edit histories, records, cutoffs)
+  prove every key: K {
+    every day: Int {
+      is_at_risk(records, rules_for, key, day)
+        == (exists_on(records, key, day) and not is_alive(histories, key, day))
+    }
+  } by {
+    at_risk_unless_alive(histories, records, cutoffs, rules_for, key, day)
+  }
+
   held = find_holds(records, histories, rules_for)
   if held.is_empty() {
     return plan_around_locks(records, cutoffs, histories, rules_for)
@@ -93,7 +105,7 @@ pub fn make_plan<K: Key + Copy>(records: [Record<K>], rules_for: pure fn(K) -> R
   plan = Plan { ..plan_around_locks(pinned, cutoffs, with_holds, rules_for), held }
 
   // These steps carry what's known of `pinned` over to the records that were given.
-  proof holds_act_as_locks(plan, pinned, records)
+  proof holds_act_as_locks(plan, pinned, records, cutoffs, rules_for)
   prove every key: K {
     every day: Int {
       plan_keeps(plan, records, key, day) == is_alive(with_holds, key, day)
@@ -112,7 +124,7 @@ pub fn make_plan<K: Key + Copy>(records: [Record<K>], rules_for: pure fn(K) -> R
 
   prove every key: K {
     every day: Int {
-      if exists_on(records, key, day) and not is_at_risk(records, key, day) {
+      if exists_on(records, key, day) and not is_at_risk(records, rules_for, key, day) {
         is_alive(with_holds, key, day)
       }
     }
@@ -143,8 +155,10 @@ proof fn holds_act_as_locks<K: Key + Copy>(
   plan: Plan<K>,
   pinned: [Record<K>],
   records: [Record<K>],
+  cutoffs: [Boundary],
+  rules_for: pure fn(K) -> Rules,
 ) {
-  require locks_holds(pinned, records, plan.held)
+  require locks_holds(pinned, records, plan.held) and are_cutoffs(cutoffs, records, rules_for)
   claim every key: K {
     every day: Int {
       plan_keeps(plan, records, key, day) == plan_keeps(plan, pinned, key, day)
@@ -153,9 +167,9 @@ proof fn holds_act_as_locks<K: Key + Copy>(
 
   claim every keys: List<K> {
     every day: Int {
-      if can_exist_with_holds(records, plan.held, keys, day)
-          or can_exist_together(records, keys, day) {
-        can_exist_together(pinned, keys, day)
+      if can_exist_with_holds(records, rules_for, plan.held, keys, day)
+          or can_exist_together(records, rules_for, keys, day) {
+        can_survive_together(pinned, cutoffs, keys, day)
       }
     }
   }
@@ -283,6 +297,7 @@ fn repairs_for<K: Key + Copy>(
       )
   }
 
+  claim every repair in result { has_replaced_last(repair.cuts) }
   claim every i, repair in result {
     every j in 0..i { result[j].record < repair.record }
   }
@@ -390,27 +405,64 @@ fn cuts_from<K: Key + Copy>(
   histories: Map<K, History>,
 ) -> List<Cut<K>> {
   claim explains(result, record, cutoff, kept, histories)
+  claim has_replaced_last(result)
 
   locked = locked_days(record)
-  var cuts = List<Cut<K>>()
-  if unreplaced_part(record.period, cutoff) is some(unreplaced) {
-    for at, target in record.references {
-      invariant every done in record.references[..at] {
-        every day: Int {
-          if unreplaced.has(day) and not locked.has(day) and not is_alive(histories, done, day) {
-            is_cut(cuts, day)
-          }
-        }
-      }
-
-      missing = lost_parts(histories, target, unreplaced, locked)
-      for period in missing { cuts.push(Cut { period, reason: :missing_target(target) }) }
-    }
+  var cuts = match unreplaced_part(record.period, cutoff) {
+    some(unreplaced) => cuts_for_targets(record.references, unreplaced, locked, histories)
+    none => List<Cut<K>>()
   }
 
   superseded = supported_days(histories, record, cutoff).without(kept)
-  for period in superseded.periods { cuts.push(Cut { period, reason: :superseded }) }
+  cuts.append(superseded.periods.map(period => Cut { period, reason: :superseded }))
+  prove every day: Int {
+    if record.period.has(day) and day < cutoff and not kept.has(day) { is_cut(cuts, day) }
+  }
+
+  prove every cut in cuts { cut.reason is not :replaced }
   replaced = replaced_parts(record.period, cutoff, locked)
-  for period in replaced { cuts.push(Cut { period, reason: :replaced }) }
+  cuts.append(replaced.map(period => Cut { period, reason: :replaced }))
+  cuts
+}
+
+// The cuts for the days of a period that aren't locked, and that one of these targets lacks.
+fn cuts_for_targets<K: Key + Copy>(
+  targets: [K],
+  period: Period,
+  locked: Days,
+  histories: Map<K, History>,
+) -> List<Cut<K>> {
+  claim every cut in result {
+    cut.reason is :missing_target(target) and targets.has(target) and every day: Int {
+      if cut.period.has(day) {
+        period.has(day) and not locked.has(day) and not is_alive(histories, target, day)
+      }
+    }
+  }
+
+  claim every target in targets {
+    every day: Int {
+      if period.has(day) and not locked.has(day) and not is_alive(histories, target, day) {
+        is_cut(result, day)
+      }
+    }
+  }
+
+  var cuts = List<Cut<K>>()
+  for at, target in targets {
+    invariant every done in targets[..at] {
+      every day: Int {
+        if period.has(day) and not locked.has(day) and not is_alive(histories, done, day) {
+          is_cut(cuts, day)
+        }
+      }
+    }
+
+    missing = lost_parts(histories, target, period, locked)
+    for part in missing {
+      cuts.push(Cut { period: part, reason: :missing_target(target) })
+    }
+  }
+
   cuts
 }

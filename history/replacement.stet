@@ -3,8 +3,48 @@
 
 import ../calendar/days { Days, are_apart, covers }
 import ../calendar/period { Boundary, Period }
+import ./meaning { is_replaced, outranks }
 import ./precedence { ranked_versions }
 import ./records { History, Record, Rules, are_grouped, are_versions_of }
+
+// The replaced days of the record at this position are just those from the cutoff on.
+spec fn is_cutoff<K: Key + Copy>(cutoff: Int, records: [Record<K>], rules: Rules, at: Int) -> Bool {
+  0 <= at < records.size and every day: Int {
+    is_replaced(records, rules, at, day) == (records[at].period.has(day) and cutoff <= day)
+  }
+}
+
+pub spec fn are_cutoffs<K: Key + Copy>(
+  cutoffs: [Boundary],
+  records: [Record<K>],
+  rules_for: pure fn(K) -> Rules,
+) -> Bool {
+  cutoffs.size == records.size
+    and every at, record in records { is_cutoff(cutoffs[at], records, rules_for(record.key), at) }
+}
+
+// The cutoff is the record's end, or the earliest start of a version that outranks it, if sooner.
+spec fn is_earliest_start<K: Key + Copy>(cutoff: Int, records: [Record<K>], at: Int) -> Bool {
+  0 <= at < records.size
+    and cutoff <= records[at].period.end
+    and (every other, rival in records {
+      if rival.key == records[at].key and outranks(records, other, at) {
+        cutoff <= rival.period.start
+      }
+    })
+    and (cutoff == records[at].period.end or any other, rival in records {
+      rival.key == records[at].key and outranks(records, other, at) and cutoff == rival.period.start
+    })
+}
+
+// A version that outranks another starts no earlier, so if they share any day, they share its
+// first.
+proof fn starts_replace<K: Key + Copy>(cutoff: Int, records: [Record<K>], rules: Rules, at: Int) {
+  require rules.no_overlap and rules.replaced_stay_ended and is_earliest_start(cutoff, records, at)
+  claim is_cutoff(cutoff, records, rules, at)
+
+  prove every rival in records { rival.period.has(rival.period.start) }
+}
 
 // Each record's cutoff, by its position.
 pub fn cutoffs_of<K: Key + Copy>(
@@ -13,12 +53,31 @@ pub fn cutoffs_of<K: Key + Copy>(
   rules_for: pure fn(K) -> Rules,
 ) -> List<Boundary> {
   proved require are_grouped(histories, records)
+  claim are_cutoffs(result, records, rules_for)
 
   var cutoffs = records.map(record => record.period.end)
   for key, history in histories {
+    invariant cutoffs.size == records.size and every at, record in records {
+      if not _rest.has(record.key)
+          and rules_for(record.key).no_overlap
+          and rules_for(record.key).replaced_stay_ended {
+        is_earliest_start(cutoffs[at], records, at)
+      } else {
+        cutoffs[at] == record.period.end
+      }
+    }
+
     rules = rules_for(key)
     if rules.no_overlap and rules.replaced_stay_ended {
       cut_off_versions(edit cutoffs, records, key, history)
+    }
+  }
+
+  prove every at, record in records {
+    is_cutoff(cutoffs[at], records, rules_for(record.key), at)
+  } by {
+    if rules_for(record.key).no_overlap and rules_for(record.key).replaced_stay_ended {
+      starts_replace(cutoffs[at], records, rules_for(record.key), at)
     }
   }
 
@@ -34,9 +93,32 @@ fn cut_off_versions<K: Key + Copy>(
   history: History,
 ) {
   proved require cutoffs.size == records.size and are_versions_of(history.versions, records, key)
+  proved require every at, record in records {
+    if record.key == key { cutoffs[at] == record.period.end }
+  }
+
+  claim every at, record in records {
+    if record.key == key {
+      is_earliest_start(cutoffs[at], records, at)
+    } else {
+      cutoffs[at] == (old cutoffs)[at]
+    }
+  }
 
   ranked = ranked_versions(records, key, history)
   for rank in 1..ranked.size {
+    invariant every done in 0..rank - 1 {
+      is_earliest_start(cutoffs[ranked[done]], records, ranked[done])
+    }
+
+    invariant every later in rank - 1..ranked.size {
+      cutoffs[ranked[later]] == (old cutoffs)[ranked[later]]
+    }
+
+    invariant every other, record in records {
+      record.key == key or cutoffs[other] == (old cutoffs)[other]
+    }
+
     (at, next) = (ranked[rank - 1], ranked[rank])
     cutoffs[at] = min(records[at].period.end, records[next].period.start)
   }

@@ -42,6 +42,19 @@ proof fn finds_only_gaps(found: [Finding<Text>], records: [Record<Text>], rules:
   }
 }
 
+// A first repair would have to change its record.
+proof fn has_no_repairs(plan: Plan<Text>, records: [Record<Text>]) {
+  require plan.kept.size == records.size
+    and every at, record in records { plan.kept[at] == [record.period] }
+  require every repair in plan.repairs {
+    repair.record < records.size and plan.kept[repair.record] != [records[repair.record].period]
+  }
+
+  claim plan.repairs.is_empty()
+
+  prove plan.repairs.first() is none
+}
+
 // Any fault would be false on its first day too.
 proof fn leaves_no_fault(plan: Plan<Text>, records: [Record<Text>], rules: Map<Text, Rules>) {
   require has_no_broken_reference(records) and has_no_forbidden_overlap(records, rules)
@@ -56,15 +69,37 @@ proof fn leaves_no_fault(plan: Plan<Text>, records: [Record<Text>], rules: Map<T
   if plan.remaining_faults.first() is some(fault) { prove fault.period.has(fault.period.start) }
 }
 
-// If no reference is broken, all the keys that exist on a day can exist together.
-proof fn is_in_a_group(records: [Record<Text>], held: [Hold<Text>], key: Text, day: Int) {
-  require has_no_broken_reference(records) and exists_on(records, key, day)
+spec fn has_no_replaced_day(records: [Record<Text>], rules: Map<Text, Rules>) -> Bool {
+  every at, record in records {
+    every day: Int {
+      not is_replaced(records, rules_in(rules, record.key), at, day)
+    }
+  }
+}
+
+proof fn replaces_nothing(records: [Record<Text>], rules: Map<Text, Rules>) {
+  require has_no_forbidden_overlap(records, rules)
+  claim has_no_replaced_day(records, rules)
+}
+
+// If nothing is broken or replaced, all the keys that exist on a day can exist together.
+proof fn is_in_a_group(
+  records: [Record<Text>],
+  rules: Map<Text, Rules>,
+  held: [Hold<Text>],
+  key: Text,
+  day: Int,
+) {
+  require has_no_broken_reference(records) and has_no_replaced_day(records, rules)
+  require exists_on(records, key, day)
   claim any keys: List<Text> {
-    keys.has(key) and can_exist_with_holds(records, held, keys, day)
+    keys.has(key) and can_exist_with_holds(records, own => rules_in(rules, own), held, keys, day)
   }
 
   existing = records.filter(record => record.period.has(day)).map(record => record.key)
-  prove existing.has(key) and can_exist_with_holds(records, held, existing, day)
+  prove every own: Text { existing.has(own) == exists_on(records, own, day) }
+  prove existing.has(key)
+    and can_exist_with_holds(records, own => rules_in(rules, own), held, existing, day)
 }
 
 // The repaired records have just the days and the overlaps that the plan keeps.
