@@ -2,9 +2,10 @@
 
 import ./calendar/days { are_apart, covers, has_one_form }
 import ./history/meaning {
-  can_exist_with_holds, is_between_versions, is_forbidden, is_pinned, is_real, is_replaced,
-  outranks, plan_keeps, plan_leaves_fault, plan_leaves_gap, shares_day, shows_all_forbidden,
-  shows_break, shows_every_break, shows_gap, shows_overlap,
+  can_be_held, can_exist_together, can_exist_with_holds, is_at_risk, is_held, is_needed,
+  is_between_versions, is_forbidden, is_pinned, is_real, is_replaced, outranks, plan_keeps,
+  plan_leaves_fault, plan_leaves_gap, shares_day, shows_all_forbidden, shows_break,
+  shows_every_break, shows_gap, shows_overlap,
 }
 import ./history/records { exists_on }
 import ./periods { Finding, Hold, Period, Plan, Record, Rules }
@@ -62,6 +63,60 @@ pub fn only_faults_are_repaired(records: [Record<Text>], rules: Map<Text, Rules>
   }
 
   is_quiet == is_sound
+}
+
+// If no versions overlap, a day that a record keeps by one choice of rules is kept by any other.
+// So it then makes no difference whether replaced versions stay ended.
+pub fn rules_only_matter_to_overlaps(
+  records: [Record<Text>],
+  rules: Map<Text, Rules>,
+  other_rules: Map<Text, Rules>,
+  day: Int,
+) -> ProofOnly<Bool> {
+  proved require has_no_overlap(records)
+  claim result
+
+  keeps_as_much(records, key => rules_in(rules, key), key => rules_in(other_rules, key), day)
+}
+
+fn keeps_as_much(
+  records: [Record<Text>],
+  rules_for: pure fn(Text) -> Rules,
+  other_rules_for: pure fn(Text) -> Rules,
+  day: Int,
+) -> ProofOnly<Bool> {
+  proved require has_no_overlap(records)
+  claim result
+
+  plan = periods.suggest_repairs(records, rules_for)
+  other = periods.suggest_repairs(records, other_rules_for)
+  proof same_days_can_be_held(records, rules_for, other_rules_for, day)
+
+  // Each plan holds as little as is enough.
+  spec positions = range_list(0, records.size).filter(at => is_pinned(records, other.held, at, day))
+  prove every at: Int { positions.has(at) == is_pinned(records, other.held, at, day) }
+  prove every at, record in records {
+    if can_be_held(records, rules_for, at, day) and is_needed(records, positions, record.key, day) {
+      positions.has(at)
+    }
+  }
+
+  prove every at in 0..records.size {
+    if is_held(plan.held, at, day) { positions.has(at) }
+  }
+
+  // Each plan keeps as many keys as can exist.
+  spec keys = records.map(record => record.key).filter(key => plan_keeps(plan, records, key, day))
+  prove every key: Text { keys.has(key) == plan_keeps(plan, records, key, day) }
+  prove can_exist_with_holds(records, other_rules_for, other.held, keys, day)
+  prove every key in keys { plan_keeps(other, records, key, day) }
+  proof same_versions_keep(plan, other, records, day)
+
+  proof_only(
+    every at in 0..records.size {
+      if covers(plan.kept[at], day) { covers(other.kept[at], day) }
+    }
+  )
 }
 
 // A row that was never closed doesn't bring back someone whose later row has ended, unless a lock

@@ -82,6 +82,66 @@ proof fn replaces_nothing(records: [Record<Text>], rules: Map<Text, Rules>) {
   claim has_no_replaced_day(records, rules)
 }
 
+spec fn has_no_overlap(records: [Record<Text>]) -> Bool {
+  every at in 0..records.size {
+    every day: Int { not shares_day(records, at, day) }
+  }
+}
+
+// With no overlaps, nothing is replaced or outranked, whatever the rules.
+proof fn same_days_can_be_held(
+  records: [Record<Text>],
+  rules_for: pure fn(Text) -> Rules,
+  other_rules_for: pure fn(Text) -> Rules,
+  day: Int,
+) {
+  require has_no_overlap(records)
+  claim every at in 0..records.size {
+    every rules: Rules { not is_replaced(records, rules, at, day) }
+  }
+
+  claim every at in 0..records.size {
+    can_be_held(records, rules_for, at, day) == can_be_held(records, other_rules_for, at, day)
+  }
+
+  prove every at in 0..records.size {
+    every rules: Rules { not is_replaced(records, rules, at, day) }
+  }
+
+  prove every keys: List<Text> {
+    can_exist_together(records, rules_for, keys, day)
+      == can_exist_together(records, other_rules_for, keys, day)
+  }
+
+  prove every key: Text {
+    is_at_risk(records, rules_for, key, day) == is_at_risk(records, other_rules_for, key, day)
+  }
+}
+
+// With no overlaps, a key has just one version that could keep a day.
+proof fn same_versions_keep(
+  plan: Plan<Text>,
+  other: Plan<Text>,
+  records: [Record<Text>],
+  day: Int,
+) {
+  require has_no_overlap(records) and plan.kept.size == other.kept.size == records.size
+  require every at, record in records {
+    if covers(plan.kept[at], day) or covers(other.kept[at], day) { record.period.has(day) }
+  }
+
+  require every key: Text {
+    if plan_keeps(plan, records, key, day) { plan_keeps(other, records, key, day) }
+  }
+
+  claim every at in 0..records.size {
+    if covers(plan.kept[at], day) { covers(other.kept[at], day) }
+  } by {
+    prove not shares_day(records, at, day)
+    prove if covers(plan.kept[at], day) { plan_keeps(plan, records, records[at].key, day) }
+  }
+}
+
 // If nothing is broken or replaced, all the keys that exist on a day can exist together.
 proof fn is_in_a_group(
   records: [Record<Text>],
