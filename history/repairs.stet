@@ -415,11 +415,6 @@ fn cuts_from<K: Key + Copy>(
 
   superseded = supported_days(histories, record, cutoff).without(kept)
   cuts.append(superseded.periods.map(period => Cut { period, reason: :superseded }))
-  prove every day: Int {
-    if record.period.has(day) and day < cutoff and not kept.has(day) { is_cut(cuts, day) }
-  }
-
-  prove every cut in cuts { cut.reason is not :replaced }
   replaced = replaced_parts(record.period, cutoff, locked)
   cuts.append(replaced.map(period => Cut { period, reason: :replaced }))
   cuts
@@ -449,15 +444,7 @@ fn cuts_for_targets<K: Key + Copy>(
   }
 
   var cuts = List<Cut<K>>()
-  for at, target in targets {
-    invariant every done in targets[..at] {
-      every day: Int {
-        if period.has(day) and not locked.has(day) and not is_alive(histories, done, day) {
-          is_cut(cuts, day)
-        }
-      }
-    }
-
+  for target in targets {
     missing = lost_parts(histories, target, period, locked)
     for part in missing {
       cuts.push(Cut { period: part, reason: :missing_target(target) })

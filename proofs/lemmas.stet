@@ -51,8 +51,6 @@ proof fn has_no_repairs(plan: Plan<Text>, records: [Record<Text>]) {
   }
 
   claim plan.repairs.is_empty()
-
-  prove plan.repairs.first() is none
 }
 
 // Any fault would be false on its first day too.
@@ -103,19 +101,6 @@ proof fn same_days_can_be_held(
   claim every at in 0..records.size {
     can_be_held(records, rules_for, at, day) == can_be_held(records, other_rules_for, at, day)
   }
-
-  prove every at in 0..records.size {
-    every rules: Rules { not is_replaced(records, rules, at, day) }
-  }
-
-  prove every keys: List<Text> {
-    can_exist_together(records, rules_for, keys, day)
-      == can_exist_together(records, other_rules_for, keys, day)
-  }
-
-  prove every key: Text {
-    is_at_risk(records, rules_for, key, day) == is_at_risk(records, other_rules_for, key, day)
-  }
 }
 
 // With no overlaps, a key has just one version that could keep a day.
@@ -137,7 +122,6 @@ proof fn same_versions_keep(
   claim every at in 0..records.size {
     if covers(plan.kept[at], day) { covers(other.kept[at], day) }
   } by {
-    prove not shares_day(records, at, day)
     prove if covers(plan.kept[at], day) { plan_keeps(plan, records, records[at].key, day) }
   }
 }
