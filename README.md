@@ -93,14 +93,16 @@ Where three or more versions share a day, the findings name each of them, but no
 ## Repairs
 `suggest_repairs(records, rules_for)` changes nothing, and returns a plan:
 
-- `repairs` has a `:trim(period)`, a `:split(periods)` or a `:remove` as the `change` for each record
-  that needs one. Its `cuts` say which days go, and why. Make them together: trimming a department
-  may mean trimming assignments that had no finding of their own.
+- `repairs` has a `:trim(period)`, a `:split(periods)` or a `:remove` as the `change` for each
+  record that needs one. Its `cuts` say which days go, and why. Make them together: trimming a
+  department may mean trimming assignments that had no finding of their own.
 - `kept[i]` is the periods left to record `i`. To carry out the plan, write your row `i` once for
   each of them.
 - `remaining_gaps` is the gaps that will be there. No cut can fill a gap, and a cut may open one.
 - `remaining_faults` is whatever else will still be wrong, and `held` is the days that are kept for
   the sake of locked ones. Both are empty unless you give locks (see below).
+
+A cut's `reason` is `:missing_target(key)`, `:superseded` or `:replaced` (see below).
 
 Broken references are cut first. Then, where overlaps are forbidden, a day that several versions
 still have goes to the one whose original period starts last, then to the shortest, and then to the
@@ -125,6 +127,46 @@ all before you save any,** since the repairs rely on each other, and writing can
 department("Sales"),,2026-06-30
 assignment(7),2026-01-01,2026-06-30
 ```
+
+## Replaced versions
+A version that gives way to another gets its days back when that one ends. That suits a secondment,
+but if the old row was just never closed, it employs a leaver again. Set `replaced_stay_ended` on a
+key if each of its new rows is meant to end the one before. Leave it off if a row may be a temporary
+exception. It only has an effect along with `no_overlap`, and `validate` ignores it.
+
+```stet
+import local/periods { Notation, Record, Rules }
+
+fn rules_for(key: Text) -> Rules {
+  if key == "Ann" { Rules { no_overlap: true, replaced_stay_ended: true } } else { Rules {} }
+}
+
+fn main() {
+  notation = Notation { end_style: :inclusive }
+  records: List<Record<Text>> = [
+    Record { key: "Ann", period: notation.parse("2020-01-01", "") },  // This was never closed.
+    Record { key: "Ann", period: notation.parse("2024-01-01", "2025-03-31") },  // Then she left.
+    Record { key: "Pay", period: notation.parse("2025-01-01", "2025-12-31"), references: ["Ann"] },
+  ]
+
+  for repair in periods.suggest_repairs(records, rules_for).repairs {
+    Console.print("{repair}")
+    for cut in repair.cuts { Console.print("  because {cut}") }
+  }
+}
+```
+```text
+Ann: trim record 0 to run from 2020-01-01 through 2023-12-31
+  because it's replaced from 2024-01-01 onward
+Pay: trim record 2 to run from 2025-01-01 through 2025-03-31
+  because Ann is missing from 2025-04-01 through 2025-12-31
+```
+
+A version is *replaced* on the first day that it shares with one that the order above prefers. That
+goes by original periods, even if the plan cuts or removes the preferred one. The version loses that
+day and all of its later days, **except any that are locked or held** (see below). They're cut as
+`:replaced` and for no other reason, in whole stretches, after its other cuts. So the key may lose
+days that it could have kept. What refers to it is then cut, and any gap is listed, as usual.
 
 ## Locks
 Give a record `locks` for history that can't be changed. No repair takes those of its days that are
@@ -169,12 +211,12 @@ not repaired: Ann: record 1 refers to Sales, which doesn't exist from 2025-11-01
 there.
 
 **Held days.** A plan doesn't cut away what a locked day refers to. A key is *at risk* on a day if
-it has a version then, but the cuts for broken references, sparing only locked days, would leave it
-none. If a record that's locked or held on that day refers to such a key, the key's versions are
-held on it, to any depth. Where its overlaps are forbidden, only the one that the order above
-prefers is. The plan then treats held days as locked, so other records may rely on them. Each `Hold`
-in `plan.held` has a `record`, its `key` and a `period`. They're whole stretches, by record and then
-by date.
+it has a version then, but the cuts for replaced days and broken references, sparing only locked
+days, would leave it none. If a record that's locked or held on that day refers to such a key, the
+key's versions are held on it, to any depth. Where its overlaps are forbidden, only the one that the
+order above prefers is. The plan then treats held days as locked, so other records may rely on them.
+Each `Hold` in `plan.held` has a `record`, its `key` and a `period`. They're whole stretches, by
+record and then by date.
 
 **Overlaps.** Where they're forbidden, a version that's locked or held on a day wins it from all
 that aren't. If several are locked, they all keep it.
@@ -182,15 +224,24 @@ that aren't. If several are locked, they all keep it.
 **What's left wrong.** `remaining_faults` has the overlaps and broken references that validating the
 repaired records would find, in that order, but it names records by their original positions. So a
 target whose versions are all removed is called unknown. If you keep each record's locks on its
-pieces and plan again, there are no repairs.
+pieces and plan again, there are no repairs, except as follows.
+
+**Replaced days.** A replaced version keeps its locked days, and is held where a locked day needs
+it. So someone who left during a closed year runs to the end of that year. If a plan keeps a
+replaced day and has `remaining_faults`, a second plan may have repairs:
+
+- Where two versions are left overlapping, trimming the replaced one may make it the preferred one,
+  and a second plan would then end the other too. **Until that overlap is mended, turn off
+  `replaced_stay_ended` for its key before you plan again.**
+- A version with a broken reference that was held along with a replaced day may not be held again.
 
 ## Speed
 A million records in the shapes of test/large.stet took up to about 1 s to validate, and 1 to 7 s to
 plan. With two years closed, on all records or on just those that nothing refers to, they took 2 to
-12 s. Planning is slowest where long chains of references change order over time. The worst such
-input in test/drawn.stet took 7 s for 100,000 records. A plan can also be much larger than its
-input, since every gap in a target splits each record that depends on it. Those splits take time and
-memory even where holds then undo them.
+12 s. Those whose replaced versions stay ended took 1 to 3 s. Planning is slowest where long chains
+of references change order over time. The worst such input in test/drawn.stet took 7 s for 100,000
+records. A plan can also be much larger than its input, since every gap in a target splits each
+record that depends on it. Those splits take time and memory even where holds then undo them.
 
 ## What's proved
 Periods:
@@ -210,7 +261,8 @@ Writing, both as dates and as text:
 Findings:
 - Each finding is true on every day of its period, and is of a rule that applies. So a reference
   that adjoining versions cover together is never reported.
-- Every day that breaks a rule is in a finding, and each finding is the whole stretch of its problem.
+- Every day that breaks a rule is in a finding, and each finding is the whole stretch of its
+  problem.
 - A missing target is called unknown just if it has no versions at all.
 
 Repairs:
@@ -222,13 +274,21 @@ Repairs:
   the records, targets and days of `remaining_faults`. Without locks, there are only gaps.
 - A plan never breaks a reference: if a record keeps a day on which its target existed, so does the
   target.
-- No key loses a day that it could have kept without breaking a reference on a day that's neither
-  locked nor held.
-- A record only loses a day if a target is left without it, or if overlaps are forbidden and another
-  version keeps it. That version is locked or held, or else is the one that the order above chooses.
+- No key loses a day that it could have kept without breaking a reference, or using a replaced
+  version, on a day that's neither locked nor held.
+- A record only loses a day if it's replaced by then, if a target is left without it, or if overlaps
+  are forbidden and another version keeps it. That version is locked or held, or else is the one
+  that the order above chooses.
 - A repair's `cuts` have exactly the days that its record loses, and each one's reason is true.
 - If your list has no findings, or only gaps, the plan has no repairs and no remaining faults.
   Otherwise it has one or the other.
+
+Replaced versions:
+- A version loses all of the days described under Replaced versions, unless they're locked or held.
+  So an old row never brings back a leaver on any other day.
+- Those days are cut as `:replaced` and for no other reason, last and in whole stretches. No other
+  day is cut as `:replaced`, so none is unless its key has both rules.
+- If no versions overlap, each record keeps the same days whatever the rules are.
 
 Locks:
 - A plan never takes a locked or held day from a record.
@@ -242,10 +302,10 @@ Locks:
 `Notation`, including those that write, never panic.
 
 The proofs of findings and repairs cover keys of Text with any choice of rules, and the demo's keys
-and rules. Those that compare a plan with a validation cover just the keys of Text. What's proved
-of a result is for calls that return. The proofs assume that memory doesn't run out, and that Stet's
-libraries work as they say. The claims are in periods.stet, proved.stet, calendar/period.stet and
-calendar/notation.stet.
+and rules. Those that compare a plan with a validation or another plan cover just the keys of Text.
+What's proved of a result is for calls that return. The proofs assume that memory doesn't run out,
+and that Stet's libraries work as they say. The claims are in periods.stet, proved.stet,
+calendar/period.stet and calendar/notation.stet.
 
 ## What's only tested
 - That `suggest_repairs` doesn't panic, and how long the calls take.
@@ -253,7 +313,10 @@ calendar/notation.stet.
   reasons, and that no remaining gap is listed in pieces. Models check these. A target that a record
   lists twice counts as two references.
 - That `remaining_faults` has a second validation's very pairs, stretches and order, that a second
-  plan has no repairs, and that locks don't change the list of findings. Models check these too.
+  plan has no repairs beyond those described under Locks, and that neither locks nor
+  `replaced_stay_ended` change the list of findings. Models check these too.
+- That if no versions overlap, `replaced_stay_ended` leaves the rest of the plan the same too.
+  Random inputs check this.
 - The order of findings, all wording, a `Notation`'s default placeholders, and whether a period with
   no days is called empty or backward. Examples check these.
 
