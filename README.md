@@ -274,18 +274,21 @@ Repairs:
   the records, targets and days of `remaining_faults`. Without locks, there are only gaps.
 - A plan never breaks a reference: if a record keeps a day on which its target existed, so does the
   target.
-- No key loses a day that it could have kept without breaking a reference, or using a replaced
-  version, on a day that's neither locked nor held.
-- A record only loses a day if it's replaced by then, if a target is left without it, or if overlaps
-  are forbidden and another version keeps it. That version is locked or held, or else is the one
-  that the order above chooses.
+- A key keeps every day that it can, even where references run in a circle. It can keep a day if
+  one of its versions is locked or held then, or isn't replaced and has targets that can all keep
+  it.
+- A record only loses a day if it's replaced by then, if a target is left without that day, or if
+  overlaps are forbidden and another version keeps the day. That version is locked or held, or else
+  wins by the order under Repairs.
 - A repair's `cuts` have exactly the days that its record loses, and each one's reason is true.
 - If your list has no findings, or only gaps, the plan has no repairs and no remaining faults.
   Otherwise it has one or the other.
 
 Replaced versions:
 - A version loses all of the days described under Replaced versions, unless they're locked or held.
-  So an old row never brings back a leaver on any other day.
+  So a row that starts before a leaver's last row keeps no day after they left, unless it's locked
+  or held. That goes by dates, and not by which row was added later: a backdated last row doesn't
+  end a row that starts after it.
 - Those days are cut as `:replaced` and for no other reason, last and in whole stretches. No other
   day is cut as `:replaced`, so none is unless its key has both rules.
 - If no versions overlap, each record keeps the same days whatever the rules are.
@@ -298,14 +301,18 @@ Locks:
 - Where overlaps are forbidden, a version that's locked or held wins the day from all that aren't.
 - Without locks, `held` and `remaining_faults` are empty.
 
-`validate` and `suggest_repairs` always come to an end. `validate` and the calls on `Period` and
-`Notation`, including those that write, never panic.
+`validate` and `suggest_repairs` never run forever, though planning can take minutes (see
+REVIEWS.md). `validate` and the calls on `Period` and `Notation`, including those that write, never
+panic.
 
-The proofs of findings and repairs cover keys of Text with any choice of rules, and the demo's keys
-and rules. Those that compare a plan with a validation or another plan cover just the keys of Text.
-What's proved of a result is for calls that return. The proofs assume that memory doesn't run out,
-and that Stet's libraries work as they say. The claims are in periods.stet, proved.stet,
-calendar/period.stet and calendar/notation.stet.
+What's said of `validate` and `suggest_repairs` is proved for keys of Text, with any rules. Most of
+it is also proved for the demo's keys and rules. Other types of key, such as your own variant, run
+the same code, but the proofs don't cover them.
+
+The proofs of a plan apply if `suggest_repairs` returns one. That it doesn't panic is only tested.
+All proofs assume that your `rules_for` returns, that memory doesn't run out, and that Stet's
+libraries work as they say. The claims are in periods.stet, proved.stet, calendar/period.stet and
+calendar/notation.stet.
 
 ## What's only tested
 - That `suggest_repairs` doesn't panic, and how long the calls take.
