@@ -69,3 +69,71 @@ and `replaced_stay_ended`, and dates are inclusive.
    each of 520 weeks. A department refers to it throughout, and 300,000 records refer to the
    department, as does one that's wholly locked. The plan has 520 holds and no repairs, and took 11 s
    and 4.8 GB.
+
+## 2027-01-08, a second review, at 854492d
+One new bug, which stops importing programs from shipping. I saw no wrong answer and no panic. The
+code hasn't changed since the review above, so its bug is still open.
+
+### What I tried
+- What an importer does after building: `stet test`, `stet prove` and `stet release`. I tried to
+  release README.md's examples, and small programs with five types of key.
+- README.md's examples print what it shows, including the one that writes out a plan.
+- Reading, planning and writing back, with mixed notations and with dates on and beyond the
+  placeholders. Also a department and its head that refer to each other, and open-ended locks.
+- New shapes of a million records. Planning took 2 s for one key with random overlaps and locks, and
+  9 s for a grid of keys that refer to their neighbors. It took 15 s for ten years of monthly
+  departments, heads and locked pay, and 27 s for a ring with random links nearby. A shuffled chain
+  whose keys each have two versions at once, with different targets, took 47 s.
+
+### Bug: two of README.md's three programs can't be released
+**Input.** Make a project with `stet new DIR tool`, and remove its sample code, its script and its
+`limits` entry. Run `stet add PATH/TO/THIS/FOLDER local/periods`. Put one of README.md's programs in
+src/main.stet, unchanged, add a test that passes, and run `stet release`.
+
+**Right answer.** The program is released. SPEC.md asks for a package that other programs import,
+and `stet release` is how they ship. These programs have no claims of their own. README.md says that
+other types of key "run the same code, but the proofs don't cover them", and not that they may stop
+a release. It says that the proofs do cover keys of Text, with any rules.
+
+**What it did.** For two of them, `stet release` exited with 1 after about a minute, and built
+nothing, since claims inside the package "aren't proved":
+
+| Program | `stet release` |
+|-|-|
+| The first example, whose key is `department(Text) \| assignment(Int)` | fails at history/precedence.stet:152 and 154 |
+| The leaver under Replaced versions, whose keys are Text | fails at history/replacement.stet:44 |
+| The example under Locks | passes |
+| The first example, without `suggest_repairs` | passes |
+| The leaver, without `replaced_stay_ended` | passes |
+
+Both fail in the same way with `--fresh`, `--thorough` or `--no-tests`, and so does
+`stet prove --thorough`. Both build with `stet build` and print the right answers, so a user may
+only find out when they come to ship. The package's own `stet prove --thorough` passes.
+
+I also tried a program that plans two records and prints the repairs, with the same rules for
+every key. **No program that I tried with `replaced_stay_ended` could be released.**
+
+| Key | `no_overlap` | With `replaced_stay_ended` too |
+|-|-|-|
+| Text, Int, or a record of both | passes | fails at history/replacement.stet:44 |
+| `(Text, Int)` | passes | fails there, and at history/cascade.stet:209 |
+| `department(Text) \| assignment(Int)` | fails as the first example does | not tried |
+
+### For the owner to decide
+Each of these follows the rules as written, and could hurt a user.
+
+1. **One row that starts on the placeholder makes a plan impossible to save.** An exclusive source
+   with the default placeholder has a key with `no_overlap`. Its rows are `2020-01-01,9999-12-31`
+   and `9999-12-31,9999-12-31`, as a source might write a row that never took effect. The second
+   isn't refused as empty, but is read as one day, which it wins. Writing the sound row then fails
+   with a `PlaceholderClash`, and README.md says to save all of a plan or none.
+2. **A plan can write a row that ends before it starts.** An inclusive source has an `open_end` of
+   2999-12-31, and a key with `no_overlap`. Its rows are `2020-01-01,2999-12-31` and
+   `2024-01-01,3000-01-01`. The first is split, and its second piece is written as
+   `3000-01-02,2999-12-31`. The package reads that back, but a database may well refuse it.
+3. **Rows that were never closed can make a plan's cuts take gigabytes** (README.md, Speed). A market
+   exists on five days of each of 520 weeks, and 100 products refer to it throughout. Each product's
+   price is a key with `no_overlap`. It has a row that starts on each market day, runs to the end,
+   and refers to the product. Those 260,620 records keep only 312,520 periods, but the plan has 135
+   million cuts, and took 16 s and 4.8 GB. Each row lists every later weekend, long after another
+   has taken over. With `replaced_stay_ended`, it took 0.4 s and 98 MB.
