@@ -51,6 +51,30 @@ leaver pair '("Ann", 7)' 'type Id = (Text, Int)'
 leaver record 'Id { name: "Ann", number: 7 }' 'data Id { name: Text, number: Int }'
 leaver variant ':assignment(7)' 'type Id = department(Text) | assignment(Int)'
 
+# This one makes the calls that README.md's whole programs leave out.
+cat > dates.stet <<END
+import local/periods { Notation, Period }
+
+fn main() {
+  notation = Notation { end_style: :exclusive }
+  (first, until) = notation.dates(notation.parse("2026-01-01", "2026-07-01"))
+  period = notation.period(first, until)
+  shared = Period.inclusive(period.first_day(), period.last_day())
+    .overlap(Period.exclusive(none, period.day_after()))
+  (start, end) = notation.format(shared else panic("they share days"))
+  Console.print("{start},{end},{first is some(date) and period.contains(date)}")
+}
+END
+echo "2026-01-01,2026-07-01,true" > dates.expected
+
+# A claim that a release needs is proved again for the program's own keys and rules, where the
+# search may fail. No list of programs covers all of those, so a release mustn't need any.
+needs_no_proofs() {
+  grep -q '^claims: [0-9]*, not proved here' out/main.report && return
+  echo "The release had to prove some of the package's claims."
+  return 1
+}
+
 release() (
   stet new "$1" tool empty &&
     cd "$1" &&
@@ -58,6 +82,7 @@ release() (
     cp "../$1.stet" src/main.stet &&
     stet add "$package" local/periods &&
     stet release &&
+    needs_no_proofs &&
     out/main > printed &&
     diff "../$1.expected" printed
 )
