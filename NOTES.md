@@ -34,6 +34,7 @@
     without that choice.
 16. If no versions overlap, that choice changes nothing.
 17. A repair's cuts have exactly the days that its record loses, and each one's reason is true.
+18. A program that only uses the package as README.md shows can be released.
 
 ## Other rules
 - Periods are whole days.

@@ -307,7 +307,8 @@ panic.
 
 What's said of `validate` and `suggest_repairs` is proved for keys of Text, with any rules. Most of
 it is also proved for the demo's keys and rules. Other types of key, such as your own variant, run
-the same code, but the proofs don't cover them.
+the same code, but the proofs don't cover them. Releasing your program doesn't prove any of this
+again, unless your own claims or `must` lines rely on it.
 
 The proofs of a plan apply if `suggest_repairs` returns one. That it doesn't panic is only tested.
 All proofs assume that your `rules_for` returns, that memory doesn't run out, and that Stet's
@@ -315,6 +316,8 @@ libraries work as they say. The claims are in periods.stet, proved.stet, calenda
 calendar/notation.stet.
 
 ## What's only tested
+- That a program which imports the package can be released. test/release.sh releases those above,
+  and others whose keys are numbers, pairs, records and variants.
 - That `suggest_repairs` doesn't panic, and how long the calls take.
 - That each overlap, gap and broken reference is listed only once, that a day's cuts give all of its
   reasons, and that no remaining gap is listed in pieces. Models check these. A target that a record

@@ -200,7 +200,7 @@ pub fn lost_parts<K: Key + Copy>(
 }
 
 // Those of these days that the key's history doesn't have. They're all within `period`.
-pub fn missing_days<K: Key + Copy>(
+internal fn missing_days<K: Key + Copy>(
   histories: Map<K, History>,
   key: K,
   days: Days,
@@ -227,7 +227,7 @@ pub fn missing_days<K: Key + Copy>(
 
 // Takes days out of the histories until each one that's left has a version that's supported on it.
 // A history is known here by its position in the map.
-pub fn drop_unsupported_days<K: Key + Copy>(
+internal fn drop_unsupported_days<K: Key + Copy>(
   edit histories: Map<K, History>,
   records: [Record<K>],
   cutoffs: [Boundary],

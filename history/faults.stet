@@ -97,7 +97,7 @@ pub spec fn shows_kept_breaks<K: Key + Copy>(
 }
 
 // `kept` has the days that are left to each record, and `histories` those left to each key.
-pub fn find_faults<K: Key + Copy>(
+internal fn find_faults<K: Key + Copy>(
   records: [Record<K>],
   kept: [Days],
   histories: Map<K, History>,

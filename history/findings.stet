@@ -64,7 +64,11 @@ pub fn find_all<K: Key + Copy>(
 // Pairs each version with the earlier one that lasts longest, which has every day that it shares
 // with any earlier one. Listing all pairs would add no record and no day, and would take half a
 // million findings for a thousand versions that were never closed.
-pub fn overlaps<K: Key + Copy>(records: [Record<K>], key: K, history: History) -> List<Finding<K>> {
+internal fn overlaps<K: Key + Copy>(
+  records: [Record<K>],
+  key: K,
+  history: History,
+) -> List<Finding<K>> {
   proved require are_versions_of(history.versions, records, key)
   claim every finding in result {
     finding.key == key and finding.problem is :overlap(_, _) and is_real(finding, records)

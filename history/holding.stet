@@ -130,7 +130,7 @@ spec fn total_unpinned(pinned: [Days]) -> Int {
 }
 
 // `histories` has the days that are left to each key if only locked days are spared.
-pub fn find_holds<K: Key + Copy>(
+internal fn find_holds<K: Key + Copy>(
   records: [Record<K>],
   histories: Map<K, History>,
   rules_for: pure fn(K) -> Rules,

@@ -77,7 +77,7 @@ pub spec fn wins<K: Key + Copy>(before: [Days], records: [Record<K>], at: Int, d
 }
 
 // Shares out the days of each key whose overlaps are forbidden. `kept` has each record's days.
-pub fn settle_overlaps<K: Key + Copy>(
+internal fn settle_overlaps<K: Key + Copy>(
   edit kept: [Days],
   records: [Record<K>],
   histories: Map<K, History>,
@@ -127,7 +127,7 @@ fn share_out<K: Key + Copy>(edit kept: [Days], records: [Record<K>], key: K, his
 
 // A history's versions, each preferred to those before it: the one that starts last, then the
 // shortest of those, and then the one that's listed last.
-pub fn ranked_versions<K: Key + Copy>(
+internal fn ranked_versions<K: Key + Copy>(
   records: [Record<K>],
   key: K,
   history: History,

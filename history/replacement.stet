@@ -47,7 +47,7 @@ proof fn starts_replace<K: Key + Copy>(cutoff: Int, records: [Record<K>], rules:
 }
 
 // Each record's cutoff, by its position.
-pub fn cutoffs_of<K: Key + Copy>(
+internal fn cutoffs_of<K: Key + Copy>(
   records: [Record<K>],
   histories: Map<K, History>,
   rules_for: pure fn(K) -> Rules,
