@@ -82,18 +82,62 @@ test "a preferred version with a broken reference is held, and the replaced one 
   expect plan.kept == [[span("2020-01-01", "2023-12-31")], [year(2025)], [year(2025)]]
 }
 
-test "an overlap that's locked in both versions may end the other one in a second plan" {
-  records = List.filled(2, row("Ann", span("2025-01-01", ""), locks: [year(2025)]))
-  plan = suggest_repairs(records, rules_for)
-  expect texts(plan.repairs) == ["Ann: trim record 0 to run from 2025-01-01 through 2025-12-31"]
+test "a repeated row in a closed year ends nobody in a second plan" {
+  ann = row("Ann", span("2020-01-01", ""), locks: [span("", "2025-12-31")])
+  records = List.filled(2, ann) + [row("Pay", year(2026), ["Ann"])]
+  plan = plan_for(records, "Ann", stay_ended)
+  expect texts(plan.repairs) == ["Ann: trim record 0 to run from 2020-01-01 through 2025-12-31"]
   expect texts(plan.remaining_faults)
-    == ["Ann: records 0 and 1 overlap from 2025-01-01 through 2025-12-31"]
+    == ["Ann: records 0 and 1 overlap from 2020-01-01 through 2025-12-31"]
 
-  // Record 0 is now the shorter, so it's preferred.
-  repaired = carried_out(plan, records)
-  expect texts(suggest_repairs(repaired, rules_for).repairs)
-    == ["Ann: trim record 1 to run from 2025-01-01 through 2025-12-31"]
-  expect suggest_repairs(repaired, _ => Rules { no_overlap: true }).repairs.is_empty()
+  // That's also so once another year has been closed.
+  var repaired = carried_out(plan, records)
+  for edit record in repaired { record.locks.push(year(2026)) }
+  again = suggest_repairs(repaired, rules_for)
+  expect again.repairs.is_empty() and again.remaining_faults == plan.remaining_faults
+}
+
+test "a locked piece that a split leaves ends nobody in a second plan" {
+  records = [
+    row("Ann", span("2020-01-01", ""), locks: [year(2025)]),
+    row("Ann", span("2024-01-01", ""), locks: [year(2025)]),
+    row("Pay", year(2026), ["Ann"]),
+  ]
+
+  plan = plan_for(records, "Ann", stay_ended)
+  expect plan.repairs.map(repair => (repair.record, repair.change))
+    == [(0, :split([span("2020-01-01", "2023-12-31"), year(2025)]))]
+  expect texts(plan.remaining_faults)
+    == ["Ann: records 1 and 0 overlap from 2025-01-01 through 2025-12-31"]
+}
+
+// Ann's last row starts with her first, and all of it is in the closed years.
+fn leaver_or_leftover() -> List<Record<Text>> {
+  closed = span("", "2025-12-31")
+  [
+    row("Ann", span("2020-01-01", ""), locks: [closed]),
+    row("Ann", span("2020-01-01", "2025-03-31"), locks: [closed]),
+  ]
+}
+
+test "a leaver isn't ended by a last row that an earlier plan could have left" {
+  plan = plan_for(leaver_or_leftover(), "Ann", stay_ended)
+  expect plan.repairs.is_empty()
+  expect texts(plan.remaining_faults)
+    == ["Ann: records 0 and 1 overlap from 2020-01-01 through 2025-03-31"]
+}
+
+test "a third version still replaces the one that such a row doesn't" {
+  records = leaver_or_leftover() + [row("Ann", span("2027-01-01", "2027-06-30"))]
+  plan = plan_for(records, "Ann", stay_ended)
+  expect texts(plan.repairs) == ["Ann: trim record 0 to run from 2020-01-01 through 2026-12-31"]
+  expect texts(plan.repairs[0].cuts) == ["it's replaced from 2027-01-01 onward"]
+}
+
+test "such a row does replace a version in which its days aren't locked" {
+  var records = leaver_or_leftover()
+  records[0].locks.clear()
+  expect texts(plan_for(records, "Ann", stay_ended).repairs) == ["Ann: remove record 0"]
 }
 
 test "a broken version that's held along with a replaced day may be cut in a second plan" {
