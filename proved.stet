@@ -152,6 +152,27 @@ pub fn leavers_stay_gone(
   )
 }
 
+// Once a plan is carried out, no day is a replaced one unless that plan had it locked or held. So
+// what's left of an old row never ends the one that took over from it.
+pub fn leftovers_end_nobody(records: [Record<Text>], rules: Map<Text, Rules>) -> ProofOnly<Bool> {
+  claim result
+
+  plan = repair_by_any_rules(records, rules)
+  pieces = pieces_of(plan.kept)
+  repaired = pieces.map(piece => Record { ..records[piece.record], period: piece.period })
+
+  proof_only(
+    every i,
+    piece in pieces {
+      every day: Int {
+        if is_replaced(repaired, rules_in(rules, repaired[i].key), i, day) {
+          is_pinned(records, plan.held, piece.record, day)
+        }
+      }
+    },
+  )
+}
+
 // Once the repairs are made, a second validation finds the gaps that the plan listed, and no more.
 // Without locks, it finds nothing else.
 pub fn only_listed_gaps_remain(

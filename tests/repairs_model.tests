@@ -26,6 +26,13 @@ test "the plan is right in random worlds with locks, whose replaced versions sta
   }
 }
 
+test "the plan is right in random worlds that have a closed period" {
+  for seed in 0..2_000 {
+    world = World.random_with_locks(u64(seed)).ending_replaced(u64(seed))
+    expect_right_plan(world.with_closed_period(u64(seed)))
+  }
+}
+
 test "if no versions overlap, it makes no difference that replaced ones stay ended" {
   for seed in 0..2_000 {
     plain = World.random_with_locks(u64(seed))
@@ -216,26 +223,18 @@ fn expect_consistent_afterward(world: World, plan: Plan<Name>) {
   expect_no_second_repairs(world, plan, repaired)
 }
 
-// A replaced day that's kept can lead to more repairs in two ways. See replaced_locks.tests.
+// A held day may no longer be a replaced one, so a faulty version that was held with it may now go.
+// See replaced_locks.tests.
 fn expect_no_second_repairs(world: World, plan: Plan<Name>, repaired: [Record<Name>]) {
-  // An overlap that's left may replace the other version this time, so its key drops the choice.
-  overlaps = plan.remaining_faults.filter(fault => fault.problem is :overlap(_, _))
-  again = suggest_repairs(repaired, key => {
-    rules = world.rules_for(key)
-    if overlaps.any(fault => fault.key == key) {
-      Rules { ..rules, replaced_stay_ended: false }
-    } else {
-      rules
-    }
-  })
-
-  // A held day is no longer a replaced one, so a broken version that was held with it may now go.
+  again = suggest_repairs(repaired, key => world.rules_for(key))
   for cut in again.repairs.flat_map(repair => repair.cuts) {
     for day in 0..small_day_count {
       if not has_day(cut.period, day) { continue }
       is_replaced = replaced_on(world, day)
       expect plan.held.any(hold => has_day(hold.period, day) and is_replaced[hold.record])
-      expect plan.remaining_faults.any(fault => has_day(fault.period, day))
+      expect plan.remaining_faults.any(fault => {
+        fault.problem is not :overlap(_, _) and has_day(fault.period, day)
+      })
     }
   }
 }

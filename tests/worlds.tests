@@ -58,6 +58,14 @@ pub fn World.ending_replaced(take self, seed: u64) -> World {
   self
 }
 
+// The same world, with one period locked on all of its records.
+pub fn World.with_closed_period(take self, seed: u64) -> World {
+  var rng = random.new(seed + 2)
+  closed = random_period(edit rng)
+  for edit draft in @drafts { draft.locks[0] = closed }
+  self
+}
+
 fn random_period(edit rng: random.Rng) -> SmallPeriod {
   SmallPeriod { a: u8(rng.below(256)), b: u8(rng.below(256)) }
 }
