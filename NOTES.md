@@ -1,14 +1,12 @@
 # Notes
 
 ## Open questions about the spec
-1. May a replaced version keep a day that's locked, or that a locked day refers to? The ticket for
-   `replaced_stay_ended` says that it loses all its later days, and doesn't mention locks. Rules 13
-   and 14 outrank that, so it keeps just those days. A leaver may so run to the end of a closed
-   year.
-2. Should an overlap that's locked in both versions replace one of them? It does, as the ticket
-   says, or closing a year would keep its leavers on for good. But the plan has to leave that
-   overlap, and its cuts may change which version is preferred. A second plan then ends the other
-   one too.
+1. Is one more exception to rule 19 acceptable? The rules for holds allow a second plan to have
+   repairs after a first that holds replaced days and leaves only an *overlap*. Say that Ann and Bo
+   have both left, Ann's overlap is in a closed year, and locked pay needs a job that has a version
+   for each. The first plan holds both. Bo's held days are then a sound row, so a second plan cuts
+   Ann's, and her version of the job. Ruling that out would change which days are held, which is
+   proved and was to stay as it is. The last test in tests/replaced_locks.tests has the rows.
 
 ## Rules that must always hold
 1. A period covers exactly the days that I gave, however I wrote its ends, and so do the dates that
@@ -35,6 +33,9 @@
 16. If no versions overlap, that choice changes nothing.
 17. A repair's cuts have exactly the days that its record loses, and each one's reason is true.
 18. A program that only uses the package as README.md shows can be released.
+19. If I carry out a plan, and each piece keeps its record's locks, a second plan has no repairs.
+    The exception is a first plan that holds a replaced day and leaves a broken reference, or as in
+    the question above, an overlap.
 
 ## Other rules
 - Periods are whole days.
@@ -43,8 +44,11 @@
 - Of overlapping versions, all that are locked or held on a day keep it, and no other does. If none
   is, the later start wins, then the shorter, then the one listed last, by their original periods.
 - If a key forbids overlaps and has `replaced_stay_ended`, a version is replaced on the first day
-  that it shares with one that this order prefers, whatever is locked, cut or removed. That day and
-  its later days are its replaced days. Validation ignores the choice.
+  that it shares with one that this order prefers, whatever is cut or removed. That day and its
+  later days are its replaced days. Validation ignores the choice.
+- But a preferred version doesn't replace another if all its days are locked days of both, and it
+  starts with the other or none of its own locks covers the day before it starts. Their overlap is
+  listed, and a third version may still replace the other.
 - A version loses its replaced days, except those that are locked or held. They're cut as
   `:replaced` and for no other reason, in whole stretches, after its other cuts.
 - A record's locked days are its own days within any of its locks. Validation ignores locks.
@@ -59,8 +63,6 @@
 - A plan lists the overlaps and broken references that it leaves just as validating the repaired
   records would, but by their original positions. So a target that's wholly removed is called
   unknown.
-- If a plan is carried out, and each piece keeps its record's locks, a second plan has no repairs.
-  The exception is a plan that keeps a replaced day and leaves an overlap or a broken reference.
 - A record with no day to keep is removed.
 - A notation writes a period as two optional dates, or as two YYYY-MM-DD texts. The start is its
   first day. The end is its last day if the notation is inclusive, and otherwise the day after.

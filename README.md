@@ -168,6 +168,15 @@ day and all of its later days, **except any that are locked or held** (see below
 `:replaced` and for no other reason, in whole stretches, after its other cuts. So the key may lose
 days that it could have kept. What refers to it is then cut, and any gap is listed, as usual.
 
+The rows can't tell a leaver from what an earlier plan left. So a preferred version doesn't replace
+another if both of these are true:
+
+- All of its days are locked days of both versions.
+- It starts on the same day as the other, or none of its own locks covers the day before it starts.
+
+Their overlap is listed in `remaining_faults`, and a third version may still replace the other.
+**A true leaver whose last row fits this rule isn't ended until you mend that overlap.**
+
 ## Locks
 Give a record `locks` for history that can't be changed. No repair takes those of its days that are
 within any of them. Locks may be open, overlap, come in any order, or reach beyond the record or
@@ -227,13 +236,12 @@ target whose versions are all removed is called unknown. If you keep each record
 pieces and plan again, there are no repairs, except as follows.
 
 **Replaced days.** A replaced version keeps its locked days, and is held where a locked day needs
-it. So someone who left during a closed year runs to the end of that year. If a plan keeps a
-replaced day and has `remaining_faults`, a second plan may have repairs:
+it. So someone who left during a closed year runs at least to the end of that year.
 
-- Where two versions are left overlapping, trimming the replaced one may make it the preferred one,
-  and a second plan would then end the other too. **Until that overlap is mended, turn off
-  `replaced_stay_ended` for its key before you plan again.**
-- A version with a broken reference that was held along with a replaced day may not be held again.
+If a plan *holds* a replaced day and leaves a broken reference, a second plan may have repairs. The
+held day may by then be a sound row of its own, so a broken version that was held along with it may
+not be held again. **What relied on the broken version may then go too.** The same can happen to a
+held day of a replaced version that's left overlapping (see NOTES.md).
 
 ## Speed
 A million records in the shapes of test/large.stet took up to about 1 s to validate, and 1 to 7 s to
@@ -287,8 +295,10 @@ Repairs:
 Replaced versions:
 - A version loses all of the days described under Replaced versions, unless they're locked or held.
   So a row that starts before a leaver's last row keeps no day after they left, unless it's locked
-  or held. That goes by dates, and not by which row was added later: a backdated last row doesn't
-  end a row that starts after it.
+  or held, or the last row fits the exception there. That goes by dates, and not by which row was
+  added later: a backdated last row doesn't end a row that starts after it.
+- If you carry out a plan, and each piece keeps its record's locks, no day is then a replaced one
+  unless that plan had it locked or held.
 - Those days are cut as `:replaced` and for no other reason, last and in whole stretches. No other
   day is cut as `:replaced`, so none is unless its key has both rules.
 - If no versions overlap, each record keeps the same days whatever the rules are.

@@ -239,6 +239,13 @@ pub fn suggest_repairs<K: Key + Copy>(
     }
   }
 
+  // No version is held unless it can be.
+  claim every at in 0..records.size {
+    every day: Int {
+      if is_held(result.held, at, day) { can_be_held(records, rules_for, at, day) }
+    }
+  }
+
   // Nothing else is held: any choice of records that meets that rule on a day has all that are
   // held.
   claim every positions: List<Int> {

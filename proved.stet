@@ -2,9 +2,9 @@
 
 import ./calendar/days { are_apart, covers, has_one_form }
 import ./history/meaning {
-  can_be_held, can_exist_together, can_exist_with_holds, is_at_risk, is_held, is_needed,
-  is_between_versions, is_forbidden, is_pinned, is_real, is_replaced, outranks, plan_keeps,
-  plan_leaves_fault, plan_leaves_gap, shares_day, shows_all_forbidden, shows_break,
+  can_be_held, can_replace, is_locked_in_both, can_exist_together, can_exist_with_holds, is_at_risk,
+  is_held, is_needed, is_between_versions, is_forbidden, is_pinned, is_real, is_replaced, outranks,
+  plan_keeps, plan_leaves_fault, plan_leaves_gap, shares_day, shows_all_forbidden, shows_break,
   shows_every_break, shows_gap, shows_overlap,
 }
 import ./history/records { exists_on }
@@ -120,7 +120,7 @@ fn keeps_as_much(
 }
 
 // A row that was never closed doesn't bring back someone whose later row has ended, unless a lock
-// needs it to.
+// needs it to, or the later row is locked in both and none of its locks has the day before it.
 pub fn leavers_stay_gone(
   records: [Record<Text>],
   rules: Map<Text, Rules>,
@@ -139,15 +139,16 @@ pub fn leavers_stay_gone(
     and last.key == first.key
     and first.period.start < last.period.start
     and last.period.end <= day
+  spec is_excused = is_locked_in_both(last, first) and not covers(last.locks, last.period.start - 1)
 
   // The old row was replaced on the last row's first day.
   if has_left and first.period.start <= day < first.period.end {
-    prove outranks(records, last_row, old_row)
+    prove is_excused or can_replace(records, last_row, old_row)
     prove first.period.has(last.period.start) and last.period.has(last.period.start)
   }
 
   proof_only(
-    not (has_left and covers(plan.kept[old_row], day))
+    not (has_left and not is_excused and covers(plan.kept[old_row], day))
       or is_pinned(records, plan.held, old_row, day)
   )
 }
@@ -157,15 +158,62 @@ pub fn leavers_stay_gone(
 pub fn leftovers_end_nobody(records: [Record<Text>], rules: Map<Text, Rules>) -> ProofOnly<Bool> {
   claim result
 
-  plan = repair_by_any_rules(records, rules)
+  leaves_no_day_to_replace(records, key => rules_in(rules, key))
+}
+
+fn leaves_no_day_to_replace(
+  records: [Record<Text>],
+  rules_for: pure fn(Text) -> Rules,
+) -> ProofOnly<Bool> {
+  claim result
+
+  plan = periods.suggest_repairs(records, rules_for)
   pieces = pieces_of(plan.kept)
   repaired = pieces.map(piece => Record { ..records[piece.record], period: piece.period })
+  proof pieces_have_the_kept_days(plan, records, pieces, repaired)
 
+  // Each forbidden overlap that's left is locked, and not just held.
+  prove every at, record in records {
+    every day: Int {
+      if rules_for(record.key).no_overlap and shares_kept_day(plan, records, at, day) {
+        record.is_locked(day)
+      }
+    }
+  } by {
+    if is_held(plan.held, at, day) { is_held_alone(records, rules_for, at, day) }
+  }
+
+  prove every i, record in repaired {
+    every day: Int {
+      if rules_for(record.key).no_overlap and shares_day(repaired, i, day) { record.is_locked(day) }
+    }
+  }
+
+  prove every piece in pieces {
+    covers(plan.kept[piece.record], piece.period.start)
+      and covers(plan.kept[piece.record], piece.period.end - 1)
+      and not covers(plan.kept[piece.record], piece.period.start - 1)
+  }
+
+  prove keep_their_locks(repaired, pieces, records)
+  prove every i, piece in pieces {
+    every day: Int {
+      if is_replaced(repaired, rules_for(repaired[i].key), i, day) {
+        is_pinned(records, plan.held, piece.record, day)
+      }
+    }
+  } by {
+    if not repaired[i].is_locked(day) {
+      was_replaced_already(records, pieces, repaired, rules_for(repaired[i].key), i, day)
+    }
+  }
+
+  rules = repaired.map(record => rules_for(record.key))
   proof_only(
     every i,
     piece in pieces {
       every day: Int {
-        if is_replaced(repaired, rules_in(rules, repaired[i].key), i, day) {
+        if is_replaced(repaired, rules[i], i, day) {
           is_pinned(records, plan.held, piece.record, day)
         }
       }

@@ -70,6 +70,17 @@ pub fn Days.meets(self, period: Period) -> Bool {
   own.start < period.end
 }
 
+// Whether every day of the period is in this set.
+pub fn Days.has_all(self, period: Period) -> Bool {
+  claim result == every day: Int {
+    if period.has(day) { @has(day) }
+  }
+
+  gap = @uncovered_parts(period).first() else return true
+  prove gap.has(gap.start)
+  false
+}
+
 // The parts of a period that aren't in this set.
 pub fn Days.uncovered_parts(self, period: Period) -> List<Period> {
   claim every day: Int { covers(result, day) == (period.has(day) and not @has(day)) }

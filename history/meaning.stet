@@ -210,8 +210,33 @@ pub spec fn is_cut<K: Key + Copy>(cuts: [Cut<K>], day: Int) -> Bool {
   any cut in cuts { cut.period.has(day) }
 }
 
+// All of the preferred version's days are locked days of both.
+pub spec fn is_locked_in_both<K: Key + Copy>(preferred: Record<K>, other: Record<K>) -> Bool {
+  every day: Int {
+    if preferred.period.has(day) { preferred.is_locked(day) and other.is_locked(day) }
+  }
+}
+
+// The preferred version may be what an earlier plan left of one that the other replaced.
+pub spec fn may_be_leftover<K: Key + Copy>(preferred: Record<K>, other: Record<K>) -> Bool {
+  is_locked_in_both(preferred, other)
+    and (preferred.period.start == other.period.start
+      or not covers(preferred.locks, preferred.period.start - 1))
+}
+
+// The record at `at` replaces the one at `other` if they share a day.
+pub spec fn can_replace<K: Key + Copy>(records: [Record<K>], at: Int, other: Int) -> Bool {
+  opaque
+
+  0 <= at < records.size
+    and 0 <= other < records.size
+    and records[at].key == records[other].key
+    and outranks(records, at, other)
+    and not may_be_leftover(records[at], records[other])
+}
+
 // The record at this position is valid on that day, and has shared it or an earlier one with a
-// version that outranks it. These rules, which are its key's, have it stay ended.
+// version that can replace it. These rules, which are its key's, have it stay ended.
 pub spec fn is_replaced<K: Key + Copy>(
   records: [Record<K>],
   rules: Rules,
@@ -222,7 +247,7 @@ pub spec fn is_replaced<K: Key + Copy>(
     and rules.replaced_stay_ended
     and is_valid_on(records, at, day)
     and any other, rival in records {
-      rival.key == records[at].key and outranks(records, other, at) and any shared_day: Int {
+      can_replace(records, other, at) and any shared_day: Int {
         shared_day <= day and records[at].period.has(shared_day) and rival.period.has(shared_day)
       }
     }

@@ -17,7 +17,9 @@ import ./precedence { is_kept, settle_overlaps }
 import ./records {
   History, Record, Rules, exists_on, has_no_locks, histories_of, is_alive, locked_days,
 }
-import ./replacement { are_cutoffs, cutoffs_of, replaced_parts, unreplaced_part }
+import ./replacement {
+  are_cutoffs, cutoffs_of, outranked_days_are_locked, replaced_parts, unreplaced_part,
+}
 
 // The repairs rely on each other, so they're meant to be made together.
 pub data Plan<K> {
@@ -83,6 +85,7 @@ Cut<K: Shown> is Shown {
 pub fn make_plan<K: Key + Copy>(records: [Record<K>], rules_for: pure fn(K) -> Rules) -> Plan<K> {
   var histories = histories_of(records)
   cutoffs = cutoffs_of(records, histories, rules_for)
+  proof outranked_days_are_locked(cutoffs, records, rules_for)
   drop_unsupported_days(edit histories, records, cutoffs)
   prove every key: K {
     every day: Int {

@@ -3,9 +3,9 @@
 
 import ../calendar/days { Days, are_apart, covers }
 import ../calendar/period { Boundary, Period }
-import ./meaning { is_replaced, outranks }
+import ./meaning { can_replace, is_locked_in_both, is_replaced, outranks }
 import ./precedence { ranked_versions }
-import ./records { History, Record, Rules, are_grouped, are_versions_of }
+import ./records { History, Record, Rules, are_grouped, are_versions_of, locked_days }
 
 // The replaced days of the record at this position are just those from the cutoff on.
 spec fn is_cutoff<K: Key + Copy>(cutoff: Int, records: [Record<K>], rules: Rules, at: Int) -> Bool {
@@ -23,17 +23,15 @@ pub spec fn are_cutoffs<K: Key + Copy>(
     and every at, record in records { is_cutoff(cutoffs[at], records, rules_for(record.key), at) }
 }
 
-// The cutoff is the record's end, or the earliest start of a version that outranks it, if sooner.
+// The cutoff is the record's end, or if sooner, the first start of a version that can replace it.
 spec fn is_earliest_start<K: Key + Copy>(cutoff: Int, records: [Record<K>], at: Int) -> Bool {
   0 <= at < records.size
     and cutoff <= records[at].period.end
     and (every other, rival in records {
-      if rival.key == records[at].key and outranks(records, other, at) {
-        cutoff <= rival.period.start
-      }
+      if can_replace(records, other, at) { cutoff <= rival.period.start }
     })
     and (cutoff == records[at].period.end or any other, rival in records {
-      rival.key == records[at].key and outranks(records, other, at) and cutoff == rival.period.start
+      can_replace(records, other, at) and cutoff == rival.period.start
     })
 }
 
@@ -44,6 +42,30 @@ proof fn starts_replace<K: Key + Copy>(cutoff: Int, records: [Record<K>], rules:
   claim is_cutoff(cutoff, records, rules, at)
 
   prove every rival in records { rival.period.has(rival.period.start) }
+}
+
+// A version that isn't yet replaced shares only locked days with those that outrank it.
+pub proof fn outranked_days_are_locked<K: Key + Copy>(
+  cutoffs: [Boundary],
+  records: [Record<K>],
+  rules_for: pure fn(K) -> Rules,
+) {
+  require are_cutoffs(cutoffs, records, rules_for)
+  claim every at, record in records {
+    every other, rival in records {
+      every day: Int {
+        if rival.key == record.key
+            and outranks(records, other, at)
+            and record.period.has(day)
+            and rival.period.has(day)
+            and cutoffs[other] <= day < cutoffs[at] {
+          record.is_locked(day)
+        }
+      }
+    }
+  } by {
+    prove not can_replace(records, other, at)
+  }
 }
 
 // Each record's cutoff, by its position.
@@ -84,8 +106,9 @@ internal fn cutoffs_of<K: Key + Copy>(
   cutoffs
 }
 
-// No version starts before one that it's preferred to, so only the next in rank can be the first to
-// replace a version.
+// A version is replaced by a preferred one that has a day which isn't locked in both, or that
+// starts later and just after a day of its own locks. No version starts before one that it's
+// preferred to, so only the next in rank of each kind matters.
 fn cut_off_versions<K: Key + Copy>(
   edit cutoffs: [Boundary],
   records: [Record<K>],
@@ -106,12 +129,14 @@ fn cut_off_versions<K: Key + Copy>(
   }
 
   ranked = ranked_versions(records, key, history)
-  for rank in 1..ranked.size {
-    invariant every done in 0..rank - 1 {
+  unlocked = next_unlocked(records, ranked)
+  after_locks = next_after_locks(records, ranked)
+  for rank, at in ranked {
+    invariant every done in 0..rank {
       is_earliest_start(cutoffs[ranked[done]], records, ranked[done])
     }
 
-    invariant every later in rank - 1..ranked.size {
+    invariant every later in rank..ranked.size {
       cutoffs[ranked[later]] == (old cutoffs)[ranked[later]]
     }
 
@@ -119,9 +144,96 @@ fn cut_off_versions<K: Key + Copy>(
       record.key == key or cutoffs[other] == (old cutoffs)[other]
     }
 
-    (at, next) = (ranked[rank - 1], ranked[rank])
-    cutoffs[at] = min(records[at].period.end, records[next].period.start)
+    next = min(unlocked[rank], after_locks[rank])
+    prove every before in 0..next { not can_replace(records, ranked[before], at) }
+    if ranked.get(next) is some(rival) {
+      prove can_replace(records, rival, at)
+      cutoffs[at] = min(records[at].period.end, records[rival].period.start)
+    }
+
+    prove is_earliest_start(cutoffs[at], records, at)
   }
+}
+
+spec fn is_next_unlocked<K: Key + Copy>(
+  next: Int,
+  records: [Record<K>],
+  ranked: [Size],
+  rank: Int,
+) -> Bool {
+  (every at in ranked { at < records.size })
+    and 0 <= rank < next <= ranked.size
+    and (every later in rank + 1..next {
+      is_locked_in_both(records[ranked[later]], records[ranked[rank]])
+    })
+    and (next == ranked.size or not is_locked_in_both(records[ranked[next]], records[ranked[rank]]))
+}
+
+// For each rank, the next whose version has a day that isn't locked in both, or else `ranked.size`.
+fn next_unlocked<K: Key + Copy>(records: [Record<K>], ranked: [Size]) -> List<Int> {
+  proved require every at in ranked { at < records.size }
+  claim result.size == ranked.size
+    and every rank, next in result { is_next_unlocked(next, records, ranked, rank) }
+
+  is_all_locked = ranked.map(at => locked_days(records[at]).has_all(records[at].period))
+  var found = List.filled(ranked.size, 0)
+  for rank in reverse 0..ranked.size {
+    invariant every done in rank..ranked.size {
+      is_next_unlocked(found[done], records, ranked, done)
+    }
+
+    locked = locked_days(records[ranked[rank]])
+    var next = rank + 1
+    while next < ranked.size
+        and is_all_locked[next]
+        and locked.has_all(records[ranked[next]].period) {
+      decreases ranked.size - next
+      invariant rank < next <= ranked.size and every later in rank + 1..next {
+        is_locked_in_both(records[ranked[later]], records[ranked[rank]])
+      }
+
+      // All that it passed over are within its days. Trying them again would be quadratic.
+      next = found[next]
+    }
+
+    found[rank] = next
+  }
+
+  found
+}
+
+// The rival starts later than the record, and one of its own locks has the day before.
+spec fn starts_after_lock<K: Key + Copy>(rival: Record<K>, record: Record<K>) -> Bool {
+  rival.period.start > record.period.start and covers(rival.locks, rival.period.start - 1)
+}
+
+// For each rank, the next whose version starts later, and just after a day of its own locks, or
+// else `ranked.size`.
+fn next_after_locks<K: Key + Copy>(records: [Record<K>], ranked: [Size]) -> List<Int> {
+  proved require every at in ranked { at < records.size }
+  proved require every i in 0..ranked.size {
+    every j in 0..i {
+      records[ranked[j]].period.start <= records[ranked[i]].period.start
+    }
+  }
+
+  claim result.size == ranked.size and every rank, next in result {
+    rank < next <= ranked.size
+      and (every before in 0..next {
+        not starts_after_lock(records[ranked[before]], records[ranked[rank]])
+      })
+      and (next == ranked.size or starts_after_lock(records[ranked[next]], records[ranked[rank]]))
+  }
+
+  var found = List<Int>()
+  for next, at in ranked {
+    start = records[at].period.start
+    if not records[at].locks.any(lock => lock.start < start <= lock.end) { continue }
+    found.grow_to(ranked.partition_point(own => records[own].period.start < start), next)
+  }
+
+  found.grow_to(ranked.size, ranked.size)
+  found
 }
 
 // The days of a period that come before the cutoff, if there are any.

@@ -309,3 +309,80 @@ proof fn exact_lists_agree(
   require are_exact_findings(found, repaired, rules) and has_exact_faults(plan, records, rules)
   claim lists_the_same_faults(plan.remaining_faults, found, pieces)
 }
+
+// A key with a locked version isn't at risk, and of two versions, one outranks the other.
+proof fn is_held_alone(
+  records: [Record<Text>],
+  rules_for: pure fn(Text) -> Rules,
+  at: Int,
+  day: Int,
+) {
+  require can_be_held(records, rules_for, at, day) and rules_for(records[at].key).no_overlap
+  claim every other, rival in records {
+    if other != at and rival.key == records[at].key {
+      not rival.is_locked(day) and not can_be_held(records, rules_for, other, day)
+    }
+  }
+
+  alone = records[at..at + 1].map(record => record.key)
+  prove alone.has(records[at].key) and not can_exist_together(records, rules_for, alone, day)
+}
+
+// Each repaired record is part of its original, with the same locks, and doesn't start just after
+// one of its original's locked days.
+spec fn keep_their_locks(
+  repaired: [Record<Text>],
+  pieces: [Piece],
+  records: [Record<Text>],
+) -> Bool {
+  are_copies(repaired, pieces, records) and every i, piece in pieces {
+    identical(repaired[i].locks, records[piece.record].locks)
+      and piece.period.is_within(records[piece.record].period)
+      and not records[piece.record].is_locked(piece.period.start - 1)
+  }
+}
+
+// If a key's only overlaps are locked, a piece that ends another lies within its locked days. So it
+// starts just after a day of its own locks, where its original did, and that ended the other too.
+proof fn was_replaced_already(
+  records: [Record<Text>],
+  pieces: [Piece],
+  repaired: [Record<Text>],
+  rules: Rules,
+  i: Int,
+  day: Int,
+) {
+  require keep_their_locks(repaired, pieces, records)
+  require is_replaced(repaired, rules, i, day) and not repaired[i].is_locked(day)
+  require every j, rival in repaired {
+    every shared_day: Int {
+      if rival.key == repaired[i].key and shares_day(repaired, j, shared_day) {
+        rival.is_locked(shared_day)
+      }
+    }
+  }
+
+  claim is_replaced(records, rules, pieces[i].record, day)
+
+  prove every j, rival in repaired {
+    if can_replace(repaired, j, i) and rival.period.start <= day {
+      is_replaced(records, rules, pieces[i].record, day)
+    }
+  } by {
+    prove j != i and rival.key == repaired[i].key and repaired[i].period.start <= rival.period.start
+    prove every shared_day: Int {
+      if rival.period.has(shared_day) and repaired[i].period.has(shared_day) {
+        shares_day(repaired, i, shared_day) and shares_day(repaired, j, shared_day)
+      }
+    }
+
+    prove not rival.period.has(day)
+    prove is_locked_in_both(rival, repaired[i])
+    prove repaired[i].period.start < rival.period.start
+      and covers(rival.locks, rival.period.start - 1)
+    prove records[pieces[j].record].period.start == rival.period.start
+    prove can_replace(records, pieces[j].record, pieces[i].record)
+    prove records[pieces[i].record].period.has(rival.period.start)
+      and records[pieces[j].record].period.has(rival.period.start)
+  }
+}

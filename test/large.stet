@@ -57,6 +57,18 @@ fn run_with_replaced_versions(size: Int) {
     rules: stay_ended,
   )
 
+  // No version replaces another here, so each has to be compared with all that are preferred.
+  half = size / 2
+  long_and_short =
+    List.filled(half, record(0, 0, half, [])) + List.filled_by(half, n => record(0, n, n + 1, []))
+  expect_counts(
+    "versions that are each wholly locked",
+    long_and_short.map(own => Record { ..own, locks: [own.period] }),
+    findings: 2 * half - 1,
+    repairs: 0,
+    rules: stay_ended,
+  )
+
   // Each leaver has a row that was never closed, and is paid for longer than the last row lasts.
   count = size / 3
   leavers = List.filled_by(count, n => n).flat_map(n => {

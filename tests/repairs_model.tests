@@ -128,12 +128,24 @@ fn replaced_on(world: World, day: Int) -> List<Bool> {
     for shared_day in 0..=day {
       versions = versions_on(records, key, shared_day)
       for at in versions {
-        if preferred(records, versions) != at { is_replaced[at] = true }
+        for rival in versions {
+          if preferred(records, [at, rival]) != at and not is_excused(records[rival], records[at]) {
+            is_replaced[at] = true
+          }
+        }
       }
     }
   }
 
   is_replaced
+}
+
+// Whether this version, though it's preferred, doesn't replace the other.
+fn is_excused(version: Record<Name>, other: Record<Name>) -> Bool {
+  days = List.filled_by(small_day_count, day => day).filter(day => has_day(version.period, day))
+  days.all(day => count_on(version.locks, day) > 0 and count_on(other.locks, day) > 0)
+    and (version.period.start == other.period.start
+      or count_on(version.locks, version.period.start - 1) == 0)
 }
 
 // The positions of the records that are held on that day, in order.
@@ -231,9 +243,12 @@ fn expect_no_second_repairs(world: World, plan: Plan<Name>, repaired: [Record<Na
     for day in 0..small_day_count {
       if not has_day(cut.period, day) { continue }
       is_replaced = replaced_on(world, day)
-      expect plan.held.any(hold => has_day(hold.period, day) and is_replaced[hold.record])
-      expect plan.remaining_faults.any(fault => {
-        fault.problem is not :overlap(_, _) and has_day(fault.period, day)
+      held = plan.held.filter(hold => has_day(hold.period, day) and is_replaced[hold.record])
+      expect held.size > 0 and plan.remaining_faults.any(fault => match fault.problem {
+        // This is NOTES.md's open question.
+        :overlap(earlier, later) =>
+          held.size > 1 and held.any(hold => hold.record == earlier or hold.record == later)
+        else => has_day(fault.period, day)
       })
     }
   }

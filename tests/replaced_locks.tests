@@ -6,7 +6,7 @@ import ./payroll { carried_out, plan_for, row, span, texts, year }
 const stay_ended = Rules { no_overlap: true, replaced_stay_ended: true }
 
 fn rules_for(key: Text) -> Rules {
-  if key == "Ann" { stay_ended } else { Rules {} }
+  if key == "Ann" or key == "Bo" { stay_ended } else { Rules {} }
 }
 
 test "a replaced version keeps its locked days, and loses those on either side" {
@@ -158,4 +158,28 @@ test "a broken version that's held along with a replaced day may be cut in a sec
   again = suggest_repairs(carried_out(plan, records), rules_for)
   expect texts(again.repairs) == ["Job: remove record 4"]
   expect again.remaining_faults.is_empty()
+}
+
+// This is NOTES.md's open question.
+test "a held day of a version that's left overlapping may be cut in a second plan too" {
+  closed = span("", "2025-12-31")
+  records: List<Record<Text>> = [
+    row("Ann", span("2020-01-01", ""), locks: [closed]),
+    row("Ann", year(2024), locks: [closed]),
+    row("Bo", span("2020-01-01", "")),
+    row("Bo", year(2024)),
+    row("Job", year(2026), ["Ann"]),
+    row("Job", year(2026), ["Bo"]),
+    row("Pay", year(2026), ["Job"], locks: [year(2026)]),
+  ]
+
+  plan = suggest_repairs(records, rules_for)
+  expect plan.held.map(hold => hold.record) == [0, 2, 4, 5]
+  expect texts(plan.remaining_faults)
+    == ["Ann: records 0 and 1 overlap from 2024-01-01 through 2024-12-31"]
+
+  // Bo's 2026 is now a version of its own, so Job isn't at risk, and Ann's isn't needed.
+  again = suggest_repairs(carried_out(plan, records), rules_for)
+  expect texts(again.repairs)
+    == ["Ann: trim record 0 to run from 2020-01-01 through 2025-12-31", "Job: remove record 5"]
 }
