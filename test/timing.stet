@@ -1,7 +1,7 @@
 // Times the two calls for the scripts, and stops one that takes too long for its input.
 
 import cores
-import periods { Period, Record, Rules }
+import periods { Period, Plan, Record, Rules }
 import tasks
 
 pub const strict = Rules { continuous: true, no_overlap: true }
@@ -50,6 +50,23 @@ pub fn run_in_time(shape: Str, records: [Record<Text>], rules: Rules = strict) -
   )
 
   Counts { findings, repairs }
+}
+
+pub fn plan_within(
+  shape: Str,
+  records: [Record<Text>],
+  rules: Rules,
+  limits: tasks.Limits,
+) -> Plan<Text> {
+  started = Clock.monotonic()
+  plan = tasks.isolated(limits, f: () => {
+    cores.compute(() => periods.suggest_repairs(records, _ => rules)) else panic("it was canceled")
+  }) catch tasks.StopReport(report) {
+    panic("{shape}: {report}")
+  }
+
+  Console.print("{shape}: planned in {Clock.monotonic() - started}")
+  plan
 }
 
 // Returns none if the time runs out. CPU time depends less on the machine's load than the clock's.
