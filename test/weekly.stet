@@ -4,29 +4,67 @@
 import periods { Period, Record, Rules }
 import random
 import tasks { Limits }
-import ./timing { plan_within, record }
+import ./timing { plan_within, record, stay_ended }
 
 // The key that has a row for the first five days of each week.
 const desk = -1
 
-fn main() { plan_a_shuffled_ladder() }
+type Reordering = ten_swaps | shuffle
 
-fn plan_a_shuffled_ladder() {
-  var records = weekdays(260), order = List.filled_by(2_000, n => n), rng = random.new(3)
-  for week in 0..260 {
-    rng.shuffle(edit order)
+// Each person's rows for a week: one, one that's never closed, or two with different targets.
+type Rows = closed | never_closed | doubled
+
+data Ladder {
+  people: Int,
+  weeks: Int,
+  reordering: Reordering = :shuffle,
+  rows: Rows = :closed,
+  is_held: Bool = false,  // Each week, a locked record refers to the last person.
+}
+
+fn main() {
+  plan_ladder(Ladder { people: 2_000, weeks: 260 }, 20s)
+  for reordering in Reordering.all {
+    for rows in Rows.all {
+      for is_held in [false, true] {
+        plan_ladder(Ladder { people: 300, weeks: 500, reordering, rows, is_held }, 8s)
+      }
+    }
+  }
+}
+
+// Each of the people's rows keeps five days, or seven if it's held.
+fn plan_ladder(ladder: Ladder, limit: Duration) {
+  var records = List<Record<Text>>(), others = weekdays(ladder.weeks)
+  var order = List.filled_by(ladder.people, n => n), rng = random.new(3)
+  for start in 0..7 * ladder.weeks by 7 {
+    match ladder.reordering {
+      :ten_swaps => for _ in 0..10 { order.swap(rng.below(order.size), rng.below(order.size)) }
+      :shuffle => rng.shuffle(edit order)
+    }
+
+    end = if ladder.rows is :never_closed { 7 * ladder.weeks } else { start + 7 }
     for place, person in order {
-      records.push(record(person, 7 * week, 7 * week + 7, [order.get(place - 1) else desk]))
+      records.push(record(person, start, end, [order.get(place - 1) else desk]))
+      if ladder.rows is :doubled {
+        records.push(record(person, start, end, [order.get(place - 2) else desk]))
+      }
+    }
+
+    if ladder.is_held {
+      others.push(locked(record(ladder.people, start, start + 7, order.last_items(1))))
     }
   }
 
-  plan = plan_within("a shuffled ladder", records, Rules {}, Limits { cpu: :total(20s) })
-  if plan.repairs.size != 520_000 { panic("got {plan.repairs.size} repairs") }
-  for repair in plan.repairs {
-    start = records[repair.record].period.start
-    if repair.change != :trim(Period { start, end: start + 5 }) { panic("got {repair}") }
+  rules = if ladder.rows is :never_closed { stay_ended } else { Rules {} }
+  plan = plan_within("{ladder}", records + others, rules, Limits { cpu: :total(limit) })
+  for at, own in records {
+    kept = Period { ..own.period, end: own.period.start + if ladder.is_held { 7 } else { 5 } }
+    if plan.kept[at] != [kept] { panic("record {at} keeps {plan.kept[at]}") }
   }
 }
+
+fn locked(own: Record<Text>) -> Record<Text> { Record { ..own, locks: [own.period] } }
 
 fn weekdays(weeks: Int) -> List<Record<Text>> {
   List.filled_by(weeks, week => record(desk, 7 * week, 7 * week + 5, []))
