@@ -1,6 +1,6 @@
 // Sets of days, such as all those on which some version of a key is valid.
 
-import ./period { Period, calendar_end, calendar_start }
+import ./period { Period, all_time, calendar_end, calendar_start }
 
 part days_lemmas
 
@@ -58,16 +58,17 @@ pub fn Days.covered_parts(self, period: Period) -> List<Period> {
   })
 }
 
-// Whether some day of the period is in this set.
-pub fn Days.meets(self, period: Period) -> Bool {
-  claim result == any day: Int { period.has(day) and @has(day) }
+// The shortest part of a period that has all of its days in this set, or none if there aren't any.
+pub fn Days.bounds_in(self, period: Period) -> Period? {
+  claim if result is some(bounds) { bounds.is_within(period) }
+  claim every day: Int {
+    if period.has(day) and @has(day) { result is some(bounds) and bounds.has(day) }
+  }
 
   first = @periods.partition_point(own => own.end <= period.start)
-  own = @periods.get(first) else return false
-
-  // If the two share any day, they share this one.
-  prove own.has(max(own.start, period.start))
-  own.start < period.end
+  end = @periods.partition_point(own => own.start < period.end)
+  if first == end { return none }
+  period.overlap(Period { start: @periods[first].start, end: @periods[end - 1].end })
 }
 
 // Whether every day of the period is in this set.
@@ -139,7 +140,14 @@ pub fn Days.intersection(self, other: Days) -> Days {
 pub fn Days.without(self, other: Days) -> Days {
   claim every day: Int { result.has(day) == (@has(day) and not other.has(day)) }
 
-  Days.of(@periods.flat_map(period => other.uncovered_parts(period)))
+  // It goes by the shorter list, so that taking a few days from a long history is quick.
+  if other.is_empty() {
+    self
+  } else if @periods.size <= other.periods.size {
+    Days.of(@periods.flat_map(period => other.uncovered_parts(period)))
+  } else {
+    @intersection(Days { periods: other.uncovered_parts(all_time) })
+  }
 }
 
 // The days that are missing between the first and the last.

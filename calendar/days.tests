@@ -27,10 +27,12 @@ test "each day of a period is in one covered or uncovered part" (
   }
 }
 
-test "a set meets a period that shares one day with it, but not one that merely touches it" {
+test "a set has bounds in a period that shares a day with it, but not in one that merely touches" {
   days = Days.of([in_2026("02-01", "02-28"), in_2026("04-01", "04-30")])
-  expect days.meets(each(in_2026("02-28", "03-31"), in_2026("03-01", "04-01")))
-  expect not days.meets(each(in_2026("03-01", "03-31"), in_2026("05-01", "05-31")))
+  expect days.bounds_in(in_2026("02-28", "03-31")) == in_2026("02-28", "02-28")
+  expect days.bounds_in(in_2026("03-01", "04-01")) == in_2026("04-01", "04-01")
+  expect days.bounds_in(in_2026("01-01", "04-15")) == in_2026("02-01", "04-15")
+  expect days.bounds_in(each(in_2026("03-01", "03-31"), in_2026("05-01", "05-31"))) is none
 }
 
 test "two sets combine day by day, whichever has more periods" (
@@ -40,10 +42,12 @@ test "two sets combine day by day, whichever has more periods" (
 ) {
   (left, right) = (one.map(small => small.period()), other.map(small => small.period()))
   both = Days.of(left).intersection(Days.of(right))
+  left_only = Days.of(left).without(Days.of(right))
   neither = parts_in_neither(Days.of(left), Days.of(right), asked.period())
   for day in 0..small_day_count {
     (in_left, in_right) = (count_on(left, day) > 0, count_on(right, day) > 0)
     expect count_on(both.periods, day) == Int(in_left and in_right)
+    expect count_on(left_only.periods, day) == Int(in_left and not in_right)
     expect count_on(neither, day)
       == Int(has_day(asked.period(), day) and not in_left and not in_right)
   }

@@ -14,6 +14,8 @@ pub type Boundary = Int where calendar_start <= it <= calendar_end
 // reaches the edge of the calendar, so two periods are equal exactly when they have the same days.
 pub data Period { start: Boundary, end: Boundary } where start < end
 
+pub const all_time = Period { start: calendar_start, end: calendar_end }
+
 pub type PeriodError = empty | ends_before_start
 
 PeriodError is Shown {

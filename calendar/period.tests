@@ -16,7 +16,7 @@ test "an inclusive end and the exclusive end after it give the same period" {
 }
 
 test "an open side reaches the edge of the calendar" {
-  all_time = Period.inclusive(none, none)
+  expect all_time == Period.inclusive(none, none)
   expect all_time == Period.exclusive(none, none)
   expect all_time == Period.inclusive(date("0000-01-01"), date("9999-12-31"))
   expect all_time.first_day() is none and all_time.last_day() is none

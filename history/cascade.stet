@@ -3,16 +3,15 @@
 
 import ../calendar/days { Days, covers, has_fewer_days, parts_in_neither }
 import ../calendar/period { Boundary, Period }
+import ./links { Links, are_links, is_within, links_of, lists_dependents, lists_versions }
 import ./meaning { can_exist_together, is_at_risk }
 import ./records {
   History, Record, Rules, are_grouped, are_versions_of, exists_on, has_days_of, is_alive,
-  locked_days,
+  has_locked_version, locked_days, locked_in_any,
 }
 import ./replacement { are_cutoffs, replaced_parts, unreplaced_part }
 import ./schedule { Schedule }
-
-// The history at position `at` has this version, with this period, which refers to some target.
-pub data Dependent { at: Int, version: Size, period: Period }
+import ./timeline { Span, Timeline, lists }
 
 // The record is valid on that day. It's locked, or isn't yet replaced and has all of its targets.
 pub spec fn is_supported<K: Key + Copy>(
@@ -50,36 +49,32 @@ spec fn is_settled<K: Key + Copy>(
   }
 }
 
-// Some version of the source refers to the target on one of these days.
-spec fn relies_on<K: Key + Copy>(records: [Record<K>], source: K, target: K, days: Days) -> Bool {
-  any record in records {
-    record.key == source and record.references.has(target) and days.meets(record.period)
+// Some version of the source that isn't yet replaced refers to the target on that day.
+spec fn relies_on<K: Key + Copy>(
+  records: [Record<K>],
+  cutoffs: [Boundary],
+  source: K,
+  target: K,
+  day: Int,
+) -> Bool {
+  cutoffs.size == records.size and any at, record in records {
+    record.key == source
+      and record.references.has(target)
+      and record.period.has(day)
+      and day < cutoffs[at]
   }
 }
 
-pub spec fn lists_dependents<K: Key + Copy>(
-  dependents: [List<Dependent>],
-  histories: Map<K, History>,
+// Each period has just its record's days before the cutoff.
+spec fn are_unreplaced<K: Key + Copy>(
+  periods: [Period?],
   records: [Record<K>],
+  cutoffs: [Boundary],
 ) -> Bool {
-  dependents.size == histories.size and every target, own in dependents {
-    every version, record in records {
-      if record.references.has(histories.key_at(target)) {
-        histories.position(record.key) is some(at)
-          and own.has(Dependent { at, version, period: record.period })
-      }
+  periods.size == cutoffs.size == records.size and every at, record in records {
+    every day: Int {
+      is_within(periods, at, day) == (record.period.has(day) and day < cutoffs[at])
     }
-  }
-}
-
-// Each of these versions does refer to the key.
-pub spec fn all_refer_to<K: Key + Copy>(
-  dependents: [Dependent],
-  records: [Record<K>],
-  key: K,
-) -> Bool {
-  every dependent in dependents {
-    dependent.version < records.size and records[dependent.version].references.has(key)
   }
 }
 
@@ -128,22 +123,34 @@ spec fn has_all_supported_days<K: Key + Copy>(
   }
 }
 
-// What holds between any two steps. No history has lost too much, and each is settled or due.
+// What holds between any two steps. No history has lost too much, and its other days are supported
+// or due.
 spec fn is_on_course<K: Key + Copy>(
   histories: Map<K, History>,
-  is_due: [Bool],
+  schedule: Schedule,
   records: [Record<K>],
   cutoffs: [Boundary],
-  dependents: [List<Dependent>],
 ) -> Bool {
   are_grouped(histories, records)
     and has_all_possible_days(histories, records, cutoffs)
     and has_all_supported_days(histories, records, cutoffs)
-    and lists_dependents(dependents, histories, records)
-    and is_due.size == histories.size
+    and schedule.due.size == histories.size
     and every at in 0..histories.size {
-      is_due[at] or is_settled(histories, records, cutoffs, histories.key_at(at))
+      every day: Int {
+        schedule.is_due(at, day)
+          or not is_unsupported(histories, records, cutoffs, histories.key_at(at), day)
+      }
     }
+}
+
+spec fn is_unsupported<K: Key + Copy>(
+  histories: Map<K, History>,
+  records: [Record<K>],
+  cutoffs: [Boundary],
+  key: K,
+  day: Int,
+) -> Bool {
+  is_alive(histories, key, day) and not has_support(histories, records, cutoffs, key, day)
 }
 
 // The histories have just the days that survive the cuts for replaced days and broken references.
@@ -237,116 +244,170 @@ internal fn drop_unsupported_days<K: Key + Copy>(
   claim are_final(histories, records, cutoffs)
   claim terminates
 
-  dependents = dependents_of(histories, records)
-  var schedule = schedule_for(histories, records, dependents)
-  while schedule.next() is some(at) {
+  unreplaced = unreplaced_parts(records, cutoffs)
+  links = links_of(histories, records, unreplaced)
+  locked = locked_by_history(histories, records)
+  var schedule = links.schedule(records)
+  while schedule.next() is some((at, due)) {
     // Each step either cuts a day or leaves less due.
     decreases (total_days(histories), schedule.due_count())
-    invariant is_on_course(histories, schedule.is_due, records, cutoffs, dependents)
+    invariant histories.keys() == (old histories).keys()
+    invariant is_on_course(histories, schedule, records, cutoffs)
 
-    lost = shrink(edit histories, records, cutoffs, at) else continue
-    schedule.mark_due(affected_by(lost, dependents[at]))
-  }
-}
+    spec key = histories.key_at(at)
+    prove key == (old histories).key_at(at)
+    doubtful = histories.value_at(at).days.intersection(due).without(locked[at])
+    prove every day: Int {
+      doubtful.has(day)
+        == (due.has(day)
+          and is_alive(histories, key, day)
+          and not has_locked_version(records, key, day))
+    }
 
-pub fn schedule_for<K: Key + Copy>(
-  histories: Map<K, History>,
-  records: [Record<K>],
-  dependents: [List<Dependent>],
-) -> Schedule {
-  claim result.is_due == List.filled(dependents.size, true)
+    lost = unsupported_days(doubtful, links.versions[at], histories, records)
+    prove lists_versions(links.versions[at].spans, records, unreplaced, key)
+    prove every day: Int {
+      lost.has(day) == (due.has(day) and is_unsupported(histories, records, cutoffs, key, day))
+    }
 
-  costs = List.filled_by(histories.size, at => {
-    cost_of_settling(histories.value_at(at), records, dependents[at])
-  })
-
-  Schedule(dependents.map(own => own.map(dependent => dependent.at)), costs)
-}
-
-// Roughly how many steps it takes to work out this history again, and pass on what changed.
-fn cost_of_settling<K>(history: History, records: [Record<K>], dependents: [Dependent]) -> Size {
-  history.versions.sum(at => 1 + records[at].references.size + records[at].locks.size)
-    + dependents.size
-}
-
-// The positions of the dependents that were valid on a day that their target lost.
-fn affected_by(lost: Days, dependents: [Dependent]) -> List<Int> {
-  claim every dependent in dependents {
-    if lost.meets(dependent.period) { result.has(dependent.at) }
-  }
-
-  dependents.filter(dependent => lost.meets(dependent.period)).map(dependent => dependent.at)
-}
-
-// For each history, the versions that refer to it.
-pub fn dependents_of<K: Key + Copy>(
-  histories: Map<K, History>,
-  records: [Record<K>],
-) -> List<List<Dependent>> {
-  claim lists_dependents(result, histories, records)
-  claim every at, own in result { all_refer_to(own, records, histories.key_at(at)) }
-
-  var dependents = List.filled(histories.size, List<Dependent>())
-  for version, record in records {
-    source = histories.position(record.key) else panic("every record has a history")
-    dependent = Dependent { at: source, version, period: record.period }
-    for done, target in record.references {
-      invariant every at, own in dependents {
-        if record.references[..done].has(histories.key_at(at)) { own.has(dependent) }
+    if lost.is_empty() { continue }
+    affected = affected_by(lost, links.dependents[at], links.owners)
+    prove lists_dependents(links.dependents[at].spans, records, unreplaced, key)
+    prove every other in 0..histories.size {
+      every day: Int {
+        if lost.has(day) and relies_on(records, cutoffs, histories.key_at(other), key, day) {
+          lists(affected, other, day)
+        }
       }
+    }
 
-      if histories.position(target) is some(at) { dependents[at].push(dependent) }
+    shrink(edit histories, records, cutoffs, at, lost)
+    schedule.mark_due(affected)
+  }
+}
+
+fn unreplaced_parts<K: Key + Copy>(records: [Record<K>], cutoffs: [Boundary]) -> List<Period?> {
+  proved require cutoffs.size == records.size
+  claim are_unreplaced(result, records, cutoffs)
+
+  List.filled_by(records.size, at => unreplaced_part(records[at].period, cutoffs[at]))
+}
+
+fn locked_by_history<K: Key + Copy>(
+  histories: Map<K, History>,
+  records: [Record<K>],
+) -> List<Days> {
+  proved require are_grouped(histories, records)
+  claim result.size == histories.size and every at, days in result {
+    every day: Int {
+      days.has(day) == has_locked_version(records, histories.key_at(at), day)
     }
   }
 
-  dependents
+  List.filled_by(histories.size, at => {
+    locked_in_any(records, histories.key_at(at), histories.value_at(at))
+  })
 }
 
-// Cuts one history down to its versions' supported days, and returns those that it lost, if any.
+// The record is locked on that day, or has all of its targets.
+spec fn is_sound<K: Key + Copy>(histories: Map<K, History>, record: Record<K>, day: Int) -> Bool {
+  record.is_locked(day) or every target in record.references { is_alive(histories, target, day) }
+}
+
+// Those of these days on which none of the versions is sound.
+fn unsupported_days<K: Key + Copy>(
+  days: Days,
+  versions: Timeline,
+  histories: Map<K, History>,
+  records: [Record<K>],
+) -> Days {
+  claim every day: Int {
+    result.has(day)
+      == (days.has(day) and not any at, record in records {
+        versions.has(at, day) and is_sound(histories, record, day)
+      })
+  }
+
+  sound =
+    versions.meeting(days).flat_map(own => sound_parts(histories, records[own.at], own.period))
+  days.without(Days.of(sound))
+}
+
+fn sound_parts<K: Key + Copy>(
+  histories: Map<K, History>,
+  record: Record<K>,
+  period: Period,
+) -> List<Period> {
+  claim every day: Int {
+    covers(result, day) == (period.has(day) and is_sound(histories, record, day))
+  }
+
+  locked = locked_days(record)
+  lost = record.references.flat_map(target => lost_parts(histories, target, period, locked))
+  Days.of(lost).uncovered_parts(period)
+}
+
+// The histories of the dependents that relied on a day that their target lost, and when they did.
+fn affected_by(lost: Days, dependents: Timeline, owners: [Int]) -> List<Span> {
+  claim every at, owner in owners {
+    every day: Int {
+      if lost.has(day) and dependents.has(at, day) { lists(result, owner, day) }
+    }
+  }
+
+  dependents.meeting(lost).map(dependent => Span { ..dependent, at: owners[dependent.at] })
+}
+
+// Takes some unsupported days out of one history.
 fn shrink<K: Key + Copy>(
   edit histories: Map<K, History>,
   records: [Record<K>],
   cutoffs: [Boundary],
   at: Int,
-) -> Days? {
-  proved require cutoffs.size == records.size
+  lost: Days,
+) {
   proved require are_grouped(histories, records)
     and has_all_possible_days(histories, records, cutoffs)
   proved require has_all_supported_days(histories, records, cutoffs) and 0 <= at < histories.size
   spec key = (old histories).key_at(at)
+  proved require not lost.is_empty() and every day: Int {
+    if lost.has(day) { is_unsupported(histories, records, cutoffs, key, day) }
+  }
+
   claim are_grouped(histories, records) and has_all_possible_days(histories, records, cutoffs)
   claim histories.keys() == (old histories).keys()
   claim has_all_supported_days(histories, records, cutoffs)
-  claim total_days(histories) + Int(result is not none) <= total_days(old histories)
-  claim every other: K {
-    if (other == key or is_settled(old histories, records, cutoffs, other))
-        and not (result is some(lost) and relies_on(records, other, key, lost)) {
-      is_settled(histories, records, cutoffs, other)
-    }
-  }
+  claim total_days(histories) < total_days(old histories)
+  claim leaves_unsupported(old histories, histories, records, cutoffs, key, lost)
 
-  history = histories.value_at(at)
-  days = Days.union(
-    history.versions.map(version => supported_days(histories, records[version], cutoffs[version]))
-  )
-  prove are_versions_of(history.versions, records, key)
-
-  // These are just the days that the key has support for.
-  prove every day: Int {
-    days.has(day) == has_support(histories, records, cutoffs, key, day)
-  }
-
-  if days == history.days { return none }
-
-  lost = history.days.without(days)
-  proof has_fewer_days(days, history.days)
+  days = histories.value_at(at).days.without(lost)
+  prove lost.has(lost.periods[0].start) and not days.has(lost.periods[0].start)
+  proof has_fewer_days(days, histories.value_at(at).days)
   histories.value_at(at).days = days
   proof after_shrinking(old histories, histories, records, cutoffs, key, lost)
-  lost
 }
 
-// Cutting a history down to its supported days loses none that could be kept, and can only
-// unsettle the histories that relied on the lost ones.
+// A day is only left unsupported if it was before and hasn't gone, or if it relied on one that has.
+spec fn leaves_unsupported<K: Key + Copy>(
+  before: Map<K, History>,
+  after: Map<K, History>,
+  records: [Record<K>],
+  cutoffs: [Boundary],
+  key: K,
+  lost: Days,
+) -> Bool {
+  every other: K {
+    every day: Int {
+      if is_unsupported(after, records, cutoffs, other, day) {
+        (is_unsupported(before, records, cutoffs, other, day)
+            and not (other == key and lost.has(day)))
+          or (lost.has(day) and relies_on(records, cutoffs, other, key, day))
+      }
+    }
+  }
+}
+
+// Taking unsupported days from a history loses none that could be kept.
 proof fn after_shrinking<K: Key + Copy>(
   before: Map<K, History>,
   after: Map<K, History>,
@@ -358,25 +419,19 @@ proof fn after_shrinking<K: Key + Copy>(
   require has_all_possible_days(before, records, cutoffs)
     and has_all_supported_days(before, records, cutoffs)
   require every day: Int {
-    is_alive(after, key, day) == has_support(before, records, cutoffs, key, day)
-  }
-
-  require every day: Int {
-    lost.has(day) == (is_alive(before, key, day) and not is_alive(after, key, day))
+    if lost.has(day) { not has_support(before, records, cutoffs, key, day) }
   }
 
   require every other: K {
-    other == key or every day: Int { is_alive(after, other, day) == is_alive(before, other, day) }
+    every day: Int {
+      is_alive(after, other, day)
+        == (is_alive(before, other, day) and not (other == key and lost.has(day)))
+    }
   }
 
   claim has_all_possible_days(after, records, cutoffs)
     and has_all_supported_days(after, records, cutoffs)
-  claim every other: K {
-    if (other == key or is_settled(before, records, cutoffs, other))
-        and not relies_on(records, other, key, lost) {
-      is_settled(after, records, cutoffs, other)
-    }
-  }
+  claim leaves_unsupported(before, after, records, cutoffs, key, lost)
 }
 
 // The keys that survive on a day can exist together, so the others are just those at risk.

@@ -3,14 +3,15 @@
 // is called pinned.
 
 import ../calendar/days { Days, covers, has_fewer_days }
-import ../calendar/period { Period, calendar_end, calendar_start }
-import ./cascade { Dependent, all_refer_to, dependents_of, lists_dependents, schedule_for }
+import ../calendar/period { Period, all_time, calendar_end, calendar_start }
+import ./links { is_within, links_of, lists_dependents, lists_versions, targets_of }
 import ./meaning { are_in_order, can_be_held, is_at_risk, is_held, is_needed, is_pinned }
 import ./precedence { settle_overlaps }
 import ./records {
   History, Record, Rules, are_grouped, are_versions_of, exists_on, has_no_locks, is_alive,
   locked_days,
 }
+import ./timeline { Span, Timeline, lists }
 
 // A stretch of days that the record keeps because a locked or held day refers to its key.
 pub data Hold<K> { record: Size, key: K, period: Period }
@@ -104,21 +105,20 @@ spec fn is_on_course<K: Key + Copy>(
     }
 }
 
-// The key's versions are pinned on all the days that it's wanted, where they can be.
+// If the key is wanted on that day, its versions are pinned then, where they can be.
 spec fn is_served<K: Key + Copy>(
   pinned: [Days],
   records: [Record<K>],
   histories: Map<K, History>,
   eligible: [Days],
   key: K,
+  day: Int,
 ) -> Bool {
   pinned.size == records.size and every at, record in records {
-    every day: Int {
-      if record.key == key
-          and is_holdable(records, histories, eligible, at, day)
-          and is_wanted(pinned, records, key, day) {
-        pinned[at].has(day)
-      }
+    if record.key == key
+        and is_holdable(records, histories, eligible, at, day)
+        and is_wanted(pinned, records, key, day) {
+      pinned[at].has(day)
     }
   }
 }
@@ -229,40 +229,63 @@ fn pinned_days<K: Key + Copy>(
 ) -> List<Days> {
   proved require are_grouped(histories, records) and eligible.size == records.size
   claim is_on_course(result, records, histories, eligible)
-  claim every key, _ in histories { is_served(result, records, histories, eligible, key) }
+  claim every key, _ in histories {
+    every day: Int { is_served(result, records, histories, eligible, key, day) }
+  }
+
   claim terminates
 
-  dependents = dependents_of(histories, records)
+  periods = pinnable_periods(records, eligible)
+  links = links_of(histories, records, periods)
+  at_risk = List.filled_by(histories.size, at => days_at_risk(histories.value_at(at), records))
   var pinned = records.map(record => locked_days(record))
-  var schedule = schedule_for(histories, records, dependents)
+  var schedule = links.schedule(records)
   schedule.turn_back()  // Dependents come first here.
-  while schedule.next() is some(at) {
+  while schedule.next() is some((at, due)) {
     // Each step either holds a day or leaves less due.
     decreases (total_unpinned(pinned), schedule.due_count())
     invariant is_on_course(pinned, records, histories, eligible)
-    invariant schedule.is_due.size == histories.size and every other in 0..histories.size {
-      schedule.is_due[other]
-        or is_served(pinned, records, histories, eligible, histories.key_at(other))
+    invariant schedule.due.size == histories.size and every other in 0..histories.size {
+      every day: Int {
+        schedule.is_due(other, day)
+          or is_served(pinned, records, histories, eligible, histories.key_at(other), day)
+      }
     }
 
     spec key = histories.key_at(at)
     spec before = pinned
-    history = histories.value_at(at)
-    needed = needed_days(days_at_risk(history, records), dependents[at], pinned)
-    prove are_versions_of(history.versions, records, key)
+    needed = needed_days(at_risk[at].intersection(due), links.dependents[at], pinned)
+    prove are_versions_of(histories.value_at(at).versions, records, key)
+    prove lists_dependents(links.dependents[at].spans, records, periods, key)
     prove every day: Int {
       needed.has(day)
-        == (exists_on(records, key, day)
+        == (due.has(day)
+          and exists_on(records, key, day)
           and not is_alive(histories, key, day)
           and is_wanted(pinned, records, key, day))
     }
 
-    changed = hold_versions(edit pinned, history.versions, needed, eligible)
-    proof after_holding(before, pinned, records, histories, eligible, key, changed)
-    if not changed.is_empty() { schedule.mark_due(targets_of(changed, records, histories)) }
+    prove lists_versions(links.versions[at].spans, records, periods, key)
+    changed = hold_versions(edit pinned, links.versions[at].meeting(needed), needed, eligible)
+    proof after_holding(before, pinned, records, histories, eligible, key, due, changed)
+    if not changed.is_empty() { schedule.mark_due(wanted_by(changed, records, histories)) }
   }
 
   pinned
+}
+
+// For each record, a period with all the days that are locked or could be held.
+fn pinnable_periods<K>(records: [Record<K>], eligible: [Days]) -> List<Period?> {
+  proved require eligible.size == records.size
+  claim result.size == records.size and every at, record in records {
+    every day: Int {
+      if record.is_locked(day) or eligible[at].has(day) { is_within(result, at, day) }
+    }
+  }
+
+  List.filled_by(records.size, at => {
+    Days.union([locked_days(records[at]), copy eligible[at]]).bounds_in(all_time)
+  })
 }
 
 // The days on which a version is valid, but that the history has lost.
@@ -279,79 +302,98 @@ fn days_at_risk<K: Key + Copy>(history: History, records: [Record<K>]) -> Days {
 }
 
 // The days at risk on which one of the dependents is locked or held.
-fn needed_days(at_risk: Days, dependents: [Dependent], pinned: [Days]) -> Days {
-  proved require every dependent in dependents { dependent.version < pinned.size }
+fn needed_days(at_risk: Days, dependents: Timeline, pinned: [Days]) -> Days {
   claim every day: Int {
     result.has(day)
-      == (at_risk.has(day) and any dependent in dependents { pinned[dependent.version].has(day) })
+      == (at_risk.has(day) and any at, days in pinned { dependents.has(at, day) and days.has(day) })
+  }
+
+  wanted = dependents.meeting(at_risk).map(own => pinned_parts(pinned[own.at], own.period, at_risk))
+  at_risk.intersection(Days.union(wanted))
+}
+
+// A period's pinned days, though those that aren't at risk may be left out.
+fn pinned_parts(pinned: Days, period: Period, at_risk: Days) -> Days {
+  claim every day: Int {
+    if at_risk.has(day) { result.has(day) == (period.has(day) and pinned.has(day)) }
   }
 
   // A key with many dependents may be at risk in many stretches, and a record with many targets may
   // be pinned in many. Going by the shorter list keeps both from being quadratic.
-  wanted = dependents.map(dependent => {
-    days = pinned[dependent.version]
-    if days.periods.size <= at_risk.periods.size { days } else { days.intersection(at_risk) }
-  })
-
-  at_risk.intersection(Days.union(wanted))
+  if pinned.periods.size <= at_risk.periods.size {
+    Days.of(pinned.covered_parts(period))
+  } else {
+    pinned.intersection(Days.of(at_risk.covered_parts(period)))
+  }
 }
 
 // Pins each version on the needed days that it's eligible for. Returns those that gained a day.
 fn hold_versions(
   edit pinned: [Days],
-  versions: [Size],
+  versions: [Span],
   needed: Days,
   eligible: [Days],
-) -> List<Size> {
+) -> List<Span> {
   proved require eligible.size == pinned.size
   claim every at in 0..pinned.size {
     every day: Int {
       pinned[at].has(day)
         == ((old pinned)[at].has(day)
-          or (versions.has(at) and needed.has(day) and eligible[at].has(day)))
+          or (lists(versions, at, day) and needed.has(day) and eligible[at].has(day)))
     }
   }
 
-  claim every at in 0..pinned.size { result.has(at) or identical(pinned[at], (old pinned)[at]) }
+  claim lists_gains(result, old pinned, pinned)
   claim total_unpinned(pinned) + result.size <= total_unpinned(old pinned)
 
-  var changed = List<Size>()
+  var changed = List<Span>()
   for done, version in versions {
+    invariant lists_gains(changed, old pinned, pinned)
     invariant every at in 0..pinned.size {
       every day: Int {
         pinned[at].has(day)
           == ((old pinned)[at].has(day)
-            or (versions[..done].has(at) and needed.has(day) and eligible[at].has(day)))
+            or (lists(versions[..done], at, day) and needed.has(day) and eligible[at].has(day)))
       }
     }
 
-    held = needed.intersection(eligible[version])
-    if held.is_empty() { continue }
-    days = Days.union([copy pinned[version], held])
-    if days == pinned[version] { continue }
-    proof has_fewer_days(pinned[version], days)
-    pinned[version] = days
+    held = needed.intersection(Days.of(eligible[version.at].covered_parts(version.period)))
+    days = Days.union([copy pinned[version.at], held])
+    if days == pinned[version.at] { continue }
+    proof has_fewer_days(pinned[version.at], days)
+    pinned[version.at] = days
     changed.push(version)
   }
 
   changed
 }
 
-// The positions of the histories that these versions refer to.
-fn targets_of<K: Key + Copy>(
-  versions: [Size],
+// The spans have each day that a record has gained.
+spec fn lists_gains(spans: [Span], before: [Days], after: [Days]) -> Bool {
+  before.size == after.size and every at, days in after {
+    every day: Int {
+      if days.has(day) { before[at].has(day) or lists(spans, at, day) }
+    }
+  }
+}
+
+// The histories that these versions refer to, on the same days.
+fn wanted_by<K: Key + Copy>(
+  versions: [Span],
   records: [Record<K>],
   histories: Map<K, History>,
-) -> List<Int> {
+) -> List<Span> {
   claim every version, record in records {
     every at in 0..histories.size {
-      if versions.has(version) and record.references.has(histories.key_at(at)) { result.has(at) }
+      every day: Int {
+        if lists(versions, version, day) and record.references.has(histories.key_at(at)) {
+          lists(result, at, day)
+        }
+      }
     }
   }
 
-  versions.flat_map(
-    version => records[version].references.filter_map(target => histories.position(target))
-  )
+  versions.flat_map(own => targets_of(records[own.at], histories).map(at => Span { ..own, at }))
 }
 
 // Lists the pinned days that aren't locked.
@@ -389,15 +431,17 @@ proof fn after_holding<K: Key + Copy>(
   histories: Map<K, History>,
   eligible: [Days],
   key: K,
-  changed: [Size],
+  due: Days,
+  changed: [Span],
 ) {
   require is_on_course(before, records, histories, eligible) and after.size == before.size
-  require every at in 0..after.size { changed.has(at) or identical(after[at], before[at]) }
+  require lists_gains(changed, before, after)
   require every at, record in records {
     every day: Int {
       after[at].has(day)
         == (before[at].has(day)
           or (record.key == key
+            and due.has(day)
             and is_holdable(records, histories, eligible, at, day)
             and is_wanted(before, records, key, day)))
     }
@@ -405,9 +449,14 @@ proof fn after_holding<K: Key + Copy>(
 
   claim is_on_course(after, records, histories, eligible)
   claim every other: K {
-    if (other == key or is_served(before, records, histories, eligible, other))
-        and not any at, record in records { changed.has(at) and record.references.has(other) } {
-      is_served(after, records, histories, eligible, other)
+    every day: Int {
+      if ((other == key and due.has(day))
+            or is_served(before, records, histories, eligible, other, day))
+          and not any at, record in records {
+            lists(changed, at, day) and record.references.has(other)
+          } {
+        is_served(after, records, histories, eligible, other, day)
+      }
     }
   }
 }

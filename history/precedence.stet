@@ -2,7 +2,10 @@
 
 import ../calendar/days { Days }
 import ./meaning { outranks }
-import ./records { History, Record, Rules, are_grouped, are_versions_of, locked_days }
+import ./records {
+  History, Record, Rules, are_grouped, are_versions_of, has_locked_version, locked_days,
+  locked_in_any,
+}
 
 // Some version of the key keeps that day.
 pub spec fn is_kept<K: Key + Copy>(kept: [Days], records: [Record<K>], key: K, day: Int) -> Bool {
@@ -58,10 +61,6 @@ spec fn has_locked_days<K: Key + Copy>(kept: [Days], records: [Record<K>]) -> Bo
       if record.is_locked(day) { kept[at].has(day) }
     }
   }
-}
-
-spec fn has_locked_version<K: Key + Copy>(records: [Record<K>], key: K, day: Int) -> Bool {
-  any record in records { record.key == key and record.is_locked(day) }
 }
 
 // The record is locked on that day, or else no version is, and it's the first in rank that has it.
@@ -186,8 +185,7 @@ fn award_locked_days<K: Key + Copy>(
     }
   }
 
-  taken = Days.union(history.versions.map(at => locked_days(records[at])))
-  prove every day: Int { taken.has(day) == has_locked_version(records, key, day) }
+  taken = locked_in_any(records, key, history)
   if taken.is_empty() { return }
   for done, at in history.versions {
     invariant every other, record in records {

@@ -87,3 +87,15 @@ pub fn histories_of<K: Key + Copy>(records: [Record<K>]) -> Map<K, History> {
 
   histories
 }
+
+pub spec fn has_locked_version<K: Key + Copy>(records: [Record<K>], key: K, day: Int) -> Bool {
+  any record in records { record.key == key and record.is_locked(day) }
+}
+
+// The days on which some version of the key is locked.
+internal fn locked_in_any<K: Key + Copy>(records: [Record<K>], key: K, history: History) -> Days {
+  proved require are_versions_of(history.versions, records, key)
+  claim every day: Int { result.has(day) == has_locked_version(records, key, day) }
+
+  Days.union(history.versions.map(at => locked_days(records[at])))
+}

@@ -1,5 +1,6 @@
-// Chooses which history to work out next, while changes are passed from one history to another. A
-// history is known here by its position. The choice only affects how long a plan takes.
+// Chooses which history to work out next, while changes are passed from one history to another, and
+// remembers which of its days are due. A history is known here by its position. The choice only
+// affects how long a plan takes.
 //
 // One sweep settles every chain that has no cycle, however long it is. The sweeps go back and
 // forth, since in a cycle a change may have far to travel the other way.
@@ -9,64 +10,93 @@
 // about a full sweep's work, since a sweep is better at carrying many changes along together.
 
 import graph { Graph }
+import ../calendar/days { Days, covers }
+import ../calendar/period { Period, all_time }
+import ./timeline { Span, lists }
 import ./worklist { Worklist }
 
 pub type Schedule {
-  pub readonly is_due: List<Bool>,
+  pub readonly due: List<List<Period>>,
   costs: List<Size>,   // Roughly how many steps it takes to work out each history.
   order: List<u32>,    // The order of the latest sweep.
   swept: Size,         // How far that sweep has gone.
   worklist: Worklist,  // What has fallen due since it began.
   budget: Int,         // The work that's left for following changes, before the next one.
 }
-  claim every at in 0..@is_due.size {
+  claim every at in 0..@due.size {
     any listed in @order { Int(listed) == at }
   }
 
+pub spec fn Schedule.is_due(self, at: Int, day: Int) -> Bool {
+  0 <= at < @due.size and covers(@due[at], day)
+}
+
+pub spec fn Schedule.is_all_due(self) -> Bool {
+  every at in 0..@due.size {
+    every day: Int { @is_due(at, day) == all_time.has(day) }
+  }
+}
+
 // Every history is due at first, and the first sweep takes targets before their dependents.
 pub fn Schedule.new(dependents: [List<Int>], take costs: List<Size>) -> Schedule {
-  claim result.is_due == List.filled(dependents.size, true)
+  claim result.due.size == dependents.size and result.is_all_due()
 
   // allow(slow-guard): It checks each start once, which costs less than the search.
   var order = Graph.of_lists(dependents).postorder(List.filled_by(dependents.size, at => at))
   order.reverse()
-  is_due = List.filled(dependents.size, true)
+  due = List.filled(dependents.size, [all_time].list())
   budget = costs.sum()
-  Schedule { is_due, costs, order, swept: 0, worklist: Worklist(), budget }
+  Schedule { due, costs, order, swept: 0, worklist: Worklist(), budget }
 }
 
-pub fn Schedule.mark_due(edit self, positions: [Int]) {
-  claim @is_due.size == (old @is_due).size
-  claim every at in 0..@is_due.size { @is_due[at] == ((old @is_due)[at] or positions.has(at)) }
+pub fn Schedule.mark_due(edit self, spans: [Span]) {
+  claim @due.size == (old @due).size
+  claim every at in 0..@due.size {
+    every day: Int {
+      @is_due(at, day) == ((old self).is_due(at, day) or lists(spans, at, day))
+    }
+  }
 
-  for at in positions {
-    @is_due[at] = true
-    @worklist.push(at, @costs[at])
+  for done, span in spans {
+    invariant @due.size == (old @due).size and every at in 0..@due.size {
+      every day: Int {
+        covers(@due[at], day) == (covers((old @due)[at], day) or lists(spans[..done], at, day))
+      }
+    }
+
+    @due[span.at].push(span.period)
+    @worklist.push(span.at, @costs[span.at])
   }
 }
 
-// Returns a history that was due, and now isn't. Returns none once nothing is due.
-pub fn Schedule.next(edit self) -> Int? {
-  claim match result {
-    some(at) => 0 <= at < (old @is_due).size
-      and (old @is_due)[at]
-      and @is_due == (old @is_due).with_item_at(at, false)
-    none => @is_due == old @is_due and not @is_due.has(true)
+// Returns a history and its days that were due, and now aren't. Returns none once nothing is due.
+pub fn Schedule.next(edit self) -> (Int, Days)? {
+  claim @due.size == (old @due).size
+  claim if result is some((at, _)) {
+    0 <= at < @due.size and @due_count() < (old self).due_count()
+  }
+
+  claim every other: Int {
+    every day: Int {
+      if (old self).is_due(other, day) {
+        result is some((at, days)) and if other == at { days.has(day) } else { @is_due(other, day) }
+      }
+    }
   }
 
   var found = @next_in_sweep() else @next_to_follow()
-  if found is none and @is_due.has(true) {
+  if found is none and @due.any(periods => not periods.is_empty()) {
     @turn_back()
     found = @next_in_sweep()
   }
 
-  if found is some(at) { @is_due[at] = false }
-  found
+  at = try found
+  (at, Days.of(replace(edit @due[at], [])))
 }
 
 // Starts a sweep in the other direction.
 pub fn Schedule.turn_back(edit self) {
-  claim @is_due == old @is_due
+  claim @due == old @due
 
   @order.reverse()
   @swept = 0
@@ -74,13 +104,13 @@ pub fn Schedule.turn_back(edit self) {
   @budget = @costs.sum()
 }
 
-pub spec fn Schedule.due_count(self) -> Int { @is_due.count(is_due => is_due) }
+pub spec fn Schedule.due_count(self) -> Int { @due.count(periods => periods.size > 0) }
 
 fn Schedule.next_in_sweep(edit self) -> Int? {
   while @swept < @order.size {
     at = Int(@order[@swept])
     @swept += 1
-    if @is_due[at] { return at }
+    if not @due[at].is_empty() { return at }
   }
 
   none
@@ -91,7 +121,7 @@ fn Schedule.next_to_follow(edit self) -> Int? {
     decreases @budget
 
     @budget -= 1
-    if not @is_due[at] { continue }
+    if @due[at].is_empty() { continue }
     @budget -= @costs[at]
     return at
   }

@@ -1,21 +1,27 @@
+import ../calendar/helpers { SmallPeriod }
+
 // History 1 refers to 2, and 0 refers to 1.
 fn chain() -> Schedule { Schedule([[], [0], [1]], [1, 1, 1]) }
 
 test "a sweep takes targets first, or last once it's turned back" {
   var forward = chain(), backward = chain()
   backward.turn_back()
-  expect List.filled_by(4, _ => forward.next()) == [2, 1, 0, none]
-  expect List.filled_by(4, _ => backward.next()) == [0, 1, 2, none]
+  expect List.filled_by(4, _ => forward.next().map(due => due.0)) == [2, 1, 0, none]
+  expect List.filled_by(4, _ => backward.next().map(due => due.0)) == [0, 1, 2, none]
 }
 
-test "whatever falls due comes up once, in any sweep" (rounds: List<List<u8>>) {
+test "whatever falls due comes up once, in any sweep" (rounds: List<List<(u8, SmallPeriod)>>) {
   var schedule = chain()
   for _ in 0..3 { _ = schedule.next() }
   for round in rounds {
-    marked = round.map(n => Int(n) % 3)
+    marked = round.map(((n, small)) => Span { at: Int(n) % 3, period: small.period() })
     schedule.mark_due(marked)
     var seen = List<Int>()
-    while schedule.next() is some(at) { seen.push(at) }
-    expect seen.sorted() == Set.of(marked).keys().sorted()
+    while schedule.next() is some((at, days)) {
+      expect days == Days.of(marked.filter(span => span.at == at).map(span => span.period))
+      seen.push(at)
+    }
+
+    expect seen.sorted() == Set.of(marked.map(span => span.at)).keys().sorted()
   }
 }
