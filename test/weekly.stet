@@ -1,7 +1,7 @@
 // Plans large inputs whose records rely on a key that's missing each weekend, and fails if one
-// takes too long or is wrong.
+// takes too much time or memory, or is wrong.
 
-import periods { Period, Record, Rules }
+import periods { Finding, Hold, Period, Record, Rules }
 import random
 import tasks { Limits }
 import ./timing { plan_within, record, stay_ended }
@@ -23,6 +23,7 @@ data Ladder {
 }
 
 fn main() {
+  plan_staff()
   plan_ladder(Ladder { people: 2_000, weeks: 260 }, 20s)
   for reordering in Reordering.all {
     for rows in Rows.all {
@@ -61,6 +62,25 @@ fn plan_ladder(ladder: Ladder, limit: Duration) {
   for at, own in records {
     kept = Period { ..own.period, end: own.period.start + if ladder.is_held { 7 } else { 5 } }
     if plan.kept[at] != [kept] { panic("record {at} keeps {plan.kept[at]}") }
+  }
+}
+
+// One person is wholly locked, so their department is held each weekend, and nobody loses a day.
+fn plan_staff() {
+  (weeks, department) = (520, -2)
+  var records = weekdays(weeks) + [record(department, 0, 7 * weeks, [desk])]
+  for person in 0..300_001 {
+    own = record(person, 0, 7 * weeks, [department])
+    records.push(if person == 0 { locked(own) } else { own })
+  }
+
+  plan = plan_within("staff", records, Rules {}, Limits { cpu: :total(10s), memory: 800_000_000 })
+  weekends = List.filled_by(weeks, week => Period { start: 7 * week + 5, end: 7 * week + 7 })
+  (key, target) = (records[weeks].key, records[0].key)
+  holds = weekends.map(period => Hold { record: weeks, key, period })
+  faults = weekends.map(period => Finding { key, period, problem: :uncovered(weeks, target) })
+  if not plan.repairs.is_empty() or plan.held != holds or plan.remaining_faults != faults {
+    panic("the staff's plan is wrong")
   }
 }
 
