@@ -22,8 +22,18 @@ data Ladder {
   is_held: Bool = false,  // Each week, a locked record refers to the last person.
 }
 
+// What else there is for each member of staff. None of it holds them on any day.
+type Extra =
+  | nothing
+  | closed_year
+  | unlocked_pay
+  | locked_paydays  // One is in the first week, and one in the last.
+  | rota_turn       // A wholly locked record refers to the rota, which refers to them for a day.
+
 fn main() {
-  plan_staff()
+  plan_staff(300_001, :nothing)
+  for extra in Extra.all { plan_staff(50_000, extra) }
+
   plan_ladder(Ladder { people: 2_000, weeks: 260 }, 20s)
   for reordering in Reordering.all {
     for rows in Rows.all {
@@ -66,15 +76,33 @@ fn plan_ladder(ladder: Ladder, limit: Duration) {
 }
 
 // One person is wholly locked, so their department is held each weekend, and nobody loses a day.
-fn plan_staff() {
-  (weeks, department) = (520, -2)
+fn plan_staff(people: Int, extra: Extra) {
+  (weeks, department, rota, contract) = (520, -2, -3, -4)
   var records = weekdays(weeks) + [record(department, 0, 7 * weeks, [desk])]
-  for person in 0..300_001 {
+  for person in 0..people {
     own = record(person, 0, 7 * weeks, [department])
     records.push(if person == 0 { locked(own) } else { own })
+    pay = people + person
+    match extra {
+      :nothing => {}
+      :closed_year => records[records.size - 1].locks.push(Period { start: 0, end: 365 })
+      :unlocked_pay => records.push(record(pay, 0, 7 * weeks, [person]))
+      :locked_paydays => for day in [4, 7 * weeks - 3] {
+        records.push(locked(record(pay, day, day + 1, [person])))
+      }
+      :rota_turn => {
+        day = 7 * (person % weeks)
+        records.push(record(rota, day, day + 1, [person]))
+      }
+    }
   }
 
-  plan = plan_within("staff", records, Rules {}, Limits { cpu: :total(10s), memory: 800_000_000 })
+  if extra is :rota_turn {
+    records.append([record(rota, 0, 7 * weeks, []), locked(record(contract, 0, 7 * weeks, [rota]))])
+  }
+
+  limits = Limits { cpu: :total(10s), memory: 2_000 * records.size }
+  plan = plan_within("{people} staff with {extra}", records, Rules {}, limits)
   weekends = List.filled_by(weeks, week => Period { start: 7 * week + 5, end: 7 * week + 7 })
   (key, target) = (records[weeks].key, records[0].key)
   holds = weekends.map(period => Hold { record: weeks, key, period })
