@@ -172,3 +172,10 @@ pub spec fn Days.count(self) -> Int {
 
   range_list(calendar_start, calendar_end).count(day => @has(day))
 }
+
+// How many of the calendar's days these sets lack between them.
+pub spec fn total_missing(sets: [Days]) -> Int {
+  claim result >= 0
+
+  sets.sum(days => calendar_end - calendar_start - days.count())
+}

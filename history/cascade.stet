@@ -2,14 +2,10 @@
 // site cuts its assignments too, and references may run in a circle.
 
 import ../calendar/days { Days, covers, has_fewer_days, parts_in_neither }
-import ../calendar/period { Boundary, Period }
-import ./links { Links, are_links, is_within, links_of, lists_dependents, lists_versions }
-import ./meaning { can_exist_together, is_at_risk }
-import ./records {
-  History, Record, Rules, are_grouped, are_versions_of, exists_on, has_days_of, is_alive,
-  has_locked_version, locked_days, locked_in_any,
-}
-import ./replacement { are_cutoffs, replaced_parts, unreplaced_part }
+import ../calendar/period { Boundary, Period, all_time }
+import ./links { Links, are_links, links_of, lists_dependents, lists_versions, spans_of }
+import ./records { History, Record, are_grouped, exists_on, has_days_of, is_alive, locked_days }
+import ./replacement { replaced_bounds, replaced_parts, unreplaced_part }
 import ./schedule { Schedule }
 import ./timeline { Span, Timeline, lists }
 
@@ -65,17 +61,29 @@ spec fn relies_on<K: Key + Copy>(
   }
 }
 
-// Each period has just its record's days before the cutoff.
-spec fn are_unreplaced<K: Key + Copy>(
-  periods: [Period?],
+// The spans have each of a record's days that's locked or isn't replaced.
+pub spec fn lists_possible_days<K: Key + Copy>(
+  spans: [Span],
   records: [Record<K>],
   cutoffs: [Boundary],
 ) -> Bool {
-  periods.size == cutoffs.size == records.size and every at, record in records {
+  cutoffs.size == records.size and every at, record in records {
     every day: Int {
-      is_within(periods, at, day) == (record.period.has(day) and day < cutoffs[at])
+      if record.period.has(day) and (day < cutoffs[at] or record.is_locked(day)) {
+        lists(spans, at, day)
+      }
     }
   }
+}
+
+// `scopes` has, for each history, the days that are to be worked out.
+pub spec fn is_in_scope<K: Key + Copy>(
+  scopes: [Days],
+  histories: Map<K, History>,
+  key: K,
+  day: Int,
+) -> Bool {
+  histories.position(key) is some(at) and at < scopes.size and scopes[at].has(day)
 }
 
 // This is `can_exist_together`, in terms of the cutoffs.
@@ -123,26 +131,6 @@ spec fn has_all_supported_days<K: Key + Copy>(
   }
 }
 
-// What holds between any two steps. No history has lost too much, and its other days are supported
-// or due.
-spec fn is_on_course<K: Key + Copy>(
-  histories: Map<K, History>,
-  schedule: Schedule,
-  records: [Record<K>],
-  cutoffs: [Boundary],
-) -> Bool {
-  are_grouped(histories, records)
-    and has_all_possible_days(histories, records, cutoffs)
-    and has_all_supported_days(histories, records, cutoffs)
-    and schedule.due.size == histories.size
-    and every at in 0..histories.size {
-      every day: Int {
-        schedule.is_due(at, day)
-          or not is_unsupported(histories, records, cutoffs, histories.key_at(at), day)
-      }
-    }
-}
-
 spec fn is_unsupported<K: Key + Copy>(
   histories: Map<K, History>,
   records: [Record<K>],
@@ -165,6 +153,28 @@ pub spec fn are_final<K: Key + Copy>(
     and every key, _ in histories { is_settled(histories, records, cutoffs, key) }
 }
 
+// The same is true of the days that are in scope, and the others are as they were.
+pub spec fn are_final_in_scope<K: Key + Copy>(
+  before: Map<K, History>,
+  after: Map<K, History>,
+  records: [Record<K>],
+  cutoffs: [Boundary],
+  scopes: [Days],
+) -> Bool {
+  are_grouped(after, records)
+    and has_all_possible_days(after, records, cutoffs)
+    and has_all_supported_days(after, records, cutoffs)
+    and every key: K {
+      every day: Int {
+        if is_in_scope(scopes, before, key, day) {
+          not is_unsupported(after, records, cutoffs, key, day)
+        } else {
+          is_alive(after, key, day) == exists_on(records, key, day)
+        }
+      }
+    }
+}
+
 spec fn total_days<K: Key + Copy>(histories: Map<K, History>) -> Int {
   claim result >= 0
 
@@ -181,13 +191,28 @@ pub fn supported_days<K: Key + Copy>(
     result.has(day) == is_supported(histories, record, cutoff, day)
   }
 
+  Days.of(supported_parts(histories, record, cutoff, record.period))
+}
+
+// Those of them that are within a period.
+fn supported_parts<K: Key + Copy>(
+  histories: Map<K, History>,
+  record: Record<K>,
+  cutoff: Boundary,
+  within: Period,
+) -> List<Period> {
+  claim every day: Int {
+    covers(result, day) == (within.has(day) and is_supported(histories, record, cutoff, day))
+  }
+
+  period = record.period.overlap(within) else return []
   locked = locked_days(record)
-  unreplaced = unreplaced_part(record.period, cutoff) else return locked
+  unreplaced = unreplaced_part(period, cutoff) else return locked.covered_parts(period)
 
   // Narrowing the days by one target at a time would be quadratic in a record with many targets.
   lost = record.references.flat_map(target => lost_parts(histories, target, unreplaced, locked))
-    + replaced_parts(record.period, cutoff, locked)
-  Days.of(Days.of(lost).uncovered_parts(record.period))
+    + replaced_parts(period, cutoff, locked)
+  Days.of(lost).uncovered_parts(period)
 }
 
 // The parts of a period that aren't locked, and that the target's history doesn't have.
@@ -244,38 +269,75 @@ internal fn drop_unsupported_days<K: Key + Copy>(
   claim are_final(histories, records, cutoffs)
   claim terminates
 
-  unreplaced = unreplaced_parts(records, cutoffs)
-  links = links_of(histories, records, unreplaced)
-  locked = locked_by_history(histories, records)
-  var schedule = links.schedule(records)
+  links = links_of(histories, records, possible_spans(records, cutoffs))
+  scopes = List.filled(histories.size, Days.of([all_time]))
+  prove every key: K {
+    every day: Int {
+      if exists_on(records, key, day) { is_in_scope(scopes, histories, key, day) }
+    }
+  }
+
+  drop_days_in_scope(edit histories, records, cutoffs, links, scopes)
+}
+
+// The same, for just the days that are in each history's scope.
+internal fn drop_days_in_scope<K: Key + Copy>(
+  edit histories: Map<K, History>,
+  records: [Record<K>],
+  cutoffs: [Boundary],
+  links: Links,
+  scopes: [Days],
+) {
+  proved require are_grouped(histories, records) and scopes.size == histories.size
+  proved require every key, history in histories { has_days_of(history, records, key) }
+  proved require are_links(links, histories, records)
+    and lists_possible_days(links.spans, records, cutoffs)
+  claim are_final_in_scope(old histories, histories, records, cutoffs, scopes)
+  claim are_links(links, histories, records)
+  claim terminates
+
+  var schedule = links.schedule(records, scopes)
   while schedule.next() is some((at, due)) {
     // Each step either cuts a day or leaves less due.
     decreases (total_days(histories), schedule.due_count())
-    invariant histories.keys() == (old histories).keys()
-    invariant is_on_course(histories, schedule, records, cutoffs)
 
-    spec key = histories.key_at(at)
-    prove key == (old histories).key_at(at)
-    doubtful = histories.value_at(at).days.intersection(due).without(locked[at])
-    prove every day: Int {
-      doubtful.has(day)
-        == (due.has(day)
-          and is_alive(histories, key, day)
-          and not has_locked_version(records, key, day))
+    // No history has lost too much, and its other days in scope are supported or due.
+    invariant histories.keys() == (old histories).keys() and are_grouped(histories, records)
+    invariant has_all_possible_days(histories, records, cutoffs)
+      and has_all_supported_days(histories, records, cutoffs)
+    invariant schedule.due.size == scopes.size and every other, scope in scopes {
+      every day: Int {
+        if scope.has(day) and not schedule.is_due(other, day) {
+          not is_unsupported(histories, records, cutoffs, (old histories).key_at(other), day)
+        }
+      }
     }
 
-    lost = unsupported_days(doubtful, links.versions[at], histories, records)
-    prove lists_versions(links.versions[at].spans, records, unreplaced, key)
+    invariant every other: K {
+      every day: Int {
+        is_in_scope(scopes, old histories, other, day)
+          or is_alive(histories, other, day) == exists_on(records, other, day)
+      }
+    }
+
+    spec key = (old histories).key_at(at)
+    prove key == histories.key_at(at)
+    doubtful = histories.value_at(at).days.intersection(scopes[at].intersection(due))
+    lost = unsupported_days(doubtful, links.versions[at], histories, records, cutoffs)
+    prove lists_versions(links.versions[at].spans, records, links.spans, key)
     prove every day: Int {
-      lost.has(day) == (due.has(day) and is_unsupported(histories, records, cutoffs, key, day))
+      lost.has(day)
+        == (due.has(day)
+          and scopes[at].has(day)
+          and is_unsupported(histories, records, cutoffs, key, day))
     }
 
     if lost.is_empty() { continue }
     affected = affected_by(lost, links.dependents[at], links.owners)
-    prove lists_dependents(links.dependents[at].spans, records, unreplaced, key)
-    prove every other in 0..histories.size {
+    prove lists_dependents(links.dependents[at].spans, records, links.spans, key)
+    prove every other in 0..scopes.size {
       every day: Int {
-        if lost.has(day) and relies_on(records, cutoffs, histories.key_at(other), key, day) {
+        if lost.has(day) and relies_on(records, cutoffs, (old histories).key_at(other), key, day) {
           lists(affected, other, day)
         }
       }
@@ -286,65 +348,40 @@ internal fn drop_unsupported_days<K: Key + Copy>(
   }
 }
 
-fn unreplaced_parts<K: Key + Copy>(records: [Record<K>], cutoffs: [Boundary]) -> List<Period?> {
+// When each record could be supported. One that was never closed is so left out of most later days.
+internal fn possible_spans<K: Key + Copy>(records: [Record<K>], cutoffs: [Boundary]) -> List<Span> {
   proved require cutoffs.size == records.size
-  claim are_unreplaced(result, records, cutoffs)
+  claim lists_possible_days(result, records, cutoffs)
 
-  List.filled_by(records.size, at => unreplaced_part(records[at].period, cutoffs[at]))
-}
-
-fn locked_by_history<K: Key + Copy>(
-  histories: Map<K, History>,
-  records: [Record<K>],
-) -> List<Days> {
-  proved require are_grouped(histories, records)
-  claim result.size == histories.size and every at, days in result {
-    every day: Int {
-      days.has(day) == has_locked_version(records, histories.key_at(at), day)
-    }
-  }
-
-  List.filled_by(histories.size, at => {
-    locked_in_any(records, histories.key_at(at), histories.value_at(at))
+  unreplaced = List.filled_by(records.size, at => unreplaced_part(records[at].period, cutoffs[at]))
+  locked = List.filled_by(records.size, at => {
+    replaced_bounds(records[at].period, cutoffs[at], locked_days(records[at]))
   })
+
+  spans_of(unreplaced) + spans_of(locked)
 }
 
-// The record is locked on that day, or has all of its targets.
-spec fn is_sound<K: Key + Copy>(histories: Map<K, History>, record: Record<K>, day: Int) -> Bool {
-  record.is_locked(day) or every target in record.references { is_alive(histories, target, day) }
-}
-
-// Those of these days on which none of the versions is sound.
+// Those of these days on which none of the versions is supported.
 fn unsupported_days<K: Key + Copy>(
   days: Days,
   versions: Timeline,
   histories: Map<K, History>,
   records: [Record<K>],
+  cutoffs: [Boundary],
 ) -> Days {
+  proved require cutoffs.size == records.size
   claim every day: Int {
     result.has(day)
       == (days.has(day) and not any at, record in records {
-        versions.has(at, day) and is_sound(histories, record, day)
+        versions.has(at, day) and is_supported(histories, record, cutoffs[at], day)
       })
   }
 
-  sound =
-    versions.meeting(days).flat_map(own => sound_parts(histories, records[own.at], own.period))
-  days.without(Days.of(sound))
-}
+  supported = versions.meeting(days).flat_map(own => {
+    supported_parts(histories, records[own.at], cutoffs[own.at], own.period)
+  })
 
-fn sound_parts<K: Key + Copy>(
-  histories: Map<K, History>,
-  record: Record<K>,
-  period: Period,
-) -> List<Period> {
-  claim every day: Int {
-    covers(result, day) == (period.has(day) and is_sound(histories, record, day))
-  }
-
-  locked = locked_days(record)
-  lost = record.references.flat_map(target => lost_parts(histories, target, period, locked))
-  Days.of(lost).uncovered_parts(period)
+  days.without(Days.of(supported))
 }
 
 // The histories of the dependents that relied on a day that their target lost, and when they did.
@@ -379,6 +416,12 @@ fn shrink<K: Key + Copy>(
   claim has_all_supported_days(histories, records, cutoffs)
   claim total_days(histories) < total_days(old histories)
   claim leaves_unsupported(old histories, histories, records, cutoffs, key, lost)
+  claim every other: K {
+    every day: Int {
+      is_alive(histories, other, day)
+        == (is_alive(old histories, other, day) and not (other == key and lost.has(day)))
+    }
+  }
 
   days = histories.value_at(at).days.without(lost)
   prove lost.has(lost.periods[0].start) and not days.has(lost.periods[0].start)
@@ -432,27 +475,4 @@ proof fn after_shrinking<K: Key + Copy>(
   claim has_all_possible_days(after, records, cutoffs)
     and has_all_supported_days(after, records, cutoffs)
   claim leaves_unsupported(before, after, records, cutoffs, key, lost)
-}
-
-// The keys that survive on a day can exist together, so the others are just those at risk.
-pub proof fn at_risk_unless_alive<K: Key + Copy>(
-  histories: Map<K, History>,
-  records: [Record<K>],
-  cutoffs: [Boundary],
-  rules_for: pure fn(K) -> Rules,
-  key: K,
-  day: Int,
-) {
-  require are_final(histories, records, cutoffs) and are_cutoffs(cutoffs, records, rules_for)
-  claim is_at_risk(records, rules_for, key, day)
-    == (exists_on(records, key, day) and not is_alive(histories, key, day))
-
-  prove every keys: List<K> {
-    can_exist_together(records, rules_for, keys, day)
-      == can_survive_together(records, cutoffs, keys, day)
-  }
-
-  alive = histories.keys().filter(own => is_alive(histories, own, day))
-  prove every own: K { alive.has(own) == is_alive(histories, own, day) }
-  prove can_exist_together(records, rules_for, alive, day)
 }

@@ -2,15 +2,18 @@
 // travel the opposite way to cuts, from a record to its targets. A day that's either locked or held
 // is called pinned.
 
-import ../calendar/days { Days, covers, has_fewer_days }
-import ../calendar/period { Period, all_time, calendar_end, calendar_start }
-import ./links { is_within, links_of, lists_dependents, lists_versions, targets_of }
+import ../calendar/days { Days, has_fewer_days, total_missing }
+import ../calendar/period { Boundary, Period }
+import ./cascade { lists_possible_days, possible_spans }
+import ./links { Links, are_links, links_of, lists_dependents, lists_versions, spans_of, wanted_by }
 import ./meaning { are_in_order, can_be_held, is_at_risk, is_held, is_needed, is_pinned }
 import ./precedence { settle_overlaps }
 import ./records {
-  History, Record, Rules, are_grouped, are_versions_of, exists_on, has_no_locks, is_alive,
-  locked_days,
+  History, Record, Rules, are_grouped, are_versions_of, exists_on, has_days_of, has_locked_version,
+  has_no_locks, locked_days,
 }
+import ./replacement { are_cutoffs, replaced_bounds }
+import ./risks { drop_days_at_risk, has_lost }
 import ./timeline { Span, Timeline, lists }
 
 // A stretch of days that the record keeps because a locked or held day refers to its key.
@@ -18,26 +21,6 @@ pub data Hold<K> { record: Size, key: K, period: Period }
 
 Hold<K: Shown> is Shown {
   fn text(self) -> Text { "{@key}: record {@record} is held {@period}" }
-}
-
-// The days that the histories have lost are just those at risk, and none of them is locked.
-pub spec fn lack_just_days_at_risk<K: Key + Copy>(
-  histories: Map<K, History>,
-  records: [Record<K>],
-  rules_for: pure fn(K) -> Rules,
-) -> Bool {
-  are_grouped(histories, records)
-    and (every key: K {
-      every day: Int {
-        is_at_risk(records, rules_for, key, day)
-          == (exists_on(records, key, day) and not is_alive(histories, key, day))
-      }
-    })
-    and every record in records {
-      every day: Int {
-        if record.is_locked(day) { is_alive(histories, record.key, day) }
-      }
-    }
 }
 
 // The record is eligible on that day, and its key's history has lost it.
@@ -51,8 +34,7 @@ spec fn is_holdable<K: Key + Copy>(
   0 <= at < records.size
     and eligible.size == records.size
     and eligible[at].has(day)
-    and exists_on(records, records[at].key, day)
-    and not is_alive(histories, records[at].key, day)
+    and has_lost(histories, records, records[at].key, day)
 }
 
 // A record that refers to the key is pinned on that day.
@@ -123,19 +105,14 @@ spec fn is_served<K: Key + Copy>(
   }
 }
 
-spec fn total_unpinned(pinned: [Days]) -> Int {
-  claim result >= 0
-
-  pinned.sum(days => calendar_end - calendar_start - days.count())
-}
-
-// `histories` has the days that are left to each key if only locked days are spared.
 internal fn find_holds<K: Key + Copy>(
   records: [Record<K>],
+  cutoffs: [Boundary],
   histories: Map<K, History>,
   rules_for: pure fn(K) -> Rules,
 ) -> List<Hold<K>> {
-  proved require lack_just_days_at_risk(histories, records, rules_for)
+  proved require are_grouped(histories, records) and are_cutoffs(cutoffs, records, rules_for)
+  proved require every key, history in histories { has_days_of(history, records, key) }
   claim are_in_order(result, records)
   claim if has_no_locks(records) { result.is_empty() }
   claim every at in 0..records.size {
@@ -185,7 +162,25 @@ internal fn find_holds<K: Key + Copy>(
   if has_no_locks(records) { return [] }
 
   eligible = eligible_days(records, histories, rules_for)
-  holds_in(pinned_days(records, histories, eligible), records)
+  links = links_of(histories, records, pinnable_spans(records, cutoffs, eligible))
+  var left = copy histories
+  drop_days_at_risk(edit left, records, cutoffs, links, rules_for)
+  pinned = pinned_days(records, left, links, eligible)
+  holds = holds_in(pinned, records)
+  prove every at in 0..records.size {
+    every day: Int { is_pinned(records, holds, at, day) == pinned[at].has(day) }
+  }
+
+  // Wherever a pinned day refers to a key, it's known whether that's at risk.
+  prove every key: K {
+    every day: Int {
+      if is_wanted(pinned, records, key, day) {
+        is_at_risk(records, rules_for, key, day) == has_lost(left, records, key, day)
+      }
+    }
+  }
+
+  holds
 }
 
 // The days on which each record would be held, if its key were at risk and needed.
@@ -194,20 +189,27 @@ fn eligible_days<K: Key + Copy>(
   histories: Map<K, History>,
   rules_for: pure fn(K) -> Rules,
 ) -> List<Days> {
-  proved require lack_just_days_at_risk(histories, records, rules_for)
+  proved require are_grouped(histories, records)
   claim result.size == records.size
-  claim every at in 0..records.size {
+  claim every at, record in records {
     every day: Int {
-      is_holdable(records, histories, result, at, day) == can_be_held(records, rules_for, at, day)
+      if result[at].has(day) { record.period.has(day) }
+    }
+  }
+
+  claim every at, record in records {
+    every day: Int {
+      if is_at_risk(records, rules_for, record.key, day)
+          and not has_locked_version(records, record.key, day) {
+        result[at].has(day) == can_be_held(records, rules_for, at, day)
+      }
     }
   }
 
   claim every key: K {
     every day: Int {
-      if is_at_risk(records, rules_for, key, day) {
-        any at, record in records {
-          record.key == key and is_holdable(records, histories, result, at, day)
-        }
+      if exists_on(records, key, day) {
+        any at, record in records { record.key == key and result[at].has(day) }
       }
     }
   }
@@ -221,13 +223,46 @@ fn eligible_days<K: Key + Copy>(
   eligible
 }
 
-// For each record, the days that are locked or held.
+// The spans have each of a record's days that's locked or eligible.
+spec fn lists_pinnable_days<K>(spans: [Span], records: [Record<K>], eligible: [Days]) -> Bool {
+  eligible.size == records.size and every at, record in records {
+    every day: Int {
+      if record.is_locked(day) or eligible[at].has(day) { lists(spans, at, day) }
+    }
+  }
+}
+
+// When each record could be supported, or could be held though it's replaced.
+fn pinnable_spans<K: Key + Copy>(
+  records: [Record<K>],
+  cutoffs: [Boundary],
+  eligible: [Days],
+) -> List<Span> {
+  proved require cutoffs.size == eligible.size == records.size and every at, record in records {
+    every day: Int {
+      if eligible[at].has(day) { record.period.has(day) }
+    }
+  }
+
+  claim lists_possible_days(result, records, cutoffs)
+    and lists_pinnable_days(result, records, eligible)
+
+  replaced = List.filled_by(records.size, at => {
+    replaced_bounds(records[at].period, cutoffs[at], eligible[at])
+  })
+
+  possible_spans(records, cutoffs) + spans_of(replaced)
+}
+
+// For each record, the days that are locked or held. The histories have lost their days at risk.
 fn pinned_days<K: Key + Copy>(
   records: [Record<K>],
   histories: Map<K, History>,
+  links: Links,
   eligible: [Days],
 ) -> List<Days> {
-  proved require are_grouped(histories, records) and eligible.size == records.size
+  proved require are_grouped(histories, records) and are_links(links, histories, records)
+  proved require lists_pinnable_days(links.spans, records, eligible)
   claim is_on_course(result, records, histories, eligible)
   claim every key, _ in histories {
     every day: Int { is_served(result, records, histories, eligible, key, day) }
@@ -235,15 +270,13 @@ fn pinned_days<K: Key + Copy>(
 
   claim terminates
 
-  periods = pinnable_periods(records, eligible)
-  links = links_of(histories, records, periods)
   at_risk = List.filled_by(histories.size, at => days_at_risk(histories.value_at(at), records))
   var pinned = records.map(record => locked_days(record))
-  var schedule = links.schedule(records)
+  var schedule = links.schedule(records, at_risk)
   schedule.turn_back()  // Dependents come first here.
   while schedule.next() is some((at, due)) {
     // Each step either holds a day or leaves less due.
-    decreases (total_unpinned(pinned), schedule.due_count())
+    decreases (total_missing(pinned), schedule.due_count())
     invariant is_on_course(pinned, records, histories, eligible)
     invariant schedule.due.size == histories.size and every other in 0..histories.size {
       every day: Int {
@@ -256,36 +289,21 @@ fn pinned_days<K: Key + Copy>(
     spec before = pinned
     needed = needed_days(at_risk[at].intersection(due), links.dependents[at], pinned)
     prove are_versions_of(histories.value_at(at).versions, records, key)
-    prove lists_dependents(links.dependents[at].spans, records, periods, key)
+    prove lists_dependents(links.dependents[at].spans, records, links.spans, key)
     prove every day: Int {
       needed.has(day)
         == (due.has(day)
-          and exists_on(records, key, day)
-          and not is_alive(histories, key, day)
+          and has_lost(histories, records, key, day)
           and is_wanted(pinned, records, key, day))
     }
 
-    prove lists_versions(links.versions[at].spans, records, periods, key)
+    prove lists_versions(links.versions[at].spans, records, links.spans, key)
     changed = hold_versions(edit pinned, links.versions[at].meeting(needed), needed, eligible)
     proof after_holding(before, pinned, records, histories, eligible, key, due, changed)
     if not changed.is_empty() { schedule.mark_due(wanted_by(changed, records, histories)) }
   }
 
   pinned
-}
-
-// For each record, a period with all the days that are locked or could be held.
-fn pinnable_periods<K>(records: [Record<K>], eligible: [Days]) -> List<Period?> {
-  proved require eligible.size == records.size
-  claim result.size == records.size and every at, record in records {
-    every day: Int {
-      if record.is_locked(day) or eligible[at].has(day) { is_within(result, at, day) }
-    }
-  }
-
-  List.filled_by(records.size, at => {
-    Days.union([locked_days(records[at]), copy eligible[at]]).bounds_in(all_time)
-  })
 }
 
 // The days on which a version is valid, but that the history has lost.
@@ -344,7 +362,7 @@ fn hold_versions(
   }
 
   claim lists_gains(result, old pinned, pinned)
-  claim total_unpinned(pinned) + result.size <= total_unpinned(old pinned)
+  claim total_missing(pinned) + result.size <= total_missing(old pinned)
 
   var changed = List<Span>()
   for done, version in versions {
@@ -375,25 +393,6 @@ spec fn lists_gains(spans: [Span], before: [Days], after: [Days]) -> Bool {
       if days.has(day) { before[at].has(day) or lists(spans, at, day) }
     }
   }
-}
-
-// The histories that these versions refer to, on the same days.
-fn wanted_by<K: Key + Copy>(
-  versions: [Span],
-  records: [Record<K>],
-  histories: Map<K, History>,
-) -> List<Span> {
-  claim every version, record in records {
-    every at in 0..histories.size {
-      every day: Int {
-        if lists(versions, version, day) and record.references.has(histories.key_at(at)) {
-          lists(result, at, day)
-        }
-      }
-    }
-  }
-
-  versions.flat_map(own => targets_of(records[own.at], histories).map(at => Span { ..own, at }))
 }
 
 // Lists the pinned days that aren't locked.

@@ -1,107 +1,103 @@
 // Lists each history's versions, and the records that refer to it, by date. So a change to a few
 // days can be passed on without going through a whole history. A history is known by its position.
 
+import ../calendar/days { Days }
 import ../calendar/period { Period }
 import ./records { History, Record }
 import ./schedule { Schedule }
 import ./timeline { Span, Timeline, lists }
 
 pub data Links {
-  owners: List<Int>,           // For each record, its history.
-  versions: List<Timeline>,    // For each history, its records.
-  dependents: List<Timeline>,  // For each history, the records that refer to it.
-}
-
-// There's a period at this position, and it has that day.
-pub spec fn is_within(periods: [Period?], at: Int, day: Int) -> Bool {
-  0 <= at < periods.size and periods[at] is some(period) and period.has(day)
+  spans: ProofOnly<List<Span>>,  // The days for which each record is listed.
+  owners: List<Int>,             // For each record, its history.
+  versions: List<Timeline>,      // For each history, its records.
+  dependents: List<Timeline>,    // For each history, the records that refer to it.
 }
 
 pub spec fn are_links<K: Key + Copy>(
   links: Links,
   histories: Map<K, History>,
   records: [Record<K>],
-  periods: [Period?],
 ) -> Bool {
-  links.owners.size == periods.size == records.size
+  links.owners.size == records.size
     and links.versions.size == links.dependents.size == histories.size
-    and (every at, record in records { histories.position(record.key) == links.owners[at] })
+    and (every at, owner in links.owners {
+      0 <= owner < histories.size and histories.key_at(owner) == records[at].key
+    })
     and (every at, versions in links.versions {
-      lists_versions(versions.spans, records, periods, histories.key_at(at))
+      lists_versions(versions.spans, records, links.spans, histories.key_at(at))
     })
     and every at, dependents in links.dependents {
-      lists_dependents(dependents.spans, records, periods, histories.key_at(at))
+      lists_dependents(dependents.spans, records, links.spans, histories.key_at(at))
     }
 }
 
+// `own` has just those days in `all` that belong to the key's versions.
 pub spec fn lists_versions<K: Key + Copy>(
-  spans: [Span],
+  own: [Span],
   records: [Record<K>],
-  periods: [Period?],
+  all: [Span],
   key: K,
 ) -> Bool {
-  every at: Int {
+  every at, record in records {
     every day: Int {
-      lists(spans, at, day)
-        == (is_within(periods, at, day) and at < records.size and records[at].key == key)
+      lists(own, at, day) == (lists(all, at, day) and record.key == key)
     }
   }
 }
 
+// The same, for the records that refer to the key.
 pub spec fn lists_dependents<K: Key + Copy>(
-  spans: [Span],
+  own: [Span],
   records: [Record<K>],
-  periods: [Period?],
+  all: [Span],
   key: K,
 ) -> Bool {
-  every at: Int {
+  every at, record in records {
     every day: Int {
-      lists(spans, at, day)
-        == (is_within(periods, at, day) and at < records.size and records[at].references.has(key))
+      lists(own, at, day) == (lists(all, at, day) and record.references.has(key))
     }
   }
 }
 
-// Each record is listed for its entry in `periods`, which should have all the days that it matters.
+// Each record is listed just for its days in `spans`.
 pub fn links_of<K: Key + Copy>(
   histories: Map<K, History>,
   records: [Record<K>],
-  periods: [Period?],
+  spans: [Span],
 ) -> Links {
-  require periods.size == records.size
-  claim are_links(result, histories, records, periods)
+  claim are_links(result, histories, records) and result.spans == spans
 
   owners: List<Int> =
     records.map(record => histories.position(record.key) else panic("every record has a history"))
   Links {
-    versions: versions_of(owners, histories.size, periods),
-    dependents: dependents_of(histories, records, periods),
+    spans: proof_only(spans),
+    versions: versions_of(owners, histories.size, spans),
+    dependents: dependents_of(histories, records, spans),
     owners,
   }
 }
 
-fn versions_of(owners: [Int], count: Size, periods: [Period?]) -> List<Timeline> {
-  proved require owners.size == periods.size
-  claim result.size == count and every owner, versions in result {
-    every at: Int {
+fn versions_of(owners: [Int], count: Size, spans: [Span]) -> List<Timeline> {
+  claim result.size == count and every history, versions in result {
+    every at, owner in owners {
       every day: Int {
-        versions.has(at, day) == (is_within(periods, at, day) and owners[at] == owner)
+        versions.has(at, day) == (lists(spans, at, day) and owner == history)
       }
     }
   }
 
   var versions = List.filled(count, List<Span>())
-  for at, owner in owners {
-    invariant versions.size == count and every history, spans in versions {
-      every done: Int {
+  for done, span in spans {
+    invariant versions.size == count and every history, own in versions {
+      every at, owner in owners {
         every day: Int {
-          lists(spans, done, day)
-            == (done < at and is_within(periods, done, day) and owners[done] == history)
+          lists(own, at, day) == (lists(spans[..done], at, day) and owner == history)
         }
       }
     }
 
-    if periods[at] is some(period) { versions[owner].push(Span { at, period }) }
+    add_to_each(edit versions, [owners[span.at]], span)
   }
 
   timelines_of(versions)
@@ -110,21 +106,19 @@ fn versions_of(owners: [Int], count: Size, periods: [Period?]) -> List<Timeline>
 fn dependents_of<K: Key + Copy>(
   histories: Map<K, History>,
   records: [Record<K>],
-  periods: [Period?],
+  spans: [Span],
 ) -> List<Timeline> {
-  proved require periods.size == records.size
   claim result.size == histories.size and every at, dependents in result {
-    lists_dependents(dependents.spans, records, periods, histories.key_at(at))
+    lists_dependents(dependents.spans, records, spans, histories.key_at(at))
   }
 
   var dependents = List.filled(histories.size, List<Span>())
-  for at, record in records {
-    invariant dependents.size == histories.size and every history, spans in dependents {
-      lists_dependents(spans, records[..at], periods, histories.key_at(history))
+  for done, span in spans {
+    invariant dependents.size == histories.size and every at, own in dependents {
+      lists_dependents(own, records, spans[..done], histories.key_at(at))
     }
 
-    period = periods[at] else continue
-    add_to_each(edit dependents, targets_of(record, histories), Span { at, period })
+    add_to_each(edit dependents, targets_of(records[span.at], histories), span)
   }
 
   timelines_of(dependents)
@@ -167,7 +161,7 @@ fn timelines_of(take groups: List<List<Span>>) -> List<Timeline> {
 }
 
 // The histories that a record refers to.
-pub fn targets_of<K: Key + Copy>(record: Record<K>, histories: Map<K, History>) -> List<Int> {
+fn targets_of<K: Key + Copy>(record: Record<K>, histories: Map<K, History>) -> List<Int> {
   claim every at: Int {
     result.has(at) == (0 <= at < histories.size and record.references.has(histories.key_at(at)))
   }
@@ -175,9 +169,48 @@ pub fn targets_of<K: Key + Copy>(record: Record<K>, histories: Map<K, History>) 
   record.references.filter_map(target => histories.position(target))
 }
 
-// A schedule in which every history is due on all days.
-pub fn Links.schedule<K>(self, records: [Record<K>]) -> Schedule {
-  claim result.due.size == @dependents.size and result.is_all_due()
+// The histories that these versions refer to, on the same days.
+pub fn wanted_by<K: Key + Copy>(
+  versions: [Span],
+  records: [Record<K>],
+  histories: Map<K, History>,
+) -> List<Span> {
+  claim every version, record in records {
+    every at in 0..histories.size {
+      every day: Int {
+        if lists(versions, version, day) and record.references.has(histories.key_at(at)) {
+          lists(result, at, day)
+        }
+      }
+    }
+  }
+
+  versions.flat_map(own => targets_of(records[own.at], histories).map(at => Span { ..own, at }))
+}
+
+// A span for each position that has a period.
+pub fn spans_of(periods: [Period?]) -> List<Span> {
+  claim every at, own in periods {
+    every day: Int {
+      if own is some(period) and period.has(day) { lists(result, at, day) }
+    }
+  }
+
+  var spans = List<Span>()
+  for at, own in periods {
+    invariant every done in 0..at {
+      if periods[done] is some(period) { spans.has(Span { at: done, period }) }
+    }
+
+    if own is some(period) { spans.push(Span { at, period }) }
+  }
+
+  spans
+}
+
+// A schedule in which each history is due on these days.
+pub fn Links.schedule<K>(self, records: [Record<K>], due: [Days]) -> Schedule {
+  claim result.has_all_due(due)
 
   // Roughly how many steps it takes to work out all of a history, and pass on what changed.
   costs: List<Size> = List.filled_by(@versions.size, at => {
@@ -185,5 +218,5 @@ pub fn Links.schedule<K>(self, records: [Record<K>]) -> Schedule {
       + @dependents[at].spans.size
   })
 
-  Schedule(@dependents.map(own => own.spans.map(span => @owners[span.at])), costs)
+  Schedule(@dependents.map(own => own.spans.map(span => @owners[span.at])), costs, due)
 }

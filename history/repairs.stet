@@ -3,8 +3,7 @@
 import ../calendar/days { Days, covers, is_in_gap }
 import ../calendar/period { Boundary, Period }
 import ./cascade {
-  are_final, at_risk_unless_alive, can_survive_together, drop_unsupported_days, is_supported,
-  lost_parts, supported_days,
+  are_final, can_survive_together, drop_unsupported_days, is_supported, lost_parts, supported_days,
 }
 import ./faults { find_faults, shows_kept_breaks }
 import ./findings { Finding, gaps }
@@ -86,22 +85,13 @@ pub fn make_plan<K: Key + Copy>(records: [Record<K>], rules_for: pure fn(K) -> R
   var histories = histories_of(records)
   cutoffs = cutoffs_of(records, histories, rules_for)
   proof outranked_days_are_locked(cutoffs, records, rules_for)
-  drop_unsupported_days(edit histories, records, cutoffs)
-  prove every key: K {
-    every day: Int {
-      is_at_risk(records, rules_for, key, day)
-        == (exists_on(records, key, day) and not is_alive(histories, key, day))
-    }
-  } by {
-    at_risk_unless_alive(histories, records, cutoffs, rules_for, key, day)
-  }
-
-  held = find_holds(records, histories, rules_for)
+  held = find_holds(records, cutoffs, histories, rules_for)
   if held.is_empty() {
+    drop_unsupported_days(edit histories, records, cutoffs)
     return plan_around_locks(records, cutoffs, histories, rules_for)
   }
 
-  // Other records may rely on the held days, so the cuts are worked out again.
+  // Other records may rely on the held days, so the cuts spare those as they do locked ones.
   pinned = with_holds_locked(records, held)
   var with_holds = histories_of(pinned)
   drop_unsupported_days(edit with_holds, pinned, cutoffs)

@@ -257,3 +257,14 @@ pub fn replaced_parts(period: Period, cutoff: Boundary, locked: Days) -> List<Pe
   start = max(period.start, cutoff)
   if start < period.end { locked.uncovered_parts(Period { start, end: period.end }) } else { [] }
 }
+
+// From the first to the last of these days that a period has from the cutoff on, if it has any.
+pub fn replaced_bounds(period: Period, cutoff: Boundary, days: Days) -> Period? {
+  claim every day: Int {
+    if period.has(day) and cutoff <= day and days.has(day) {
+      result is some(bounds) and bounds.has(day)
+    }
+  }
+
+  if cutoff < period.end { days.bounds_in(Period { start: cutoff, end: period.end }) } else { none }
+}

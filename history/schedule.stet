@@ -11,7 +11,7 @@
 
 import graph { Graph }
 import ../calendar/days { Days, covers }
-import ../calendar/period { Period, all_time }
+import ../calendar/period { Period }
 import ./timeline { Span, lists }
 import ./worklist { Worklist }
 
@@ -31,20 +31,22 @@ pub spec fn Schedule.is_due(self, at: Int, day: Int) -> Bool {
   0 <= at < @due.size and covers(@due[at], day)
 }
 
-pub spec fn Schedule.is_all_due(self) -> Bool {
-  every at in 0..@due.size {
-    every day: Int { @is_due(at, day) == all_time.has(day) }
+pub spec fn Schedule.has_all_due(self, sets: [Days]) -> Bool {
+  @due.size == sets.size and every at, days in sets {
+    every day: Int { @is_due(at, day) == days.has(day) }
   }
 }
 
-// Every history is due at first, and the first sweep takes targets before their dependents.
-pub fn Schedule.new(dependents: [List<Int>], take costs: List<Size>) -> Schedule {
-  claim result.due.size == dependents.size and result.is_all_due()
+// Each history is due at first on these days. The first sweep takes targets before their
+// dependents.
+pub fn Schedule.new(dependents: [List<Int>], take costs: List<Size>, days: [Days]) -> Schedule {
+  require days.size == dependents.size
+  claim result.has_all_due(days)
 
   // allow(slow-guard): It checks each start once, which costs less than the search.
   var order = Graph.of_lists(dependents).postorder(List.filled_by(dependents.size, at => at))
   order.reverse()
-  due = List.filled(dependents.size, [all_time].list())
+  due = days.map(own => own.periods)
   budget = costs.sum()
   Schedule { due, costs, order, swept: 0, worklist: Worklist(), budget }
 }

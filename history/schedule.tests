@@ -1,7 +1,10 @@
 import ../calendar/helpers { SmallPeriod }
+import ../calendar/period { all_time }
 
 // History 1 refers to 2, and 0 refers to 1.
-fn chain() -> Schedule { Schedule([[], [0], [1]], [1, 1, 1]) }
+fn chain() -> Schedule {
+  Schedule([[], [0], [1]], [1, 1, 1], List.filled(3, Days.of([all_time])))
+}
 
 test "a sweep takes targets first, or last once it's turned back" {
   var forward = chain(), backward = chain()
