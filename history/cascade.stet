@@ -377,9 +377,16 @@ fn unsupported_days<K: Key + Copy>(
       })
   }
 
-  supported = versions.meeting(days).flat_map(own => {
+  spans = versions.meeting(days)
+  supported = spans.flat_map(own => {
     supported_parts(histories, records[own.at], cutoffs[own.at], own.period)
   })
+
+  prove every day: Int {
+    covers(supported, day) == any at, record in records {
+      lists(spans, at, day) and is_supported(histories, record, cutoffs[at], day)
+    }
+  }
 
   days.without(Days.of(supported))
 }

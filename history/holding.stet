@@ -180,6 +180,19 @@ internal fn find_holds<K: Key + Copy>(
     }
   }
 
+  prove every at, record in records {
+    every day: Int {
+      if is_wanted(pinned, records, record.key, day) and can_be_held(records, rules_for, at, day) {
+        is_held(holds, at, day)
+      }
+    }
+  } by {
+    prove has_lost(left, records, record.key, day)
+      and not has_locked_version(records, record.key, day)
+    prove is_holdable(records, left, eligible, at, day)
+    prove is_served(pinned, records, left, eligible, record.key, day)
+  }
+
   holds
 }
 

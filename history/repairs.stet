@@ -14,7 +14,8 @@ import ./meaning {
 }
 import ./precedence { is_kept, settle_overlaps }
 import ./records {
-  History, Record, Rules, exists_on, has_no_locks, histories_of, is_alive, locked_days,
+  History, Record, Rules, are_grouped, exists_on, has_days_of, has_no_locks, histories_of, is_alive,
+  locked_days,
 }
 import ./replacement {
   are_cutoffs, cutoffs_of, outranked_days_are_locked, replaced_parts, unreplaced_part,
@@ -86,28 +87,25 @@ pub fn make_plan<K: Key + Copy>(records: [Record<K>], rules_for: pure fn(K) -> R
   cutoffs = cutoffs_of(records, histories, rules_for)
   proof outranked_days_are_locked(cutoffs, records, rules_for)
   held = find_holds(records, cutoffs, histories, rules_for)
-  if held.is_empty() {
-    drop_unsupported_days(edit histories, records, cutoffs)
-    return plan_around_locks(records, cutoffs, histories, rules_for)
-  }
 
   // Other records may rely on the held days, so the cuts spare those as they do locked ones.
-  pinned = with_holds_locked(records, held)
-  var with_holds = histories_of(pinned)
-  drop_unsupported_days(edit with_holds, pinned, cutoffs)
-  plan = Plan { ..plan_around_locks(pinned, cutoffs, with_holds, rules_for), held }
+  pinned: [Record<K>] = if held.is_empty() { records } else { with_holds_locked(records, held) }
+  prove locks_holds(pinned, records, held)
+  proof histories_ignore_locks(histories, pinned, records, held)
+  drop_unsupported_days(edit histories, pinned, cutoffs)
+  plan = Plan { ..plan_around_locks(pinned, cutoffs, histories, rules_for), held }
 
   // These steps carry what's known of `pinned` over to the records that were given.
   proof holds_act_as_locks(plan, pinned, records, cutoffs, rules_for)
   prove every key: K {
     every day: Int {
-      plan_keeps(plan, records, key, day) == is_alive(with_holds, key, day)
+      plan_keeps(plan, records, key, day) == is_alive(histories, key, day)
     }
   }
 
   prove every at, record in records {
     every day: Int {
-      is_supported(with_holds, pinned[at], cutoffs[at], day)
+      is_supported(histories, pinned[at], cutoffs[at], day)
         == (record.period.has(day)
           and (is_pinned(records, plan.held, at, day)
             or (day < cutoffs[at]
@@ -118,7 +116,7 @@ pub fn make_plan<K: Key + Copy>(records: [Record<K>], rules_for: pure fn(K) -> R
   prove every key: K {
     every day: Int {
       if exists_on(records, key, day) and not is_at_risk(records, rules_for, key, day) {
-        is_alive(with_holds, key, day)
+        is_alive(histories, key, day)
       }
     }
   }
@@ -142,6 +140,18 @@ spec fn locks_holds<K: Key + Copy>(
         pinned[at].is_locked(day) == is_pinned(records, held, at, day)
       }
   }
+}
+
+proof fn histories_ignore_locks<K: Key + Copy>(
+  histories: Map<K, History>,
+  pinned: [Record<K>],
+  records: [Record<K>],
+  held: [Hold<K>],
+) {
+  require locks_holds(pinned, records, held) and are_grouped(histories, records)
+  require every key, history in histories { has_days_of(history, records, key) }
+  claim are_grouped(histories, pinned)
+  claim every key, history in histories { has_days_of(history, pinned, key) }
 }
 
 proof fn holds_act_as_locks<K: Key + Copy>(
