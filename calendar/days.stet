@@ -25,6 +25,9 @@ pub spec fn are_apart(periods: [Period]) -> Bool {
 pub fn Days.of(take periods: List<Period>) -> Days {
   claim every day: Int { result.has(day) == covers(old periods, day) }
 
+  // Most sets are this small, and then need no second list.
+  if periods.size <= 1 { return Days { periods } }
+
   periods.sort_by_int(period => period.start)
   var merged = List<Period>()
   for at, period in periods {
