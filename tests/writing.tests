@@ -119,6 +119,41 @@ test "one date can be the placeholder for both sides" {
   expect_written(notation, days("2026-01-01", ""), "2026-01-01", "1900-01-01")
 }
 
+test "an exclusive row from the end placeholder to an open end is empty, and can't be written" {
+  year = each(9999, 2999)
+  (eve, placeholder) = ("{year}-12-30", "{year}-12-31")
+  notation = Notation { ..exclusive, open_end: date(placeholder) }
+  end = each(placeholder, "")
+  expect notation.parse(placeholder, end) fails :empty
+  expect notation.period(date(placeholder), date_or_none(end)) fails :empty
+  expect_refused(notation, days(placeholder, ""), :end, placeholder)
+
+  expect_written(notation, days(eve, ""), eve, placeholder)
+  expect_written(
+    Notation { ..notation, end_style: :inclusive },
+    days(placeholder, ""),
+    placeholder,
+    placeholder,
+  )
+}
+
+test "an exclusive row may start beyond its end placeholder, or on it if it has an end" {
+  notation = Notation { ..exclusive, open_end: date("1900-01-01") }
+  expect_written(notation, days("2020-01-01", ""), "2020-01-01", "1900-01-01")
+  expect_written(notation, days("1900-01-01", "1900-01-31"), "1900-01-01", "1900-02-01")
+}
+
+test "a period from both placeholders onward clashes on its start" {
+  notation = Notation { ..with_placeholders(:exclusive), open_end: date("1900-01-01") }
+  expect_refused(notation, days("1900-01-01", ""), :start, "1900-01-01")
+}
+
+test "all time can be written with an open start, even if it starts on the end placeholder" {
+  notation = Notation { ..exclusive, open_end: date("0000-01-01") }
+  expect notation.parse("0000-01-01", "0000-01-01") fails :empty
+  expect_written(notation, days("0000-01-01", ""), "", "0000-01-01")
+}
+
 test "a clash's message gives its side and its date" {
   expect "{PlaceholderClash { side: :start, date: date("1900-01-01") }}"
     == "the period's start can't be written, since 1900-01-01 stands for an open start"
