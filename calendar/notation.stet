@@ -57,6 +57,14 @@ pub fn Notation.period(self, start: Date?, end: Date?) -> Period fails PeriodErr
     (succeeds and result.contains(date)) == @includes(start, end, date)
   }
 
+  // An exclusive row that ends when it starts has no days, unless its start stands for "open".
+  claim if @end_style is :exclusive
+      and start is not none
+      and start == end
+      and start != @open_start {
+    fails :empty
+  }
+
   real_start = if start == @open_start { none } else { start }
   real_end = if end == @open_end { none } else { end }
   match @end_style {
