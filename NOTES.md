@@ -69,7 +69,10 @@
 - An open side is written as that side's placeholder, or if there's none, as none or empty text.
 - Writing fails if a side isn't open and its date would be that side's placeholder. The failure
   gives the side and the date, and names the start if both clash. No nearby date is ever picked.
-- A date beyond a placeholder, or equal to the other side's placeholder, is an ordinary date.
+- An exclusive notation refuses, as empty, a row that starts on its end placeholder and whose end is
+  open, unless that date is its start placeholder too. Writing the period from that date onward
+  fails with a clash on the end, unless the start clashes too, or is open because it's 0000-01-01.
+- Otherwise a date beyond a placeholder, or equal to the other side's, is an ordinary date.
 - A period that includes 0000-01-01 or 9999-12-31 is open on that side, and is written so, even if
   it was read from that very date.
 - A record may refer to its own key, and records may refer to each other in a circle.

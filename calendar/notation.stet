@@ -39,7 +39,12 @@ spec fn Notation.includes(self, start: Date?, end: Date?, date: Date) -> Bool {
   has_ended = end != @open_end
     and end is some(written)
     and (written < date or (written == date and @end_style is :exclusive))
-  has_started and not has_ended
+  never_took_effect = @end_style is :exclusive
+    and start is some(first)
+    and @open_end == first
+    and @open_start != first
+    and (end else first) == first
+  has_started and not has_ended and not never_took_effect
 }
 
 // The text is this date as YYYY-MM-DD, perhaps with spaces around it, or is blank for none.
@@ -51,7 +56,8 @@ spec fn is_readable(text: Str) -> Bool {
   any side: Date? { spells(text, side) }
 }
 
-// A side is open if it's none or the placeholder.
+// A side is open if it's none or the placeholder. But an exclusive row that runs from its end
+// placeholder to an open end is empty.
 pub fn Notation.period(self, start: Date?, end: Date?) -> Period fails PeriodError {
   claim every date: Date {
     (succeeds and result.contains(date)) == @includes(start, end, date)
@@ -60,7 +66,7 @@ pub fn Notation.period(self, start: Date?, end: Date?) -> Period fails PeriodErr
   // An exclusive row that ends when it starts has no days, unless its start stands for "open".
   claim if @end_style is :exclusive
       and start is not none
-      and start == end
+      and start == (end else @open_end)
       and start != @open_start {
     fails :empty
   }
@@ -69,8 +75,15 @@ pub fn Notation.period(self, start: Date?, end: Date?) -> Period fails PeriodErr
   real_end = if end == @open_end { none } else { end }
   match @end_style {
     :inclusive => Period.inclusive(real_start, real_end)
+    :exclusive if @is_void(real_start, real_end) => fail :empty
     :exclusive => Period.exclusive(real_start, real_end)
   }
+}
+
+// Whether an exclusive source would write these sides as its end placeholder twice, which is how it
+// writes a row that never took effect.
+fn Notation.is_void(self, real_start: Date?, real_end: Date?) -> Bool {
+  @end_style is :exclusive and real_end is none and real_start is some(date) and @open_end == date
 }
 
 // Reads two dates of the form YYYY-MM-DD. A side is open if it's blank or the placeholder.
@@ -92,7 +105,8 @@ pub fn Notation.parse(self, start: Str, end: Str) -> Period fails NotADate | Per
 }
 
 // Writes a period as the start and the end that `period` reads. An open side is the placeholder, or
-// none if there isn't one. Fails if a side that isn't open would be taken for its placeholder.
+// none if there isn't one. Fails if a side that isn't open would be taken for its placeholder, or
+// if the row would be taken for one that never took effect.
 pub fn Notation.dates(self, period: Period) -> (Date?, Date?) fails PlaceholderClash {
   claim fails == (@clash_in(period) is not none)
   claim if fails PlaceholderClash(clash) { @clash_in(period) == clash }
@@ -115,6 +129,10 @@ pub fn Notation.dates(self, period: Period) -> (Date?, Date?) fails PlaceholderC
 
   start = write_side(:start, period.first_day(), @open_start)
   end = write_side(:end, real_end, @open_end)
+  if end is some(date) and @is_void(period.first_day(), real_end) {
+    fail PlaceholderClash { side: :end, date }
+  }
+
   (start, end)
 }
 
@@ -126,11 +144,17 @@ spec fn Notation.written(self, period: Period) -> (Date?, Date?) {
   (period.first_day() else @open_start, @end_of(period) else @open_end)
 }
 
-// The first side that isn't open, and whose date is its own placeholder.
+// The first side that isn't open, and whose date is its own placeholder. An open exclusive end
+// clashes too, if its placeholder is the first day.
 spec fn Notation.clash_in(self, period: Period) -> PlaceholderClash? {
   if @open_start is some(date) and period.first_day() == date {
     PlaceholderClash { side: :start, date }
   } else if @open_end is some(date) and @end_of(period) == date {
+    PlaceholderClash { side: :end, date }
+  } else if @end_style is :exclusive
+      and @open_end is some(date)
+      and period.first_day() == date
+      and @end_of(period) is none {
     PlaceholderClash { side: :end, date }
   } else {
     none
@@ -178,13 +202,18 @@ spec fn Notation.end_of(self, period: Period) -> Date? {
 }
 
 // A period that's written in a source's style is read back unchanged, unless one of its dates is
-// that side's placeholder. The source has no way to write such a period.
+// that side's placeholder, or it's exclusive and runs from the end placeholder onward. The source
+// has no way to write such a period.
 pub proof fn reads_back(notation: Notation, period: Period) {
   spec start = period.first_day()
   spec end = notation.end_of(period)
 
   require start is none or start != notation.open_start
   require end is none or end != notation.open_end
+  require notation.end_style is :inclusive
+    or start is none
+    or start != notation.open_end
+    or end is not none
 
   // An open side may be written as none, as the placeholder or as a blank.
   claim notation.period(start, end) == period
