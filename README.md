@@ -55,7 +55,8 @@ A side that's `none` or blank is open. A `Notation` says whether a source's ends
 `:exclusive`, and which dates it writes for an `open_start` and an `open_end` (9999-12-31 unless you
 say). These calls fail on a date that can't be read, and on a period that's empty or backward.
 `Period.exclusive` knows no placeholders, so if your source writes 9999-12-31 for "open", use a
-`Notation`.
+`Notation`. An exclusive one refuses, as empty, a row that starts on its end placeholder and has an
+open end, such as `9999-12-31,9999-12-31`, unless that date is its start placeholder too.
 
 `first_day()`, `last_day()` and `day_after()` give the dates back, or none for an open side. There
 are also `contains(date)` and `overlap(other)`.
@@ -70,8 +71,9 @@ To save a period, have its source's `Notation` write the `(start, end)`:
 The start is the first day. The end is the last day if the notation is inclusive, and the day after
 if it's exclusive. An open side is written as its placeholder. If a side isn't open, and its date
 would be that side's placeholder, the source would read it as open. So the call fails with a
-`PlaceholderClash`, which has the `side` (`:start` or `:end`) and the `date`. If both sides clash,
-it names the start. Nothing else is refused, and no nearby date is ever picked.
+`PlaceholderClash`, which has the `side` (`:start` or `:end`) and the `date`. An exclusive notation
+also can't write the period from its end placeholder onward, which is a clash on the end. If both
+sides clash, it names the start. Nothing else is refused, and no nearby date is ever picked.
 
 ## Findings
 Records with the same key are the versions in that key's history. A key is any value that a Map
@@ -244,20 +246,26 @@ not be held again. **What relied on the broken version may then go too.** The sa
 held day of a replaced version that's left overlapping (see NOTES.md).
 
 ## Speed
-A million records in the shapes of test/large.stet took up to about 1 s to validate, and 1 to 7 s to
-plan. With two years closed, on all records or on just those that nothing refers to, they took 2 to
-12 s. Those whose replaced versions stay ended took 1 to 3 s. Planning is slowest where long chains
-of references change order over time. The worst such input in test/drawn.stet took 7 s for 100,000
-records. A plan can also be much larger than its input, since every gap in a target splits each
-record that depends on it. Those splits take time and memory even where holds then undo them.
+A million records in the shapes of test/large.stet took up to about 1 s to validate, and 1 to 5 s to
+plan. With two years closed, on all records or on just those that nothing refers to, they took 1 to
+11 s. Those whose replaced versions stay ended took 1 to 3 s. Planning is slowest where long chains
+of references change order over time. A ladder of 2,000 people that's shuffled in each of 260 weeks
+took 3 s, and so did the worst input in test/drawn.stet, which has 100,000 records.
+
+A plan can be much larger than its input, since every gap in a target splits each record that
+depends on it. Splits that holds undo aren't worked out, except where references lead from a locked
+record, and then at most from its first locked day to its last. So 300,001 people whose department
+is held on each of 520 weekends took 0.3 s and under 300 MB.
 
 ## What's proved
 Periods:
 - `Period.inclusive`, `Period.exclusive` and a `Notation` give exactly the days that their dates
   describe, and fail if there are none. Text that's neither blank nor a date is refused.
+- An exclusive notation refuses a row that ends on the date that it starts, unless that's its start
+  placeholder. An end that's blank or none counts as the end placeholder there.
 - `first_day()`, `last_day()` and `day_after()` describe exactly a period's days, and are none just
   for an open side. Written in a source's style, they're read back as the same period, unless one
-  of them is that side's placeholder.
+  of them is that side's placeholder, or an exclusive row runs from its end placeholder onward.
 - Periods that merely touch never count as overlapping.
 
 Writing, both as dates and as text:
@@ -311,9 +319,8 @@ Locks:
 - Where overlaps are forbidden, a version that's locked or held wins the day from all that aren't.
 - Without locks, `held` and `remaining_faults` are empty.
 
-`validate` and `suggest_repairs` never run forever, though planning can take minutes (see
-REVIEWS.md). `validate` and the calls on `Period` and `Notation`, including those that write, never
-panic.
+`validate` and `suggest_repairs` never run forever. `validate` and the calls on `Period` and
+`Notation`, including those that write, never panic.
 
 What's said of `validate` and `suggest_repairs` is proved for keys of Text, with any rules. Most of
 it is also proved for the demo's keys and rules. Other types of key, such as your own variant, run
@@ -328,7 +335,7 @@ calendar/notation.stet.
 ## What's only tested
 - That a program which imports the package can be released. test/release.sh releases those above,
   and others whose keys are numbers, pairs, records and variants.
-- That `suggest_repairs` doesn't panic, and how long the calls take.
+- That `suggest_repairs` doesn't panic, and the calls' time and memory.
 - That each overlap, gap and broken reference is listed only once, that a day's cuts give all of its
   reasons, and that no remaining gap is listed in pieces. Models check these. A target that a record
   lists twice counts as two references.

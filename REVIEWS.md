@@ -1,4 +1,6 @@
 # Reviews
+Both bugs below have since been fixed, as have items 1 and 7 of the first list for the owner, and
+item 1 of the second. The owner chose to leave the rest as built.
 
 ## 2027-01-08, at 0e7c7be
 One bug, of speed. I saw no wrong answer and no panic.
