@@ -300,9 +300,9 @@ internal fn drop_days_in_scope<K: Key + Copy>(
   while schedule.next() is some((at, due)) {
     // Each step either cuts a day or leaves less due.
     decreases (total_days(histories), schedule.due_count())
+    invariant histories.keys() == (old histories).keys() and are_grouped(histories, records)
 
     // No history has lost too much, and its other days in scope are supported or due.
-    invariant histories.keys() == (old histories).keys() and are_grouped(histories, records)
     invariant has_all_possible_days(histories, records, cutoffs)
       and has_all_supported_days(histories, records, cutoffs)
     invariant schedule.due.size == scopes.size and every other, scope in scopes {

@@ -228,9 +228,6 @@ fn eligible_days<K: Key + Copy>(
   }
 
   var eligible = records.map(record => Days.of([record.period]))
-  prove every at, record in records {
-    every day: Int { eligible[at].has(day) == record.period.has(day) }
-  }
 
   settle_overlaps(edit eligible, records, histories, rules_for)
   eligible
@@ -378,15 +375,8 @@ fn hold_versions(
   claim total_missing(pinned) + result.size <= total_missing(old pinned)
 
   var changed = List<Span>()
-  for done, version in versions {
+  for version in versions {
     invariant lists_gains(changed, old pinned, pinned)
-    invariant every at in 0..pinned.size {
-      every day: Int {
-        pinned[at].has(day)
-          == ((old pinned)[at].has(day)
-            or (lists(versions[..done], at, day) and needed.has(day) and eligible[at].has(day)))
-      }
-    }
 
     held = needed.intersection(Days.of(eligible[version.at].covered_parts(version.period)))
     days = Days.union([copy pinned[version.at], held])

@@ -135,19 +135,7 @@ fn add_to_each(edit groups: [List<Span>], chosen: [Int], span: Span) {
     }
   }
 
-  for done, next in chosen {
-    invariant every group, spans in groups {
-      every at: Int {
-        every day: Int {
-          lists(spans, at, day)
-            == (lists((old groups)[group], at, day)
-              or (chosen[..done].has(group) and span.at == at and span.period.has(day)))
-        }
-      }
-    }
-
-    groups[next].push(span)
-  }
+  for next in chosen { groups[next].push(span) }
 }
 
 fn timelines_of(take groups: List<List<Span>>) -> List<Timeline> {
@@ -198,10 +186,6 @@ pub fn spans_of(periods: [Period?]) -> List<Span> {
 
   var spans = List<Span>()
   for at, own in periods {
-    invariant every done in 0..at {
-      if periods[done] is some(period) { spans.has(Span { at: done, period }) }
-    }
-
     if own is some(period) { spans.push(Span { at, period }) }
   }
 

@@ -63,8 +63,6 @@ pub proof fn outranked_days_are_locked<K: Key + Copy>(
         }
       }
     }
-  } by {
-    prove not can_replace(records, other, at)
   }
 }
 

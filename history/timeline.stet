@@ -38,7 +38,6 @@ pub fn Timeline.new(take spans: List<Span>) -> Timeline {
     var next = i - 1
     while next >= 0 and spans[next].period.end <= span.period.end {
       decreases next + 1
-      invariant can_skip(spans, i, next)
 
       next = longer[next]
     }

@@ -363,26 +363,4 @@ proof fn was_replaced_already(
   }
 
   claim is_replaced(records, rules, pieces[i].record, day)
-
-  prove every j, rival in repaired {
-    if can_replace(repaired, j, i) and rival.period.start <= day {
-      is_replaced(records, rules, pieces[i].record, day)
-    }
-  } by {
-    prove j != i and rival.key == repaired[i].key and repaired[i].period.start <= rival.period.start
-    prove every shared_day: Int {
-      if rival.period.has(shared_day) and repaired[i].period.has(shared_day) {
-        shares_day(repaired, i, shared_day) and shares_day(repaired, j, shared_day)
-      }
-    }
-
-    prove not rival.period.has(day)
-    prove is_locked_in_both(rival, repaired[i])
-    prove repaired[i].period.start < rival.period.start
-      and covers(rival.locks, rival.period.start - 1)
-    prove records[pieces[j].record].period.start == rival.period.start
-    prove can_replace(records, pieces[j].record, pieces[i].record)
-    prove records[pieces[i].record].period.has(rival.period.start)
-      and records[pieces[j].record].period.has(rival.period.start)
-  }
 }
