@@ -243,7 +243,7 @@ it. So someone who left during a closed year runs at least to the end of that ye
 If a plan *holds* a replaced day and leaves a broken reference, a second plan may have repairs. The
 held day may by then be a sound row of its own, so a broken version that was held along with it may
 not be held again. **What relied on the broken version may then go too.** The same can happen to a
-held day of a replaced version that's left overlapping (see NOTES.md).
+held day of a replaced version that's left overlapping.
 
 ## Speed
 A million records in the shapes of test/large.stet took up to about 1 s to validate, and 1 to 5 s to

@@ -245,7 +245,6 @@ fn expect_no_second_repairs(world: World, plan: Plan<Name>, repaired: [Record<Na
       is_replaced = replaced_on(world, day)
       held = plan.held.filter(hold => has_day(hold.period, day) and is_replaced[hold.record])
       expect held.size > 0 and plan.remaining_faults.any(fault => match fault.problem {
-        // This is NOTES.md's open question.
         :overlap(earlier, later) =>
           held.size > 1 and held.any(hold => hold.record == earlier or hold.record == later)
         else => has_day(fault.period, day)

@@ -160,7 +160,6 @@ test "a broken version that's held along with a replaced day may be cut in a sec
   expect again.remaining_faults.is_empty()
 }
 
-// This is NOTES.md's open question.
 test "a held day of a version that's left overlapping may be cut in a second plan too" {
   closed = span("", "2025-12-31")
   records: List<Record<Text>> = [
