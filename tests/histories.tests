@@ -1,5 +1,6 @@
 import periods { Record, Rules, validate }
 import ./company { Id, strict, version }
+import ./payroll { row, texts, year }
 
 fn report(records: [Record<Id>]) -> List<Text> {
   validate(records, _ => strict).map(finding => "{finding}")
@@ -46,4 +47,22 @@ test "each key is held to its own rules" {
   found = validate(records, key => Rules { continuous: key == :sales, no_overlap: key == :ann })
   expect found.map(finding => (finding.key, finding.problem))
     == [(:sales, :gap), (:ann, :overlap(6, 7))]
+}
+
+test "findings come key by key, with overlaps before gaps, and broken references last" {
+  records = [
+    row("Pay", year(2021), ["Web"]),
+    row("Web", year(2020)),
+    row("Sales", year(2020)),
+    row("Sales", year(2020)),
+    row("Web", year(2022)),
+    row("Web", year(2022)),
+  ]
+
+  expect texts(validate(records, key => if key == "Pay" { Rules {} } else { strict })) == [
+    "Web: records 4 and 5 overlap from 2022-01-01 through 2022-12-31",
+    "Web: no version is valid from 2021-01-01 through 2021-12-31",
+    "Sales: records 2 and 3 overlap from 2020-01-01 through 2020-12-31",
+    "Pay: record 0 refers to Web, which doesn't exist from 2021-01-01 through 2021-12-31",
+  ]
 }

@@ -1,6 +1,7 @@
-import periods { Record, Rules, suggest_repairs }
+import periods { Record, Rules, suggest_repairs, validate }
 import ../calendar/helpers { in_2026 }
 import ./company { Id, strict, version }
+import ./payroll { plan_for, row, span, texts, year }
 
 fn advice(records: [Record<Id>]) -> List<Text> {
   suggest_repairs(records, _ => strict).repairs.map(repair => "{repair}")
@@ -153,4 +154,24 @@ test "a gap is no longer listed if the repairs remove all the history on one sid
   plan = suggest_repairs(records, _ => strict)
   expect plan.repairs.map(repair => "{repair}") == ["ann: remove record 1"]
   expect plan.remaining_gaps.is_empty()
+}
+
+test "a target that's listed twice gives two findings and two cuts, but one repair" {
+  records = [
+    row("Sales", span("2025-01-01", "2025-06-30")),
+    row("Pay", year(2025), ["Sales", "Sales"]),
+  ]
+  second_half = "from 2025-07-01 through 2025-12-31"
+  expect texts(validate(records, _ => Rules {}))
+    == List.filled(2, "Pay: record 1 refers to Sales, which doesn't exist {second_half}")
+
+  plan = plan_for(records)
+  expect texts(plan.repairs) == ["Pay: trim record 1 to run from 2025-01-01 through 2025-06-30"]
+  expect texts(plan.repairs[0].cuts) == List.filled(2, "Sales is missing {second_half}")
+}
+
+test "with no records, each of a plan's lists is empty" {
+  plan = plan_for([])
+  expect plan.kept.is_empty() and plan.repairs.is_empty() and plan.held.is_empty()
+  expect plan.remaining_gaps.is_empty() and plan.remaining_faults.is_empty()
 }

@@ -87,3 +87,11 @@ test "a version isn't replaced by one that merely touches it" {
   records = [row("Ann", year(2024)), row("Ann", year(2025))]
   expect plan_for(records, "Ann", stay_ended).repairs.is_empty()
 }
+
+test "a backdated row is replaced by the one that starts after it" {
+  records = [row("Ann", span("2020-03-01", "")), row("Ann", span("2020-01-01", "2025-03-31"))]
+  plan = plan_for(records, "Ann", stay_ended)
+  expect texts(plan.repairs) == ["Ann: trim record 1 to run from 2020-01-01 through 2020-02-29"]
+  expect texts(plan.repairs[0].cuts) == ["it's replaced from 2020-03-01 through 2025-03-31"]
+  expect plan.remaining_faults.is_empty() and plan.remaining_gaps.is_empty()
+}

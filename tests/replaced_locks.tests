@@ -140,6 +140,24 @@ test "such a row does replace a version in which its days aren't locked" {
   expect texts(plan_for(records, "Ann", stay_ended).repairs) == ["Ann: remove record 0"]
 }
 
+test "a last row that's locked in both ends a leaver only if its own lock has the day before it" {
+  closed = span("2024-01-01", "2025-12-31")
+  var records = [
+    row("Ann", span("2020-01-01", ""), locks: [closed]),
+    row("Ann", span("2024-01-01", "2025-03-31"), locks: [closed]),
+  ]
+
+  plan = plan_for(records, "Ann", stay_ended)
+  expect plan.repairs.is_empty()
+  expect texts(plan.remaining_faults)
+    == ["Ann: records 0 and 1 overlap from 2024-01-01 through 2025-03-31"]
+
+  records[1].locks = [span("2023-12-31", "2025-12-31")]
+  ended = plan_for(records, "Ann", stay_ended)
+  expect texts(ended.repairs) == ["Ann: trim record 0 to run from 2020-01-01 through 2025-12-31"]
+  expect ended.remaining_faults == plan.remaining_faults
+}
+
 test "a broken version that's held along with a replaced day may be cut in a second plan" {
   records: List<Record<Text>> = [
     row("Ann", span("2020-01-01", "")),
@@ -158,6 +176,33 @@ test "a broken version that's held along with a replaced day may be cut in a sec
   again = suggest_repairs(carried_out(plan, records), rules_for)
   expect texts(again.repairs) == ["Job: remove record 4"]
   expect again.remaining_faults.is_empty()
+}
+
+test "a second plan may also cut a record that the first left sound" {
+  records = [
+    row("Ann", span("2020-01-01", "")),
+    row("Ann", year(2024)),
+    row("Job", year(2025), ["Ann"]),
+    row("Job", year(2025), ["Sales"]),
+    row("Sales", year(2025), ["Print"]),
+    row("Car", year(2025), ["Sales"]),
+    row("Pay", year(2025), ["Job"], locks: [span("", "")]),
+  ]
+
+  plan = suggest_repairs(records, rules_for)
+  expect plan.repairs.map(repair => (repair.record, repair.change))
+    == [(0, :split([span("2020-01-01", "2023-12-31"), year(2025)]))]
+  expect plan.held.map(hold => hold.record) == [0, 2, 3, 4]
+  expect plan.held.all(hold => hold.period == year(2025))
+  expect texts(plan.remaining_faults + plan.remaining_gaps)
+    == ["Sales: record 4 refers to the unknown Print from 2025-01-01 through 2025-12-31"]
+
+  // The split has moved each later record along by one.
+  again = suggest_repairs(carried_out(plan, records), rules_for)
+  expect texts(again.repairs)
+    == ["Job: remove record 4", "Sales: remove record 5", "Car: remove record 6"]
+  expect again.held.is_empty()
+  expect again.remaining_faults.is_empty() and again.remaining_gaps.is_empty()
 }
 
 test "a held day of a version that's left overlapping may be cut in a second plan too" {

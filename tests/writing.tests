@@ -1,9 +1,10 @@
 // Writes periods back in a source's notation. Each case is tried both as dates and as text.
 
-import periods { EndStyle, Notation, Period, PlaceholderClash, Record, Side }
+import periods { EndStyle, Notation, Period, PlaceholderClash, Record, Rules, Side }
 import time { Date }
 import ../calendar/helpers { date, in_2026 }
 import ./company { Id, strict }
+import ./payroll { plan_for, row }
 
 const inclusive = Notation { end_style: :inclusive }
 const exclusive = Notation { end_style: :exclusive }
@@ -102,6 +103,20 @@ test "a date beyond a placeholder, or on the other side's, is an ordinary date" 
   expect_written(notation, days("1890-01-01", "1900-01-01"), "1890-01-01", "1900-01-01")
   expect_written(notation, days("2999-12-31", ""), "2999-12-31", "2999-12-31")
   expect_written(notation, days("", "1899-05-01"), "1900-01-01", "1899-05-01")
+}
+
+test "a piece that starts beyond the end placeholder is written as if it ended before it starts" {
+  notation = Notation { ..inclusive, open_end: date("2999-12-31") }
+  records = [
+    row("Web", notation.parse("2020-01-01", "2999-12-31")),
+    row("Web", notation.parse("2024-01-01", "3000-01-01")),
+  ]
+
+  plan = plan_for(records, "Web", Rules { no_overlap: true })
+  expect plan.repairs.map(repair => repair.record) == [0]
+  :split([before, beyond]) = plan.repairs[0].change else panic("the record is split in two")
+  expect_written(notation, before, "2020-01-01", "2023-12-31")
+  expect_written(notation, beyond, "3000-01-02", "2999-12-31")
 }
 
 test "a side at the calendar's edge is written as open, and one a day short of it isn't" {
