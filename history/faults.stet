@@ -1,9 +1,8 @@
 // Lists the overlaps and broken references that a plan has to leave, as validating the repaired
 // records would. Validating them would be quadratic in a record with many targets and many pieces.
 
-import ../calendar/days { Days, covers }
+import ../calendar/days { Days }
 import ../calendar/period { Period }
-import ./cascade { missing_days }
 import ./findings { Finding, Problem, overlaps }
 import ./meaning { is_real, shares_day, shows_break, shows_every_overlap, shows_overlap }
 import ./records { History, Record, Rules, histories_of, is_alive }
@@ -272,4 +271,30 @@ fn keeps_a_day<K: Key + Copy>(histories: Map<K, History>, key: K) -> Bool {
   if history.days.is_empty() { return false }
   prove is_alive(histories, key, history.days.periods[0].start)
   true
+}
+
+// Those of these days that the key's history doesn't have. They're all within `period`.
+fn missing_days<K: Key + Copy>(
+  histories: Map<K, History>,
+  key: K,
+  days: Days,
+  period: Period,
+) -> Days {
+  proved require every day: Int {
+    if days.has(day) { period.has(day) }
+  }
+
+  claim every day: Int {
+    result.has(day) == (days.has(day) and not is_alive(histories, key, day))
+  }
+
+  history = histories.get(key) else return days
+
+  // A record may be split into many pieces, or be replaced before most of its target's many gaps.
+  // Going by the shorter list keeps both from being quadratic.
+  if days.periods.size <= history.days.periods.size {
+    days.without(history.days)
+  } else {
+    days.intersection(Days.of(history.days.uncovered_parts(period)))
+  }
 }

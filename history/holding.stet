@@ -4,8 +4,10 @@
 
 import ../calendar/days { Days, has_fewer_days, total_missing }
 import ../calendar/period { Boundary, Period }
-import ./cascade { lists_possible_days, possible_spans }
-import ./links { Links, are_links, links_of, lists_dependents, lists_versions, spans_of, wanted_by }
+import ./links {
+  Links, are_links, links_of, lists_dependents, lists_possible_days, lists_versions, possible_spans,
+  spans_of, wanted_by,
+}
 import ./meaning { are_in_order, can_be_held, is_at_risk, is_held, is_needed, is_pinned }
 import ./precedence { settle_overlaps }
 import ./records {

@@ -2,8 +2,9 @@
 // days can be passed on without going through a whole history. A history is known by its position.
 
 import ../calendar/days { Days }
-import ../calendar/period { Period }
-import ./records { History, Record }
+import ../calendar/period { Boundary, Period }
+import ./records { History, Record, locked_days }
+import ./replacement { replaced_bounds, unreplaced_part }
 import ./schedule { Schedule }
 import ./timeline { Span, Timeline, lists }
 
@@ -174,6 +175,34 @@ pub fn wanted_by<K: Key + Copy>(
   }
 
   versions.flat_map(own => targets_of(records[own.at], histories).map(at => Span { ..own, at }))
+}
+
+// The spans have each of a record's days that's locked or isn't replaced.
+pub spec fn lists_possible_days<K: Key + Copy>(
+  spans: [Span],
+  records: [Record<K>],
+  cutoffs: [Boundary],
+) -> Bool {
+  cutoffs.size == records.size and every at, record in records {
+    every day: Int {
+      if record.period.has(day) and (day < cutoffs[at] or record.is_locked(day)) {
+        lists(spans, at, day)
+      }
+    }
+  }
+}
+
+// When each record could be supported. One that was never closed is so left out of most later days.
+internal fn possible_spans<K: Key + Copy>(records: [Record<K>], cutoffs: [Boundary]) -> List<Span> {
+  proved require cutoffs.size == records.size
+  claim lists_possible_days(result, records, cutoffs)
+
+  unreplaced = List.filled_by(records.size, at => unreplaced_part(records[at].period, cutoffs[at]))
+  locked = List.filled_by(records.size, at => {
+    replaced_bounds(records[at].period, cutoffs[at], locked_days(records[at]))
+  })
+
+  spans_of(unreplaced) + spans_of(locked)
 }
 
 // A span for each position that has a period.

@@ -1,10 +1,8 @@
 // Works out which days each record can keep, and describes the changes.
 
-import ../calendar/days { Days, covers, is_in_gap }
+import ../calendar/days { Days, is_in_gap }
 import ../calendar/period { Boundary, Period }
-import ./cascade {
-  are_final, can_survive_together, drop_unsupported_days, is_supported, lost_parts, supported_days,
-}
+import ./cascade { drop_unsupported_days }
 import ./faults { find_faults, shows_kept_breaks }
 import ./findings { Finding, gaps }
 import ./holding { Hold, find_holds }
@@ -20,6 +18,8 @@ import ./records {
 import ./replacement {
   are_cutoffs, cutoffs_of, outranked_days_are_locked, replaced_parts, unreplaced_part,
 }
+import ./support { is_supported, lost_parts, supported_days }
+import ./survival { are_final, can_survive_together }
 
 // The repairs rely on each other, so they're meant to be made together.
 pub data Plan<K> {

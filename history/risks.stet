@@ -3,16 +3,15 @@
 
 import ../calendar/days { Days, has_fewer_days, total_missing }
 import ../calendar/period { Boundary, all_time }
-import ./cascade {
-  can_survive_together, drop_days_in_scope, is_in_scope, lists_possible_days, are_final_in_scope,
-}
-import ./links { Links, are_links, spans_of, wanted_by, lists_versions }
+import ./cascade { drop_days_in_scope }
+import ./links { Links, are_links, lists_possible_days, lists_versions, spans_of, wanted_by }
 import ./meaning { can_exist_together, is_at_risk }
 import ./records {
   History, Record, Rules, are_grouped, exists_on, has_days_of, has_locked_version, is_alive,
   locked_days, locked_in_any,
 }
 import ./replacement { are_cutoffs }
+import ./survival { are_final_in_scope, can_survive_together, is_in_scope }
 import ./timeline { Span, lists }
 
 // The key has a version on that day, but its history doesn't have the day.
