@@ -3,9 +3,10 @@
 
 import ../calendar/days { Days }
 import ../calendar/period { Period }
+import ./days_by_key { DaysByKey }
 import ./findings { Finding, Problem, overlaps }
 import ./meaning { is_real, shares_day, shows_break, shows_every_overlap, shows_overlap }
-import ./records { History, Record, Rules, histories_of, is_alive }
+import ./records { Record, Rules, histories_of }
 
 spec fn are_within<K: Key + Copy>(kept: [Days], records: [Record<K>]) -> Bool {
   kept.size == records.size and every at, record in records {
@@ -45,16 +46,15 @@ spec fn is_kept_break<K: Key + Copy>(
   finding: Finding<K>,
   records: [Record<K>],
   kept: [Days],
-  histories: Map<K, History>,
+  surviving: DaysByKey<K>,
 ) -> Bool {
   match finding.problem {
     :overlap(_, _) | :gap => false
     :uncovered(at, target) | :unknown_target(at, target) => keeps_all(records, kept, at, finding)
       and records[at].references.has(target)
-      and (finding.problem is :uncovered(_, _))
-        == (any day: Int { is_alive(histories, target, day) })
+      and (finding.problem is :uncovered(_, _)) == (any day: Int { surviving.has(target, day) })
       and every day: Int {
-        if finding.period.has(day) { not is_alive(histories, target, day) }
+        if finding.period.has(day) { not surviving.has(target, day) }
       }
   }
 }
@@ -83,41 +83,42 @@ pub spec fn shows_kept_breaks<K: Key + Copy>(
   found: [Finding<K>],
   records: [Record<K>],
   kept: [Days],
-  histories: Map<K, History>,
+  surviving: DaysByKey<K>,
   at: Int,
 ) -> Bool {
   kept.size == records.size and 0 <= at < records.size and every target in records[at].references {
     every day: Int {
-      if kept[at].has(day) and not is_alive(histories, target, day) {
+      if kept[at].has(day) and not surviving.has(target, day) {
         any finding in found { shows_break(finding, at, target, day) }
       }
     }
   }
 }
 
-// `kept` has the days that are left to each record, and `histories` those left to each key.
+// `kept` has the days that are left to each record, and `surviving` those left to each key.
 internal fn find_faults<K: Key + Copy>(
   records: [Record<K>],
   kept: [Days],
-  histories: Map<K, History>,
+  surviving: DaysByKey<K>,
   rules_for: pure fn(K) -> Rules,
 ) -> List<Finding<K>> {
+  from records
   proved require are_within(kept, records)
   claim every finding in result {
     (rules_for(finding.key).no_overlap and is_kept_overlap(finding, records, kept))
-      or is_kept_break(finding, records, kept, histories)
+      or is_kept_break(finding, records, kept, surviving)
   }
 
-  claim every at in 0..records.size { shows_kept_breaks(result, records, kept, histories, at) }
+  claim every at in 0..records.size { shows_kept_breaks(result, records, kept, surviving, at) }
   claim every at, record in records {
     if rules_for(record.key).no_overlap { shows_kept_overlaps(result, records, kept, at) }
   }
 
   var found = remaining_overlaps(records, kept, rules_for)
   for at in 0..records.size {
-    invariant every done in 0..at { shows_kept_breaks(found, records, kept, histories, done) }
+    invariant every done in 0..at { shows_kept_breaks(found, records, kept, surviving, done) }
 
-    found.append(remaining_breaks(records, kept, histories, at))
+    found.append(remaining_breaks(records, kept, surviving, at))
   }
 
   found
@@ -220,16 +221,17 @@ fn all_overlaps<K: Key + Copy>(records: [Record<K>]) -> List<Finding<K>> {
 fn remaining_breaks<K: Key + Copy>(
   records: [Record<K>],
   kept: [Days],
-  histories: Map<K, History>,
+  surviving: DaysByKey<K>,
   at: Size,
 ) -> List<Finding<K>> {
+  from records
   proved require at < records.size and are_within(kept, records)
-  claim every finding in result { is_kept_break(finding, records, kept, histories) }
-  claim shows_kept_breaks(result, records, kept, histories, at)
+  claim every finding in result { is_kept_break(finding, records, kept, surviving) }
+  claim shows_kept_breaks(result, records, kept, surviving, at)
 
   var found =
-    records[at].references.flat_map(target => breaks_of(records, kept, histories, at, target))
-  prove shows_kept_breaks(found, records, kept, histories, at)
+    records[at].references.flat_map(target => breaks_of(records, kept, surviving, at, target))
+  prove shows_kept_breaks(found, records, kept, surviving, at)
   found.sort_by_int(
     finding => kept[at].periods.partition_point(piece => piece.end <= finding.period.start)
   )
@@ -239,43 +241,44 @@ fn remaining_breaks<K: Key + Copy>(
 fn breaks_of<K: Key + Copy>(
   records: [Record<K>],
   kept: [Days],
-  histories: Map<K, History>,
+  surviving: DaysByKey<K>,
   at: Size,
   target: K,
 ) -> List<Finding<K>> {
+  from records, target
   proved require at < records.size
     and are_within(kept, records)
     and records[at].references.has(target)
-  claim every finding in result { is_kept_break(finding, records, kept, histories) }
+  claim every finding in result { is_kept_break(finding, records, kept, surviving) }
   claim every day: Int {
-    if kept[at].has(day) and not is_alive(histories, target, day) {
+    if kept[at].has(day) and not surviving.has(target, day) {
       any finding in result { shows_break(finding, at, target, day) }
     }
   }
 
-  problem: Problem<K> = if keeps_a_day(histories, target) {
+  problem: Problem<K> = if keeps_a_day(surviving, target) {
     :uncovered(at, target)
   } else {
     :unknown_target(at, target)
   }
 
-  broken = missing_days(histories, target, kept[at], records[at].period)
+  broken = missing_days(surviving, target, kept[at], records[at].period)
   broken.periods.map(period => Finding { key: records[at].key, period, problem })
 }
 
 // A key that keeps no day has no versions left, so it will be unknown.
-fn keeps_a_day<K: Key + Copy>(histories: Map<K, History>, key: K) -> Bool {
-  claim result == any day: Int { is_alive(histories, key, day) }
+fn keeps_a_day<K: Key + Copy>(surviving: DaysByKey<K>, key: K) -> Bool {
+  claim result == any day: Int { surviving.has(key, day) }
 
-  history = histories.get(key) else return false
-  if history.days.is_empty() { return false }
-  prove is_alive(histories, key, history.days.periods[0].start)
+  own = surviving.get(key) else return false
+  if own.is_empty() { return false }
+  prove surviving.has(key, own.periods[0].start)
   true
 }
 
-// Those of these days that the key's history doesn't have. They're all within `period`.
+// Those of these days that the key doesn't keep. They're all within `period`.
 fn missing_days<K: Key + Copy>(
-  histories: Map<K, History>,
+  surviving: DaysByKey<K>,
   key: K,
   days: Days,
   period: Period,
@@ -285,16 +288,16 @@ fn missing_days<K: Key + Copy>(
   }
 
   claim every day: Int {
-    result.has(day) == (days.has(day) and not is_alive(histories, key, day))
+    result.has(day) == (days.has(day) and not surviving.has(key, day))
   }
 
-  history = histories.get(key) else return days
+  own = surviving.get(key) else return days
 
   // A record may be split into many pieces, or be replaced before most of its target's many gaps.
   // Going by the shorter list keeps both from being quadratic.
-  if days.periods.size <= history.days.periods.size {
-    days.without(history.days)
+  if days.periods.size <= own.periods.size {
+    days.without(own)
   } else {
-    days.intersection(Days.of(history.days.uncovered_parts(period)))
+    days.intersection(Days.of(own.uncovered_parts(period)))
   }
 }

@@ -1,12 +1,12 @@
 // Finds the periods in which records break a rule.
 
-import ../calendar/days { is_in_gap }
+import ../calendar/days { Days, is_in_gap }
 import ../calendar/period { Period }
 import ./meaning {
   is_forbidden, is_real, is_whole_stretch, shows_all_forbidden, shows_every_break, shows_every_gap,
   shows_every_overlap, shows_gap, shows_overlap,
 }
-import ./records { History, Record, Rules, are_grouped, are_versions_of, has_days_of, histories_of }
+import ./records { History, Record, Rules, are_days_of, are_grouped, are_versions_of, histories_of }
 
 // The history of `key` has this problem on every day of `period`.
 pub data Finding<K> { key: K, period: Period, problem: Problem<K> }
@@ -48,7 +48,7 @@ pub fn find_all<K: Key + Copy>(
 
     rules = rules_for(key)
     if rules.no_overlap { found.append(overlaps(records, key, history)) }
-    if rules.continuous { found.append(gaps(key, history)) }
+    if rules.continuous { found.append(gaps(key, history.days)) }
   }
 
   for at in 0..records.size {
@@ -111,21 +111,19 @@ internal fn overlaps<K: Key + Copy>(
   found
 }
 
-pub fn gaps<K: Key + Copy>(key: K, history: History) -> List<Finding<K>> {
+pub fn gaps<K: Key + Copy>(key: K, days: Days) -> List<Finding<K>> {
   claim every finding in result { finding.key == key and finding.problem is :gap }
-  claim every day: Int {
-    shows_gap(result, key, day) == is_in_gap(history.days.periods, day)
-  }
+  claim every day: Int { shows_gap(result, key, day) == is_in_gap(days.periods, day) }
 
   claim every records: List<Record<K>> {
-    if has_days_of(history, records, key) {
+    if are_days_of(days, records, key) {
       shows_every_gap(result, records, key) and every finding in result {
         is_real(finding, records) and is_whole_stretch(finding, records)
       }
     }
   }
 
-  history.days.gaps().map(period => Finding { key, period, problem: :gap })
+  days.gaps().map(period => Finding { key, period, problem: :gap })
 }
 
 // Checks each of one record's references against all the versions of its target.
@@ -135,7 +133,7 @@ fn broken_references<K: Key + Copy>(
   at: Size,
 ) -> List<Finding<K>> {
   proved require at < records.size and are_grouped(histories, records)
-  proved require every key, history in histories { has_days_of(history, records, key) }
+  proved require every key, history in histories { are_days_of(history.days, records, key) }
   claim every finding in result {
     is_real(finding, records) and is_forbidden(finding, Rules {})
   }

@@ -4,6 +4,7 @@
 
 import ../calendar/days { Days, has_fewer_days, total_missing }
 import ../calendar/period { Boundary, Period }
+import ./days_by_key { DaysByKey }
 import ./links {
   Links, are_links, links_of, lists_dependents, lists_possible_days, lists_versions, possible_spans,
   spans_of, wanted_by,
@@ -11,11 +12,11 @@ import ./links {
 import ./meaning { are_in_order, can_be_held, is_at_risk, is_held, is_needed, is_pinned }
 import ./precedence { settle_overlaps }
 import ./records {
-  History, Record, Rules, are_grouped, are_versions_of, exists_on, has_days_of, has_locked_version,
-  has_no_locks, locked_days,
+  History, Record, Rules, are_days_of, are_grouped, exists_on, has_locked_version, has_no_locks,
+  locked_days,
 }
 import ./replacement { are_cutoffs, replaced_bounds }
-import ./risks { drop_days_at_risk, has_lost }
+import ./risks { days_at_risk }
 import ./timeline { Span, Timeline, lists }
 
 // A stretch of days that the record keeps because a locked or held day refers to its key.
@@ -25,10 +26,10 @@ Hold<K: Shown> is Shown {
   fn text(self) -> Text { "{@key}: record {@record} is held {@period}" }
 }
 
-// The record is eligible on that day, and its key's history has lost it.
+// The record is eligible on that day, and its key is at risk.
 spec fn is_holdable<K: Key + Copy>(
   records: [Record<K>],
-  histories: Map<K, History>,
+  at_risk: DaysByKey<K>,
   eligible: [Days],
   at: Int,
   day: Int,
@@ -36,7 +37,7 @@ spec fn is_holdable<K: Key + Copy>(
   0 <= at < records.size
     and eligible.size == records.size
     and eligible[at].has(day)
-    and has_lost(histories, records, records[at].key, day)
+    and at_risk.has(records[at].key, day)
 }
 
 // A record that refers to the key is pinned on that day.
@@ -49,12 +50,12 @@ spec fn is_wanted<K: Key + Copy>(pinned: [Days], records: [Record<K>], key: K, d
 spec fn is_enough<K: Key + Copy>(
   positions: [Int],
   records: [Record<K>],
-  histories: Map<K, History>,
+  at_risk: DaysByKey<K>,
   eligible: [Days],
   day: Int,
 ) -> Bool {
   every at, record in records {
-    if is_holdable(records, histories, eligible, at, day)
+    if is_holdable(records, at_risk, eligible, at, day)
         and is_needed(records, positions, record.key, day) {
       positions.has(at)
     }
@@ -65,7 +66,7 @@ spec fn is_enough<K: Key + Copy>(
 spec fn is_on_course<K: Key + Copy>(
   pinned: [Days],
   records: [Record<K>],
-  histories: Map<K, History>,
+  at_risk: DaysByKey<K>,
   eligible: [Days],
 ) -> Bool {
   pinned.size == records.size
@@ -74,13 +75,13 @@ spec fn is_on_course<K: Key + Copy>(
         if record.is_locked(day) {
           pinned[at].has(day)
         } else {
-          not pinned[at].has(day) or is_holdable(records, histories, eligible, at, day)
+          not pinned[at].has(day) or is_holdable(records, at_risk, eligible, at, day)
         }
       }
     })
     and every positions: List<Int> {
       every day: Int {
-        if is_enough(positions, records, histories, eligible, day) {
+        if is_enough(positions, records, at_risk, eligible, day) {
           every at, record in records {
             if pinned[at].has(day) { record.is_locked(day) or positions.has(at) }
           }
@@ -93,14 +94,14 @@ spec fn is_on_course<K: Key + Copy>(
 spec fn is_served<K: Key + Copy>(
   pinned: [Days],
   records: [Record<K>],
-  histories: Map<K, History>,
+  at_risk: DaysByKey<K>,
   eligible: [Days],
   key: K,
   day: Int,
 ) -> Bool {
   pinned.size == records.size and every at, record in records {
     if record.key == key
-        and is_holdable(records, histories, eligible, at, day)
+        and is_holdable(records, at_risk, eligible, at, day)
         and is_wanted(pinned, records, key, day) {
       pinned[at].has(day)
     }
@@ -114,7 +115,7 @@ internal fn find_holds<K: Key + Copy>(
   rules_for: pure fn(K) -> Rules,
 ) -> List<Hold<K>> {
   proved require are_grouped(histories, records) and are_cutoffs(cutoffs, records, rules_for)
-  proved require every key, history in histories { has_days_of(history, records, key) }
+  proved require every key, history in histories { are_days_of(history.days, records, key) }
   claim are_in_order(result, records)
   claim if has_no_locks(records) { result.is_empty() }
   claim every at in 0..records.size {
@@ -165,9 +166,8 @@ internal fn find_holds<K: Key + Copy>(
 
   eligible = eligible_days(records, histories, rules_for)
   links = links_of(histories, records, pinnable_spans(records, cutoffs, eligible))
-  var left = copy histories
-  drop_days_at_risk(edit left, records, cutoffs, links, rules_for)
-  pinned = pinned_days(records, left, links, eligible)
+  at_risk = days_at_risk(histories, records, cutoffs, links, rules_for)
+  pinned = pinned_days(records, links, at_risk, eligible)
   holds = holds_in(pinned, records)
   prove every at in 0..records.size {
     every day: Int { is_pinned(records, holds, at, day) == pinned[at].has(day) }
@@ -177,7 +177,7 @@ internal fn find_holds<K: Key + Copy>(
   prove every key: K {
     every day: Int {
       if is_wanted(pinned, records, key, day) {
-        is_at_risk(records, rules_for, key, day) == has_lost(left, records, key, day)
+        is_at_risk(records, rules_for, key, day) == at_risk.has(key, day)
       }
     }
   }
@@ -189,10 +189,9 @@ internal fn find_holds<K: Key + Copy>(
       }
     }
   } by {
-    prove has_lost(left, records, record.key, day)
-      and not has_locked_version(records, record.key, day)
-    prove is_holdable(records, left, eligible, at, day)
-    prove is_served(pinned, records, left, eligible, record.key, day)
+    prove at_risk.has(record.key, day) and not has_locked_version(records, record.key, day)
+    prove is_holdable(records, at_risk, eligible, at, day)
+    prove is_served(pinned, records, at_risk, eligible, record.key, day)
   }
 
   holds
@@ -266,69 +265,53 @@ fn pinnable_spans<K: Key + Copy>(
   possible_spans(records, cutoffs) + spans_of(replaced)
 }
 
-// For each record, the days that are locked or held. The histories have lost their days at risk.
+// For each record, the days that are locked or held.
 fn pinned_days<K: Key + Copy>(
   records: [Record<K>],
-  histories: Map<K, History>,
   links: Links,
+  at_risk: DaysByKey<K>,
   eligible: [Days],
 ) -> List<Days> {
-  proved require are_grouped(histories, records) and are_links(links, histories, records)
+  proved require are_links(links, at_risk.histories, records)
   proved require lists_pinnable_days(links.spans, records, eligible)
-  claim is_on_course(result, records, histories, eligible)
-  claim every key, _ in histories {
-    every day: Int { is_served(result, records, histories, eligible, key, day) }
+  claim is_on_course(result, records, at_risk, eligible)
+  claim every key, _ in at_risk.histories {
+    every day: Int { is_served(result, records, at_risk, eligible, key, day) }
   }
 
   claim terminates
 
-  at_risk = List.filled_by(histories.size, at => days_at_risk(histories.value_at(at), records))
+  histories = at_risk.histories
   var pinned = records.map(record => locked_days(record))
-  var schedule = links.schedule(records, at_risk)
+  var schedule = links.schedule(records, at_risk.sets)
   schedule.turn_back()  // Dependents come first here.
   while schedule.next() is some((at, due)) {
     // Each step either holds a day or leaves less due.
     decreases (total_missing(pinned), schedule.due_count())
-    invariant is_on_course(pinned, records, histories, eligible)
+    invariant is_on_course(pinned, records, at_risk, eligible)
     invariant schedule.due.size == histories.size and every other in 0..histories.size {
       every day: Int {
         schedule.is_due(other, day)
-          or is_served(pinned, records, histories, eligible, histories.key_at(other), day)
+          or is_served(pinned, records, at_risk, eligible, histories.key_at(other), day)
       }
     }
 
     spec key = histories.key_at(at)
     spec before = pinned
-    needed = needed_days(at_risk[at].intersection(due), links.dependents[at], pinned)
-    prove are_versions_of(histories.value_at(at).versions, records, key)
+    needed = needed_days(at_risk.sets[at].intersection(due), links.dependents[at], pinned)
     prove lists_dependents(links.dependents[at].spans, records, links.spans, key)
     prove every day: Int {
       needed.has(day)
-        == (due.has(day)
-          and has_lost(histories, records, key, day)
-          and is_wanted(pinned, records, key, day))
+        == (due.has(day) and at_risk.has(key, day) and is_wanted(pinned, records, key, day))
     }
 
     prove lists_versions(links.versions[at].spans, records, links.spans, key)
     changed = hold_versions(edit pinned, links.versions[at].meeting(needed), needed, eligible)
-    proof after_holding(before, pinned, records, histories, eligible, key, due, changed)
+    proof after_holding(before, pinned, records, at_risk, eligible, key, due, changed)
     if not changed.is_empty() { schedule.mark_due(wanted_by(changed, records, histories)) }
   }
 
   pinned
-}
-
-// The days on which a version is valid, but that the history has lost.
-fn days_at_risk<K: Key + Copy>(history: History, records: [Record<K>]) -> Days {
-  claim every key: K {
-    if are_versions_of(history.versions, records, key) {
-      every day: Int {
-        result.has(day) == (exists_on(records, key, day) and not history.days.has(day))
-      }
-    }
-  }
-
-  Days.of(history.versions.map(at => records[at].period)).without(history.days)
 }
 
 // The days at risk on which one of the dependents is locked or held.
@@ -432,13 +415,13 @@ proof fn after_holding<K: Key + Copy>(
   before: [Days],
   after: [Days],
   records: [Record<K>],
-  histories: Map<K, History>,
+  at_risk: DaysByKey<K>,
   eligible: [Days],
   key: K,
   due: Days,
   changed: [Span],
 ) {
-  require is_on_course(before, records, histories, eligible) and after.size == before.size
+  require is_on_course(before, records, at_risk, eligible) and after.size == before.size
   require lists_gains(changed, before, after)
   require every at, record in records {
     every day: Int {
@@ -446,20 +429,20 @@ proof fn after_holding<K: Key + Copy>(
         == (before[at].has(day)
           or (record.key == key
             and due.has(day)
-            and is_holdable(records, histories, eligible, at, day)
+            and is_holdable(records, at_risk, eligible, at, day)
             and is_wanted(before, records, key, day)))
     }
   }
 
-  claim is_on_course(after, records, histories, eligible)
+  claim is_on_course(after, records, at_risk, eligible)
   claim every other: K {
     every day: Int {
       if ((other == key and due.has(day))
-            or is_served(before, records, histories, eligible, other, day))
+            or is_served(before, records, at_risk, eligible, other, day))
           and not any at, record in records {
             lists(changed, at, day) and record.references.has(other)
           } {
-        is_served(after, records, histories, eligible, other, day)
+        is_served(after, records, at_risk, eligible, other, day)
       }
     }
   }

@@ -29,16 +29,12 @@ pub data Rules {
 }
 
 // One key's versions, as positions in the list of records, and the days that they cover together.
+// It describes the records as they were given, and planning never changes it.
 pub data History { versions: List<Size>, days: Days }
 
 // Whether some version of the key is valid on that day.
 pub spec fn exists_on<K: Key + Copy>(records: [Record<K>], key: K, day: Int) -> Bool {
   any record in records { record.key == key and record.period.has(day) }
-}
-
-// Whether the key's history has that day.
-pub spec fn is_alive<K: Key + Copy>(histories: Map<K, History>, key: K, day: Int) -> Bool {
-  histories.get(key) is some(history) and history.days.has(day)
 }
 
 // `versions` has the position of each of the key's records, once, and nothing else.
@@ -59,15 +55,15 @@ pub spec fn are_grouped<K: Key + Copy>(histories: Map<K, History>, records: [Rec
   }
 }
 
-// The history has just the days on which some version of the key is valid.
-pub spec fn has_days_of<K: Key + Copy>(history: History, records: [Record<K>], key: K) -> Bool {
-  every day: Int { history.days.has(day) == exists_on(records, key, day) }
+// These are just the days on which some version of the key is valid.
+pub spec fn are_days_of<K: Key + Copy>(days: Days, records: [Record<K>], key: K) -> Bool {
+  every day: Int { days.has(day) == exists_on(records, key, day) }
 }
 
 // The keys are in the order in which they first appear.
 pub fn histories_of<K: Key + Copy>(records: [Record<K>]) -> Map<K, History> {
   claim are_grouped(result, records)
-  claim every key, history in result { has_days_of(history, records, key) }
+  claim every key, history in result { are_days_of(history.days, records, key) }
 
   var histories = Map<K, History>()
   for at, record in records {
@@ -78,11 +74,13 @@ pub fn histories_of<K: Key + Copy>(records: [Record<K>]) -> Map<K, History> {
   }
 
   for key, edit history in histories {
-    invariant every done, own in histories { _rest.has(done) or has_days_of(own, records, done) }
+    invariant every done, own in histories {
+      _rest.has(done) or are_days_of(own.days, records, done)
+    }
 
     history.days = Days.of(history.versions.map(at => records[at].period))
     prove are_versions_of(history.versions, records, key)
-    prove has_days_of(history, records, key)
+    prove are_days_of(history.days, records, key)
   }
 
   histories

@@ -2,7 +2,8 @@
 
 import ../calendar/days { Days, is_in_gap }
 import ../calendar/period { Boundary, Period }
-import ./cascade { drop_unsupported_days }
+import ./cascade { surviving_days }
+import ./days_by_key { DaysByKey }
 import ./faults { find_faults, shows_kept_breaks }
 import ./findings { Finding, gaps }
 import ./holding { Hold, find_holds }
@@ -12,7 +13,7 @@ import ./meaning {
 }
 import ./precedence { is_kept, settle_overlaps }
 import ./records {
-  History, Record, Rules, are_grouped, exists_on, has_days_of, has_no_locks, histories_of, is_alive,
+  History, Record, Rules, are_days_of, are_grouped, exists_on, has_no_locks, histories_of,
   locked_days,
 }
 import ./replacement {
@@ -83,7 +84,7 @@ Cut<K: Shown> is Shown {
 }
 
 pub fn make_plan<K: Key + Copy>(records: [Record<K>], rules_for: pure fn(K) -> Rules) -> Plan<K> {
-  var histories = histories_of(records)
+  histories = histories_of(records)
   cutoffs = cutoffs_of(records, histories, rules_for)
   proof outranked_days_are_locked(cutoffs, records, rules_for)
   held = find_holds(records, cutoffs, histories, rules_for)
@@ -92,20 +93,20 @@ pub fn make_plan<K: Key + Copy>(records: [Record<K>], rules_for: pure fn(K) -> R
   pinned: [Record<K>] = if held.is_empty() { records } else { with_holds_locked(records, held) }
   prove locks_holds(pinned, records, held)
   proof histories_ignore_locks(histories, pinned, records, held)
-  drop_unsupported_days(edit histories, pinned, cutoffs)
-  plan = Plan { ..plan_around_locks(pinned, cutoffs, histories, rules_for), held }
+  surviving = surviving_days(histories, pinned, cutoffs)
+  plan = Plan { ..plan_around_locks(pinned, cutoffs, histories, surviving, rules_for), held }
 
   // These steps carry what's known of `pinned` over to the records that were given.
   proof holds_act_as_locks(plan, pinned, records, cutoffs, rules_for)
   prove every key: K {
     every day: Int {
-      plan_keeps(plan, records, key, day) == is_alive(histories, key, day)
+      plan_keeps(plan, records, key, day) == surviving.has(key, day)
     }
   }
 
   prove every at, record in records {
     every day: Int {
-      is_supported(histories, pinned[at], cutoffs[at], day)
+      is_supported(surviving, pinned[at], cutoffs[at], day)
         == (record.period.has(day)
           and (is_pinned(records, plan.held, at, day)
             or (day < cutoffs[at]
@@ -116,7 +117,7 @@ pub fn make_plan<K: Key + Copy>(records: [Record<K>], rules_for: pure fn(K) -> R
   prove every key: K {
     every day: Int {
       if exists_on(records, key, day) and not is_at_risk(records, rules_for, key, day) {
-        is_alive(histories, key, day)
+        surviving.has(key, day)
       }
     }
   }
@@ -149,9 +150,9 @@ proof fn histories_ignore_locks<K: Key + Copy>(
   held: [Hold<K>],
 ) {
   require locks_holds(pinned, records, held) and are_grouped(histories, records)
-  require every key, history in histories { has_days_of(history, records, key) }
+  require every key, history in histories { are_days_of(history.days, records, key) }
   claim are_grouped(histories, pinned)
-  claim every key, history in histories { has_days_of(history, pinned, key) }
+  claim every key, history in histories { are_days_of(history.days, pinned, key) }
 }
 
 proof fn holds_act_as_locks<K: Key + Copy>(
@@ -195,78 +196,81 @@ fn plan_around_locks<K: Key + Copy>(
   records: [Record<K>],
   cutoffs: [Boundary],
   histories: Map<K, History>,
+  surviving: DaysByKey<K>,
   rules_for: pure fn(K) -> Rules,
 ) -> Plan<K> {
-  proved require are_final(histories, records, cutoffs)
+  from records, histories
+  proved require identical(surviving.histories, histories)
+  proved require are_final(surviving, records, cutoffs)
 
-  kept = kept_days(records, cutoffs, histories, rules_for)
-  repairs = repairs_for(records, cutoffs, kept, histories)
-  remaining_gaps = forbidden_gaps(histories, rules_for)
+  kept = kept_days(records, cutoffs, surviving, rules_for)
+  repairs = repairs_for(records, cutoffs, kept, surviving)
+  remaining_gaps = forbidden_gaps(histories, surviving, rules_for)
   remaining_faults = if has_no_locks(records) {
     List<Finding<K>>()
   } else {
-    find_faults(records, kept, histories, rules_for)
+    find_faults(records, kept, surviving, rules_for)
   }
 
   plan = Plan { kept: kept.map(days => days.periods), repairs, remaining_gaps, remaining_faults }
 
-  // The claims of suggest_repairs rest on these steps. The plan keeps just the days that are left
-  // in a history, so what's known of the histories is true of the plan.
+  // The claims of suggest_repairs rest on these steps. The plan keeps just the surviving days, so
+  // what's known of those is true of the plan.
   prove every key: K {
     every day: Int {
-      plan_keeps(plan, records, key, day) == is_alive(histories, key, day)
+      plan_keeps(plan, records, key, day) == surviving.has(key, day)
     }
   }
 
   prove every at, record in records {
     every day: Int {
-      if is_supported(histories, record, cutoffs[at], day) { is_alive(histories, record.key, day) }
+      if is_supported(surviving, record, cutoffs[at], day) { surviving.has(record.key, day) }
     }
   }
 
   prove every fault in plan.remaining_faults { plan_leaves_fault(plan, records, fault) }
   prove every at in 0..records.size {
-    shows_kept_breaks(plan.remaining_faults, records, kept, histories, at)
+    shows_kept_breaks(plan.remaining_faults, records, kept, surviving, at)
   }
 
-  proof gaps_agree(plan, records, histories)
+  proof gaps_agree(plan, records, surviving)
   plan
 }
 
 fn kept_days<K: Key + Copy>(
   records: [Record<K>],
   cutoffs: [Boundary],
-  histories: Map<K, History>,
+  surviving: DaysByKey<K>,
   rules_for: pure fn(K) -> Rules,
 ) -> List<Days> {
-  proved require are_final(histories, records, cutoffs)
+  proved require are_final(surviving, records, cutoffs)
   claim result.size == records.size and every at, record in records {
     every day: Int {
       result[at].has(day)
-        == (is_supported(histories, record, cutoffs[at], day)
+        == (is_supported(surviving, record, cutoffs[at], day)
           and (record.is_locked(day)
             or not rules_for(record.key).no_overlap
-            or not is_superseded(histories, records, cutoffs, at, day)))
+            or not is_superseded(surviving, records, cutoffs, at, day)))
     }
   }
 
   claim every key: K {
     every day: Int {
-      is_kept(result, records, key, day) == is_alive(histories, key, day)
+      is_kept(result, records, key, day) == surviving.has(key, day)
     }
   }
 
-  var kept = List.filled_by(records.size, at => supported_days(histories, records[at], cutoffs[at]))
+  var kept = List.filled_by(records.size, at => supported_days(surviving, records[at], cutoffs[at]))
 
   // Overlaps come second, so that no version gives way to one that's then cut. Settling them costs
   // a key none of its days, so it can't break a reference.
-  settle_overlaps(edit kept, records, histories, rules_for)
+  settle_overlaps(edit kept, records, surviving.histories, rules_for)
   kept
 }
 
 // A version of the record's key is locked on that day, or is supported and outranks it.
 spec fn is_superseded<K: Key + Copy>(
-  histories: Map<K, History>,
+  surviving: DaysByKey<K>,
   records: [Record<K>],
   cutoffs: [Boundary],
   at: Int,
@@ -275,7 +279,7 @@ spec fn is_superseded<K: Key + Copy>(
   cutoffs.size == records.size and 0 <= at < records.size and any other, rival in records {
     rival.key == records[at].key
       and (rival.is_locked(day)
-        or (outranks(records, other, at) and is_supported(histories, rival, cutoffs[other], day)))
+        or (outranks(records, other, at) and is_supported(surviving, rival, cutoffs[other], day)))
   }
 }
 
@@ -283,8 +287,9 @@ fn repairs_for<K: Key + Copy>(
   records: [Record<K>],
   cutoffs: [Boundary],
   kept: [Days],
-  histories: Map<K, History>,
+  surviving: DaysByKey<K>,
 ) -> List<Repair<K>> {
+  from records
   proved require kept.size == records.size and cutoffs.size == records.size
   claim every repair in result {
     repair.record < records.size
@@ -296,7 +301,7 @@ fn repairs_for<K: Key + Copy>(
         records[repair.record],
         cutoffs[repair.record],
         kept[repair.record],
-        histories,
+        surviving,
       )
   }
 
@@ -312,7 +317,7 @@ fn repairs_for<K: Key + Copy>(
   var repairs = List<Repair<K>>()
   for at, record in records {
     change = change_from(record.period, kept[at].periods) else continue
-    cuts = cuts_from(record, cutoffs[at], kept[at], histories)
+    cuts = cuts_from(record, cutoffs[at], kept[at], surviving)
     repairs.push(Repair { record: at, key: record.key, change, cuts })
   }
 
@@ -321,48 +326,51 @@ fn repairs_for<K: Key + Copy>(
 
 fn forbidden_gaps<K: Key + Copy>(
   histories: Map<K, History>,
+  surviving: DaysByKey<K>,
   rules_for: pure fn(K) -> Rules,
 ) -> List<Finding<K>> {
+  from histories
+  proved require identical(surviving.histories, histories)
   claim every finding in result { finding.problem is :gap }
   claim every key: K {
     every day: Int {
-      shows_gap(result, key, day) == (rules_for(key).continuous and has_gap(histories, key, day))
+      shows_gap(result, key, day) == (rules_for(key).continuous and has_gap(surviving, key, day))
     }
   }
 
   var found = List<Finding<K>>()
-  for key, history in histories {
-    invariant every done: K {
+  for at, days in surviving.sets {
+    invariant every key: K {
       every day: Int {
-        shows_gap(found, done, day)
-          == (not _rest.has(done) and rules_for(done).continuous and has_gap(histories, done, day))
+        shows_gap(found, key, day)
+          == (histories.position(key) is some(done)
+            and done < at
+            and rules_for(key).continuous
+            and has_gap(surviving, key, day))
       }
     }
 
-    if rules_for(key).continuous { found.append(gaps(key, history)) }
+    key = histories.key_at(at)
+    if rules_for(key).continuous { found.append(gaps(key, days)) }
   }
 
   found
 }
 
-spec fn has_gap<K: Key + Copy>(histories: Map<K, History>, key: K, day: Int) -> Bool {
-  histories.get(key) is some(history) and is_in_gap(history.days.periods, day)
+spec fn has_gap<K: Key + Copy>(surviving: DaysByKey<K>, key: K, day: Int) -> Bool {
+  surviving.get(key) is some(days) and is_in_gap(days.periods, day)
 }
 
-proof fn gaps_agree<K: Key + Copy>(
-  plan: Plan<K>,
-  records: [Record<K>],
-  histories: Map<K, History>,
-) {
+proof fn gaps_agree<K: Key + Copy>(plan: Plan<K>, records: [Record<K>], surviving: DaysByKey<K>) {
   require every key: K {
     every day: Int {
-      plan_keeps(plan, records, key, day) == is_alive(histories, key, day)
+      plan_keeps(plan, records, key, day) == surviving.has(key, day)
     }
   }
 
   claim every key: K {
     every day: Int {
-      plan_leaves_gap(plan, records, key, day) == has_gap(histories, key, day)
+      plan_leaves_gap(plan, records, key, day) == has_gap(surviving, key, day)
     }
   }
 }
@@ -375,13 +383,13 @@ fn change_from(original: Period, kept: [Period]) -> Change? {
   }
 }
 
-// Each cut's reason holds in the histories, and each day that isn't kept is in a cut.
+// Each cut's reason holds of the surviving days, and each day that isn't kept is in a cut.
 spec fn explains<K: Key + Copy>(
   cuts: [Cut<K>],
   record: Record<K>,
   cutoff: Boundary,
   kept: Days,
-  histories: Map<K, History>,
+  surviving: DaysByKey<K>,
 ) -> Bool {
   (every cut in cuts {
     every day: Int {
@@ -390,8 +398,8 @@ spec fn explains<K: Key + Copy>(
           and day < cutoff
           and not record.is_locked(day)
           and record.references.has(target)
-          and not is_alive(histories, target, day)
-        :superseded => is_supported(histories, record, cutoff, day) and not kept.has(day)
+          and not surviving.has(target, day)
+        :superseded => is_supported(surviving, record, cutoff, day) and not kept.has(day)
         :replaced => record.period.has(day) and cutoff <= day and not record.is_locked(day)
       }
     }
@@ -405,18 +413,19 @@ fn cuts_from<K: Key + Copy>(
   record: Record<K>,
   cutoff: Boundary,
   kept: Days,
-  histories: Map<K, History>,
+  surviving: DaysByKey<K>,
 ) -> List<Cut<K>> {
-  claim explains(result, record, cutoff, kept, histories)
+  from record
+  claim explains(result, record, cutoff, kept, surviving)
   claim has_replaced_last(result)
 
   locked = locked_days(record)
   var cuts = match unreplaced_part(record.period, cutoff) {
-    some(unreplaced) => cuts_for_targets(record.references, unreplaced, locked, histories)
+    some(unreplaced) => cuts_for_targets(record.references, unreplaced, locked, surviving)
     none => List<Cut<K>>()
   }
 
-  superseded = supported_days(histories, record, cutoff).without(kept)
+  superseded = supported_days(surviving, record, cutoff).without(kept)
   cuts.append(superseded.periods.map(period => Cut { period, reason: :superseded }))
   replaced = replaced_parts(record.period, cutoff, locked)
   cuts.append(replaced.map(period => Cut { period, reason: :replaced }))
@@ -428,19 +437,20 @@ fn cuts_for_targets<K: Key + Copy>(
   targets: [K],
   period: Period,
   locked: Days,
-  histories: Map<K, History>,
+  surviving: DaysByKey<K>,
 ) -> List<Cut<K>> {
+  from targets
   claim every cut in result {
     cut.reason is :missing_target(target) and targets.has(target) and every day: Int {
       if cut.period.has(day) {
-        period.has(day) and not locked.has(day) and not is_alive(histories, target, day)
+        period.has(day) and not locked.has(day) and not surviving.has(target, day)
       }
     }
   }
 
   claim every target in targets {
     every day: Int {
-      if period.has(day) and not locked.has(day) and not is_alive(histories, target, day) {
+      if period.has(day) and not locked.has(day) and not surviving.has(target, day) {
         is_cut(result, day)
       }
     }
@@ -448,7 +458,7 @@ fn cuts_for_targets<K: Key + Copy>(
 
   var cuts = List<Cut<K>>()
   for target in targets {
-    missing = lost_parts(histories, target, period, locked)
+    missing = lost_parts(surviving, target, period, locked)
     for part in missing {
       cuts.push(Cut { period: part, reason: :missing_target(target) })
     }

@@ -3,39 +3,29 @@
 
 import ../calendar/days { Days, has_fewer_days, total_missing }
 import ../calendar/period { Boundary, all_time }
-import ./cascade { drop_days_in_scope }
+import ./cascade { Scope, days_left_by_cuts_in }
+import ./days_by_key { DaysByKey }
 import ./links { Links, are_links, lists_possible_days, lists_versions, spans_of, wanted_by }
 import ./meaning { can_exist_together, is_at_risk }
 import ./records {
-  History, Record, Rules, are_grouped, exists_on, has_days_of, has_locked_version, is_alive,
-  locked_days, locked_in_any,
+  History, Record, Rules, are_days_of, are_grouped, exists_on, has_locked_version, locked_days,
+  locked_in_any,
 }
 import ./replacement { are_cutoffs }
 import ./survival { are_final_in_scope, can_survive_together, is_in_scope }
 import ./timeline { Span, lists }
 
-// The key has a version on that day, but its history doesn't have the day.
-pub spec fn has_lost<K: Key + Copy>(
-  histories: Map<K, History>,
-  records: [Record<K>],
-  key: K,
-  day: Int,
-) -> Bool {
-  exists_on(records, key, day) and not is_alive(histories, key, day)
-}
-
-// The histories have only lost days at risk, and none of those is locked. They've lost each one
-// that a record refers to while it's locked, or while it's listed in `spans` and has lost the day
-// too.
-pub spec fn lack_needed_days_at_risk<K: Key + Copy>(
-  histories: Map<K, History>,
+// `at_risk` has only days at risk, and none of those is locked. It has each one that a record
+// refers to while it's locked, or while it's listed in `spans` and its own key has the day there.
+pub spec fn has_needed_days_at_risk<K: Key + Copy>(
+  at_risk: DaysByKey<K>,
   records: [Record<K>],
   spans: [Span],
   rules_for: pure fn(K) -> Rules,
 ) -> Bool {
   (every key: K {
     every day: Int {
-      if has_lost(histories, records, key, day) {
+      if at_risk.has(key, day) {
         is_at_risk(records, rules_for, key, day) and not has_locked_version(records, key, day)
       }
     }
@@ -43,47 +33,42 @@ pub spec fn lack_needed_days_at_risk<K: Key + Copy>(
     and every at, record in records {
       every target in record.references {
         every day: Int {
-          if (record.is_locked(day)
-                or (lists(spans, at, day) and has_lost(histories, records, record.key, day)))
+          if (record.is_locked(day) or (lists(spans, at, day) and at_risk.has(record.key, day)))
               and is_at_risk(records, rules_for, target, day) {
-            has_lost(histories, records, target, day)
+            at_risk.has(target, day)
           }
         }
       }
     }
 }
 
-// Takes from the histories those of their days at risk that could be held.
-internal fn drop_days_at_risk<K: Key + Copy>(
-  edit histories: Map<K, History>,
+// For each key, days on which it's at risk. They include all that could be held.
+internal fn days_at_risk<K: Key + Copy>(
+  histories: Map<K, History>,
   records: [Record<K>],
   cutoffs: [Boundary],
   links: Links,
   rules_for: pure fn(K) -> Rules,
-) {
+) -> DaysByKey<K> {
+  from histories
   proved require are_grouped(histories, records) and are_cutoffs(cutoffs, records, rules_for)
-  proved require every key, history in histories { has_days_of(history, records, key) }
+  proved require every key, history in histories { are_days_of(history.days, records, key) }
   proved require are_links(links, histories, records)
     and lists_possible_days(links.spans, records, cutoffs)
-  claim are_grouped(histories, records) and are_links(links, histories, records)
-  claim lack_needed_days_at_risk(histories, records, links.spans, rules_for)
+  claim identical(result.histories, histories)
+  claim has_needed_days_at_risk(result, records, links.spans, rules_for)
 
-  scopes = reached_days(histories, records, links)
-  drop_days_in_scope(edit histories, records, cutoffs, links, scopes)
-  proof scopes_are_enough(
-    old histories,
-    histories,
-    records,
-    cutoffs,
-    links.spans,
-    scopes,
-    rules_for,
-  )
+  scope = Scope.only(reached_days(histories, records, links))
+  left = days_left_by_cuts_in(scope, histories, records, cutoffs, links)
+  lost = List.filled_by(histories.size, at => histories.value_at(at).days.without(left.sets[at]))
+  at_risk = DaysByKey { histories, sets: lost }
+  proof scope_is_enough(left, at_risk, records, cutoffs, links.spans, scope, rules_for)
+  at_risk
 }
 
 // Each key that's referred to by a locked day, or by a day in scope, is itself locked or in scope.
-spec fn are_closed<K: Key + Copy>(
-  scopes: [Days],
+spec fn is_closed<K: Key + Copy>(
+  scope: Scope,
   histories: Map<K, History>,
   records: [Record<K>],
   spans: [Span],
@@ -93,8 +78,8 @@ spec fn are_closed<K: Key + Copy>(
       every day: Int {
         if histories.has(target)
             and (record.is_locked(day)
-              or (lists(spans, at, day) and is_in_scope(scopes, histories, record.key, day))) {
-          has_locked_version(records, target, day) or is_in_scope(scopes, histories, target, day)
+              or (lists(spans, at, day) and is_in_scope(scope, histories, record.key, day))) {
+          has_locked_version(records, target, day) or is_in_scope(scope, histories, target, day)
         }
       }
     }
@@ -109,7 +94,7 @@ fn reached_days<K: Key + Copy>(
   links: Links,
 ) -> List<Days> {
   proved require are_grouped(histories, records) and are_links(links, histories, records)
-  claim result.size == histories.size and are_closed(result, histories, records, links.spans)
+  claim result.size == histories.size and is_closed(:only(result), histories, records, links.spans)
   claim terminates
 
   locked = locked_by_history(histories, records)
@@ -187,21 +172,26 @@ fn locked_by_history<K: Key + Copy>(
   })
 }
 
-proof fn scopes_are_enough<K: Key + Copy>(
-  before: Map<K, History>,
-  after: Map<K, History>,
+proof fn scope_is_enough<K: Key + Copy>(
+  left: DaysByKey<K>,
+  at_risk: DaysByKey<K>,
   records: [Record<K>],
   cutoffs: [Boundary],
   spans: [Span],
-  scopes: [Days],
+  scope: Scope,
   rules_for: pure fn(K) -> Rules,
 ) {
-  require are_final_in_scope(before, after, records, cutoffs, scopes)
-    and are_grouped(before, records)
-  require are_closed(scopes, before, records, spans)
+  require are_final_in_scope(left, records, cutoffs, scope)
+  require is_closed(scope, left.histories, records, spans)
     and lists_possible_days(spans, records, cutoffs)
   require are_cutoffs(cutoffs, records, rules_for)
-  claim lack_needed_days_at_risk(after, records, spans, rules_for)
+  require every key: K {
+    every day: Int {
+      at_risk.has(key, day) == (exists_on(records, key, day) and not left.has(key, day))
+    }
+  }
+
+  claim has_needed_days_at_risk(at_risk, records, spans, rules_for)
 
   prove every keys: List<K> {
     every day: Int {
@@ -212,55 +202,48 @@ proof fn scopes_are_enough<K: Key + Copy>(
 
   prove every key: K {
     every day: Int {
-      if is_safe(before, after, records, scopes, key, day) {
-        not is_at_risk(records, rules_for, key, day)
-      }
+      if is_safe(left, records, scope, key, day) { not is_at_risk(records, rules_for, key, day) }
     }
   } by {
-    safe_keys_survive(before, after, records, cutoffs, spans, scopes, key, day)
+    safe_keys_survive(left, records, cutoffs, spans, scope, key, day)
   }
 }
 
 // The key is locked on that day, or has been worked out and has kept it.
 spec fn is_safe<K: Key + Copy>(
-  before: Map<K, History>,
-  after: Map<K, History>,
+  left: DaysByKey<K>,
   records: [Record<K>],
-  scopes: [Days],
+  scope: Scope,
   key: K,
   day: Int,
 ) -> Bool {
   has_locked_version(records, key, day)
-    or (is_in_scope(scopes, before, key, day) and is_alive(after, key, day))
+    or (is_in_scope(scope, left.histories, key, day) and left.has(key, day))
 }
 
 // The keys that are safe on a day rely on no others.
 proof fn safe_keys_survive<K: Key + Copy>(
-  before: Map<K, History>,
-  after: Map<K, History>,
+  left: DaysByKey<K>,
   records: [Record<K>],
   cutoffs: [Boundary],
   spans: [Span],
-  scopes: [Days],
+  scope: Scope,
   key: K,
   day: Int,
 ) {
-  require are_final_in_scope(before, after, records, cutoffs, scopes)
-    and are_grouped(before, records)
-  require are_closed(scopes, before, records, spans)
+  require are_final_in_scope(left, records, cutoffs, scope)
+  require is_closed(scope, left.histories, records, spans)
     and lists_possible_days(spans, records, cutoffs)
-  require is_safe(before, after, records, scopes, key, day)
+  require is_safe(left, records, scope, key, day)
   claim any keys: List<K> {
     keys.has(key) and can_survive_together(records, cutoffs, keys, day)
   }
 
-  safe = before.keys().filter(own => is_safe(before, after, records, scopes, own, day))
-  prove every own: K {
-    safe.has(own) == is_safe(before, after, records, scopes, own, day)
-  }
+  safe = left.histories.keys().filter(own => is_safe(left, records, scope, own, day))
+  prove every own: K { safe.has(own) == is_safe(left, records, scope, own, day) }
 
   prove every own: K {
-    if is_alive(after, own, day) { before.has(own) }
+    if left.has(own, day) { left.histories.has(own) }
   }
 
   prove safe.has(key) and can_survive_together(records, cutoffs, safe, day)

@@ -3,40 +3,42 @@
 
 import ../calendar/days { Days }
 import ../calendar/period { Boundary }
-import ./records { History, Record, are_grouped, exists_on, is_alive }
+import ./cascade { Scope }
+import ./days_by_key { DaysByKey }
+import ./records { History, Record, are_grouped, exists_on }
 import ./support { is_supported }
 
 spec fn has_support<K: Key + Copy>(
-  histories: Map<K, History>,
+  left: DaysByKey<K>,
   records: [Record<K>],
   cutoffs: [Boundary],
   key: K,
   day: Int,
 ) -> Bool {
   cutoffs.size == records.size and any at, record in records {
-    record.key == key and is_supported(histories, record, cutoffs[at], day)
+    record.key == key and is_supported(left, record, cutoffs[at], day)
   }
 }
 
 pub spec fn is_unsupported<K: Key + Copy>(
-  histories: Map<K, History>,
+  left: DaysByKey<K>,
   records: [Record<K>],
   cutoffs: [Boundary],
   key: K,
   day: Int,
 ) -> Bool {
-  is_alive(histories, key, day) and not has_support(histories, records, cutoffs, key, day)
+  left.has(key, day) and not has_support(left, records, cutoffs, key, day)
 }
 
-// The key's history has just the days on which one of its versions is supported.
+// The key has just those days left on which one of its versions is supported.
 spec fn is_settled<K: Key + Copy>(
-  histories: Map<K, History>,
+  left: DaysByKey<K>,
   records: [Record<K>],
   cutoffs: [Boundary],
   key: K,
 ) -> Bool {
   every day: Int {
-    is_alive(histories, key, day) == has_support(histories, records, cutoffs, key, day)
+    left.has(key, day) == has_support(left, records, cutoffs, key, day)
   }
 }
 
@@ -57,82 +59,80 @@ pub spec fn can_survive_together<K: Key + Copy>(
   }
 }
 
-// No history has lost a day that it could have kept.
+// No key has lost a day that it could have kept.
 pub spec fn has_all_possible_days<K: Key + Copy>(
-  histories: Map<K, History>,
+  left: DaysByKey<K>,
   records: [Record<K>],
   cutoffs: [Boundary],
 ) -> Bool {
   every keys: List<K> {
     every day: Int {
       if can_survive_together(records, cutoffs, keys, day) {
-        every key in keys { is_alive(histories, key, day) }
+        every key in keys { left.has(key, day) }
       }
     }
   }
 }
 
-// No history lacks a day on which one of its versions is supported, so settling one adds no day.
+// No key lacks a day on which one of its versions is supported, so settling one adds no day.
 pub spec fn has_all_supported_days<K: Key + Copy>(
-  histories: Map<K, History>,
+  left: DaysByKey<K>,
   records: [Record<K>],
   cutoffs: [Boundary],
 ) -> Bool {
   every key: K {
     every day: Int {
-      if has_support(histories, records, cutoffs, key, day) { is_alive(histories, key, day) }
+      if has_support(left, records, cutoffs, key, day) { left.has(key, day) }
     }
   }
 }
 
-// The histories have just the days that survive the cuts for replaced days and broken references.
+// The days left are just those that survive the cuts for replaced days and broken references.
 pub spec fn are_final<K: Key + Copy>(
-  histories: Map<K, History>,
+  left: DaysByKey<K>,
   records: [Record<K>],
   cutoffs: [Boundary],
 ) -> Bool {
   cutoffs.size == records.size
-    and are_grouped(histories, records)
-    and has_all_possible_days(histories, records, cutoffs)
-    and every key, _ in histories { is_settled(histories, records, cutoffs, key) }
+    and are_grouped(left.histories, records)
+    and has_all_possible_days(left, records, cutoffs)
+    and every key, _ in left.histories { is_settled(left, records, cutoffs, key) }
 }
 
-// `scopes` has, for each history, the days that are to be worked out.
 pub spec fn is_in_scope<K: Key + Copy>(
-  scopes: [Days],
+  scope: Scope,
   histories: Map<K, History>,
   key: K,
   day: Int,
 ) -> Bool {
-  histories.position(key) is some(at) and at < scopes.size and scopes[at].has(day)
+  histories.position(key) is some(at) and scope.has(at, day)
 }
 
-// The same is true of the days that are in scope, and the others are as they were.
+// The same is true of the days that are in scope, and each key has all of its others left.
 pub spec fn are_final_in_scope<K: Key + Copy>(
-  before: Map<K, History>,
-  after: Map<K, History>,
+  left: DaysByKey<K>,
   records: [Record<K>],
   cutoffs: [Boundary],
-  scopes: [Days],
+  scope: Scope,
 ) -> Bool {
-  are_grouped(after, records)
-    and has_all_possible_days(after, records, cutoffs)
-    and has_all_supported_days(after, records, cutoffs)
+  are_grouped(left.histories, records)
+    and has_all_possible_days(left, records, cutoffs)
+    and has_all_supported_days(left, records, cutoffs)
     and every key: K {
       every day: Int {
-        if is_in_scope(scopes, before, key, day) {
-          not is_unsupported(after, records, cutoffs, key, day)
+        if is_in_scope(scope, left.histories, key, day) {
+          not is_unsupported(left, records, cutoffs, key, day)
         } else {
-          is_alive(after, key, day) == exists_on(records, key, day)
+          left.has(key, day) == exists_on(records, key, day)
         }
       }
     }
 }
 
-pub spec fn total_days<K: Key + Copy>(histories: Map<K, History>) -> Int {
+pub spec fn total_days<K: Key + Copy>(left: DaysByKey<K>) -> Int {
   claim result >= 0
 
-  histories.values().sum(history => history.days.count())
+  left.sets.sum(days => days.count())
 }
 
 // Some version of the source that isn't yet replaced refers to the target on that day.
@@ -153,8 +153,8 @@ pub spec fn relies_on<K: Key + Copy>(
 
 // A day is only left unsupported if it was before and hasn't gone, or if it relied on one that has.
 pub spec fn leaves_unsupported<K: Key + Copy>(
-  before: Map<K, History>,
-  after: Map<K, History>,
+  before: DaysByKey<K>,
+  after: DaysByKey<K>,
   records: [Record<K>],
   cutoffs: [Boundary],
   key: K,
@@ -171,10 +171,10 @@ pub spec fn leaves_unsupported<K: Key + Copy>(
   }
 }
 
-// Taking unsupported days from a history loses none that could be kept.
+// Taking unsupported days from a key loses none that could be kept.
 internal proof fn after_shrinking<K: Key + Copy>(
-  before: Map<K, History>,
-  after: Map<K, History>,
+  before: DaysByKey<K>,
+  after: DaysByKey<K>,
   records: [Record<K>],
   cutoffs: [Boundary],
   key: K,
@@ -188,8 +188,7 @@ internal proof fn after_shrinking<K: Key + Copy>(
 
   require every other: K {
     every day: Int {
-      is_alive(after, other, day)
-        == (is_alive(before, other, day) and not (other == key and lost.has(day)))
+      after.has(other, day) == (before.has(other, day) and not (other == key and lost.has(day)))
     }
   }
 
