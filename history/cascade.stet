@@ -70,10 +70,11 @@ internal fn days_left_by_cuts_in<K: Key + Copy>(
     and are_final_in_scope(result, records, cutoffs, scope)
   claim terminates
 
-  var schedule = links.schedule(records, match scope {
-    :all_days => List.filled(histories.size, Days.of([all_time]))
-    :only(sets) => sets
-  })
+  var schedule = match scope {
+    :all_days =>
+      links.schedule(records, List.filled(histories.size, Days.of([all_time])), :targets_first)
+    :only(sets) => links.schedule(records, sets, :targets_first)
+  }
 
   var left = DaysByKey {
     histories,

@@ -283,8 +283,7 @@ fn pinned_days<K: Key + Copy>(
 
   histories = at_risk.histories
   var pinned = records.map(record => locked_days(record))
-  var schedule = links.schedule(records, at_risk.sets)
-  schedule.turn_back()  // Dependents come first here.
+  var schedule = links.schedule(records, at_risk.sets, :dependents_first)
   while schedule.next() is some((at, due)) {
     // Each step either holds a day or leaves less due.
     decreases (total_missing(pinned), schedule.due_count())

@@ -5,7 +5,7 @@ import ../calendar/days { Days }
 import ../calendar/period { Boundary, Period }
 import ./records { History, Record, locked_days }
 import ./replacement { replaced_bounds, unreplaced_part }
-import ./schedule { Schedule }
+import ./schedule { Direction, Schedule }
 import ./timeline { Span, Timeline, lists }
 
 pub data Links {
@@ -222,7 +222,12 @@ pub fn spans_of(periods: [Period?]) -> List<Span> {
 }
 
 // A schedule in which each history is due on these days.
-pub fn Links.schedule<K>(self, records: [Record<K>], due: [Days]) -> Schedule {
+pub fn Links.schedule<K>(
+  self,
+  records: [Record<K>],
+  due: [Days],
+  first_sweep: Direction,
+) -> Schedule {
   claim result.has_all_due(due)
 
   // Roughly how many steps it takes to work out all of a history, and pass on what changed.
@@ -231,5 +236,5 @@ pub fn Links.schedule<K>(self, records: [Record<K>], due: [Days]) -> Schedule {
       + @dependents[at].spans.size
   })
 
-  Schedule(@dependents.map(own => own.spans.map(span => @owners[span.at])), costs, due)
+  Schedule(@dependents.map(own => own.spans.map(span => @owners[span.at])), costs, due, first_sweep)
 }

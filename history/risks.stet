@@ -99,8 +99,7 @@ fn reached_days<K: Key + Copy>(
 
   locked = locked_by_history(histories, records)
   var reached = List.filled(histories.size, Days.of([]))
-  var schedule = links.schedule(records, reached)
-  schedule.turn_back()  // Dependents come first here.
+  var schedule = links.schedule(records, reached, :dependents_first)
   schedule.mark_due(wanted_by(locked_spans(records), records, histories))
   while schedule.next() is some((at, due)) {
     // Each step either reaches a day or leaves less due.

@@ -15,6 +15,10 @@ import ../calendar/period { Period }
 import ./timeline { Span, lists }
 import ./worklist { Worklist }
 
+// Which histories a sweep takes first. Cuts travel from targets to their dependents, and holds
+// travel the other way.
+pub type Direction = targets_first | dependents_first
+
 pub type Schedule {
   pub readonly due: List<List<Period>>,
   costs: List<Size>,   // Roughly how many steps it takes to work out each history.
@@ -37,15 +41,19 @@ pub spec fn Schedule.has_all_due(self, sets: [Days]) -> Bool {
   }
 }
 
-// Each history is due at first on these days. The first sweep takes targets before their
-// dependents.
-pub fn Schedule.new(dependents: [List<Int>], take costs: List<Size>, days: [Days]) -> Schedule {
+// Each history is due at first on these days.
+pub fn Schedule.new(
+  dependents: [List<Int>],
+  take costs: List<Size>,
+  days: [Days],
+  first_sweep: Direction,
+) -> Schedule {
   require days.size == dependents.size
   claim result.has_all_due(days)
 
   // allow(slow-guard): It checks each start once, which costs less than the search.
   var order = Graph.of_lists(dependents).postorder(List.filled_by(dependents.size, at => at))
-  order.reverse()
+  if first_sweep is :targets_first { order.reverse() }
   due = days.map(own => own.periods)
   budget = costs.sum()
   Schedule { due, costs, order, swept: 0, worklist: Worklist(), budget }
@@ -96,8 +104,10 @@ pub fn Schedule.next(edit self) -> (Int, Days)? {
   (at, Days.of(replace(edit @due[at], [])))
 }
 
+pub spec fn Schedule.due_count(self) -> Int { @due.count(periods => periods.size > 0) }
+
 // Starts a sweep in the other direction.
-pub fn Schedule.turn_back(edit self) {
+fn Schedule.turn_back(edit self) {
   claim @due == old @due
 
   @order.reverse()
@@ -105,8 +115,6 @@ pub fn Schedule.turn_back(edit self) {
   @worklist = Worklist()
   @budget = @costs.sum()
 }
-
-pub spec fn Schedule.due_count(self) -> Int { @due.count(periods => periods.size > 0) }
 
 fn Schedule.next_in_sweep(edit self) -> Int? {
   while @swept < @order.size {

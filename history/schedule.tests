@@ -2,19 +2,18 @@ import ../calendar/helpers { SmallPeriod }
 import ../calendar/period { all_time }
 
 // History 1 refers to 2, and 0 refers to 1.
-fn chain() -> Schedule {
-  Schedule([[], [0], [1]], [1, 1, 1], List.filled(3, Days.of([all_time])))
+fn chain(first_sweep: Direction) -> Schedule {
+  Schedule([[], [0], [1]], [1, 1, 1], List.filled(3, Days.of([all_time])), first_sweep)
 }
 
-test "a sweep takes targets first, or last once it's turned back" {
-  var forward = chain(), backward = chain()
-  backward.turn_back()
+test "the first sweep takes either targets or dependents first" {
+  var forward = chain(:targets_first), backward = chain(:dependents_first)
   expect List.filled_by(4, _ => forward.next().map(due => due.0)) == [2, 1, 0, none]
   expect List.filled_by(4, _ => backward.next().map(due => due.0)) == [0, 1, 2, none]
 }
 
 test "whatever falls due comes up once, in any sweep" (rounds: List<List<(u8, SmallPeriod)>>) {
-  var schedule = chain()
+  var schedule = chain(each(Direction.all))
   for _ in 0..3 { _ = schedule.next() }
   for round in rounds {
     marked = round.map(((n, small)) => Span { at: Int(n) % 3, period: small.period() })
