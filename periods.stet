@@ -7,15 +7,15 @@ import ./calendar/days { are_apart, covers }
 import ./calendar/notation
 import ./calendar/period
 import ./history/findings
-import ./history/holding
 import ./history/meaning {
   are_in_order, can_be_held, can_exist_with_holds, has_replaced_last, is_cut, is_forbidden, is_held,
   is_justified, is_needed, is_pinned, is_real, is_replaced, is_whole_stretch, outranks, plan_keeps,
   plan_leaves_fault, plan_leaves_gap, shows_all_forbidden, shows_break, shows_every_break,
   shows_gap, shows_overlap,
 }
+import ./history/plan
+import ./history/planning
 import ./history/records { exists_on }
-import ./history/repairs
 
 pub type Period = period.Period
 pub type Boundary = period.Boundary
@@ -33,12 +33,12 @@ pub type Rules = records.Rules
 pub type Finding<K> = findings.Finding<K>
 pub type Problem<K> = findings.Problem<K>
 
-pub type Plan<K> = repairs.Plan<K>
-pub type Repair<K> = repairs.Repair<K>
-pub type Change = repairs.Change
-pub type Cut<K> = repairs.Cut<K>
-pub type Reason<K> = repairs.Reason<K>
-pub type Hold<K> = holding.Hold<K>
+pub type Plan<K> = plan.Plan<K>
+pub type Repair<K> = plan.Repair<K>
+pub type Change = plan.Change
+pub type Cut<K> = plan.Cut<K>
+pub type Reason<K> = plan.Reason<K>
+pub type Hold<K> = plan.Hold<K>
 
 // Returns what's wrong with the records, which may be in any order. `rules_for` says what each
 // key's history has to obey. Overlaps and gaps come first, key by key, and then broken references,
@@ -309,5 +309,5 @@ pub fn suggest_repairs<K: Key + Copy>(
   // The knock-on cuts and holds come to an end, even where references run in a circle.
   claim terminates
 
-  repairs.make_plan(records, rules_for)
+  planning.make_plan(records, rules_for)
 }

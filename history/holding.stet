@@ -10,6 +10,7 @@ import ./links {
   spans_of, wanted_by,
 }
 import ./meaning { are_in_order, can_be_held, is_at_risk, is_held, is_needed, is_pinned }
+import ./plan { Hold }
 import ./precedence { settle_overlaps }
 import ./records {
   History, Record, Rules, are_days_of, are_grouped, exists_on, has_locked_version, has_no_locks,
@@ -18,13 +19,6 @@ import ./records {
 import ./replacement { are_cutoffs, replaced_bounds }
 import ./risks { days_at_risk }
 import ./timeline { Span, Timeline, lists }
-
-// A stretch of days that the record keeps because a locked or held day refers to its key.
-pub data Hold<K> { record: Size, key: K, period: Period }
-
-Hold<K: Shown> is Shown {
-  fn text(self) -> Text { "{@key}: record {@record} is held {@period}" }
-}
 
 // The record is eligible on that day, and its key is at risk.
 spec fn is_holdable<K: Key + Copy>(

@@ -3,9 +3,8 @@
 
 import ../calendar/days { covers }
 import ./findings { Finding }
-import ./holding { Hold }
+import ./plan { Cut, Hold, Plan }
 import ./records { Record, Rules, exists_on }
-import ./repairs { Cut, Plan }
 
 // The key has no version on that day, but has one before it and one after it.
 pub spec fn is_between_versions<K: Key + Copy>(records: [Record<K>], key: K, day: Int) -> Bool {

@@ -1,0 +1,273 @@
+// Works out which days each record can keep, and describes the changes.
+
+import ../calendar/days { Days, is_in_gap }
+import ../calendar/period { Boundary }
+import ./cascade { surviving_days }
+import ./days_by_key { DaysByKey }
+import ./faults { find_faults, shows_kept_breaks }
+import ./findings { Finding, gaps }
+import ./holding { find_holds }
+import ./meaning {
+  can_exist_together, can_exist_with_holds, is_at_risk, is_pinned, outranks, plan_keeps,
+  plan_leaves_fault, plan_leaves_gap, shows_gap,
+}
+import ./plan { Hold, Plan }
+import ./precedence { is_kept, settle_overlaps }
+import ./records {
+  History, Record, Rules, are_days_of, are_grouped, exists_on, has_no_locks, histories_of,
+}
+import ./repairs { repairs_for }
+import ./replacement { are_cutoffs, cutoffs_of, outranked_days_are_locked }
+import ./support { is_supported, supported_days }
+import ./survival { are_final, can_survive_together }
+
+pub fn make_plan<K: Key + Copy>(records: [Record<K>], rules_for: pure fn(K) -> Rules) -> Plan<K> {
+  histories = histories_of(records)
+  cutoffs = cutoffs_of(records, histories, rules_for)
+  proof outranked_days_are_locked(cutoffs, records, rules_for)
+  held = find_holds(records, cutoffs, histories, rules_for)
+
+  // Other records may rely on the held days, so the cuts spare those as they do locked ones.
+  pinned: [Record<K>] = if held.is_empty() { records } else { with_holds_locked(records, held) }
+  prove locks_holds(pinned, records, held)
+  proof histories_ignore_locks(histories, pinned, records, held)
+  surviving = surviving_days(histories, pinned, cutoffs)
+  plan = Plan { ..plan_around_locks(pinned, cutoffs, histories, surviving, rules_for), held }
+
+  // These steps carry what's known of `pinned` over to the records that were given.
+  proof holds_act_as_locks(plan, pinned, records, cutoffs, rules_for)
+  prove every key: K {
+    every day: Int {
+      plan_keeps(plan, records, key, day) == surviving.has(key, day)
+    }
+  }
+
+  prove every at, record in records {
+    every day: Int {
+      is_supported(surviving, pinned[at], cutoffs[at], day)
+        == (record.period.has(day)
+          and (is_pinned(records, plan.held, at, day)
+            or (day < cutoffs[at]
+              and every target in record.references { plan_keeps(plan, records, target, day) })))
+    }
+  }
+
+  prove every key: K {
+    every day: Int {
+      if exists_on(records, key, day) and not is_at_risk(records, rules_for, key, day) {
+        surviving.has(key, day)
+      }
+    }
+  }
+
+  prove every fault in plan.remaining_faults { plan_leaves_fault(plan, pinned, fault) }
+
+  plan
+}
+
+// `pinned` is the same as `records`, except that the held days are locked too.
+spec fn locks_holds<K: Key + Copy>(
+  pinned: [Record<K>],
+  records: [Record<K>],
+  held: [Hold<K>],
+) -> Bool {
+  pinned.size == records.size and every at, record in records {
+    pinned[at].key == record.key
+      and pinned[at].period == record.period
+      and identical(pinned[at].references, record.references)
+      and every day: Int {
+        pinned[at].is_locked(day) == is_pinned(records, held, at, day)
+      }
+  }
+}
+
+proof fn histories_ignore_locks<K: Key + Copy>(
+  histories: Map<K, History>,
+  pinned: [Record<K>],
+  records: [Record<K>],
+  held: [Hold<K>],
+) {
+  require locks_holds(pinned, records, held) and are_grouped(histories, records)
+  require every key, history in histories { are_days_of(history.days, records, key) }
+  claim are_grouped(histories, pinned)
+  claim every key, history in histories { are_days_of(history.days, pinned, key) }
+}
+
+proof fn holds_act_as_locks<K: Key + Copy>(
+  plan: Plan<K>,
+  pinned: [Record<K>],
+  records: [Record<K>],
+  cutoffs: [Boundary],
+  rules_for: pure fn(K) -> Rules,
+) {
+  require locks_holds(pinned, records, plan.held) and are_cutoffs(cutoffs, records, rules_for)
+  claim every key: K {
+    every day: Int {
+      plan_keeps(plan, records, key, day) == plan_keeps(plan, pinned, key, day)
+    }
+  }
+
+  claim every keys: List<K> {
+    every day: Int {
+      if can_exist_with_holds(records, rules_for, plan.held, keys, day)
+          or can_exist_together(records, rules_for, keys, day) {
+        can_survive_together(pinned, cutoffs, keys, day)
+      }
+    }
+  }
+
+  claim every fault in plan.remaining_faults {
+    if plan_leaves_fault(plan, pinned, fault) { plan_leaves_fault(plan, records, fault) }
+  }
+}
+
+fn with_holds_locked<K: Key + Copy>(records: [Record<K>], held: [Hold<K>]) -> List<Record<K>> {
+  claim locks_holds(result, records, held)
+
+  var pinned = copy records
+  for hold in held { pinned[hold.record].locks.push(hold.period) }
+  pinned
+}
+
+// The plan that spares just the locked days.
+fn plan_around_locks<K: Key + Copy>(
+  records: [Record<K>],
+  cutoffs: [Boundary],
+  histories: Map<K, History>,
+  surviving: DaysByKey<K>,
+  rules_for: pure fn(K) -> Rules,
+) -> Plan<K> {
+  from records, histories
+  proved require identical(surviving.histories, histories)
+  proved require are_final(surviving, records, cutoffs)
+
+  kept = kept_days(records, cutoffs, surviving, rules_for)
+  repairs = repairs_for(records, cutoffs, kept, surviving)
+  remaining_gaps = forbidden_gaps(histories, surviving, rules_for)
+  remaining_faults = if has_no_locks(records) {
+    List<Finding<K>>()
+  } else {
+    find_faults(records, kept, surviving, rules_for)
+  }
+
+  plan = Plan { kept: kept.map(days => days.periods), repairs, remaining_gaps, remaining_faults }
+
+  // The claims of suggest_repairs rest on these steps. The plan keeps just the surviving days, so
+  // what's known of those is true of the plan.
+  prove every key: K {
+    every day: Int {
+      plan_keeps(plan, records, key, day) == surviving.has(key, day)
+    }
+  }
+
+  prove every at, record in records {
+    every day: Int {
+      if is_supported(surviving, record, cutoffs[at], day) { surviving.has(record.key, day) }
+    }
+  }
+
+  prove every fault in plan.remaining_faults { plan_leaves_fault(plan, records, fault) }
+  prove every at in 0..records.size {
+    shows_kept_breaks(plan.remaining_faults, records, kept, surviving, at)
+  }
+
+  proof gaps_agree(plan, records, surviving)
+  plan
+}
+
+fn kept_days<K: Key + Copy>(
+  records: [Record<K>],
+  cutoffs: [Boundary],
+  surviving: DaysByKey<K>,
+  rules_for: pure fn(K) -> Rules,
+) -> List<Days> {
+  proved require are_final(surviving, records, cutoffs)
+  claim result.size == records.size and every at, record in records {
+    every day: Int {
+      result[at].has(day)
+        == (is_supported(surviving, record, cutoffs[at], day)
+          and (record.is_locked(day)
+            or not rules_for(record.key).no_overlap
+            or not is_superseded(surviving, records, cutoffs, at, day)))
+    }
+  }
+
+  claim every key: K {
+    every day: Int {
+      is_kept(result, records, key, day) == surviving.has(key, day)
+    }
+  }
+
+  var kept = List.filled_by(records.size, at => supported_days(surviving, records[at], cutoffs[at]))
+
+  // Overlaps come second, so that no version gives way to one that's then cut. Settling them costs
+  // a key none of its days, so it can't break a reference.
+  settle_overlaps(edit kept, records, surviving.histories, rules_for)
+  kept
+}
+
+// A version of the record's key is locked on that day, or is supported and outranks it.
+spec fn is_superseded<K: Key + Copy>(
+  surviving: DaysByKey<K>,
+  records: [Record<K>],
+  cutoffs: [Boundary],
+  at: Int,
+  day: Int,
+) -> Bool {
+  cutoffs.size == records.size and 0 <= at < records.size and any other, rival in records {
+    rival.key == records[at].key
+      and (rival.is_locked(day)
+        or (outranks(records, other, at) and is_supported(surviving, rival, cutoffs[other], day)))
+  }
+}
+
+fn forbidden_gaps<K: Key + Copy>(
+  histories: Map<K, History>,
+  surviving: DaysByKey<K>,
+  rules_for: pure fn(K) -> Rules,
+) -> List<Finding<K>> {
+  from histories
+  proved require identical(surviving.histories, histories)
+  claim every finding in result { finding.problem is :gap }
+  claim every key: K {
+    every day: Int {
+      shows_gap(result, key, day) == (rules_for(key).continuous and has_gap(surviving, key, day))
+    }
+  }
+
+  var found = List<Finding<K>>()
+  for at, days in surviving.sets {
+    invariant every key: K {
+      every day: Int {
+        shows_gap(found, key, day)
+          == (histories.position(key) is some(done)
+            and done < at
+            and rules_for(key).continuous
+            and has_gap(surviving, key, day))
+      }
+    }
+
+    key = histories.key_at(at)
+    if rules_for(key).continuous { found.append(gaps(key, days)) }
+  }
+
+  found
+}
+
+spec fn has_gap<K: Key + Copy>(surviving: DaysByKey<K>, key: K, day: Int) -> Bool {
+  surviving.get(key) is some(days) and is_in_gap(days.periods, day)
+}
+
+proof fn gaps_agree<K: Key + Copy>(plan: Plan<K>, records: [Record<K>], surviving: DaysByKey<K>) {
+  require every key: K {
+    every day: Int {
+      plan_keeps(plan, records, key, day) == surviving.has(key, day)
+    }
+  }
+
+  claim every key: K {
+    every day: Int {
+      plan_leaves_gap(plan, records, key, day) == has_gap(surviving, key, day)
+    }
+  }
+}
