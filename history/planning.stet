@@ -1,4 +1,5 @@
-// Works out which days each record can keep, and describes the changes.
+// Makes a plan. It finds the replaced days, then the held ones, then those that survive the cuts
+// for each key, and last which of the key's versions keep them.
 
 import ../calendar/days { Days, is_in_gap }
 import ../calendar/period { Boundary }
@@ -28,23 +29,41 @@ pub fn make_plan<K: Key + Copy>(records: [Record<K>], rules_for: pure fn(K) -> R
   held = find_holds(records, cutoffs, histories, rules_for)
 
   // Other records may rely on the held days, so the cuts spare those as they do locked ones.
-  pinned: [Record<K>] = if held.is_empty() { records } else { with_holds_locked(records, held) }
-  prove locks_holds(pinned, records, held)
-  proof histories_ignore_locks(histories, pinned, records, held)
-  surviving = surviving_days(histories, pinned, cutoffs)
-  plan = Plan { ..plan_around_locks(pinned, cutoffs, histories, surviving, rules_for), held }
+  with_holds: [Record<K>] = if held.is_empty() { records } else { lock_holds(records, held) }
+  prove has_holds_locked(with_holds, records, held)
+  proof histories_ignore_locks(histories, with_holds, records, held)
+  surviving = surviving_days(histories, with_holds, cutoffs)
+  kept = kept_days(with_holds, cutoffs, surviving, rules_for)
+  plan = Plan {
+    repairs: repairs_for(with_holds, cutoffs, kept, surviving),
+    remaining_gaps: forbidden_gaps(histories, surviving, rules_for),
+    remaining_faults: if has_no_locks(records) {
+      []
+    } else {
+      find_faults(with_holds, kept, surviving, rules_for)
+    },
+    kept: kept.map(days => days.periods),
+    held,
+  }
 
-  // These steps carry what's known of `pinned` over to the records that were given.
-  proof holds_act_as_locks(plan, pinned, records, cutoffs, rules_for)
+  // The claims of suggest_repairs rest on these steps. They carry what's known of the surviving
+  // days and of `with_holds` over to the plan and the records that were given.
+  proof holds_act_as_locks(plan, with_holds, records, cutoffs, rules_for)
   prove every key: K {
     every day: Int {
       plan_keeps(plan, records, key, day) == surviving.has(key, day)
     }
   }
 
+  prove every at, record in with_holds {
+    every day: Int {
+      if is_supported(surviving, record, cutoffs[at], day) { surviving.has(record.key, day) }
+    }
+  }
+
   prove every at, record in records {
     every day: Int {
-      is_supported(surviving, pinned[at], cutoffs[at], day)
+      is_supported(surviving, with_holds[at], cutoffs[at], day)
         == (record.period.has(day)
           and (is_pinned(records, plan.held, at, day)
             or (day < cutoffs[at]
@@ -60,119 +79,37 @@ pub fn make_plan<K: Key + Copy>(records: [Record<K>], rules_for: pure fn(K) -> R
     }
   }
 
-  prove every fault in plan.remaining_faults { plan_leaves_fault(plan, pinned, fault) }
-
-  plan
-}
-
-// `pinned` is the same as `records`, except that the held days are locked too.
-spec fn locks_holds<K: Key + Copy>(
-  pinned: [Record<K>],
-  records: [Record<K>],
-  held: [Hold<K>],
-) -> Bool {
-  pinned.size == records.size and every at, record in records {
-    pinned[at].key == record.key
-      and pinned[at].period == record.period
-      and identical(pinned[at].references, record.references)
-      and every day: Int {
-        pinned[at].is_locked(day) == is_pinned(records, held, at, day)
-      }
-  }
-}
-
-proof fn histories_ignore_locks<K: Key + Copy>(
-  histories: Map<K, History>,
-  pinned: [Record<K>],
-  records: [Record<K>],
-  held: [Hold<K>],
-) {
-  require locks_holds(pinned, records, held) and are_grouped(histories, records)
-  require every key, history in histories { are_days_of(history.days, records, key) }
-  claim are_grouped(histories, pinned)
-  claim every key, history in histories { are_days_of(history.days, pinned, key) }
-}
-
-proof fn holds_act_as_locks<K: Key + Copy>(
-  plan: Plan<K>,
-  pinned: [Record<K>],
-  records: [Record<K>],
-  cutoffs: [Boundary],
-  rules_for: pure fn(K) -> Rules,
-) {
-  require locks_holds(pinned, records, plan.held) and are_cutoffs(cutoffs, records, rules_for)
-  claim every key: K {
-    every day: Int {
-      plan_keeps(plan, records, key, day) == plan_keeps(plan, pinned, key, day)
-    }
-  }
-
-  claim every keys: List<K> {
-    every day: Int {
-      if can_exist_with_holds(records, rules_for, plan.held, keys, day)
-          or can_exist_together(records, rules_for, keys, day) {
-        can_survive_together(pinned, cutoffs, keys, day)
-      }
-    }
-  }
-
-  claim every fault in plan.remaining_faults {
-    if plan_leaves_fault(plan, pinned, fault) { plan_leaves_fault(plan, records, fault) }
-  }
-}
-
-fn with_holds_locked<K: Key + Copy>(records: [Record<K>], held: [Hold<K>]) -> List<Record<K>> {
-  claim locks_holds(result, records, held)
-
-  var pinned = copy records
-  for hold in held { pinned[hold.record].locks.push(hold.period) }
-  pinned
-}
-
-// The plan that spares just the locked days.
-fn plan_around_locks<K: Key + Copy>(
-  records: [Record<K>],
-  cutoffs: [Boundary],
-  histories: Map<K, History>,
-  surviving: DaysByKey<K>,
-  rules_for: pure fn(K) -> Rules,
-) -> Plan<K> {
-  from records, histories
-  proved require identical(surviving.histories, histories)
-  proved require are_final(surviving, records, cutoffs)
-
-  kept = kept_days(records, cutoffs, surviving, rules_for)
-  repairs = repairs_for(records, cutoffs, kept, surviving)
-  remaining_gaps = forbidden_gaps(histories, surviving, rules_for)
-  remaining_faults = if has_no_locks(records) {
-    List<Finding<K>>()
-  } else {
-    find_faults(records, kept, surviving, rules_for)
-  }
-
-  plan = Plan { kept: kept.map(days => days.periods), repairs, remaining_gaps, remaining_faults }
-
-  // The claims of suggest_repairs rest on these steps. The plan keeps just the surviving days, so
-  // what's known of those is true of the plan.
-  prove every key: K {
-    every day: Int {
-      plan_keeps(plan, records, key, day) == surviving.has(key, day)
-    }
-  }
-
-  prove every at, record in records {
-    every day: Int {
-      if is_supported(surviving, record, cutoffs[at], day) { surviving.has(record.key, day) }
-    }
-  }
-
-  prove every fault in plan.remaining_faults { plan_leaves_fault(plan, records, fault) }
+  prove every fault in plan.remaining_faults { plan_leaves_fault(plan, with_holds, fault) }
   prove every at in 0..records.size {
-    shows_kept_breaks(plan.remaining_faults, records, kept, surviving, at)
+    shows_kept_breaks(plan.remaining_faults, with_holds, kept, surviving, at)
   }
 
   proof gaps_agree(plan, records, surviving)
   plan
+}
+
+// `with_holds` is the same as `records`, except that the held days are locked too.
+spec fn has_holds_locked<K: Key + Copy>(
+  with_holds: [Record<K>],
+  records: [Record<K>],
+  held: [Hold<K>],
+) -> Bool {
+  with_holds.size == records.size and every at, record in records {
+    with_holds[at].key == record.key
+      and with_holds[at].period == record.period
+      and identical(with_holds[at].references, record.references)
+      and every day: Int {
+        with_holds[at].is_locked(day) == is_pinned(records, held, at, day)
+      }
+  }
+}
+
+fn lock_holds<K: Key + Copy>(records: [Record<K>], held: [Hold<K>]) -> List<Record<K>> {
+  claim has_holds_locked(result, records, held)
+
+  var with_holds = copy records
+  for hold in held { with_holds[hold.record].locks.push(hold.period) }
+  with_holds
 }
 
 fn kept_days<K: Key + Copy>(
@@ -256,6 +193,47 @@ fn forbidden_gaps<K: Key + Copy>(
 
 spec fn has_gap<K: Key + Copy>(surviving: DaysByKey<K>, key: K, day: Int) -> Bool {
   surviving.get(key) is some(days) and is_in_gap(days.periods, day)
+}
+
+proof fn histories_ignore_locks<K: Key + Copy>(
+  histories: Map<K, History>,
+  with_holds: [Record<K>],
+  records: [Record<K>],
+  held: [Hold<K>],
+) {
+  require has_holds_locked(with_holds, records, held) and are_grouped(histories, records)
+  require every key, history in histories { are_days_of(history.days, records, key) }
+  claim are_grouped(histories, with_holds)
+  claim every key, history in histories { are_days_of(history.days, with_holds, key) }
+}
+
+proof fn holds_act_as_locks<K: Key + Copy>(
+  plan: Plan<K>,
+  with_holds: [Record<K>],
+  records: [Record<K>],
+  cutoffs: [Boundary],
+  rules_for: pure fn(K) -> Rules,
+) {
+  require has_holds_locked(with_holds, records, plan.held)
+    and are_cutoffs(cutoffs, records, rules_for)
+  claim every key: K {
+    every day: Int {
+      plan_keeps(plan, records, key, day) == plan_keeps(plan, with_holds, key, day)
+    }
+  }
+
+  claim every keys: List<K> {
+    every day: Int {
+      if can_exist_with_holds(records, rules_for, plan.held, keys, day)
+          or can_exist_together(records, rules_for, keys, day) {
+        can_survive_together(with_holds, cutoffs, keys, day)
+      }
+    }
+  }
+
+  claim every fault in plan.remaining_faults {
+    if plan_leaves_fault(plan, with_holds, fault) { plan_leaves_fault(plan, records, fault) }
+  }
 }
 
 proof fn gaps_agree<K: Key + Copy>(plan: Plan<K>, records: [Record<K>], surviving: DaysByKey<K>) {
