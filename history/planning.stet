@@ -18,14 +18,14 @@ import ./records {
   History, Record, Rules, are_days_of, are_grouped, exists_on, has_no_locks, histories_of,
 }
 import ./repairs { repairs_for }
-import ./replacement { are_cutoffs, cutoffs_of, outranked_days_are_locked }
+import ./replacement { are_cutoffs, cutoffs_of, unreplaced_rivals_are_locked }
 import ./support { is_supported, supported_days }
 import ./survival { are_final, can_survive_together }
 
 pub fn make_plan<K: Key + Copy>(records: [Record<K>], rules_for: pure fn(K) -> Rules) -> Plan<K> {
   histories = histories_of(records)
   cutoffs = cutoffs_of(records, histories, rules_for)
-  proof outranked_days_are_locked(cutoffs, records, rules_for)
+  proof unreplaced_rivals_are_locked(cutoffs, records, rules_for)
   held = find_holds(records, cutoffs, histories, rules_for)
 
   // Other records may rely on the held days, so the cuts spare those as they do locked ones.

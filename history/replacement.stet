@@ -44,8 +44,9 @@ proof fn starts_replace<K: Key + Copy>(cutoff: Int, records: [Record<K>], rules:
   prove every rival in records { rival.period.has(rival.period.start) }
 }
 
-// A version that isn't yet replaced shares only locked days with those that outrank it.
-pub proof fn outranked_days_are_locked<K: Key + Copy>(
+// If a version is replaced on a day, and one that it outranks is valid then but isn't replaced,
+// that one is locked on the day.
+pub proof fn unreplaced_rivals_are_locked<K: Key + Copy>(
   cutoffs: [Boundary],
   records: [Record<K>],
   rules_for: pure fn(K) -> Rules,
@@ -104,9 +105,8 @@ internal fn cutoffs_of<K: Key + Copy>(
   cutoffs
 }
 
-// A version is replaced by a preferred one that has a day which isn't locked in both, or that
-// starts later and just after a day of its own locks. No version starts before one that it's
-// preferred to, so only the next in rank of each kind matters.
+// Cuts off each of a key's versions at the start of the next in rank that can replace it. No
+// version starts before one that it's preferred to, so the ranks after that one don't matter.
 fn cut_off_versions<K: Key + Copy>(
   edit cutoffs: [Boundary],
   records: [Record<K>],
@@ -127,8 +127,14 @@ fn cut_off_versions<K: Key + Copy>(
   }
 
   ranked = ranked_versions(records, key, history)
-  unlocked = next_unlocked(records, ranked)
-  after_locks = next_after_locks(records, ranked)
+
+  // A preferred version doesn't replace another if an earlier plan may have left it. That
+  // exception, `may_be_leftover`, has two halves: all of the version's days are locked in both, and
+  // it doesn't start later just after a day of its own locks. Each of these lists has the next rank
+  // that fails one half. Failing either is enough, so the lesser of the two is the next that can
+  // replace.
+  not_locked_in_both = next_not_locked_in_both(records, ranked)
+  starting_after_lock = next_starting_after_lock(records, ranked)
   for rank, at in ranked {
     invariant every done in 0..rank {
       is_earliest_start(cutoffs[ranked[done]], records, ranked[done])
@@ -142,7 +148,7 @@ fn cut_off_versions<K: Key + Copy>(
       record.key == key or cutoffs[other] == (old cutoffs)[other]
     }
 
-    next = min(unlocked[rank], after_locks[rank])
+    next = min(not_locked_in_both[rank], starting_after_lock[rank])
     prove every before in 0..next { not can_replace(records, ranked[before], at) }
     if ranked.get(next) is some(rival) {
       prove can_replace(records, rival, at)
@@ -153,7 +159,7 @@ fn cut_off_versions<K: Key + Copy>(
   }
 }
 
-spec fn is_next_unlocked<K: Key + Copy>(
+spec fn is_next_not_locked_in_both<K: Key + Copy>(
   next: Int,
   records: [Record<K>],
   ranked: [Size],
@@ -168,16 +174,16 @@ spec fn is_next_unlocked<K: Key + Copy>(
 }
 
 // For each rank, the next whose version has a day that isn't locked in both, or else `ranked.size`.
-fn next_unlocked<K: Key + Copy>(records: [Record<K>], ranked: [Size]) -> List<Int> {
+fn next_not_locked_in_both<K: Key + Copy>(records: [Record<K>], ranked: [Size]) -> List<Int> {
   proved require every at in ranked { at < records.size }
   claim result.size == ranked.size
-    and every rank, next in result { is_next_unlocked(next, records, ranked, rank) }
+    and every rank, next in result { is_next_not_locked_in_both(next, records, ranked, rank) }
 
   is_all_locked = ranked.map(at => locked_days(records[at]).has_all(records[at].period))
   var found = List.filled(ranked.size, 0)
   for rank in reverse 0..ranked.size {
     invariant every done in rank..ranked.size {
-      is_next_unlocked(found[done], records, ranked, done)
+      is_next_not_locked_in_both(found[done], records, ranked, done)
     }
 
     locked = locked_days(records[ranked[rank]])
@@ -207,7 +213,7 @@ spec fn starts_after_lock<K: Key + Copy>(rival: Record<K>, record: Record<K>) ->
 
 // For each rank, the next whose version starts later, and just after a day of its own locks, or
 // else `ranked.size`.
-fn next_after_locks<K: Key + Copy>(records: [Record<K>], ranked: [Size]) -> List<Int> {
+fn next_starting_after_lock<K: Key + Copy>(records: [Record<K>], ranked: [Size]) -> List<Int> {
   proved require every at in ranked { at < records.size }
   proved require every i in 0..ranked.size {
     every j in 0..i {
@@ -223,14 +229,18 @@ fn next_after_locks<K: Key + Copy>(records: [Record<K>], ranked: [Size]) -> List
       and (next == ranked.size or starts_after_lock(records[ranked[next]], records[ranked[rank]]))
   }
 
+  // Searching onward from each rank would be quadratic. So each version that starts just after a
+  // lock becomes the answer for all that start before it and have none yet. The ranks are in order
+  // of their starts, so those always come next in `found`.
   var found = List<Int>()
   for next, at in ranked {
     start = records[at].period.start
     if not records[at].locks.any(lock => lock.start < start <= lock.end) { continue }
-    found.grow_to(ranked.partition_point(own => records[own].period.start < start), next)
+    earlier_count = ranked.partition_point(own => records[own].period.start < start)
+    found.grow_to(earlier_count, next)
   }
 
-  found.grow_to(ranked.size, ranked.size)
+  found.grow_to(ranked.size, ranked.size)  // No such version follows the rest.
   found
 }
 
