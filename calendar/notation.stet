@@ -26,7 +26,9 @@ NotADate is Shown {
 
 pub type Side = start | end
 
-// A period can't be written, since this side needs the date that its source takes to mean "open".
+// A period can't be written, because of `date`, which is this side's placeholder. Either the side
+// isn't open and needs that date, or it's the open end of an exclusive row that starts on that
+// date, which would be read as a row that never took effect.
 pub data PlaceholderClash { side: Side, date: Date }
 
 PlaceholderClash is Shown {
@@ -50,12 +52,10 @@ pub fn Notation.period(self, start: Date?, end: Date?) -> Period fails PeriodErr
     fails :empty
   }
 
-  real_start = if start == @open_start { none } else { start }
-  real_end = if end == @open_end { none } else { end }
+  first = read_side(start, @open_start)
   match @end_style {
-    :inclusive => Period.inclusive(real_start, real_end)
-    :exclusive if @is_void(real_start, real_end) => fail :empty
-    :exclusive => Period.exclusive(real_start, real_end)
+    :inclusive => Period.inclusive(first, read_side(end, @open_end))
+    :exclusive => Period.exclusive(first, read_exclusive_end(first, end, @open_end))
   }
 }
 
@@ -95,15 +95,11 @@ pub fn Notation.dates(self, period: Period) -> (Date?, Date?) fails PlaceholderC
     }
   }
 
-  real_end = match @end_style {
-    :inclusive => period.last_day()
-    :exclusive => period.day_after()
-  }
-
-  start = write_side(:start, period.first_day(), @open_start)
-  end = write_side(:end, real_end, @open_end)
-  if end is some(date) and @is_void(period.first_day(), real_end) {
-    fail PlaceholderClash { side: :end, date }
+  first = period.first_day()
+  start = write_side(:start, first, @open_start)
+  end = match @end_style {
+    :inclusive => write_side(:end, period.last_day(), @open_end)
+    :exclusive => write_exclusive_end(first, period.day_after(), @open_end)
   }
 
   (start, end)
@@ -132,10 +128,15 @@ pub fn Notation.format(self, period: Period) -> (Text, Text) fails PlaceholderCl
   (text_of(start), text_of(end))
 }
 
-// Whether an exclusive source would write these sides as its end placeholder twice, which is how it
-// writes a row that never took effect.
-fn Notation.is_void(self, real_start: Date?, real_end: Date?) -> Bool {
-  @end_style is :exclusive and real_end is none and real_start is some(date) and @open_end == date
+// Returns none if the side is open.
+fn read_side(written: Date?, placeholder: Date?) -> Date? {
+  if written == placeholder { none } else { written }
+}
+
+// An exclusive row that ends on its first day never took effect. So in a row that starts on the end
+// placeholder, that's an ordinary date, and doesn't stand for "open".
+fn read_exclusive_end(first: Date?, written: Date?, placeholder: Date?) -> Date? {
+  if first == placeholder { written else placeholder } else { read_side(written, placeholder) }
 }
 
 fn parse_side(text: Str) -> Date? fails NotADate {
@@ -150,6 +151,16 @@ fn write_side(side: Side, real_date: Date?, placeholder: Date?) -> Date? fails P
   date = real_date else return placeholder
   if placeholder == date { fail PlaceholderClash { side, date } }
   date
+}
+
+// A row that starts on the end placeholder has no way to say that its end is open.
+fn write_exclusive_end(first: Date?, until: Date?, placeholder: Date?) -> Date?
+    fails PlaceholderClash {
+  if until is none and placeholder is some(date) and first == date {
+    fail PlaceholderClash { side: :end, date }
+  }
+
+  write_side(:end, until, placeholder)
 }
 
 fn text_of(side: Date?) -> Text {

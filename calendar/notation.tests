@@ -41,7 +41,8 @@ test "unless a source says otherwise, 9999-12-31 is its only placeholder" {
   expect literal.parse("", "9999-12-31") == Period.inclusive(none, date("9999-12-30"))
 }
 
-// This is the case that `reads_back` leaves out, and the reason that writing can fail.
+// This is one of the three cases that `reads_back` leaves out, which are why writing can fail. The
+// others are a start on its placeholder, and an exclusive row from the end placeholder onward.
 test "an end that falls on a source's placeholder is read back as open" {
   notation = Notation { end_style: :exclusive }
   period = Period.inclusive(date("2026-01-01"), date("9999-12-30"))
