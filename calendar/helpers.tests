@@ -3,10 +3,19 @@ import ./period { Period }
 
 pub fn date(text: Str) -> Date { Date.parse(text) else panic("a test's dates are valid") }
 
-// A period in 2026, from a month and day such as "01-31" through another.
-pub fn in_2026(first: Str, last: Str) -> Period {
-  Period.inclusive(date("2026-{first}"), date("2026-{last}"))
+pub fn date_or_none(text: Str) -> Date? {
+  if text.is_empty() { none } else { date(text) }
 }
+
+// The days from `first` through `last`. A side that's empty is open.
+pub fn span(first: Str, last: Str) -> Period {
+  Period.inclusive(date_or_none(first), date_or_none(last))
+}
+
+pub fn year(number: Int) -> Period { span("{number}-01-01", "{number}-12-31") }
+
+// A period in 2026, from a month and day such as "01-31" through another.
+pub fn in_2026(first: Str, last: Str) -> Period { span("2026-{first}", "2026-{last}") }
 
 // Generated periods have few boundaries to choose from, so that they often touch, tie and nest.
 // The lowest and the highest stand for open sides.

@@ -1,5 +1,6 @@
 import periods { Record, Rules }
-import ./payroll { plan_for, row, span, texts, year }
+import ../calendar/helpers { span, year }
+import ./kit { plan_for, row, texts }
 
 test "a locked day holds what it refers to, to any depth, and others may rely on that" {
   (onward, december) = (span("2025-01-01", ""), span("2025-12-01", "2025-12-31"))

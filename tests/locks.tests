@@ -1,7 +1,6 @@
 import periods { Cut, Finding, Rules, validate }
-import ./payroll { plan_for, row, span, texts, year }
-
-const no_overlap = Rules { no_overlap: true }
+import ../calendar/helpers { span, year }
+import ./kit { no_overlap, plan_for, row, texts }
 
 test "a closed year outlives its department, and knock-on cuts stop at it" {
   records = [

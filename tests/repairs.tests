@@ -1,15 +1,17 @@
 import periods { Record, Rules, suggest_repairs, validate }
-import ../calendar/helpers { in_2026 }
-import ./company { Id, strict, version }
-import ./payroll { plan_for, row, span, texts, year }
+import ../calendar/helpers { in_2026, span, year }
+import ./kit { plan_for, row, strict, texts }
 
-fn advice(records: [Record<Id>]) -> List<Text> {
+fn advice(records: [Record<Text>]) -> List<Text> {
   suggest_repairs(records, _ => strict).repairs.map(repair => "{repair}")
 }
 
 test "an assignment is trimmed to the life of its department" {
-  records = [version(:sales, "01-01", "06-30"), version(:ann, "01-01", "12-31", [:sales])]
-  expect advice(records) == ["ann: trim record 1 to run from 2026-01-01 through 2026-06-30"]
+  records = [
+    row("Sales", in_2026("01-01", "06-30")),
+    row("Ann", in_2026("01-01", "12-31"), ["Sales"]),
+  ]
+  expect advice(records) == ["Ann: trim record 1 to run from 2026-01-01 through 2026-06-30"]
 
   first_half = in_2026("01-01", "06-30")
   expect suggest_repairs(records, _ => strict).kept == [[first_half], [first_half]]
@@ -17,23 +19,23 @@ test "an assignment is trimmed to the life of its department" {
 
 test "a record is split at its target's gap, and not where the target's versions adjoin" {
   records = [
-    version(:ann, "01-01", "12-31", [:sales]),
-    version(:sales, "01-01", "03-31"),
-    version(:sales, "04-01", "06-30"),
-    version(:sales, "12-31", "12-31"),
+    row("Ann", in_2026("01-01", "12-31"), ["Sales"]),
+    row("Sales", in_2026("01-01", "03-31")),
+    row("Sales", in_2026("04-01", "06-30")),
+    row("Sales", in_2026("12-31", "12-31")),
   ]
 
   expect advice(records)
-    == ["ann: split record 0 to run from 2026-01-01 through 2026-06-30 and on 2026-12-31"]
+    == ["Ann: split record 0 to run from 2026-01-01 through 2026-06-30 and on 2026-12-31"]
 }
 
 test "a split has each day once, though its target's versions overlap and it's listed twice" {
   records = [
-    version(:ann, "01-01", "12-31", [:sales, :sales]),
-    version(:sales, "09-01", "12-31"),
-    version(:sales, "09-01", "12-31"),
-    version(:sales, "03-01", "06-30"),
-    version(:sales, "01-01", "04-30"),
+    row("Ann", in_2026("01-01", "12-31"), ["Sales", "Sales"]),
+    row("Sales", in_2026("09-01", "12-31")),
+    row("Sales", in_2026("09-01", "12-31")),
+    row("Sales", in_2026("03-01", "06-30")),
+    row("Sales", in_2026("01-01", "04-30")),
   ]
 
   expect suggest_repairs(records, _ => Rules {}).repairs.map(repair => repair.change)
@@ -42,32 +44,32 @@ test "a split has each day once, though its target's versions overlap and it's l
 
 test "a record is removed if its targets are unknown, or never exist together" {
   records = [
-    version(:ann, "01-01", "12-31", [:sales, each(Id.site, Id.bo)]),
-    version(:sales, "01-01", "06-30"),
-    version(:site, "07-01", "12-31"),
+    row("Ann", in_2026("01-01", "12-31"), ["Sales", each("Site", "Bo")]),
+    row("Sales", in_2026("01-01", "06-30")),
+    row("Site", in_2026("07-01", "12-31")),
   ]
 
-  expect advice(records) == ["ann: remove record 0"]
+  expect advice(records) == ["Ann: remove record 0"]
 }
 
 test "a trim is passed on to the records that relied on the lost days" {
   records = [
-    version(:ann, "01-01", "12-31", [:sales]),
-    version(:sales, "01-01", "12-31", [:site]),
-    version(:site, "03-01", "12-31"),
+    row("Ann", in_2026("01-01", "12-31"), ["Sales"]),
+    row("Sales", in_2026("01-01", "12-31"), ["Site"]),
+    row("Site", in_2026("03-01", "12-31")),
   ]
 
   expect advice(records) == [
-    "ann: trim record 0 to run from 2026-03-01 through 2026-12-31",
-    "sales: trim record 1 to run from 2026-03-01 through 2026-12-31",
+    "Ann: trim record 0 to run from 2026-03-01 through 2026-12-31",
+    "Sales: trim record 1 to run from 2026-03-01 through 2026-12-31",
   ]
 }
 
 test "records that refer to each other in a circle keep the days that they all have" {
   records = [
-    version(:ann, "02-01", "12-31", [:bo]),
-    version(:bo, "01-01", "11-30", [:sales]),
-    version(:sales, "01-01", "12-31", [:ann]),
+    row("Ann", in_2026("02-01", "12-31"), ["Bo"]),
+    row("Bo", in_2026("01-01", "11-30"), ["Sales"]),
+    row("Sales", in_2026("01-01", "12-31"), ["Ann"]),
   ]
 
   expect suggest_repairs(records, _ => strict).kept
@@ -75,84 +77,87 @@ test "records that refer to each other in a circle keep the days that they all h
 }
 
 test "a version gives way to one that starts later, unless overlaps are allowed" {
-  records = [version(:sales, "07-01", "12-31"), version(:sales, "01-01", "09-30")]
-  expect advice(records) == ["sales: trim record 1 to run from 2026-01-01 through 2026-06-30"]
+  records = [row("Sales", in_2026("07-01", "12-31")), row("Sales", in_2026("01-01", "09-30"))]
+  expect advice(records) == ["Sales: trim record 1 to run from 2026-01-01 through 2026-06-30"]
   expect suggest_repairs(records, _ => Rules { continuous: true }).repairs.is_empty()
 }
 
 test "where overlaps are allowed, a sound version stays whole beside its twin and a broken one" {
   records = [
-    version(:ann, "01-01", "12-31"),
-    version(:ann, "01-01", "12-31"),
-    version(:ann, "03-01", "12-31", [:sales]),
-    version(:sales, "01-01", "06-30"),
+    row("Ann", in_2026("01-01", "12-31")),
+    row("Ann", in_2026("01-01", "12-31")),
+    row("Ann", in_2026("03-01", "12-31"), ["Sales"]),
+    row("Sales", in_2026("01-01", "06-30")),
   ]
 
-  plan = suggest_repairs(records, key => Rules { no_overlap: key != :ann })
+  plan = suggest_repairs(records, key => Rules { no_overlap: key != "Ann" })
   expect plan.repairs.map(repair => (repair.record, repair.change))
     == [(2, :trim(in_2026("03-01", "06-30")))]
 }
 
 test "a version is split around one inside it, and references to their key stay whole" {
   records = [
-    version(:sales, "01-01", "12-31"),
-    version(:sales, "01-02", "12-30"),
-    version(:ann, "01-01", "12-31", [:sales]),
+    row("Sales", in_2026("01-01", "12-31")),
+    row("Sales", in_2026("01-02", "12-30")),
+    row("Ann", in_2026("01-01", "12-31"), ["Sales"]),
   ]
 
-  expect advice(records) == ["sales: split record 0 to run on 2026-01-01 and on 2026-12-31"]
+  expect advice(records) == ["Sales: split record 0 to run on 2026-01-01 and on 2026-12-31"]
 }
 
 test "of versions that start together the shorter wins, and then the one that's listed last" {
-  (half, year) = (version(:sales, "01-01", "06-30"), version(:sales, "01-01", "12-31"))
-  expect advice([half, year]) == ["sales: trim record 1 to run from 2026-07-01 through 2026-12-31"]
-  expect advice([year, half]) == ["sales: trim record 0 to run from 2026-07-01 through 2026-12-31"]
-  expect advice([year, year]) == ["sales: remove record 0"]
+  (half, year) = (row("Sales", in_2026("01-01", "06-30")), row("Sales", in_2026("01-01", "12-31")))
+  expect advice([half, year]) == ["Sales: trim record 1 to run from 2026-07-01 through 2026-12-31"]
+  expect advice([year, half]) == ["Sales: trim record 0 to run from 2026-07-01 through 2026-12-31"]
+  expect advice([year, year]) == ["Sales: remove record 0"]
 }
 
 test "a version doesn't give up days that its successor can't keep" {
   records = [
-    version(:ann, "01-01", "12-31"),
-    version(:ann, "06-01", "12-31", [:sales]),
-    version(:sales, "08-01", "12-31"),
+    row("Ann", in_2026("01-01", "12-31")),
+    row("Ann", in_2026("06-01", "12-31"), ["Sales"]),
+    row("Sales", in_2026("08-01", "12-31")),
   ]
 
   expect advice(records) == [
-    "ann: trim record 0 to run from 2026-01-01 through 2026-07-31",
-    "ann: trim record 1 to run from 2026-08-01 through 2026-12-31",
+    "Ann: trim record 0 to run from 2026-01-01 through 2026-07-31",
+    "Ann: trim record 1 to run from 2026-08-01 through 2026-12-31",
   ]
 }
 
 test "a repair says why each stretch is cut, even one that no finding named" {
   records = [
-    version(:ann, "01-01", "12-31", [:sales]),
-    version(:ann, "12-01", "12-31"),
-    version(:sales, "01-01", "12-31", [:site]),
-    version(:site, "03-01", "12-31"),
+    row("Ann", in_2026("01-01", "12-31"), ["Sales"]),
+    row("Ann", in_2026("12-01", "12-31")),
+    row("Sales", in_2026("01-01", "12-31"), ["Site"]),
+    row("Site", in_2026("03-01", "12-31")),
   ]
 
   expect suggest_repairs(records, _ => strict).repairs[0].cuts.map(cut => "{cut}") == [
-    "sales is missing from 2026-01-01 through 2026-02-28",
+    "Sales is missing from 2026-01-01 through 2026-02-28",
     "another version takes over from 2026-12-01 through 2026-12-31",
   ]
 }
 
 test "a plan lists the gap that it can't fill, and the one that its split opens" {
   records = [
-    version(:sales, "01-01", "06-30"),
-    version(:sales, "07-02", "12-31"),
-    version(:ann, "01-01", "12-31", [:sales]),
+    row("Sales", in_2026("01-01", "06-30")),
+    row("Sales", in_2026("07-02", "12-31")),
+    row("Ann", in_2026("01-01", "12-31"), ["Sales"]),
   ]
 
   expect suggest_repairs(records, _ => strict).remaining_gaps.map(gap => "{gap}")
-    == ["sales: no version is valid on 2026-07-01", "ann: no version is valid on 2026-07-01"]
+    == ["Sales: no version is valid on 2026-07-01", "Ann: no version is valid on 2026-07-01"]
   expect suggest_repairs(records, _ => Rules {}).remaining_gaps.is_empty()
 }
 
 test "a gap is no longer listed if the repairs remove all the history on one side of it" {
-  records = [version(:ann, "01-01", "03-31"), version(:ann, "07-01", "12-31", [:sales])]
+  records = [
+    row("Ann", in_2026("01-01", "03-31")),
+    row("Ann", in_2026("07-01", "12-31"), ["Sales"]),
+  ]
   plan = suggest_repairs(records, _ => strict)
-  expect plan.repairs.map(repair => "{repair}") == ["ann: remove record 1"]
+  expect plan.repairs.map(repair => "{repair}") == ["Ann: remove record 1"]
   expect plan.remaining_gaps.is_empty()
 }
 

@@ -1,7 +1,6 @@
 import periods { Record, Rules, validate }
-import ./payroll { plan_for, row, span, texts, year }
-
-const stay_ended = Rules { no_overlap: true, replaced_stay_ended: true }
+import ../calendar/helpers { span, year }
+import ./kit { plan_for, row, stay_ended, texts }
 
 fn leaver() -> List<Record<Text>> {
   [row("Ann", span("2020-01-01", "")), row("Ann", span("2024-01-01", "2025-03-31"))]

@@ -1,9 +1,8 @@
 // Where replaced versions stay ended, a plan still takes no locked day and breaks no reference.
 
 import periods { Record, Rules, suggest_repairs }
-import ./payroll { carried_out, plan_for, row, span, texts, year }
-
-const stay_ended = Rules { no_overlap: true, replaced_stay_ended: true }
+import ../calendar/helpers { span, year }
+import ./kit { carried_out, plan_for, row, stay_ended, texts }
 
 fn rules_for(key: Text) -> Rules {
   if key == "Ann" or key == "Bo" { stay_ended } else { Rules {} }

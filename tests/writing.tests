@@ -2,9 +2,8 @@
 
 import periods { EndStyle, Notation, Period, PlaceholderClash, Record, Rules, Side }
 import time { Date }
-import ../calendar/helpers { date, in_2026 }
-import ./company { Id, strict }
-import ./payroll { plan_for, row }
+import ../calendar/helpers { date, date_or_none, in_2026, span }
+import ./kit { plan_for, row, strict }
 
 const inclusive = Notation { end_style: :inclusive }
 const exclusive = Notation { end_style: :exclusive }
@@ -13,20 +12,12 @@ fn with_placeholders(end_style: EndStyle) -> Notation {
   Notation { end_style, open_start: date("1900-01-01"), open_end: date("2999-12-31") }
 }
 
-fn date_or_none(text: Str) -> Date? {
-  if text.is_empty() { none } else { date(text) }
-}
-
-fn days(first: Str, last: Str) -> Period {
-  Period.inclusive(date_or_none(first), date_or_none(last))
-}
-
 // Record 0 has this period, and refers to a target that has the other.
-fn referring(period: Period, target: Period) -> List<Record<Id>> {
-  [Record { key: :ann, period, references: [:sales] }, Record { key: :sales, period: target }]
+fn referring(period: Period, target: Period) -> List<Record<Text>> {
+  [row("Ann", period, ["Sales"]), row("Sales", target)]
 }
 
-fn planned_trim(records: [Record<Id>]) -> Period {
+fn planned_trim(records: [Record<Text>]) -> Period {
   plan = periods.suggest_repairs(records, _ => strict)
   :trim(period) = plan.repairs[0].change else panic("the record is trimmed")
   period
@@ -51,22 +42,22 @@ fn refusal(write: fn() fails PlaceholderClash) -> PlaceholderClash? {
 }
 
 test "an end is written as the last day, or as the day after it" {
-  kept = planned_trim(referring(in_2026("01-01", "12-31"), target: days("", "2026-06-30")))
+  kept = planned_trim(referring(in_2026("01-01", "12-31"), target: span("", "2026-06-30")))
   expect_written(inclusive, kept, "2026-01-01", "2026-06-30")
   expect_written(exclusive, kept, "2026-01-01", "2026-07-01")
-  expect_written(exclusive, days("2028-02-29", "2028-02-29"), "2028-02-29", "2028-03-01")
+  expect_written(exclusive, span("2028-02-29", "2028-02-29"), "2028-02-29", "2028-03-01")
 }
 
 test "an open side is written as its placeholder, or as nothing if it has none" {
   end_style = each(EndStyle.all)
-  all_time = days("", "")
+  all_time = span("", "")
   expect_written(Notation { end_style }, all_time, "", "9999-12-31")
   expect_written(with_placeholders(end_style), all_time, "1900-01-01", "2999-12-31")
   expect_written(Notation { end_style, open_end: none }, all_time, "", "")
 }
 
 test "a trim that starts on the placeholder is refused, since saving it would extend the record" {
-  kept = planned_trim(referring(days("1890-01-01", "1950-12-31"), target: days("1900-01-01", "")))
+  kept = planned_trim(referring(span("1890-01-01", "1950-12-31"), target: span("1900-01-01", "")))
   expect_refused(
     Notation { ..inclusive, open_start: date("1900-01-01") },
     kept,
@@ -78,9 +69,9 @@ test "a trim that starts on the placeholder is refused, since saving it would ex
 
 test "an exclusive notation refuses a trim that ends the day before its placeholder" {
   target = Period.exclusive(date("2020-01-01"), date("9999-12-31"))
-  records = referring(days("2026-01-01", ""), target)
+  records = referring(span("2026-01-01", ""), target)
   expect periods.validate(records, _ => strict).map(finding => (finding.problem, finding.period))
-    == [(:uncovered(0, :sales), days("9999-12-31", "9999-12-31"))]
+    == [(:uncovered(0, "Sales"), span("9999-12-31", "9999-12-31"))]
 
   kept = planned_trim(records)
   expect_refused(exclusive, kept, :end, "9999-12-31")
@@ -88,21 +79,21 @@ test "an exclusive notation refuses a trim that ends the day before its placehol
 }
 
 test "only an inclusive notation refuses a period whose last day is its placeholder" {
-  period = days("2026-01-01", "2999-12-31")
+  period = span("2026-01-01", "2999-12-31")
   expect_refused(with_placeholders(:inclusive), period, :end, "2999-12-31")
   expect_written(with_placeholders(:exclusive), period, "2026-01-01", "3000-01-01")
 }
 
 test "if both sides clash, the start is named" {
-  period = days("1900-01-01", "2999-12-31")
+  period = span("1900-01-01", "2999-12-31")
   expect_refused(with_placeholders(:inclusive), period, :start, "1900-01-01")
 }
 
 test "a date beyond a placeholder, or on the other side's, is an ordinary date" {
   notation = with_placeholders(:inclusive)
-  expect_written(notation, days("1890-01-01", "1900-01-01"), "1890-01-01", "1900-01-01")
-  expect_written(notation, days("2999-12-31", ""), "2999-12-31", "2999-12-31")
-  expect_written(notation, days("", "1899-05-01"), "1900-01-01", "1899-05-01")
+  expect_written(notation, span("1890-01-01", "1900-01-01"), "1890-01-01", "1900-01-01")
+  expect_written(notation, span("2999-12-31", ""), "2999-12-31", "2999-12-31")
+  expect_written(notation, span("", "1899-05-01"), "1900-01-01", "1899-05-01")
 }
 
 test "a piece that starts beyond the end placeholder is written as if it ended before it starts" {
@@ -121,17 +112,17 @@ test "a piece that starts beyond the end placeholder is written as if it ended b
 
 test "a side at the calendar's edge is written as open, and one a day short of it isn't" {
   literal = Notation { ..inclusive, open_end: none }
-  expect_written(literal, days("0000-01-01", "9999-12-31"), "", "")
-  expect_written(literal, days("0000-01-02", "9999-12-30"), "0000-01-02", "9999-12-30")
+  expect_written(literal, span("0000-01-01", "9999-12-31"), "", "")
+  expect_written(literal, span("0000-01-02", "9999-12-30"), "0000-01-02", "9999-12-30")
 
   edges = Notation { ..inclusive, open_start: date("0000-01-01") }
-  expect_written(edges, days("0000-01-01", "9999-12-31"), "0000-01-01", "9999-12-31")
+  expect_written(edges, span("0000-01-01", "9999-12-31"), "0000-01-01", "9999-12-31")
 }
 
 test "one date can be the placeholder for both sides" {
   notation = Notation { ..with_placeholders(each(EndStyle.all)), open_end: date("1900-01-01") }
-  expect_written(notation, days("", ""), "1900-01-01", "1900-01-01")
-  expect_written(notation, days("2026-01-01", ""), "2026-01-01", "1900-01-01")
+  expect_written(notation, span("", ""), "1900-01-01", "1900-01-01")
+  expect_written(notation, span("2026-01-01", ""), "2026-01-01", "1900-01-01")
 }
 
 test "an exclusive row from the end placeholder to an open end is empty, and can't be written" {
@@ -141,12 +132,12 @@ test "an exclusive row from the end placeholder to an open end is empty, and can
   end = each(placeholder, "")
   expect notation.parse(placeholder, end) fails :empty
   expect notation.period(date(placeholder), date_or_none(end)) fails :empty
-  expect_refused(notation, days(placeholder, ""), :end, placeholder)
+  expect_refused(notation, span(placeholder, ""), :end, placeholder)
 
-  expect_written(notation, days(eve, ""), eve, placeholder)
+  expect_written(notation, span(eve, ""), eve, placeholder)
   expect_written(
     Notation { ..notation, end_style: :inclusive },
-    days(placeholder, ""),
+    span(placeholder, ""),
     placeholder,
     placeholder,
   )
@@ -154,19 +145,19 @@ test "an exclusive row from the end placeholder to an open end is empty, and can
 
 test "an exclusive row may start beyond its end placeholder, or on it if it has an end" {
   notation = Notation { ..exclusive, open_end: date("1900-01-01") }
-  expect_written(notation, days("2020-01-01", ""), "2020-01-01", "1900-01-01")
-  expect_written(notation, days("1900-01-01", "1900-01-31"), "1900-01-01", "1900-02-01")
+  expect_written(notation, span("2020-01-01", ""), "2020-01-01", "1900-01-01")
+  expect_written(notation, span("1900-01-01", "1900-01-31"), "1900-01-01", "1900-02-01")
 }
 
 test "a period from both placeholders onward clashes on its start" {
   notation = Notation { ..with_placeholders(:exclusive), open_end: date("1900-01-01") }
-  expect_refused(notation, days("1900-01-01", ""), :start, "1900-01-01")
+  expect_refused(notation, span("1900-01-01", ""), :start, "1900-01-01")
 }
 
 test "all time can be written with an open start, even if it starts on the end placeholder" {
   notation = Notation { ..exclusive, open_end: date("0000-01-01") }
   expect notation.parse("0000-01-01", "0000-01-01") fails :empty
-  expect_written(notation, days("0000-01-01", ""), "", "0000-01-01")
+  expect_written(notation, span("0000-01-01", ""), "", "0000-01-01")
 }
 
 test "a clash's message gives its side and its date" {

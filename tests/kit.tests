@@ -1,13 +1,10 @@
-// Builds records that span years and have locks, for the examples of locked and held days.
+// Builds the records, rules and plans of the tests' examples.
 
 import periods { Notation, Period, Plan, Record, Rules, suggest_repairs }
 
-// The days from `first` through `last`. A side that's empty is open.
-pub fn span(first: Str, last: Str) -> Period {
-  Notation { end_style: :inclusive }.parse(first, last)
-}
-
-pub fn year(number: Int) -> Period { span("{number}-01-01", "{number}-12-31") }
+pub const no_overlap = Rules { no_overlap: true }
+pub const strict = Rules { no_overlap: true, continuous: true }
+pub const stay_ended = Rules { no_overlap: true, replaced_stay_ended: true }
 
 pub fn row(
   key: Str,
