@@ -1,6 +1,6 @@
 import periods { Record, Rules }
 import ../calendar/helpers { span, year }
-import ./kit { plan_for, row, texts }
+import ./kit { expect_one_plan_settles, no_overlap, row, texts }
 
 test "a locked day holds what it refers to, to any depth, and others may rely on that" {
   (onward, december) = (span("2025-01-01", ""), span("2025-12-01", "2025-12-31"))
@@ -13,7 +13,7 @@ test "a locked day holds what it refers to, to any depth, and others may rely on
     row("Pay", december, ["Ann"], locks: [december]),
   ]
 
-  plan = plan_for(records, "Sales", Rules { continuous: true })
+  plan = expect_one_plan_settles(records, [("Sales", Rules { continuous: true })])
   expect texts(plan.held) == [
     "Sales: record 1 is held from 2025-12-01 through 2025-12-31",
     "Ann: record 2 is held from 2025-12-01 through 2025-12-31",
@@ -37,7 +37,7 @@ fn three_versions() -> List<Record<Text>> {
 }
 
 test "all of a key's versions are held, but only on the days that it's at risk" {
-  plan = plan_for(three_versions())
+  plan = expect_one_plan_settles(three_versions())
   expect texts(plan.held) == [
     "Ann: record 1 is held from 2025-04-01 through 2025-12-31",
     "Ann: record 2 is held from 2025-07-01 through 2025-12-31",
@@ -51,7 +51,7 @@ test "all of a key's versions are held, but only on the days that it's at risk" 
 }
 
 test "where overlaps are forbidden, only the preferred version is held" {
-  plan = plan_for(three_versions(), "Ann", Rules { no_overlap: true })
+  plan = expect_one_plan_settles(three_versions(), [("Ann", no_overlap)])
   expect texts(plan.held) == [
     "Ann: record 1 is held from 2025-04-01 through 2025-06-30",
     "Ann: record 2 is held from 2025-07-01 through 2025-12-31",
@@ -67,14 +67,14 @@ test "where overlaps are forbidden, only the preferred version is held" {
 test "holds go round a circle, which is removed if nothing is locked" {
   march = span("2026-03-01", "2026-03-31")
   circle = [row("Ann", year(2026), ["Bo"]), row("Bo", year(2026), ["Ann", "Print"])]
-  plan = plan_for(circle + [row("Pay", march, ["Ann"], locks: [march])])
+  plan = expect_one_plan_settles(circle + [row("Pay", march, ["Ann"], locks: [march])])
   expect plan.held.map(hold => (hold.record, hold.period)) == [(0, march), (1, march)]
   expect plan.repairs.map(repair => (repair.record, repair.change))
     == [(0, :trim(march)), (1, :trim(march))]
   expect texts(plan.remaining_faults)
     == ["Bo: record 1 refers to the unknown Print from 2026-03-01 through 2026-03-31"]
 
-  unlocked = plan_for(circle + [row("Pay", march, ["Ann"])])
+  unlocked = expect_one_plan_settles(circle + [row("Pay", march, ["Ann"])])
   expect unlocked.repairs.map(repair => repair.change) == [:remove, :remove, :remove]
   expect unlocked.held.is_empty() and unlocked.remaining_faults.is_empty()
 }
@@ -87,7 +87,7 @@ test "a version that relies on a held day may win it from a sound one" {
     row("Ann", span("2025-07-01", "2025-12-31"), ["Sales"]),
   ]
 
-  plan = plan_for(records, "Ann", Rules { no_overlap: true })
+  plan = expect_one_plan_settles(records, [("Ann", no_overlap)])
   expect texts(plan.held) == ["Sales: record 0 is held from 2025-01-01 through 2025-12-31"]
   expect texts(plan.repairs) == ["Ann: trim record 2 to run from 2025-01-01 through 2025-06-30"]
 }

@@ -15,12 +15,17 @@ pub fn row(
   Record { key, period, references, locks }
 }
 
-// Returns the plan where only this key has rules. It checks that once that's carried out, a second
-// plan has no repairs, and leaves the same keys and days wrong.
-pub fn plan_for(records: [Record<Text>], key: Str = "", rules: Rules = Rules {}) -> Plan<Text> {
-  plan = suggest_repairs(records, own => if own == key { rules } else { Rules {} })
-  repaired = carried_out(plan, records)
-  again = suggest_repairs(repaired, own => if own == key { rules } else { Rules {} })
+// A key that isn't listed has no rules.
+pub fn plan_for(records: [Record<Text>], rules: [(Text, Rules)]) -> Plan<Text> {
+  by_key = Map.of_pairs(rules)
+  suggest_repairs(records, key => by_key.get(key) else Rules {})
+}
+
+// Returns the plan, and checks that once it's carried out, a second plan has no repairs and leaves
+// the same keys and days wrong.
+pub fn expect_one_plan_settles(records: [Record<Text>], rules: [(Text, Rules)] = []) -> Plan<Text> {
+  plan = plan_for(records, rules)
+  again = plan_for(carried_out(plan, records), rules)
   expect again.repairs.is_empty()
   expect wrong_days(again) == wrong_days(plan)
   plan

@@ -1,6 +1,6 @@
 import periods { Cut, Finding, Rules, validate }
 import ../calendar/helpers { span, year }
-import ./kit { no_overlap, plan_for, row, texts }
+import ./kit { expect_one_plan_settles, no_overlap, row, texts }
 
 test "a closed year outlives its department, and knock-on cuts stop at it" {
   records = [
@@ -17,7 +17,7 @@ test "a closed year outlives its department, and knock-on cuts stop at it" {
     },
   ]
 
-  plan = plan_for(records)
+  plan = expect_one_plan_settles(records)
   expect texts(plan.repairs) == [
     "Ann: trim record 1 to run from 2025-01-01 through 2025-12-31",
     "Pay: trim record 2 to run from 2025-06-01 through 2025-12-31",
@@ -38,7 +38,7 @@ test "locks may adjoin, come in any order, reach beyond their record or miss it"
     year(2019),
   ]
 
-  plan = plan_for([row("Ann", year(2026), ["Print"], locks)])
+  plan = expect_one_plan_settles([row("Ann", year(2026), ["Print"], locks)])
   expect plan.repairs.map(repair => repair.change)
     == [:split([span("2026-02-01", "2026-03-31"), span("2026-12-01", "2026-12-31")])]
   expect plan.held.is_empty()
@@ -49,13 +49,15 @@ test "locks may adjoin, come in any order, reach beyond their record or miss it"
 }
 
 test "a lock that misses its record, or merely touches it, gives it no day" {
-  plan = plan_for([row("Ann", year(2026), ["Print"], locks: [year(each(2019, 2025, 2027))])])
+  plan = expect_one_plan_settles([
+    row("Ann", year(2026), ["Print"], locks: [year(each(2019, 2025, 2027))]),
+  ])
   expect texts(plan.repairs) == ["Ann: remove record 0"]
   expect plan.held.is_empty() and plan.remaining_faults.is_empty()
 }
 
 test "a lock that's open on both sides keeps a record whole" {
-  plan = plan_for([row("Ann", year(2026), ["Print"], locks: [span("", "")])])
+  plan = expect_one_plan_settles([row("Ann", year(2026), ["Print"], locks: [span("", "")])])
   expect plan.repairs.is_empty() and plan.kept == [[year(2026)]]
   expect plan.held.is_empty()
   expect texts(plan.remaining_faults)
@@ -68,7 +70,7 @@ test "a locked version wins its days from one that starts later" {
     row("Ann", span("2025-10-01", "")),
   ]
 
-  plan = plan_for(records, "Ann", no_overlap)
+  plan = expect_one_plan_settles(records, [("Ann", no_overlap)])
   expect texts(plan.repairs) == [
     "Ann: trim record 0 to run from 2025-01-01 through 2025-12-31",
     "Ann: trim record 1 to run from 2026-01-01 onward",
@@ -87,7 +89,7 @@ test "versions that are locked on the same day all keep it" {
     row("Ann", span("2025-10-01", ""), locks: [year(2025)]),
   ]
 
-  plan = plan_for(records, "Ann", no_overlap)
+  plan = expect_one_plan_settles(records, [("Ann", no_overlap)])
   expect texts(plan.repairs) == ["Ann: trim record 0 to run from 2025-01-01 through 2025-12-31"]
   expect plan.held.is_empty()
   expect texts(plan.remaining_faults)
@@ -97,7 +99,7 @@ test "versions that are locked on the same day all keep it" {
 test "a locked version wins its days even if its own reference is broken" {
   june = span("2026-06-01", "2026-06-30")
   records = [row("Ann", year(2026), ["Print"], locks: [june]), row("Ann", year(2026))]
-  plan = plan_for(records, "Ann", no_overlap)
+  plan = expect_one_plan_settles(records, [("Ann", no_overlap)])
   expect plan.repairs.map(repair => repair.change)
     == [:trim(june), :split([span("2026-01-01", "2026-05-31"), span("2026-07-01", "2026-12-31")])]
   expect texts(plan.repairs.flat_map(repair => repair.cuts)) == [
@@ -112,14 +114,16 @@ test "a locked version wins its days even if its own reference is broken" {
 
 test "a target whose versions are all removed is left unknown" {
   records = [row("Sales", year(2024), ["Print"]), row("Ann", year(2025), ["Sales"], [year(2025)])]
-  plan = plan_for(records)
+  plan = expect_one_plan_settles(records)
   expect texts(plan.repairs) == ["Sales: remove record 0"]
   expect texts(plan.remaining_faults)
     == ["Ann: record 1 refers to the unknown Sales from 2025-01-01 through 2025-12-31"]
 }
 
 test "a split record's broken references are listed piece by piece" {
-  plan = plan_for([row("Ann", span("", ""), ["Print", "Post"], locks: [year(2026), year(2024)])])
+  plan = expect_one_plan_settles([
+    row("Ann", span("", ""), ["Print", "Post"], locks: [year(2026), year(2024)]),
+  ])
   expect texts(plan.remaining_faults) == [
     "Ann: record 0 refers to the unknown Print from 2024-01-01 through 2024-12-31",
     "Ann: record 0 refers to the unknown Post from 2024-01-01 through 2024-12-31",
@@ -134,7 +138,7 @@ test "an overlap that's left names first the record that starts first once it's 
     row("Ann", span("2024-01-01", ""), locks: [year(2025)]),
   ]
 
-  plan = plan_for(records, "Ann", no_overlap)
+  plan = expect_one_plan_settles(records, [("Ann", no_overlap)])
   expect texts(plan.remaining_faults) == [
     "Ann: records 1 and 0 overlap from 2025-01-01 through 2025-12-31",
     "Ann: record 0 refers to the unknown Print from 2025-01-01 through 2025-12-31",

@@ -1,6 +1,6 @@
 import periods { Record, Rules, suggest_repairs, validate }
 import ../calendar/helpers { in_2026, span, year }
-import ./kit { plan_for, row, strict, texts }
+import ./kit { expect_one_plan_settles, row, strict, texts }
 
 fn advice(records: [Record<Text>]) -> List<Text> {
   suggest_repairs(records, _ => strict).repairs.map(repair => "{repair}")
@@ -170,13 +170,13 @@ test "a target that's listed twice gives two findings and two cuts, but one repa
   expect texts(validate(records, _ => Rules {}))
     == List.filled(2, "Pay: record 1 refers to Sales, which doesn't exist {second_half}")
 
-  plan = plan_for(records)
+  plan = expect_one_plan_settles(records)
   expect texts(plan.repairs) == ["Pay: trim record 1 to run from 2025-01-01 through 2025-06-30"]
   expect texts(plan.repairs[0].cuts) == List.filled(2, "Sales is missing {second_half}")
 }
 
 test "with no records, each of a plan's lists is empty" {
-  plan = plan_for([])
+  plan = expect_one_plan_settles([])
   expect plan.kept.is_empty() and plan.repairs.is_empty() and plan.held.is_empty()
   expect plan.remaining_gaps.is_empty() and plan.remaining_faults.is_empty()
 }

@@ -1,12 +1,8 @@
 // Where replaced versions stay ended, a plan still takes no locked day and breaks no reference.
 
-import periods { Record, Rules, suggest_repairs }
+import periods { Record, Rules }
 import ../calendar/helpers { span, year }
-import ./kit { carried_out, plan_for, row, stay_ended, texts }
-
-fn rules_for(key: Text) -> Rules {
-  if key == "Ann" or key == "Bo" { stay_ended } else { Rules {} }
-}
+import ./kit { carried_out, expect_one_plan_settles, plan_for, row, stay_ended, texts }
 
 test "a replaced version keeps its locked days, and loses those on either side" {
   records = [
@@ -14,7 +10,7 @@ test "a replaced version keeps its locked days, and loses those on either side" 
     row("Ann", span("2024-01-01", "2025-03-31")),
   ]
 
-  plan = plan_for(records, "Ann", stay_ended)
+  plan = expect_one_plan_settles(records, [("Ann", stay_ended)])
   expect plan.kept == [[span("2020-01-01", "2023-12-31"), year(2026)], [records[1].period]]
   expect texts(plan.repairs[0].cuts)
     == ["it's replaced from 2024-01-01 through 2025-12-31", "it's replaced from 2027-01-01 onward"]
@@ -27,7 +23,7 @@ test "a version is replaced even by one that loses all its days to a lock" {
     row("Ann", span("2024-01-01", "2025-03-31")),
   ]
 
-  plan = plan_for(records, "Ann", stay_ended)
+  plan = expect_one_plan_settles(records, [("Ann", stay_ended)])
   expect plan.kept == [[span("2020-01-01", "2025-12-31")], []]
   expect texts(plan.repairs.flat_map(repair => repair.cuts)) == [
     "it's replaced from 2026-01-01 onward",
@@ -42,7 +38,7 @@ test "someone who left in a closed year runs to the end of it" {
     row("Ann", span("2024-01-01", "2025-03-31"), locks: [closed]),
   ]
 
-  plan = plan_for(records, "Ann", stay_ended)
+  plan = expect_one_plan_settles(records, [("Ann", stay_ended)])
   expect texts(plan.repairs) == ["Ann: trim record 0 to run from 2020-01-01 through 2025-12-31"]
   expect texts(plan.remaining_faults)
     == ["Ann: records 0 and 1 overlap from 2024-01-01 through 2025-03-31"]
@@ -57,7 +53,7 @@ test "a replaced day is held if a locked day refers to it, and others may rely o
     row("Car", june, ["Ann"]),
   ]
 
-  plan = plan_for(records, "Ann", stay_ended)
+  plan = expect_one_plan_settles(records, [("Ann", stay_ended)])
   expect texts(plan.held) == ["Ann: record 0 is held from 2025-06-01 through 2025-06-30"]
   expect plan.repairs.map(repair => (repair.record, repair.change)) == [
     (0, :split([span("2020-01-01", "2023-12-31"), june])),
@@ -76,7 +72,7 @@ test "a preferred version with a broken reference is held, and the replaced one 
     row("Pay", year(2025), ["Ann"], locks: [year(2025)]),
   ]
 
-  plan = plan_for(records, "Ann", stay_ended)
+  plan = expect_one_plan_settles(records, [("Ann", stay_ended)])
   expect texts(plan.held) == ["Ann: record 1 is held from 2025-01-01 through 2025-12-31"]
   expect plan.kept == [[span("2020-01-01", "2023-12-31")], [year(2025)], [year(2025)]]
 }
@@ -84,7 +80,7 @@ test "a preferred version with a broken reference is held, and the replaced one 
 test "a repeated row in a closed year ends nobody in a second plan" {
   ann = row("Ann", span("2020-01-01", ""), locks: [span("", "2025-12-31")])
   records = List.filled(2, ann) + [row("Pay", year(2026), ["Ann"])]
-  plan = plan_for(records, "Ann", stay_ended)
+  plan = expect_one_plan_settles(records, [("Ann", stay_ended)])
   expect texts(plan.repairs) == ["Ann: trim record 0 to run from 2020-01-01 through 2025-12-31"]
   expect texts(plan.remaining_faults)
     == ["Ann: records 0 and 1 overlap from 2020-01-01 through 2025-12-31"]
@@ -92,7 +88,7 @@ test "a repeated row in a closed year ends nobody in a second plan" {
   // That's also so once another year has been closed.
   var repaired = carried_out(plan, records)
   for edit record in repaired { record.locks.push(year(2026)) }
-  again = suggest_repairs(repaired, rules_for)
+  again = plan_for(repaired, [("Ann", stay_ended)])
   expect again.repairs.is_empty() and again.remaining_faults == plan.remaining_faults
 }
 
@@ -103,7 +99,7 @@ test "a locked piece that a split leaves ends nobody in a second plan" {
     row("Pay", year(2026), ["Ann"]),
   ]
 
-  plan = plan_for(records, "Ann", stay_ended)
+  plan = expect_one_plan_settles(records, [("Ann", stay_ended)])
   expect plan.repairs.map(repair => (repair.record, repair.change))
     == [(0, :split([span("2020-01-01", "2023-12-31"), year(2025)]))]
   expect texts(plan.remaining_faults)
@@ -120,7 +116,7 @@ fn leaver_or_leftover() -> List<Record<Text>> {
 }
 
 test "a leaver isn't ended by a last row that an earlier plan could have left" {
-  plan = plan_for(leaver_or_leftover(), "Ann", stay_ended)
+  plan = expect_one_plan_settles(leaver_or_leftover(), [("Ann", stay_ended)])
   expect plan.repairs.is_empty()
   expect texts(plan.remaining_faults)
     == ["Ann: records 0 and 1 overlap from 2020-01-01 through 2025-03-31"]
@@ -128,7 +124,7 @@ test "a leaver isn't ended by a last row that an earlier plan could have left" {
 
 test "a third version still replaces the one that such a row doesn't" {
   records = leaver_or_leftover() + [row("Ann", span("2027-01-01", "2027-06-30"))]
-  plan = plan_for(records, "Ann", stay_ended)
+  plan = expect_one_plan_settles(records, [("Ann", stay_ended)])
   expect texts(plan.repairs) == ["Ann: trim record 0 to run from 2020-01-01 through 2026-12-31"]
   expect texts(plan.repairs[0].cuts) == ["it's replaced from 2027-01-01 onward"]
 }
@@ -136,7 +132,8 @@ test "a third version still replaces the one that such a row doesn't" {
 test "such a row does replace a version in which its days aren't locked" {
   var records = leaver_or_leftover()
   records[0].locks.clear()
-  expect texts(plan_for(records, "Ann", stay_ended).repairs) == ["Ann: remove record 0"]
+  expect texts(expect_one_plan_settles(records, [("Ann", stay_ended)]).repairs)
+    == ["Ann: remove record 0"]
 }
 
 test "a last row that's locked in both ends a leaver only if its own lock has the day before it" {
@@ -146,13 +143,13 @@ test "a last row that's locked in both ends a leaver only if its own lock has th
     row("Ann", span("2024-01-01", "2025-03-31"), locks: [closed]),
   ]
 
-  plan = plan_for(records, "Ann", stay_ended)
+  plan = expect_one_plan_settles(records, [("Ann", stay_ended)])
   expect plan.repairs.is_empty()
   expect texts(plan.remaining_faults)
     == ["Ann: records 0 and 1 overlap from 2024-01-01 through 2025-03-31"]
 
   records[1].locks = [span("2023-12-31", "2025-12-31")]
-  ended = plan_for(records, "Ann", stay_ended)
+  ended = expect_one_plan_settles(records, [("Ann", stay_ended)])
   expect texts(ended.repairs) == ["Ann: trim record 0 to run from 2020-01-01 through 2025-12-31"]
   expect ended.remaining_faults == plan.remaining_faults
 }
@@ -166,13 +163,13 @@ test "a broken version that's held along with a replaced day may be cut in a sec
     row("Pay", year(2025), ["Job"], locks: [year(2025)]),
   ]
 
-  plan = suggest_repairs(records, rules_for)
+  plan = plan_for(records, [("Ann", stay_ended)])
   expect plan.held.map(hold => hold.record) == [0, 2, 3]
   expect texts(plan.remaining_faults)
     == ["Job: record 3 refers to the unknown Print from 2025-01-01 through 2025-12-31"]
 
   // Ann's 2025 is now a version of its own, so Job isn't at risk. The split renumbers its records.
-  again = suggest_repairs(carried_out(plan, records), rules_for)
+  again = plan_for(carried_out(plan, records), [("Ann", stay_ended)])
   expect texts(again.repairs) == ["Job: remove record 4"]
   expect again.remaining_faults.is_empty()
 }
@@ -188,7 +185,7 @@ test "a second plan may also cut a record that the first left sound" {
     row("Pay", year(2025), ["Job"], locks: [span("", "")]),
   ]
 
-  plan = suggest_repairs(records, rules_for)
+  plan = plan_for(records, [("Ann", stay_ended)])
   expect plan.repairs.map(repair => (repair.record, repair.change))
     == [(0, :split([span("2020-01-01", "2023-12-31"), year(2025)]))]
   expect plan.held.map(hold => hold.record) == [0, 2, 3, 4]
@@ -197,7 +194,7 @@ test "a second plan may also cut a record that the first left sound" {
     == ["Sales: record 4 refers to the unknown Print from 2025-01-01 through 2025-12-31"]
 
   // The split has moved each later record along by one.
-  again = suggest_repairs(carried_out(plan, records), rules_for)
+  again = plan_for(carried_out(plan, records), [("Ann", stay_ended)])
   expect texts(again.repairs)
     == ["Job: remove record 4", "Sales: remove record 5", "Car: remove record 6"]
   expect again.held.is_empty()
@@ -216,13 +213,14 @@ test "a held day of a version that's left overlapping may be cut in a second pla
     row("Pay", year(2026), ["Job"], locks: [year(2026)]),
   ]
 
-  plan = suggest_repairs(records, rules_for)
+  rules: List<(Text, Rules)> = [("Ann", stay_ended), ("Bo", stay_ended)]
+  plan = plan_for(records, rules)
   expect plan.held.map(hold => hold.record) == [0, 2, 4, 5]
   expect texts(plan.remaining_faults)
     == ["Ann: records 0 and 1 overlap from 2024-01-01 through 2024-12-31"]
 
   // Bo's 2026 is now a version of its own, so Job isn't at risk, and Ann's isn't needed.
-  again = suggest_repairs(carried_out(plan, records), rules_for)
+  again = plan_for(carried_out(plan, records), rules)
   expect texts(again.repairs)
     == ["Ann: trim record 0 to run from 2020-01-01 through 2025-12-31", "Job: remove record 5"]
 }

@@ -1,9 +1,9 @@
 // Writes periods back in a source's notation. Each case is tried both as dates and as text.
 
-import periods { EndStyle, Notation, Period, PlaceholderClash, Record, Rules, Side }
+import periods { EndStyle, Notation, Period, PlaceholderClash, Record, Side }
 import time { Date }
 import ../calendar/helpers { date, date_or_none, in_2026, span }
-import ./kit { plan_for, row, strict }
+import ./kit { expect_one_plan_settles, no_overlap, row, strict }
 
 const inclusive = Notation { end_style: :inclusive }
 const exclusive = Notation { end_style: :exclusive }
@@ -103,7 +103,7 @@ test "a piece that starts beyond the end placeholder is written as if it ended b
     row("Web", notation.parse("2024-01-01", "3000-01-01")),
   ]
 
-  plan = plan_for(records, "Web", Rules { no_overlap: true })
+  plan = expect_one_plan_settles(records, [("Web", no_overlap)])
   expect plan.repairs.map(repair => repair.record) == [0]
   :split([before, beyond]) = plan.repairs[0].change else panic("the record is split in two")
   expect_written(notation, before, "2020-01-01", "2023-12-31")
