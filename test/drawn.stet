@@ -3,7 +3,7 @@
 
 import periods { Period, Record }
 import random { Rng }
-import ./timing { record, run_in_time }
+import ./timing { record, validate_and_plan }
 
 const size = 100_000  // How many records each input has, roughly.
 const draws = 12
@@ -39,7 +39,7 @@ fn run_with_gaps(edit rng: Rng) {
 
   for key, start in starts { records.push(record(key, start, end, [])) }
   records.append(summary_of(edit rng, summary, keys, end))
-  _ = run_in_time("gaps in {gappy_keys} of {keys} keys, summary in {summary}", records)
+  _ = validate_and_plan("gaps in {gappy_keys} of {keys} keys, summary in {summary}", records)
 }
 
 // Each key has a version for each era, and cuts are passed on along that era's references.
@@ -74,8 +74,8 @@ fn run_with_eras(edit rng: Rng) {
 
   role = if is_summary_a_target { " that they refer to" } else { "" }
   shape = "{eras} eras, {links}, early: {early_ends}, summary{role} in {summary}"
-  _ = run_in_time(shape, records)
-  _ = run_in_time("{shape}, with holds", records + holders)
+  _ = validate_and_plan(shape, records)
+  _ = validate_and_plan("{shape}, with holds", records + holders)
 }
 
 fn linked_places(edit rng: Rng, links: Links, place: Int, places: Int) -> List<Int> {

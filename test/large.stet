@@ -3,7 +3,7 @@
 
 import periods { Period, Record, Rules }
 import random
-import ./timing { Closing, Counts, closed, record, run_in_time, stay_ended, strict }
+import ./timing { Closing, Counts, closed, record, strict, strict_and_ended, validate_and_plan }
 
 const closed_years = Period { start: 0, end: 730 }
 
@@ -54,7 +54,7 @@ fn run_with_replaced_versions(size: Int) {
     nested,
     findings: size - 1,
     repairs: size - 1,
-    rules: stay_ended,
+    rules: strict_and_ended,
   )
 
   // No version replaces another here, so each has to be compared with all that are preferred.
@@ -66,7 +66,7 @@ fn run_with_replaced_versions(size: Int) {
     long_and_short.map(own => Record { ..own, locks: [own.period] }),
     findings: 2 * half - 1,
     repairs: 0,
-    rules: stay_ended,
+    rules: strict_and_ended,
   )
 
   // Each leaver has a row that was never closed, and is paid for longer than the last row lasts.
@@ -75,7 +75,7 @@ fn run_with_replaced_versions(size: Int) {
     [record(n, -365, 1_000, []), record(n, 0, 365, []), record(count + n, 0, 1_000, [n])]
   })
 
-  run("leavers", leavers, findings: count, repairs: 2 * count, rules: stay_ended)
+  run("leavers", leavers, findings: count, repairs: 2 * count, rules: strict_and_ended)
 
   // Key 1 loses every other day by being replaced. Each of key 0's versions spans many of those
   // gaps, but is itself replaced before the second.
@@ -87,7 +87,7 @@ fn run_with_replaced_versions(size: Int) {
     gappy + never_closed,
     findings: 3 * count - 2,
     repairs: 2 * count,
-    rules: stay_ended,
+    rules: strict_and_ended,
   )
 }
 
@@ -154,7 +154,7 @@ fn run(shape: Str, records: [Record<Text>], findings: Int, repairs: Int, rules: 
   // In a cycle every key is referred to, so one more record is there to be locked.
   pay = record(-1, closed_years.start, closed_years.end, [0])
   for closing in Closing.all {
-    _ = run_in_time(
+    _ = validate_and_plan(
       "{shape}, closed on {closing}",
       closed(records + [copy pay], closing, closed_years),
       rules,
@@ -169,7 +169,7 @@ fn expect_counts(
   repairs: Int,
   rules: Rules = strict,
 ) {
-  got = run_in_time(shape, records, rules)
+  got = validate_and_plan(shape, records, rules)
   if got != Counts { findings, repairs } {
     panic("got {got.findings} findings and {got.repairs} repairs")
   }

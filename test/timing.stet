@@ -1,11 +1,11 @@
 // Times the two calls for the scripts, and stops one that takes too long for its input.
 
 import cores
-import periods { Period, Plan, Record, Rules }
-import tasks
+import periods { Period, Record, Rules, suggest_repairs, validate }
+import tasks { Limits }
 
 pub const strict = Rules { continuous: true, no_overlap: true }
-pub const stay_ended = Rules { ..strict, replaced_stay_ended: true }
+pub const strict_and_ended = Rules { ..strict, replaced_stay_ended: true }
 
 // The CPU time that a call may take for each record and each reference. It's about five times what
 // the slowest shape needs, and well under what a quadratic method needs at the scripts' sizes.
@@ -37,43 +37,26 @@ pub fn closed(
   records
 }
 
-pub fn run_in_time(shape: Str, records: [Record<Text>], rules: Rules = strict) -> Counts {
-  limit = time_per_item * records.sum(record => 1 + record.references.size)
-  started = Clock.monotonic()
-  findings = count_in_time(limit, () => periods.validate(records, _ => rules).size)
-    else panic("{shape}: validating took over {limit}")
-  validated = Clock.monotonic()
-  repairs = count_in_time(limit, () => periods.suggest_repairs(records, _ => rules).repairs.size)
-    else panic("{shape}: planning took over {limit}")
-  Console.print(
-    "{shape}: validated in {validated - started}, planned in {Clock.monotonic() - validated}"
-  )
-
+// Makes both calls, each within a time that goes by the input's size.
+pub fn validate_and_plan(shape: Str, records: [Record<Text>], rules: Rules = strict) -> Counts {
+  items = records.sum(record => 1 + record.references.size)
+  limits = Limits { cpu: :total(time_per_item * items) }
+  findings = run_within("{shape}: validating", limits, () => validate(records, _ => rules).size)
+  repairs =
+    run_within("{shape}: planning", limits, () => suggest_repairs(records, _ => rules).repairs.size)
   Counts { findings, repairs }
 }
 
-pub fn plan_within(
-  shape: Str,
-  records: [Record<Text>],
-  rules: Rules,
-  limits: tasks.Limits,
-) -> Plan<Text> {
+// Prints how long the work took, and panics if it goes over a limit. The limits are on CPU time,
+// which depends less on the machine's load than the clock's does.
+pub fn run_within<R: Copy + Owned>(title: Str, limits: Limits, work: pure fn() -> R) -> R {
   started = Clock.monotonic()
-  plan = tasks.isolated(limits, f: () => {
-    cores.compute(() => periods.suggest_repairs(records, _ => rules)) else panic("it was canceled")
+  answer = tasks.isolated(limits, f: () => {
+    cores.compute(work) else panic("it was canceled")
   }) catch tasks.StopReport(report) {
-    panic("{shape}: {report}")
+    panic("{title}: {report}")
   }
 
-  Console.print("{shape}: planned in {Clock.monotonic() - started}")
-  plan
-}
-
-// Returns none if the time runs out. CPU time depends less on the machine's load than the clock's.
-fn count_in_time(limit: Duration, count: pure fn() -> Int) -> Int? {
-  limits = tasks.Limits { cpu: :total(limit) }
-  tasks.isolated(limits, f: () => cores.compute(count)) catch tasks.StopReport(report) {
-    if report.reason is not :cpu { panic("{report}") }
-    none
-  }
+  Console.print("{title} took {Clock.monotonic() - started}")
+  answer
 }

@@ -1,10 +1,10 @@
 // Plans large inputs whose records rely on a key that's missing each weekend, and fails if one
 // takes too much time or memory, or is wrong.
 
-import periods { Finding, Hold, Period, Record, Rules }
+import periods { Finding, Hold, Period, Record, Rules, suggest_repairs }
 import random
 import tasks { Limits }
-import ./timing { plan_within, record, stay_ended }
+import ./timing { record, run_within, strict_and_ended }
 
 // The key that has a row for the first five days of each week.
 const desk = -1
@@ -67,8 +67,10 @@ fn plan_ladder(ladder: Ladder, limit: Duration) {
     }
   }
 
-  rules = if ladder.rows is :never_closed { stay_ended } else { Rules {} }
-  plan = plan_within("{ladder}", records + others, rules, Limits { cpu: :total(limit) })
+  rules = if ladder.rows is :never_closed { strict_and_ended } else { Rules {} }
+  all = records + others
+  limits = Limits { cpu: :total(limit) }
+  plan = run_within("{ladder}", limits, () => suggest_repairs(all, _ => rules))
   for at, own in records {
     kept = Period { ..own.period, end: own.period.start + if ladder.is_held { 7 } else { 5 } }
     if plan.kept[at] != [kept] { panic("record {at} keeps {plan.kept[at]}") }
@@ -102,7 +104,8 @@ fn plan_staff(people: Int, extra: Extra) {
   }
 
   limits = Limits { cpu: :total(10s), memory: 2_000 * records.size }
-  plan = plan_within("{people} staff with {extra}", records, Rules {}, limits)
+  plan =
+    run_within("{people} staff with {extra}", limits, () => suggest_repairs(records, _ => Rules {}))
   weekends = List.filled_by(weeks, week => Period { start: 7 * week + 5, end: 7 * week + 7 })
   (key, target) = (records[weeks].key, records[0].key)
   holds = weekends.map(period => Hold { record: weeks, key, period })
