@@ -75,17 +75,14 @@ pub fn suggest_repairs<K: Key + Copy>(
   records: [Record<K>],
   rules_for: pure fn(K) -> Rules,
 ) -> Plan<K> {
+  // These claims are grouped as they are under "What's proved" in README.md.
+
+  // --- Trims, splits and removals ---
+
   // No record is extended into time that it didn't claim.
   claim result.kept.size == records.size and every at, record in records {
     every day: Int {
       if covers(result.kept[at], day) { record.period.has(day) }
-    }
-  }
-
-  // No locked or held day is taken.
-  claim every at in 0..records.size {
-    every day: Int {
-      if is_pinned(records, result.held, at, day) { covers(result.kept[at], day) }
     }
   }
 
@@ -110,42 +107,13 @@ pub fn suggest_repairs<K: Key + Copy>(
     result.kept[at] == [record.period] or any repair in result.repairs { repair.record == at }
   }
 
-  // No broken reference is left, except on a day that's locked or held.
-  claim every at, record in records {
-    every target in record.references {
-      every day: Int {
-        if covers(result.kept[at], day) and not is_pinned(records, result.held, at, day) {
-          plan_keeps(result, records, target, day)
-        }
-      }
-    }
-  }
-
-  // No reference is broken that wasn't before.
-  claim every at, record in records {
-    every target in record.references {
-      every day: Int {
-        if covers(result.kept[at], day) and exists_on(records, target, day) {
-          plan_keeps(result, records, target, day)
-        }
-      }
-    }
-  }
+  // --- Lost days ---
 
   // No key loses a day that it could have kept without using a replaced one.
   claim every keys: List<K> {
     every day: Int {
       if can_exist_with_holds(records, rules_for, result.held, keys, day) {
         every key in keys { plan_keeps(result, records, key, day) }
-      }
-    }
-  }
-
-  // A replaced day is only kept if it's locked or held.
-  claim every at, record in records {
-    every day: Int {
-      if is_replaced(records, rules_for(record.key), at, day) and covers(result.kept[at], day) {
-        is_pinned(records, result.held, at, day)
       }
     }
   }
@@ -177,8 +145,31 @@ pub fn suggest_repairs<K: Key + Copy>(
     }
   }
 
-  // Replaced days are cut last, in whole stretches.
-  claim every repair in result.repairs { has_replaced_last(repair.cuts) }
+  // --- References ---
+
+  // No broken reference is left, except on a day that's locked or held.
+  claim every at, record in records {
+    every target in record.references {
+      every day: Int {
+        if covers(result.kept[at], day) and not is_pinned(records, result.held, at, day) {
+          plan_keeps(result, records, target, day)
+        }
+      }
+    }
+  }
+
+  // No reference is broken that wasn't before.
+  claim every at, record in records {
+    every target in record.references {
+      every day: Int {
+        if covers(result.kept[at], day) and exists_on(records, target, day) {
+          plan_keeps(result, records, target, day)
+        }
+      }
+    }
+  }
+
+  // --- Overlaps ---
 
   // No forbidden overlap is left, except on a day that's locked or held in both records.
   claim every at, record in records {
@@ -187,6 +178,19 @@ pub fn suggest_repairs<K: Key + Copy>(
         every day: Int {
           if covers(result.kept[at], day) and covers(result.kept[other], day) {
             is_pinned(records, result.held, at, day) and is_pinned(records, result.held, other, day)
+          }
+        }
+      }
+    }
+  }
+
+  // A version that's locked or held on a day wins it from each one that isn't.
+  claim every at, record in records {
+    every other, rival in records {
+      if rival.key == record.key and rules_for(record.key).no_overlap {
+        every day: Int {
+          if covers(result.kept[at], day) and is_pinned(records, result.held, other, day) {
+            is_pinned(records, result.held, at, day)
           }
         }
       }
@@ -210,21 +214,14 @@ pub fn suggest_repairs<K: Key + Copy>(
     }
   }
 
-  // A version that's locked or held on a day wins it from each one that isn't.
-  claim every at, record in records {
-    every other, rival in records {
-      if rival.key == record.key and rules_for(record.key).no_overlap {
-        every day: Int {
-          if covers(result.kept[at], day) and is_pinned(records, result.held, other, day) {
-            is_pinned(records, result.held, at, day)
-          }
-        }
-      }
+  // --- Locked and held days ---
+
+  // No locked or held day is taken.
+  claim every at in 0..records.size {
+    every day: Int {
+      if is_pinned(records, result.held, at, day) { covers(result.kept[at], day) }
     }
   }
-
-  // The holds are whole stretches, by record and then by date.
-  claim are_in_order(result.held, records)
 
   // If a locked or held day refers to a key at risk, its versions that can be held are.
   claim every at, record in records {
@@ -263,6 +260,25 @@ pub fn suggest_repairs<K: Key + Copy>(
     }
   }
 
+  // The holds are whole stretches, by record and then by date.
+  claim are_in_order(result.held, records)
+
+  // --- Replaced days ---
+
+  // A replaced day is only kept if it's locked or held.
+  claim every at, record in records {
+    every day: Int {
+      if is_replaced(records, rules_for(record.key), at, day) and covers(result.kept[at], day) {
+        is_pinned(records, result.held, at, day)
+      }
+    }
+  }
+
+  // Replaced days are cut last, in whole stretches.
+  claim every repair in result.repairs { has_replaced_last(repair.cuts) }
+
+  // --- What's left wrong ---
+
   // Each overlap and broken reference that the plan lists is forbidden, and will be there.
   claim every fault in result.remaining_faults {
     is_forbidden(fault, rules_for(fault.key)) and plan_leaves_fault(result, records, fault)
@@ -292,11 +308,6 @@ pub fn suggest_repairs<K: Key + Copy>(
     }
   }
 
-  // Without locks, nothing is held, and nothing is left wrong but gaps.
-  claim if every record in records { record.locks.is_empty() } {
-    result.held.is_empty() and result.remaining_faults.is_empty()
-  }
-
   // The plan lists every day of each forbidden gap that it leaves, and nothing else.
   claim every finding in result.remaining_gaps { finding.problem is :gap }
   claim every key: K {
@@ -305,6 +316,13 @@ pub fn suggest_repairs<K: Key + Copy>(
         == (rules_for(key).continuous and plan_leaves_gap(result, records, key, day))
     }
   }
+
+  // Without locks, nothing is held, and nothing is left wrong but gaps.
+  claim if every record in records { record.locks.is_empty() } {
+    result.held.is_empty() and result.remaining_faults.is_empty()
+  }
+
+  // --- Finishing ---
 
   // The knock-on cuts and holds come to an end, even where references run in a circle.
   claim terminates
