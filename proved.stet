@@ -168,9 +168,7 @@ fn leaves_no_day_to_replace(
   claim result
 
   plan = periods.suggest_repairs(records, rules_for)
-  pieces = pieces_of(plan.kept)
-  repaired = pieces.map(piece => Record { ..records[piece.record], period: piece.period })
-  proof pieces_have_the_kept_days(plan, records, pieces, repaired)
+  (repaired, pieces) = carry_out(plan, records)
 
   // Each forbidden overlap that's left is locked, and not just held.
   prove every at, record in records {
@@ -229,10 +227,8 @@ pub fn only_listed_gaps_remain(
 ) -> ProofOnly<Bool> {
   claim result
 
-  // Each record is written once for each period that it keeps, as README.md tells a user to do.
   plan = repair_by_any_rules(records, rules)
-  pieces = pieces_of(plan.kept)
-  repaired = pieces.map(piece => Record { ..records[piece.record], period: piece.period })
+  (repaired, pieces) = carry_out(plan, records)
   found = validate_by_any_rules(repaired, rules)
 
   prove every key: Text {
@@ -240,8 +236,6 @@ pub fn only_listed_gaps_remain(
       exists_on(repaired, key, day) == plan_keeps(plan, records, key, day)
     }
   }
-
-  proof pieces_have_the_kept_days(plan, records, pieces, repaired)
 
   // Without locks, the repaired records break neither rule that a cut can mend.
   has_locks = records.any(record => not record.locks.is_empty())
@@ -287,11 +281,9 @@ pub fn only_listed_faults_remain(
   claim result
 
   plan = repair_by_any_rules(records, rules)
-  pieces = pieces_of(plan.kept)
-  repaired = pieces.map(piece => Record { ..records[piece.record], period: piece.period })
+  (repaired, pieces) = carry_out(plan, records)
   found = validate_by_any_rules(repaired, rules)
 
-  proof pieces_have_the_kept_days(plan, records, pieces, repaired)
   proof findings_are_exact(found, repaired, rules)
   proof faults_are_exact(plan, records, rules)
   proof exact_lists_agree(plan, records, pieces, repaired, found, rules)
@@ -326,6 +318,18 @@ spec fn lists_overlap(found: [Finding<Text>], at: Int, day: Int) -> Bool {
 
 // One of the periods that the record at this position keeps.
 data Piece { record: Size, period: Period }
+
+// Writes each record once for each period that it keeps, as README.md tells a user to do. Returns
+// the repaired records, and the piece that each was made from.
+fn carry_out(plan: Plan<Text>, records: [Record<Text>]) -> (List<Record<Text>>, List<Piece>) {
+  proved require plan.kept.size == records.size and every own in plan.kept { are_apart(own) }
+  claim is_carried_out(plan, records, result.1, result.0)
+
+  pieces = pieces_of(plan.kept)
+  repaired = pieces.map(piece => Record { ..records[piece.record], period: piece.period })
+  proof pieces_have_the_kept_days(plan, records, pieces, repaired)
+  (repaired, pieces)
+}
 
 fn pieces_of(kept: [List<Period>]) -> List<Piece> {
   proved require every own in kept { are_apart(own) }
