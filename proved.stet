@@ -228,7 +228,7 @@ pub fn only_listed_gaps_remain(
   claim result
 
   plan = repair_by_any_rules(records, rules)
-  (repaired, pieces) = carry_out(plan, records)
+  (repaired, _) = carry_out(plan, records)
   found = validate_by_any_rules(repaired, rules)
 
   prove every key: Text {

@@ -76,6 +76,7 @@ internal fn days_left_by_cuts_in<K: Key + Copy>(
     :only(sets) => links.schedule(records, sets, :targets_first)
   }
 
+  // Memory peaks while the schedule is built, so these days are copied after that.
   var left = DaysByKey {
     histories,
     sets: List.filled_by(histories.size, at => histories.value_at(at).days),

@@ -4,7 +4,8 @@ import ../calendar/days { Days }
 import ./records { History }
 
 // The sets are in the order of the histories, which are borrowed to find a key's position. A second
-// map would have to copy and hash every key.
+// map would have to copy and hash every key. A function that takes one of these and returns keys
+// needs a `from` line, or K would have to be Owned in the public calls too.
 pub data DaysByKey<K: Key> { histories: read Map<K, History>, sets: List<Days> }
   where sets.size == histories.size
 
