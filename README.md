@@ -1,9 +1,14 @@
 # periods
 
-A Stet package that checks dated records for overlaps, gaps and references that outlive their
-targets. It returns the exact offending periods, and suggests trims and splits that mend them.
+This Stet package checks dated records, such as departments and the assignments to them. It finds
+overlaps, gaps and references that outlive their targets, and tells you the exact days that are
+wrong. It also suggests the trims and splits that would mend them. It never changes your data, and
+never extends a record into time that it didn't claim.
 
-Add it to your program with `stet add PATH/TO/THIS/FOLDER local/periods`.
+## Getting started
+Add the package to your program with `stet add PATH/TO/THIS/FOLDER local/periods`. Then put this in
+src/main.stet, and run it with `stet run`. It reads the dates of two records, says what's wrong with
+them, and writes the repaired rows.
 
 ```stet
 import local/periods { Notation, Record, Rules }
@@ -32,15 +37,30 @@ fn main() {
   plan = periods.suggest_repairs(records, rules_for)
   for repair in plan.repairs { Console.print("{repair}") }
   for gap in plan.remaining_gaps { Console.print("not repaired: {gap}") }
+
+  // Each record becomes one row for each period that it keeps.
+  var rows = List<Text>()
+  for at, pieces in plan.kept {
+    for period in pieces {
+      (start, end) = notation.format(period)  // If this fails, nothing has been saved.
+      rows.push("{records[at].key},{start},{end}")
+    }
+  }
+
+  Console.print(rows.join("\n"))  // Save them here, in one file or one transaction.
 }
 ```
 ```text
 assignment(7): record 1 refers to department("Sales"), which doesn't exist from 2026-07-01 through 2026-12-31
 assignment(7): trim record 1 to run from 2026-01-01 through 2026-06-30
+department("Sales"),,2026-06-30
+assignment(7),2026-01-01,2026-06-30
 ```
-demo/main.stet is a longer example, which `stet build demo/main.stet -o tmp/demo` builds.
 
-## Periods
+**Write all of the rows before you save any,** since the repairs rely on each other, and writing can
+fail. There's a longer example in demo/main.stet, which `stet run demo/main.stet` runs.
+
+## Reading and writing dates
 A `Period` is one or more whole days. Two are equal if they have the same days, however they were
 written.
 
@@ -75,10 +95,16 @@ would be that side's placeholder, the source would read it as open. So the call 
 also can't write the period from its end placeholder onward, which is a clash on the end. If both
 sides clash, it names the start. Nothing else is refused, and no nearby date is ever picked.
 
+Only the placeholder itself means "open", so a date beyond it is an ordinary date. **A piece that
+starts beyond the end placeholder can be written as a row that seems to end before it starts.** If
+`open_end` is 2999-12-31, the period from 3000-01-02 onward is written as `3000-01-02,2999-12-31`.
+The package reads that back correctly, but a database may refuse it.
+
 ## Findings
 Records with the same key are the versions in that key's history. A key is any value that a Map
 could use, such as a text or your own variant. Results name a record by its position in your list,
-from 0, so keep the rest of your data in a list of your own.
+from 0, so keep the rest of your data in a list of your own. Your `rules_for` function says
+which histories must be `continuous`, and which must have `no_overlap`.
 
 `validate(records, rules_for)` returns a list that's empty if all is well. Each finding has a `key`,
 a `period` and a `problem`:
@@ -90,94 +116,39 @@ a `period` and a `problem`:
 | `:uncovered(record, target)` | the record is valid, and no version of its target is | always |
 | `:unknown_target(record, target)` | the same, for a target with no versions at all | always |
 
-Where three or more versions share a day, the findings name each of them, but not every pair.
+The findings come key by key, in the order in which the keys first appear, with a key's overlaps
+before its gaps. Broken references come last, record by record. In an overlap, `earlier` is the
+record that starts first, or else is listed first. Where three or more versions share a day, the
+findings name each of them, but not every pair. A target that a record lists twice counts as two
+references, so it can give two equal findings, and two equal cuts in a repair.
 
 ## Repairs
-`suggest_repairs(records, rules_for)` changes nothing, and returns a plan:
+`suggest_repairs(records, rules_for)` returns a plan, which has five lists:
 
-- `repairs` has a `:trim(period)`, a `:split(periods)` or a `:remove` as the `change` for each
-  record that needs one. Its `cuts` say which days go, and why. Make them together: trimming a
-  department may mean trimming assignments that had no finding of their own.
+- `repairs` has one repair for each record that needs it. Its `change` is `:trim(period)` or
+  `:split(periods)`, or `:remove` if the record has no day to keep. Make the repairs together, since
+  trimming a department may mean trimming assignments that had no finding of their own.
 - `kept[i]` is the periods left to record `i`. To carry out the plan, write your row `i` once for
   each of them.
 - `remaining_gaps` is the gaps that will be there. No cut can fill a gap, and a cut may open one.
-- `remaining_faults` is whatever else will still be wrong, and `held` is the days that are kept for
-  the sake of locked ones. Both are empty unless you give locks (see below).
+- `remaining_faults` is the overlaps and broken references that will be there. It's empty unless
+  you lock some days.
+- `held` is the days that are kept for the sake of locked ones.
 
-A cut's `reason` is `:missing_target(key)`, `:superseded` or `:replaced` (see below).
+A repair's `cuts` say which days go. Each has one of these as its `reason`:
+
+| Reason | On every day of the cut |
+|-|-|
+| `:missing_target(key)` | that target has no version once the repairs are made |
+| `:superseded` | overlaps are forbidden, and another version of the key keeps the day |
+| `:replaced` | another version has ended this one, and the key has `replaced_stay_ended` |
 
 Broken references are cut first. Then, where overlaps are forbidden, a day that several versions
-still have goes to the one whose original period starts last, then to the shortest, and then to the
-one listed last. A mistyped or unloaded target gets its records removed, so look at any
+still have goes to the *preferred* one. That's the one whose original period starts last, or else
+the shortest, or else the one listed last.
+
+A mistyped or unloaded target gets the records that refer to it removed, so look at any
 `:unknown_target` before you carry out a plan.
-
-This writes out the plan's `kept` periods, at the end of the first example's `main`. **Write them
-all before you save any,** since the repairs rely on each other, and writing can fail.
-
-```stet
-  var rows = List<Text>()
-  for at, pieces in plan.kept {
-    for period in pieces {
-      (start, end) = notation.format(period)  // If this fails, nothing has been saved.
-      rows.push("{records[at].key},{start},{end}")
-    }
-  }
-
-  Console.print(rows.join("\n"))  // Save them here, in one file or one transaction.
-```
-```text
-department("Sales"),,2026-06-30
-assignment(7),2026-01-01,2026-06-30
-```
-
-## Replaced versions
-A version that gives way to another gets its days back when that one ends. That suits a secondment,
-but if the old row was just never closed, it employs a leaver again. Set `replaced_stay_ended` on a
-key if each of its new rows is meant to end the one before. Leave it off if a row may be a temporary
-exception. It only has an effect along with `no_overlap`, and `validate` ignores it.
-
-```stet
-import local/periods { Notation, Record, Rules }
-
-fn rules_for(key: Text) -> Rules {
-  if key == "Ann" { Rules { no_overlap: true, replaced_stay_ended: true } } else { Rules {} }
-}
-
-fn main() {
-  notation = Notation { end_style: :inclusive }
-  records: List<Record<Text>> = [
-    Record { key: "Ann", period: notation.parse("2020-01-01", "") },  // This was never closed.
-    Record { key: "Ann", period: notation.parse("2024-01-01", "2025-03-31") },  // Then she left.
-    Record { key: "Pay", period: notation.parse("2025-01-01", "2025-12-31"), references: ["Ann"] },
-  ]
-
-  for repair in periods.suggest_repairs(records, rules_for).repairs {
-    Console.print("{repair}")
-    for cut in repair.cuts { Console.print("  because {cut}") }
-  }
-}
-```
-```text
-Ann: trim record 0 to run from 2020-01-01 through 2023-12-31
-  because it's replaced from 2024-01-01 onward
-Pay: trim record 2 to run from 2025-01-01 through 2025-03-31
-  because Ann is missing from 2025-04-01 through 2025-12-31
-```
-
-A version is *replaced* on the first day that it shares with one that the order above prefers. That
-goes by original periods, even if the plan cuts or removes the preferred one. The version loses that
-day and all of its later days, **except any that are locked or held** (see below). They're cut as
-`:replaced` and for no other reason, in whole stretches, after its other cuts. So the key may lose
-days that it could have kept. What refers to it is then cut, and any gap is listed, as usual.
-
-The rows can't tell a leaver from what an earlier plan left. So a preferred version doesn't replace
-another if both of these are true:
-
-- All of its days are locked days of both versions.
-- It starts on the same day as the other, or none of its own locks covers the day before it starts.
-
-Their overlap is listed in `remaining_faults`, and a third version may still replace the other.
-**A true leaver whose last row fits this rule isn't ended until you mend that overlap.**
 
 ## Locks
 Give a record `locks` for history that can't be changed. No repair takes those of its days that are
@@ -218,44 +189,101 @@ Ann: record 1 is held from 2026-01-01 through 2026-01-31
 not repaired: Ann: record 1 refers to Sales, which doesn't exist from 2025-11-01 through 2026-01-31
 ```
 
-**References.** A record keeps its locked days even where a target is missing, so knock-on cuts stop
-there.
+A record keeps its locked days even where a target is missing, so knock-on cuts stop there.
 
-**Held days.** A plan doesn't cut away what a locked day refers to. A key is *at risk* on a day if
-it has a version then, but the cuts for replaced days and broken references, sparing only locked
-days, would leave it none. If a record that's locked or held on that day refers to such a key, the
-key's versions are held on it, to any depth. Where its overlaps are forbidden, only the one that the
-order above prefers is. The plan then treats held days as locked, so other records may rely on them.
-Each `Hold` in `plan.held` has a `record`, its `key` and a `period`. They're whole stretches, by
-record and then by date.
+A plan doesn't cut away what a locked day refers to. It *holds* those days, as it holds Ann's
+January for her pay. A key is *at risk* on a day if it has a version then, but the cuts would leave
+it none if they spared only locked days. If a record that's locked or held on that day refers to
+such a key, the key's versions are held on it, to any depth. Where its overlaps are forbidden, only
+the preferred one is. Nothing else is held.
 
-**Overlaps.** Where they're forbidden, a version that's locked or held on a day wins it from all
-that aren't. If several are locked, they all keep it.
+The plan treats held days as locked, so other records may rely on them. Each `Hold` in `plan.held`
+has a `record`, its `key` and a `period`. They're whole stretches, by record and then by date.
 
-**What's left wrong.** `remaining_faults` has the overlaps and broken references that validating the
-repaired records would find, in that order, but it names records by their original positions. So a
-target whose versions are all removed is called unknown. If you keep each record's locks on its
-pieces and plan again, there are no repairs, except as follows.
+Where overlaps are forbidden, a version that's locked or held on a day wins it from all that aren't.
+If several are locked, they all keep it.
 
-**Replaced days.** A replaced version keeps its locked days, and is held where a locked day needs
-it. So someone who left during a closed year runs at least to the end of that year.
+So locks can leave something wrong. `remaining_faults` has the overlaps and broken references that
+validating the repaired records would find, in that order, but it names records by their original
+positions. A target whose versions are all removed is called unknown there.
 
-If a plan *holds* a replaced day and leaves a broken reference, a second plan may have repairs. The
-held day may by then be a sound row of its own, so a broken version that was held along with it may
-not be held again. **What relied on the broken version may then go too.** The same can happen to a
-held day of a replaced version that's left overlapping.
+## Replaced versions
+A version that gives way to another gets its days back when that one ends. That suits a secondment,
+but if the old row was just never closed, it employs a leaver again. Set `replaced_stay_ended` on a
+key if each of its new rows is meant to end the one before. Leave it off if a row may be a temporary
+exception. It only has an effect along with `no_overlap`, and `validate` ignores it.
+
+```stet
+import local/periods { Notation, Record, Rules }
+
+fn rules_for(key: Text) -> Rules {
+  if key == "Ann" { Rules { no_overlap: true, replaced_stay_ended: true } } else { Rules {} }
+}
+
+fn main() {
+  notation = Notation { end_style: :inclusive }
+  records: List<Record<Text>> = [
+    Record { key: "Ann", period: notation.parse("2020-01-01", "") },  // This was never closed.
+    Record { key: "Ann", period: notation.parse("2024-01-01", "2025-03-31") },  // Then she left.
+    Record { key: "Pay", period: notation.parse("2025-01-01", "2025-12-31"), references: ["Ann"] },
+  ]
+
+  for repair in periods.suggest_repairs(records, rules_for).repairs {
+    Console.print("{repair}")
+    for cut in repair.cuts { Console.print("  because {cut}") }
+  }
+}
+```
+```text
+Ann: trim record 0 to run from 2020-01-01 through 2023-12-31
+  because it's replaced from 2024-01-01 onward
+Pay: trim record 2 to run from 2025-01-01 through 2025-03-31
+  because Ann is missing from 2025-04-01 through 2025-12-31
+```
+
+A version is *replaced* on the first day that it shares with a preferred one. That goes by original
+periods, even if the plan cuts or removes the preferred one. It doesn't go by which row was added
+later, so a backdated row doesn't end one that starts after it.
+
+The version loses that day and all of its later days. They're cut as `:replaced` and for no other
+reason, in whole stretches, after its other cuts. So the key may lose days that it could have kept.
+What refers to it is then cut, and any gap is listed, as usual.
+
+A replaced version still keeps its locked days, and is held where a locked day needs it. So someone
+who left during a closed year runs at least to the end of that year.
+
+The rows can't tell a leaver from what an earlier plan left. So a preferred version doesn't replace
+another if both of these are true:
+
+- All of its days are locked days of both versions.
+- It starts on the same day as the other, or none of its own locks covers the day before it starts.
+
+Their overlap is listed in `remaining_faults`, and a third version may still replace the other.
+**A true leaver whose last row fits this rule isn't ended until you mend that overlap.**
+
+## Planning again
+If you carry out a plan and keep each record's locks on its pieces, a second plan has no repairs,
+with one exception. **It may have repairs if the first plan holds a replaced day, and leaves a
+broken reference or an overlap.**
+
+The held day may by then be a sound row of its own. So a broken or overlapping version that was held
+along with it may not be held again, and what relied on that version may go too.
 
 ## Speed
-A million records in the shapes of test/large.stet took up to about 1 s to validate, and 1 to 5 s to
-plan. With two years closed, on all records or on just those that nothing refers to, they took 1 to
-11 s. Those whose replaced versions stay ended took 1 to 3 s. Planning is slowest where long chains
-of references change order over time. A ladder of 2,000 people that's shuffled in each of 260 weeks
-took 3 s, and so did the worst input in test/drawn.stet, which has 100,000 records.
+For a million records, expect `validate` to take up to about 1 s, and `suggest_repairs` about 1 to
+6 s. With locks, such as two closed years, a plan takes about 3 to 15 s. Allow up to 2 GB of memory.
 
-A plan can be much larger than its input, since every gap in a target splits each record that
-depends on it. Splits that holds undo aren't worked out, except where references lead from a locked
-record, and then at most from its first locked day to its last. So 300,001 people whose department
-is held on each of 520 weekends took 0.3 s and under 300 MB.
+Three things cost much more:
+
+- **Long chains of references that change order over time** are the slowest to plan. The worst of
+  these take several seconds for 100,000 records.
+- **A target with many gaps** splits each record that depends on it, so a plan can be much larger
+  than its input. If those rows were never closed, each has a cut for every later gap. That can come
+  to gigabytes of cuts, unless their replaced versions stay ended.
+- **Far-apart locks on one record** cost memory. For the keys that it leads to, cuts are worked out
+  from its first locked day to its last, even if holds then undo them. Take 50,000 people whose
+  department is held on each of 520 weekends, and give each a pay record throughout, locked in its
+  first and last weeks. The plan has no repairs, but takes up to about 7 s and 2 GB.
 
 ## What's proved
 Periods:
@@ -272,7 +300,8 @@ Writing, both as dates and as text:
 - Whatever a notation writes, it reads back as exactly the same period.
 - A notation refuses a period only if no start and end would be read by it as that period. It can
   write whatever it has read.
-- What's written, and the side and date that a refusal names, are as described under Periods.
+- What's written, and the side and date that a refusal names, are as described under Reading and
+  writing dates.
 
 Findings:
 - Each finding is true on every day of its period, and is of a rule that applies. So a reference
@@ -281,46 +310,55 @@ Findings:
   problem.
 - A missing target is called unknown just if it has no versions at all.
 
-Repairs:
+Trims, splits and removals:
 - No trim or split extends a record into time that it didn't claim.
 - A split has two or more pieces, in order, with at least a day between any two.
 - Each record that changes has one repair, which agrees with `kept`, and no other record has any.
-- If you write each record once for each period in `kept` and validate again, you find gaps on
-  exactly the keys and days of `remaining_gaps`. You find overlaps and broken references on exactly
-  the records, targets and days of `remaining_faults`. Without locks, there are only gaps.
-- A plan never breaks a reference: if a record keeps a day on which its target existed, so does the
-  target.
+- If your list has no findings, or only gaps, the plan has no repairs and no remaining faults.
+  Otherwise it has one or the other.
+
+Lost days:
 - A key keeps every day that it can, even where references run in a circle. It can keep a day if
   one of its versions is locked or held then, or isn't replaced and has targets that can all keep
   it.
 - A record only loses a day if it's replaced by then, if a target is left without that day, or if
-  overlaps are forbidden and another version keeps the day. That version is locked or held, or else
-  wins by the order under Repairs.
+  overlaps are forbidden and another version keeps the day.
 - A repair's `cuts` have exactly the days that its record loses, and each one's reason is true.
-- If your list has no findings, or only gaps, the plan has no repairs and no remaining faults.
-  Otherwise it has one or the other.
 
-Replaced versions:
-- A version loses all of the days described under Replaced versions, unless they're locked or held.
-  So a row that starts before a leaver's last row keeps no day after they left, unless it's locked
-  or held, or the last row fits the exception there. That goes by dates, and not by which row was
-  added later: a backdated last row doesn't end a row that starts after it.
-- If you carry out a plan, and each piece keeps its record's locks, no day is then a replaced one
-  unless that plan had it locked or held.
-- Those days are cut as `:replaced` and for no other reason, last and in whole stretches. No other
-  day is cut as `:replaced`, so none is unless its key has both rules.
-- If no versions overlap, each record keeps the same days whatever the rules are.
+References:
+- A broken reference is left only on days that are locked or held in its record.
+- A plan never breaks a reference: if a record keeps a day on which its target existed, so does the
+  target.
 
-Locks:
+Overlaps, where they're forbidden:
+- An overlap is left only on days that are locked or held in both records.
+- A version that's locked or held wins the day from all that aren't. Any other version keeps a day
+  only if each one that's preferred to it, and is valid then, is left without a target.
+
+Locked and held days:
 - A plan never takes a locked or held day from a record.
 - Exactly the days described under Locks are held, and they're listed in whole stretches, in order.
-- An overlap or a broken reference is left only on days that are locked or held in each record that
-  it names. Its target is called unknown just if it keeps no day.
-- Where overlaps are forbidden, a version that's locked or held wins the day from all that aren't.
-- Without locks, `held` and `remaining_faults` are empty.
 
-`validate` and `suggest_repairs` never run forever. `validate` and the calls on `Period` and
-`Notation`, including those that write, never panic.
+Replaced days:
+- A version loses all of the days described under Replaced versions, unless they're locked or held.
+  So a row that starts before a leaver's last row keeps no day after they left, unless it's locked
+  or held, or the last row fits the exception there.
+- Those days are cut as `:replaced` and for no other reason, last and in whole stretches. No other
+  day is cut as `:replaced`, so none is unless its key has both rules.
+- If you carry out a plan, and each piece keeps its record's locks, no day is then a replaced one
+  unless that plan had it locked or held.
+- If no versions overlap, each record keeps the same days whatever the rules are.
+
+What's left wrong:
+- If you write each record once for each period in `kept` and validate again, you find gaps on
+  exactly the keys and days of `remaining_gaps`. You find overlaps and broken references on exactly
+  the records, targets and days of `remaining_faults`.
+- A remaining fault's target is called unknown just if it keeps no day.
+- Without locks, `held` and `remaining_faults` are empty, so only gaps are left.
+
+Finishing:
+- `validate` and `suggest_repairs` never run forever.
+- `validate` and the calls on `Period` and `Notation`, including those that write, never panic.
 
 What's said of `validate` and `suggest_repairs` is proved for keys of Text, with any rules. Most of
 it is also proved for the demo's keys and rules. Other types of key, such as your own variant, run
@@ -333,19 +371,20 @@ libraries work as they say. The claims are in periods.stet, proved.stet, calenda
 calendar/notation.stet.
 
 ## What's only tested
-- That a program which imports the package can be released. test/release.sh releases those above,
-  and others whose keys are numbers, pairs, records and variants.
-- That `suggest_repairs` doesn't panic, and the calls' time and memory.
-- That each overlap, gap and broken reference is listed only once, that a day's cuts give all of its
-  reasons, and that no remaining gap is listed in pieces. Models check these. A target that a record
-  lists twice counts as two references.
-- That `remaining_faults` has a second validation's very pairs, stretches and order, that a second
-  plan has no repairs beyond those described under Locks, and that neither locks nor
-  `replaced_stay_ended` change the list of findings. Models check these too.
-- That if no versions overlap, `replaced_stay_ended` leaves the rest of the plan the same too.
-  Random inputs check this.
-- The order of findings, all wording, a `Notation`'s default placeholders, and whether a period with
-  no days is called empty or backward. Examples check these.
+- Tests check that `suggest_repairs` doesn't panic, and scripts limit the time and memory that large
+  inputs take.
+- test/release.sh checks that a program which imports the package can be released. It releases the
+  ones on this page and checks what they print. It also tries keys that are numbers, pairs, records
+  and variants.
+- Models that go day by day check that each overlap, gap and broken reference is listed only once,
+  that a day's cuts give all of its reasons, and that no remaining gap is listed in pieces.
+- The models check that `remaining_faults` has a second validation's very pairs, stretches and
+  order, and that neither locks nor `replaced_stay_ended` change the list of findings. They also
+  check the rule under Planning again.
+- Random inputs check that if no versions overlap, `replaced_stay_ended` leaves the whole plan the
+  same, and not just the days that are kept.
+- Examples check the order of findings, all wording, a `Notation`'s default placeholders, and
+  whether a period with no days is called empty or backward.
 
 If you build a `Period` from day numbers, it's checked at run time that they're in the calendar and
 that it has a day, and the program panics if not.
