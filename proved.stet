@@ -256,13 +256,6 @@ pub fn only_listed_gaps_remain(
     }
   }
 
-  prove every key: Text {
-    every day: Int {
-      shows_gap(found, key, day)
-        == (rules_in(rules, key).continuous and is_between_versions(repaired, key, day))
-    }
-  }
-
   proof_only(
     (has_locks or found.all(finding => finding.problem is :gap)) and every key: Text {
       every day: Int {

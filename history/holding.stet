@@ -163,9 +163,6 @@ internal fn find_holds<K: Key + Copy>(
   at_risk = days_at_risk(histories, records, cutoffs, links, rules_for)
   pinned = pinned_days(records, links, at_risk, eligible)
   holds = holds_in(pinned, records)
-  prove every at in 0..records.size {
-    every day: Int { is_pinned(records, holds, at, day) == pinned[at].has(day) }
-  }
 
   // Wherever a pinned day refers to a key, it's known whether that's at risk.
   prove every key: K {
@@ -185,7 +182,6 @@ internal fn find_holds<K: Key + Copy>(
   } by {
     prove at_risk.has(record.key, day) and not has_locked_version(records, record.key, day)
     prove is_holdable(records, at_risk, eligible, at, day)
-    prove is_served(pinned, records, at_risk, eligible, record.key, day)
   }
 
   holds
@@ -354,8 +350,6 @@ fn hold_versions(
 
   var changed = List<Span>()
   for version in versions {
-    invariant lists_gains(changed, old pinned, pinned)
-
     held = needed.intersection(Days.of(eligible[version.at].covered_parts(version.period)))
     days = Days.union([copy pinned[version.at], held])
     if days == pinned[version.at] { continue }

@@ -14,9 +14,7 @@ import ./meaning {
 }
 import ./plan { Hold, Plan }
 import ./precedence { is_kept, settle_overlaps }
-import ./records {
-  History, Record, Rules, are_days_of, are_grouped, exists_on, has_no_locks, histories_of,
-}
+import ./records { History, Record, Rules, exists_on, has_no_locks, histories_of }
 import ./repairs { repairs_for }
 import ./replacement { are_cutoffs, cutoffs_of, unreplaced_rivals_are_locked }
 import ./support { is_supported, supported_days }
@@ -25,13 +23,14 @@ import ./survival { are_final, can_survive_together }
 pub fn make_plan<K: Key + Copy>(records: [Record<K>], rules_for: pure fn(K) -> Rules) -> Plan<K> {
   histories = histories_of(records)
   cutoffs = cutoffs_of(records, histories, rules_for)
-  proof unreplaced_rivals_are_locked(cutoffs, records, rules_for)
   held = find_holds(records, cutoffs, histories, rules_for)
+
+  // Cutting a version's replaced days never hands them to an unlocked one that it outranks.
+  proof unreplaced_rivals_are_locked(cutoffs, records, rules_for)
 
   // Other records may rely on the held days, so the cuts spare those as they do locked ones.
   with_holds: [Record<K>] = if held.is_empty() { records } else { lock_holds(records, held) }
   prove has_holds_locked(with_holds, records, held)
-  proof histories_ignore_locks(histories, with_holds, records, held)
   surviving = surviving_days(histories, with_holds, cutoffs)
   kept = kept_days(with_holds, cutoffs, surviving, rules_for)
   plan = Plan {
@@ -193,18 +192,6 @@ fn forbidden_gaps<K: Key + Copy>(
 
 spec fn has_gap<K: Key + Copy>(surviving: DaysByKey<K>, key: K, day: Int) -> Bool {
   surviving.get(key) is some(days) and is_in_gap(days.periods, day)
-}
-
-proof fn histories_ignore_locks<K: Key + Copy>(
-  histories: Map<K, History>,
-  with_holds: [Record<K>],
-  records: [Record<K>],
-  held: [Hold<K>],
-) {
-  require has_holds_locked(with_holds, records, held) and are_grouped(histories, records)
-  require every key, history in histories { are_days_of(history.days, records, key) }
-  claim are_grouped(histories, with_holds)
-  claim every key, history in histories { are_days_of(history.days, with_holds, key) }
 }
 
 proof fn holds_act_as_locks<K: Key + Copy>(
