@@ -333,7 +333,7 @@ References:
 Overlaps, where they're forbidden:
 - An overlap is left only on days that are locked or held in both records.
 - A version that's locked or held wins the day from all that aren't. Any other version keeps a day
-  only if each one that's preferred to it, and is valid then, is left without a target.
+  only if each one that's preferred to it, and is valid then, has a target that's left without the day.
 
 Locked and held days:
 - A plan never takes a locked or held day from a record.
@@ -367,8 +367,9 @@ again, unless your own claims or `must` lines rely on it.
 
 The proofs of a plan apply if `suggest_repairs` returns one. That it doesn't panic is only tested.
 All proofs assume that your `rules_for` returns, that memory doesn't run out, and that Stet's
-libraries work as they say. The claims are in periods.stet, proved.stet, calendar/period.stet and
-calendar/notation.stet.
+libraries work as they say. The claims on findings and plans are in periods.stet, and those that
+relate several calls are in proved.stet. The claims on dates are in calendar/period.stet,
+calendar/notation.stet and calendar/notation_laws.stet.
 
 ## What's only tested
 - Tests check that `suggest_repairs` doesn't panic, and scripts limit the time and memory that large
