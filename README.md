@@ -333,7 +333,8 @@ References:
 Overlaps, where they're forbidden:
 - An overlap is left only on days that are locked or held in both records.
 - A version that's locked or held wins the day from all that aren't. Any other version keeps a day
-  only if each one that's preferred to it, and is valid then, has a target that's left without the day.
+  only if each one that's preferred to it, and is valid then, has a target that's left without the
+  day.
 
 Locked and held days:
 - A plan never takes a locked or held day from a record.
@@ -363,7 +364,8 @@ Finishing:
 What's said of `validate` and `suggest_repairs` is proved for keys of Text, with any rules. Most of
 it is also proved for the demo's keys and rules. Other types of key, such as your own variant, run
 the same code, but the proofs don't cover them. Releasing your program doesn't prove any of this
-again, unless your own claims or `must` lines rely on it.
+again, unless your own claims or `must` lines rely on it. If they do, the prover may not find
+every proof again for your keys and rules.
 
 The proofs of a plan apply if `suggest_repairs` returns one. That it doesn't panic is only tested.
 All proofs assume that your `rules_for` returns, that memory doesn't run out, and that Stet's
